@@ -1,0 +1,17 @@
+# Notes
+
+## Open questions about the spec
+
+- **Are 64-bit coordinates signed?** Taken as yes: any Int, from -2^63 to 2^63 - 1.
+- **Is a segment whose ends are the same point allowed?** Taken as yes, since real drawings have them. It's that one point, so it touches or misses, and it cuts a segment that it lies on.
+- **Does "cut at all its crossings" include touches and overlaps?** Taken as yes. Otherwise a T junction would be a shared point of only one of its two segments.
+
+## Rules that must always hold
+
+1. Two segments are said to cross, touch, overlap or miss just as they would on paper, however close the call.
+2. Swapping two segments, or reversing either, never changes how they're said to meet, or where.
+3. No coordinates overflow the arithmetic.
+4. A crossing point is exactly on both its segments. Comparing it with another point, or testing it against a line, never rounds.
+5. Three or more lines through one point yield exactly one shared point, and two different points are never merged.
+6. Each segment is cut wherever it meets another and nowhere else, and its cuts come in order from its first end to its second.
+7. Nothing is rounded until the caller asks, and then only once.
