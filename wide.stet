@@ -1,0 +1,94 @@
+// Fixed-size signed integers whose types say how large they can be.
+//
+// Each operation returns a type that's wide enough for any answer, so the compiler sizes every
+// formula, and none can overflow. Nothing here allocates, apart from `to_big`.
+
+import big
+
+// A limb leaves spare bits in its Int, so a column of products adds up in an i128, and there are no
+// carry flags to follow or signs to correct.
+const limb_bits = 60
+const limb_mask = (1 << limb_bits) - 1
+
+// An integer from -2^bits to 2^bits. Its limbs are its digits in base 2^60, lowest first. Only the
+// last can be negative, so each number has one form, and `==` compares values.
+pub type Wide<bits> { limbs: [Int; bits / limb_bits + 1] }
+
+pub inline fn of(n: Int) -> Wide<63> { Wide { limbs: [n & limb_mask, n >> limb_bits] } }
+
+// Returns a - b, which may not fit in an Int.
+pub inline fn difference(a: Int, b: Int) -> Wide<64> { of(a).minus(of(b)) }
+
+pub inline fn Wide.plus<bits, other_bits>(
+  self,
+  other: Wide<other_bits>,
+) -> Wide<max(bits, other_bits) + 1> {
+  carried(i => @limb(i) + other.limb(i))
+}
+
+pub inline fn Wide.minus<bits, other_bits>(
+  self,
+  other: Wide<other_bits>,
+) -> Wide<max(bits, other_bits) + 1> {
+  carried(i => @limb(i) - other.limb(i))
+}
+
+pub inline fn Wide.negated(self) -> Wide<bits> { carried(i => -@limb(i)) }
+
+// Returns the same number in a type that's at least as wide.
+pub inline fn Wide.widened<bits, wider>(self) -> Wide<wider> {
+  require bits <= wider
+
+  carried(i => @limb(i))
+}
+
+pub inline fn Wide.times<bits, other_bits>(
+  self,
+  other: Wide<other_bits>,
+) -> Wide<bits + other_bits> {
+  carried(column => {
+    var sum: i128 = 0
+    for i in 0..@limbs.size {
+      if i <= column { sum += i128(@limbs[i]) * other.limb(column - i) }
+    }
+
+    sum
+  })
+}
+
+// Returns -1, 0 or 1, as this number is less than, equal to or greater than the other.
+pub inline fn Wide.compare(self, other: Wide<bits>) -> Int {
+  for i in reverse 0..@limbs.size {
+    if @limbs[i] != other.limbs[i] {
+      return if @limbs[i] < other.limbs[i] { -1 } else { 1 }
+    }
+  }
+
+  0
+}
+
+pub inline fn Wide.is_negative(self) -> Bool { @limbs[@limbs.size - 1] < 0 }
+
+pub fn Wide.to_big(self) -> big.Integer {
+  var number = big.Integer.from_int(0)
+  for limb in reverse @limbs { number = number.mul_int(1 << limb_bits).add_int(limb) }
+  number
+}
+
+inline fn Wide.limb(self, i: Size) -> Int {
+  if i < @limbs.size { @limbs[i] } else { 0 }
+}
+
+// Builds a number from the sum in each of its columns, carrying what doesn't fit to the next.
+inline fn carried<bits>(column_sum: fn(Size) -> i128) -> Wide<bits> {
+  var limbs = [0; bits / limb_bits + 1], carry: i128 = 0
+  top = limbs.size - 1
+  for column in 0..top {
+    sum = carry + column_sum(column)
+    limbs[column] = Int(sum & limb_mask)
+    carry = sum >> limb_bits
+  }
+
+  limbs[top] = Int(carry + column_sum(top))
+  Wide { limbs }
+}
