@@ -1,3 +1,59 @@
 // Decides exactly how line segments with 64-bit coordinates meet.
 
 pub module
+
+import ./wide { Wide }
+
+// Any two Ints make a point. Points are ordered by x, and then by y.
+pub data Point { x: Int, y: Int }
+
+Point is Ordered
+
+Point is Shown {
+  fn text(self) -> Text { "({@x}, {@y})" }
+}
+
+// A segment includes both its ends. They may be the same, and then it's just that point.
+pub data Segment { from: Point, to: Point }
+
+Segment is Shown {
+  fn text(self) -> Text { "{@from} to {@to}" }
+}
+
+// Where a point is, as seen when looking along a line with x to the right and y up. On a screen
+// whose y goes down, left and right change places.
+pub type Side = left | on | right
+
+pub fn Segment.new(x1: Int, y1: Int, x2: Int, y2: Int) -> Segment {
+  Segment { from: Point { x: x1, y: y1 }, to: Point { x: x2, y: y2 } }
+}
+
+pub fn Segment.reversed(self) -> Segment { Segment { from: @to, to: @from } }
+
+// Says which side of the endless line through a segment this point is on. If the segment has no
+// length, every point is in line with it, and so is `:on`.
+pub fn Point.side_of(self, line: Segment) -> Side {
+  line.turn_to(Segment { from: line.from, to: self })
+}
+
+// Says which way the other segment heads, compared with this one. It's `:on` if they're parallel.
+internal fn Segment.turn_to(self, other: Segment) -> Side {
+  // Unless a segment spans half of all the coordinates, the products fit in an i128.
+  if @to.x.checked_sub(@from.x) is some(dx)
+      and @to.y.checked_sub(@from.y) is some(dy)
+      and other.to.x.checked_sub(other.from.x) is some(other_dx)
+      and other.to.y.checked_sub(other.from.y) is some(other_dy) {
+    leftward = i128(dx) * other_dy
+    rightward = i128(dy) * other_dx
+    return side_by_sign(Int(leftward > rightward) - Int(leftward < rightward))
+  }
+
+  side_by_sign(@dx().times(other.dy()).compare(@dy().times(other.dx())))
+}
+
+inline fn Segment.dx(self) -> Wide<64> { wide.difference(@to.x, @from.x) }
+inline fn Segment.dy(self) -> Wide<64> { wide.difference(@to.y, @from.y) }
+
+fn side_by_sign(sign: Int) -> Side {
+  if sign > 0 { :left } else if sign < 0 { :right } else { :on }
+}

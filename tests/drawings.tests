@@ -1,0 +1,49 @@
+// Makes drawings that are full of the cases that break geometry code.
+
+import crossings { Point, Segment }
+import random { Rng }
+
+pub type Style =
+  | small_grid   // Many segments share points and lines.
+  | huge_grid    // The same, stretched over all the coordinates that there are.
+  | nudged_grid  // A huge grid whose points are moved by up to 1, so that most calls are close.
+  | far_grid     // A small grid in a corner, where floats can't tell its points apart.
+  | extremes     // Each coordinate is at an edge of an Int, or of half an Int.
+  | any_size     // Each coordinate has a random number of bits.
+  | anywhere
+
+const extremes = [
+  Int.min_value(),
+  Int.min_value() + 1,
+  -(1 << 62),
+  -1,
+  0,
+  1,
+  1 << 62,
+  Int.max_value() - 1,
+  Int.max_value(),
+]
+
+// Three of these steps each way from 0 come within 1 of the largest Int.
+const huge_step = Int.max_value() / 3
+
+fn coordinate(edit rng: Rng, style: Style) -> Int {
+  line = rng.below(7) - 3
+  match style {
+    :small_grid => line
+    :huge_grid => line * huge_step
+    :nudged_grid => line * huge_step + (rng.below(3) - 1)
+    :far_grid => Int.max_value() - 3 + line
+    :extremes => extremes[rng.below(extremes.size)]
+    :any_size => Int.wrap(rng.next()) >> rng.below(64)
+    :anywhere => Int.wrap(rng.next())
+  }
+}
+
+pub fn point(edit rng: Rng, style: Style) -> Point {
+  Point { x: coordinate(edit rng, style), y: coordinate(edit rng, style) }
+}
+
+pub fn segment(edit rng: Rng, style: Style) -> Segment {
+  Segment { from: point(edit rng, style), to: point(edit rng, style) }
+}
