@@ -2,6 +2,9 @@
 
 pub module
 
+part exact_point, meeting
+
+import big
 import ./wide { Wide }
 
 // Any two Ints make a point. Points are ordered by x, and then by y.
@@ -30,6 +33,11 @@ pub fn Segment.new(x1: Int, y1: Int, x2: Int, y2: Int) -> Segment {
 
 pub fn Segment.reversed(self) -> Segment { Segment { from: @to, to: @from } }
 
+// Returns the same segment, starting from the lesser of its ends.
+internal fn Segment.ascending(self) -> Segment {
+  if @from <= @to { self } else { @reversed() }
+}
+
 // Says which side of the endless line through a segment this point is on. If the segment has no
 // length, every point is in line with it, and so is `:on`.
 pub fn Point.side_of(self, line: Segment) -> Side {
@@ -49,6 +57,11 @@ internal fn Segment.turn_to(self, other: Segment) -> Side {
   }
 
   side_by_sign(@dx().times(other.dy()).compare(@dy().times(other.dx())))
+}
+
+// Returns the cross product of the two segments' directions.
+inline fn Segment.cross(self, other: Segment) -> Wide<129> {
+  @dx().times(other.dy()).minus(@dy().times(other.dx()))
 }
 
 inline fn Segment.dx(self) -> Wide<64> { wide.difference(@to.x, @from.x) }

@@ -1,7 +1,7 @@
 // A plain, slow version of the geometry, in fractions of any size. It calls nothing of the package.
 
 import big { Integer }
-import crossings { Point, Segment, Side }
+import crossings { ExactPoint, Point, Segment, Side }
 
 // A fraction in lowest terms, with a positive denominator.
 pub data Ratio { top: Integer, bottom: Integer }
@@ -27,6 +27,10 @@ pub fn Ratio.times(self, other: Ratio) -> Ratio {
   ratio(@top.mul(other.top), @bottom.mul(other.bottom))
 }
 
+pub fn Ratio.over(self, other: Ratio) -> Ratio {
+  ratio(@top.mul(other.bottom), @bottom.mul(other.top))
+}
+
 pub fn Ratio.compare(self, other: Ratio) -> Int {
   @top.mul(other.bottom).compare(other.top.mul(@bottom))
 }
@@ -34,6 +38,16 @@ pub fn Ratio.compare(self, other: Ratio) -> Int {
 pub data Vector { x: Ratio, y: Ratio }
 
 pub fn vector(point: Point) -> Vector { Vector { x: whole(point.x), y: whole(point.y) } }
+
+// Reads an answer of the package's, so that a test can compare it with the model's.
+pub fn exact_vector(point: ExactPoint) -> Vector {
+  Vector {
+    x: Ratio { top: point.x().numerator, bottom: point.x().denominator },
+    y: Ratio { top: point.y().numerator, bottom: point.y().denominator },
+  }
+}
+
+fn Vector.dot(self, other: Vector) -> Ratio { @x.times(other.x).plus(@y.times(other.y)) }
 
 fn Vector.minus(self, other: Vector) -> Vector {
   Vector { x: @x.minus(other.x), y: @y.minus(other.y) }
@@ -48,5 +62,42 @@ pub fn side(point: Vector, line: Segment) -> Side {
     1 => :left
     0 => :on
     else => :right
+  }
+}
+
+// A point is on a segment if it's in line with it, and the ends aren't both the same way from it.
+pub fn is_on(point: Vector, segment: Segment) -> Bool {
+  side(point, segment) == :on
+    and vector(segment.from).minus(point).dot(vector(segment.to).minus(point)).top.sign() <= 0
+}
+
+// Returns where two endless lines meet, unless they're parallel.
+fn lines_meet(a: Segment, b: Segment) -> Vector? {
+  turn = direction(a).cross(direction(b))
+  if turn.top.is_zero() { return none }
+  start = vector(a.from)
+  share = vector(b.from).minus(start).cross(direction(b)).over(turn)
+  Vector {
+    x: start.x.plus(direction(a).x.times(share)),
+    y: start.y.plus(direction(a).y.times(share)),
+  }
+}
+
+pub type Meeting = miss | touch(Point) | cross(Vector) | overlap(Segment)
+
+pub fn meet(a: Segment, b: Segment) -> Meeting {
+  var shared =
+    [a.from, a.to, b.from, b.to].filter(end => is_on(vector(end), a) and is_on(vector(end), b))
+  shared.sort_by(end => (end.x, end.y))
+  shared.dedup()
+  match shared {
+    [only] => :touch(only)
+    [from, to] => :overlap(Segment { from, to })
+    [] => if lines_meet(a, b) is some(at) and is_on(at, a) and is_on(at, b) {
+      :cross(at)
+    } else {
+      :miss
+    }
+    else => panic("a shared stretch has only two ends")
   }
 }
