@@ -60,6 +60,30 @@ pub fn ExactPoint.compare(self, other: ExactPoint) -> Int {
   }
 }
 
+// Returns -1, 0 or 1, as someone who walks along this segment passes the first point before the
+// second, at the same time or after it. A point that's off the line is passed when it's directly
+// to one side. If the segment has no length, the answer is always 0.
+pub fn Segment.compare_along(self, first: ExactPoint, second: ExactPoint) -> Int {
+  compare_ratios(@scaled_dot(first), first.scale, @scaled_dot(second), second.scale)
+}
+
+fn Segment.scaled_dot(self, point: ExactPoint) -> Wide<259> {
+  @dx().times(point.scaled_x).plus(@dy().times(point.scaled_y))
+}
+
+// Says which side of the endless line through a segment this point is on, as `Point.side_of` does.
+pub fn ExactPoint.side_of(self, line: Segment) -> Side {
+  offset_x = @scaled_x.minus(wide.of(line.from.x).times(@scale))
+  offset_y = @scaled_y.minus(wide.of(line.from.y).times(@scale))
+  side_by_sign(line.dx().times(offset_y).compare(line.dy().times(offset_x)))
+}
+
+// Returns true if this point is on the segment, which includes its ends.
+pub fn ExactPoint.is_on(self, segment: Segment) -> Bool {
+  ends = segment.ascending()
+  @side_of(segment) == :on and @compare(ends.from.exact()) >= 0 and @compare(ends.to.exact()) <= 0
+}
+
 // Compares a / a_scale with b / b_scale. Both scales are positive.
 fn compare_ratios<bits>(
   a: Wide<bits>,

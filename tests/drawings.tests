@@ -1,6 +1,6 @@
 // Makes drawings that are full of the cases that break geometry code.
 
-import crossings { Point, Segment }
+import crossings { ExactPoint, Point, Segment, meet }
 import random { Rng }
 
 pub type Style =
@@ -46,4 +46,14 @@ pub fn point(edit rng: Rng, style: Style) -> Point {
 
 pub fn segment(edit rng: Rng, style: Style) -> Segment {
   Segment { from: point(edit rng, style), to: point(edit rng, style) }
+}
+
+pub data Crossing { a: Segment, b: Segment, point: ExactPoint }
+
+// Draws pairs of segments until one of them crosses.
+pub fn crossing(edit rng: Rng, style: Style) -> Crossing {
+  loop {
+    (a, b) = (segment(edit rng, style), segment(edit rng, style))
+    if meet(a, b) is :cross(at) { return Crossing { a, b, point: at } }
+  }
 }

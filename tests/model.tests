@@ -65,6 +65,14 @@ pub fn side(point: Vector, line: Segment) -> Side {
   }
 }
 
+pub fn Vector.compare(self, other: Vector) -> Int {
+  if @x != other.x { @x.compare(other.x) } else { @y.compare(other.y) }
+}
+
+pub fn compare_along(segment: Segment, first: Vector, second: Vector) -> Int {
+  first.minus(second).dot(direction(segment)).top.sign()
+}
+
 // A point is on a segment if it's in line with it, and the ends aren't both the same way from it.
 pub fn is_on(point: Vector, segment: Segment) -> Bool {
   side(point, segment) == :on

@@ -1,0 +1,60 @@
+import crossings { ExactPoint, Point, Segment, meet }
+import random
+import ./drawings { Style }
+import ./model { exact_vector }
+
+fn crossing(a: Segment, b: Segment) -> ExactPoint {
+  :cross(point) = meet(a, b) else panic("they should cross")
+  point
+}
+
+test "crossings that are 2^-126 apart are told apart, and ordered along their segment" {
+  axis = Segment(-5, 0, 5, 0)
+  first = crossing(axis, Segment(0, -1, 1, Int.max_value()))
+  second = crossing(axis, Segment(0, -1, 1, Int.max_value() - 1))
+  expect first != second and first.compare(second) == -1
+  expect axis.compare_along(first, second) == -1
+  expect axis.reversed().compare_along(first, second) == 1
+  expect second.side_of(Segment(0, -1, 1, Int.max_value())) == :right
+}
+
+test "a point is on a segment only between its ends" {
+  point = crossing(Segment(0, 0, 1, 1), Segment(0, 1, 1, 0))
+  expect point.is_on(Segment(9, 9, -9, -9))
+  expect point.side_of(Segment(1, 1, 9, 9)) == :on and not point.is_on(Segment(1, 1, 9, 9))
+  expect not point.is_on(Segment(1, 1, 1, 1))
+  expect Point { x: 1, y: 1 }.exact().is_on(Segment(1, 1, 1, 1))
+}
+
+test "a crossing is on both its segments, strictly between their ends" (seed: Int) {
+  var rng = random.new(seed)
+  for style in Style.all {
+    found = drawings.crossing(edit rng, style)
+    for segment in [found.a, found.b] {
+      expect found.point.is_on(segment)
+      expect segment.compare_along(segment.from.exact(), found.point) == -1
+      expect segment.compare_along(found.point, segment.to.exact()) == -1
+    }
+  }
+}
+
+test "exact points compare, and lie against lines, as the model says" (seed: Int) {
+  var rng = random.new(seed)
+  for style in Style.all {
+    first = drawings.crossing(edit rng, style).point
+    line = drawings.segment(edit rng, style)
+    for second in [
+      first,
+      drawings.crossing(edit rng, style).point,
+      drawings.point(edit rng, style).exact(),
+    ] {
+      (first_vector, second_vector) = (exact_vector(first), exact_vector(second))
+      expect first.compare(second) == first_vector.compare(second_vector)
+      expect (first == second) == (first_vector == second_vector)
+      expect line.compare_along(first, second)
+        == model.compare_along(line, first_vector, second_vector)
+      expect second.side_of(line) == model.side(second_vector, line)
+      expect second.is_on(line) == model.is_on(second_vector, line)
+    }
+  }
+}
