@@ -2,7 +2,7 @@
 
 pub module
 
-part exact_point, meeting
+part exact_point, meeting, rounding
 
 import big
 import ./wide { Wide }

@@ -10,6 +10,9 @@ import big
 const limb_bits = 60
 const limb_mask = (1 << limb_bits) - 1
 
+// An i128 that's smaller than this can be shifted up by a limb.
+const room_for_a_limb: i128 = 1 << (127 - limb_bits)
+
 // An integer from -2^bits to 2^bits. Its limbs are its digits in base 2^60, lowest first. Only the
 // last can be negative, so each number has one form, and `==` compares values.
 pub type Wide<bits> { limbs: [Int; bits / limb_bits + 1] }
@@ -68,6 +71,17 @@ pub inline fn Wide.compare(self, other: Wide<bits>) -> Int {
 }
 
 pub inline fn Wide.is_negative(self) -> Bool { @limbs[@limbs.size - 1] < 0 }
+
+// Returns none if the number doesn't fit.
+pub inline fn Wide.to_i128(self) -> i128? {
+  var number: i128 = 0
+  for limb in reverse @limbs {
+    if not (-room_for_a_limb <= number < room_for_a_limb) { return none }
+    number = (number << limb_bits) + limb
+  }
+
+  number
+}
 
 pub fn Wide.to_big(self) -> big.Integer {
   var number = big.Integer.from_int(0)

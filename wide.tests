@@ -16,6 +16,8 @@ fn expect_exact_arithmetic(a: Int, b: Int, c: Int, d: Int) {
   expect area.minus(volume).to_big() == area.to_big().sub(volume.to_big())
   expect volume.negated().to_big() == volume.to_big().neg()
   expect volume.is_negative() == volume.to_big().negative
+  expect area.to_i128() == area.to_big().to_i128()
+  expect volume.to_i128() == volume.to_big().to_i128()
 
   wider: Wide<191> = area.widened()
   expect wider.to_big() == area.to_big()

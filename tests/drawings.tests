@@ -48,10 +48,15 @@ pub fn segment(edit rng: Rng, style: Style) -> Segment {
   Segment { from: point(edit rng, style), to: point(edit rng, style) }
 }
 
+pub fn crossing(a: Segment, b: Segment) -> ExactPoint {
+  :cross(point) = meet(a, b) else panic("they should cross")
+  point
+}
+
 pub data Crossing { a: Segment, b: Segment, point: ExactPoint }
 
 // Draws pairs of segments until one of them crosses.
-pub fn crossing(edit rng: Rng, style: Style) -> Crossing {
+pub fn any_crossing(edit rng: Rng, style: Style) -> Crossing {
   loop {
     (a, b) = (segment(edit rng, style), segment(edit rng, style))
     if meet(a, b) is :cross(at) { return Crossing { a, b, point: at } }

@@ -1,12 +1,7 @@
-import crossings { ExactPoint, Point, Segment, meet }
+import crossings { Point, Segment }
 import random
-import ./drawings { Style }
+import ./drawings { Style, crossing }
 import ./model { exact_vector }
-
-fn crossing(a: Segment, b: Segment) -> ExactPoint {
-  :cross(point) = meet(a, b) else panic("they should cross")
-  point
-}
 
 test "crossings that are 2^-126 apart are told apart, and ordered along their segment" {
   axis = Segment(-5, 0, 5, 0)
@@ -29,7 +24,7 @@ test "a point is on a segment only between its ends" {
 test "a crossing is on both its segments, strictly between their ends" (seed: Int) {
   var rng = random.new(seed)
   for style in Style.all {
-    found = drawings.crossing(edit rng, style)
+    found = drawings.any_crossing(edit rng, style)
     for segment in [found.a, found.b] {
       expect found.point.is_on(segment)
       expect segment.compare_along(segment.from.exact(), found.point) == -1
@@ -41,11 +36,11 @@ test "a crossing is on both its segments, strictly between their ends" (seed: In
 test "exact points compare, and lie against lines, as the model says" (seed: Int) {
   var rng = random.new(seed)
   for style in Style.all {
-    first = drawings.crossing(edit rng, style).point
+    first = drawings.any_crossing(edit rng, style).point
     line = drawings.segment(edit rng, style)
     for second in [
       first,
-      drawings.crossing(edit rng, style).point,
+      drawings.any_crossing(edit rng, style).point,
       drawings.point(edit rng, style).exact(),
     ] {
       (first_vector, second_vector) = (exact_vector(first), exact_vector(second))

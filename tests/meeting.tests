@@ -1,6 +1,6 @@
-import crossings { ExactPoint, Point, Segment, meet }
+import crossings { Point, Segment, meet }
 import random
-import ./drawings { Style }
+import ./drawings { Style, crossing }
 import ./model
 
 const low = Int.min_value()
@@ -58,11 +58,6 @@ test "swapping or reversing segments doesn't change how they meet" (seed: Int) {
     expect meet(a.reversed(), b) == meet(a, b)
     expect meet(a, b.reversed()) == meet(a, b)
   }
-}
-
-fn crossing(a: Segment, b: Segment) -> ExactPoint {
-  :cross(point) = meet(a, b) else panic("they should cross")
-  point
 }
 
 test "three lines through one point cross at equal points" {

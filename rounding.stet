@@ -1,0 +1,39 @@
+// The only calls that round.
+
+part of crossings
+
+// Every integer up to this size is exactly a float.
+const largest_exact_float = 1 << 53
+
+// Rounds each coordinate to a whole number. The result is within the ends of any segment that this
+// point is on, in both x and y, but it may not be on that segment.
+pub fn ExactPoint.round(self, rounding: Round = :half_even) -> Point {
+  Point { x: rounded(@scaled_x, @scale, rounding), y: rounded(@scaled_y, @scale, rounding) }
+}
+
+// Returns the floats that are nearest to x and y.
+pub fn ExactPoint.to_floats(self) -> (F64, F64) {
+  (nearest_float(@scaled_x, @scale), nearest_float(@scaled_y, @scale))
+}
+
+fn rounded(scaled: Wide<194>, scale: Wide<129>, rounding: Round) -> Int {
+  if scaled.to_i128() is some(top) and scale.to_i128() is some(bottom) {
+    return Int(top.div_round(bottom, rounding) else panic("a scale is positive"))
+  }
+
+  quotient = scaled.to_big().div_rounded(scale.to_big(), rounding) else panic("a scale is positive")
+  quotient.to_int() else panic("a point is between the ends of a segment")
+}
+
+fn nearest_float(scaled: Wide<194>, scale: Wide<129>) -> F64 {
+  // If both numbers are floats already, then their division is the only rounding.
+  if exact_float(scaled) is some(top) and exact_float(scale) is some(bottom) { return top / bottom }
+
+  scaled.to_big().divide_to_float(scale.to_big())
+    else panic("a point is between the ends of a segment")
+}
+
+inline fn exact_float<bits>(number: Wide<bits>) -> F64? {
+  small = try number.to_i128()
+  if -largest_exact_float <= small <= largest_exact_float { F64(Int(small)) } else { none }
+}

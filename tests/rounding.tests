@@ -1,0 +1,49 @@
+import crossings { Point, Segment }
+import random
+import ./drawings { Style, crossing }
+import ./model { exact_vector }
+
+// Rounds the point (2.5, -1.5).
+fn rounded_tie(rounding: Round) -> Text {
+  "{crossing(Segment(2, -2, 3, -1), Segment(2, -1, 3, -2)).round(rounding)}"
+}
+
+test rounded_tie {
+  :floor     => "(2, -2)"
+  :ceiling   => "(3, -1)"
+  :down      => "(2, -1)"
+  :up        => "(3, -2)"
+  :half_down => "(2, -1)"
+  :half_up   => "(3, -2)"
+  :half_even => "(2, -2)"
+}
+
+test "a crossing in the very corner rounds to a point that fits" {
+  (low, high) = (Int.min_value(), Int.max_value())
+  point = crossing(Segment(high, low, low, high), Segment(high - 1, low, high, high))
+  expect point.round(:up) == Point { x: high, y: low }
+  expect point.round() == Point { x: high - 1, y: low + 1 }
+}
+
+test "a whole point rounds to itself" (point: Point, rounding: Round) {
+  expect point.exact().round(rounding) == point
+  expect point.exact().to_floats() == (F64(point.x), F64(point.y))
+}
+
+test "a float is rounded once, and not once for each half of its fraction" {
+  // x is 3 + 3 / 2^53, which is nearest to the float after 3. Rounding 2^53 + 1 first would give 3.
+  point = crossing(Segment(0, 0, 4, 0), Segment(0, -(1 << 53) - 1, 6, (1 << 53) - 1))
+  expect point.to_floats() == (F64(3.0).nextafter(4.0), 0.0)
+}
+
+test "rounding agrees with dividing big integers" (seed: Int, rounding: Round) {
+  var rng = random.new(seed)
+  for style in Style.all {
+    point = drawings.any_crossing(edit rng, style).point
+    (x, y) = (exact_vector(point).x, exact_vector(point).y)
+    expect point.round(rounding).x == x.top.div_rounded(x.bottom, rounding)?.to_int()
+    expect point.round(rounding).y == y.top.div_rounded(y.bottom, rounding)?.to_int()
+    expect point.to_floats().0 == x.top.divide_to_float(x.bottom)
+    expect point.to_floats().1 == y.top.divide_to_float(y.bottom)
+  }
+}
