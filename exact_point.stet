@@ -84,6 +84,9 @@ pub fn ExactPoint.is_on(self, segment: Segment) -> Bool {
   @side_of(segment) == :on and @compare(ends.from.exact()) >= 0 and @compare(ends.to.exact()) <= 0
 }
 
+// Returns x with a relative error below 2^-49: 2^-52 for each of 7 limbs, and 2^-53 for dividing.
+internal fn ExactPoint.estimate_x(self) -> F64 { @scaled_x.estimate() / @scale.estimate() }
+
 // Compares a / a_scale with b / b_scale. Both scales are positive.
 fn compare_ratios<bits>(
   a: Wide<bits>,

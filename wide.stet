@@ -72,6 +72,15 @@ pub inline fn Wide.compare(self, other: Wide<bits>) -> Int {
 
 pub inline fn Wide.is_negative(self) -> Bool { @limbs[@limbs.size - 1] < 0 }
 
+// Returns a float that's close to the number. Each limb adds a relative error of at most 2^-52.
+pub inline fn Wide.estimate(self) -> F64 {
+  // A negative number's limbs would cancel, which would magnify their errors.
+  magnitude = if @is_negative() { @negated() } else { self }
+  var sum = 0.0
+  for limb in reverse magnitude.limbs { sum = sum * F64(1 << limb_bits) + F64(limb) }
+  if @is_negative() { -sum } else { sum }
+}
+
 // Returns none if the number doesn't fit.
 pub inline fn Wide.to_i128(self) -> i128? {
   var number: i128 = 0

@@ -19,6 +19,9 @@ fn expect_exact_arithmetic(a: Int, b: Int, c: Int, d: Int) {
   expect area.to_i128() == area.to_big().to_i128()
   expect volume.to_i128() == volume.to_big().to_i128()
 
+  nearest = volume.to_big().to_float() else panic("191 bits fit in a float")
+  expect (volume.estimate() - nearest).abs() <= nearest.abs() * 4.0 * F64.epsilon()
+
   wider: Wide<191> = area.widened()
   expect wider.to_big() == area.to_big()
   expect wider.compare(volume) == area.to_big().compare(volume.to_big())
