@@ -2,9 +2,11 @@
 
 pub module
 
-part exact_point, meeting, rounding
+part exact_point, meeting, rounding, cuts
 
 import big
+import ./sweep/rows { Rows }
+import ./sweep/sweep
 import ./wide { Wide }
 
 // Any two Ints make a point. Points are ordered by x, and then by y.

@@ -3,7 +3,7 @@
 // Each slot has at most one, which can be replaced or canceled, so the agenda never holds more than
 // the sweep line does, and never holds one that's out of date.
 
-import ../crossings { ExactPoint }
+import ../crossings { ExactPoint, Point }
 import ./lineup { Slot }
 
 // Two estimates of x decide an order only if they differ by this share of their sizes. It's 8 times
@@ -21,8 +21,17 @@ pub type Agenda {
 
 pub fn Agenda.new() -> Agenda { Agenda {} }
 
-// Returns the slot that has the least crossing.
-pub fn Agenda.first(self) -> Slot? { @heap.first()?.slot }
+// Returns the slot that has the least crossing, if that comes before this point.
+pub fn Agenda.first_before(self, point: Point) -> Slot? {
+  first = try @heap.first()
+  is_before = if are_clearly_apart(first.estimated_x, F64(point.x)) {
+    first.estimated_x < F64(point.x)
+  } else {
+    @points[first.slot].compare(point.exact()) < 0
+  }
+
+  if is_before { first.slot } else { none }
+}
 
 // The slot has to have a crossing.
 pub fn Agenda.point(self, slot: Slot) -> ExactPoint { @points[slot] }

@@ -1,6 +1,11 @@
 import random
 import ../tests/drawings { Style }
 
+// Every crossing comes before the greatest point.
+fn Agenda.first(self) -> Slot? {
+  @first_before(Point { x: Int.max_value(), y: Int.max_value() })
+}
+
 test "the first crossing is the least, however close the others are" (seed: Int, style: Style) {
   var rng = random.new(seed), agenda = Agenda.new(), model = Map<Slot, ExactPoint>()
   for step in 0..120 {
@@ -16,6 +21,7 @@ test "the first crossing is the least, however close the others are" (seed: Int,
     }
 
     expect agenda.heap.size == model.size
+    expect (agenda.first() is none) == model.is_empty()
     if agenda.first() is some(first) {
       expect model.get(first) == agenda.point(first)
       expect model.all((_, point) => agenda.point(first).compare(point) <= 0)

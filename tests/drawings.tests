@@ -48,6 +48,10 @@ pub fn segment(edit rng: Rng, style: Style) -> Segment {
   Segment { from: point(edit rng, style), to: point(edit rng, style) }
 }
 
+pub fn segments(edit rng: Rng, style: Style, count: Size) -> List<Segment> {
+  List.filled_by(count, _ => segment(edit rng, style))
+}
+
 pub fn crossing(a: Segment, b: Segment) -> ExactPoint {
   :cross(point) = meet(a, b) else panic("they should cross")
   point

@@ -109,3 +109,20 @@ pub fn meet(a: Segment, b: Segment) -> Meeting {
     else => panic("a shared stretch has only two ends")
   }
 }
+
+// Returns all the points where a segment ends or meets another, in order along it.
+pub fn path(segment: Segment, all: [Segment]) -> List<Vector> {
+  var points: List<Vector> = [vector(segment.from), vector(segment.to)]
+  for other in all {
+    match meet(segment, other) {
+      :miss => {}
+      :touch(point) => points.push(vector(point))
+      :cross(point) => points.push(point)
+      :overlap(stretch) => points.extend([vector(stretch.from), vector(stretch.to)])
+    }
+  }
+
+  points.sort_with((a, b) => compare_along(segment, a, b) < 0)
+  points.dedup()
+  points
+}
