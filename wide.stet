@@ -20,7 +20,9 @@ pub type Wide<bits> { limbs: [Int; bits / limb_bits + 1] }
 pub inline fn of(n: Int) -> Wide<63> { Wide { limbs: [n & limb_mask, n >> limb_bits] } }
 
 // Returns a - b, which may not fit in an Int.
-pub inline fn difference(a: Int, b: Int) -> Wide<64> { of(a).minus(of(b)) }
+pub inline fn difference(a: Int, b: Int) -> Wide<64> {
+  Wide { limbs: [(a -% b) & limb_mask, Int((i128(a) - b) >> limb_bits)] }
+}
 
 pub inline fn Wide.plus<bits, other_bits>(
   self,
@@ -49,14 +51,17 @@ pub inline fn Wide.times<bits, other_bits>(
   self,
   other: Wide<other_bits>,
 ) -> Wide<bits + other_bits> {
-  carried(column => {
-    var sum: i128 = 0
+  var limbs = [0; (bits + other_bits) / limb_bits + 1], carry: i128 = 0
+  for column in 0..limbs.size {
     for i in 0..@limbs.size {
-      if i <= column { sum += i128(@limbs[i]) * other.limb(column - i) }
+      if i <= column { carry += i128(@limbs[i]) * other.limb(column - i) }
     }
 
-    sum
-  })
+    limbs[column] = if column < limbs.size - 1 { Int(carry & limb_mask) } else { Int(carry) }
+    carry >>= limb_bits
+  }
+
+  Wide { limbs }
 }
 
 // Returns -1, 0 or 1, as this number is less than, equal to or greater than the other.
@@ -103,15 +108,15 @@ inline fn Wide.limb(self, i: Size) -> Int {
 }
 
 // Builds a number from the sum in each of its columns, carrying what doesn't fit to the next.
-inline fn carried<bits>(column_sum: fn(Size) -> i128) -> Wide<bits> {
-  var limbs = [0; bits / limb_bits + 1], carry: i128 = 0
+inline fn carried<bits>(column_sum: fn(Size) -> Int) -> Wide<bits> {
+  var limbs = [0; bits / limb_bits + 1], carry = 0
   top = limbs.size - 1
   for column in 0..top {
     sum = carry + column_sum(column)
-    limbs[column] = Int(sum & limb_mask)
+    limbs[column] = sum & limb_mask
     carry = sum >> limb_bits
   }
 
-  limbs[top] = Int(carry + column_sum(top))
+  limbs[top] = carry + column_sum(top)
   Wide { limbs }
 }
