@@ -2,7 +2,7 @@
 
 pub module
 
-part exact_point, meeting, rounding, cuts
+part exact_point, meeting, rounding, cuts, on_paper, proofs/geometry
 
 import big
 import ./sweep/rows { Rows }
@@ -43,11 +43,16 @@ internal fn Segment.ascending(self) -> Segment {
 // Says which side of the endless line through a segment this point is on. If the segment has no
 // length, every point is in line with it, and so is `:on`.
 pub fn Point.side_of(self, line: Segment) -> Side {
+  claim result.sign() == @spot().leftness(line).sign()
+  claim never panics
+
   line.turn_to(Segment { from: line.from, to: self })
 }
 
 // Says which way the other segment heads, compared with this one. It's `:on` if they're parallel.
 internal fn Segment.turn_to(self, other: Segment) -> Side {
+  claim result.sign() == cross_product(self, other).sign()
+
   // Unless a segment spans half of all the coordinates, the products fit in an i128.
   if @to.x.checked_sub(@from.x) is some(dx)
       and @to.y.checked_sub(@from.y) is some(dy)
@@ -63,6 +68,8 @@ internal fn Segment.turn_to(self, other: Segment) -> Side {
 
 // Returns the cross product of the two segments' directions.
 inline fn Segment.cross(self, other: Segment) -> Wide<129> {
+  claim result.value() == cross_product(self, other)
+
   @dx().times(other.dy()).minus(@dy().times(other.dx()))
 }
 

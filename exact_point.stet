@@ -4,9 +4,10 @@ part of crossings
 
 // The point (scaled_x / scale, scaled_y / scale). It's stored inline, and is never rounded.
 //
-// The scale is positive. The fractions aren't reduced, since a greatest common divisor would cost
+// The fractions aren't reduced, since a greatest common divisor would cost
 // far more than finding the point did, so one point has many forms. `==` compares values.
 pub type ExactPoint { scaled_x: Wide<194>, scaled_y: Wide<194>, scale: Wide<129> }
+  claim @scale.value() > 0
 
 ExactPoint is Equal {
   fn equals(self, other: ExactPoint) -> Bool { @compare(other) == 0 }
@@ -26,6 +27,9 @@ Fraction is Shown {
 }
 
 pub fn Point.exact(self) -> ExactPoint {
+  claim result.spot() == @spot()
+  claim never panics
+
   ExactPoint {
     scaled_x: wide.of(@x).widened(),
     scaled_y: wide.of(@y).widened(),
@@ -35,13 +39,25 @@ pub fn Point.exact(self) -> ExactPoint {
 
 // Returns the point where two segments cross. The caller has to know that they do.
 internal fn crossing_of(a: Segment, b: Segment) -> ExactPoint {
-  // The point is `progress / scale` of the way along a.
-  var scale = a.cross(b), progress = Segment { from: a.from, to: b.from }.cross(b)
-  if scale.is_negative() { (scale, progress) = (scale.negated(), progress.negated()) }
+  claim cross_product(a, b) != 0 and result.spot() == lines_meet(a, b)
+
+  scale = a.cross(b)
+  share = Segment { from: a.from, to: b.from }.cross(b)
+  prove share.value() == a.from.spot().leftness(b)
+  prove scale.value() == a.from.spot().leftness(b) - a.to.spot().leftness(b)
+  if scale.is_positive() { return a.point_along(share, scale) }
+  if scale.is_negative() { return a.point_along(share.negated(), scale.negated()) }
+  panic("parallel segments don't cross")
+}
+
+// Returns the point that's `share / scale` of the way along this segment.
+fn Segment.point_along(self, share: Wide<129>, scale: Wide<129>) -> ExactPoint {
+  proved require scale.value() > 0
+  claim result.spot() == part_way(self, share.value(), scale.value())
 
   ExactPoint {
-    scaled_x: wide.of(a.from.x).times(scale).plus(a.dx().times(progress)),
-    scaled_y: wide.of(a.from.y).times(scale).plus(a.dy().times(progress)),
+    scaled_x: wide.of(@from.x).times(scale).plus(@dx().times(share)),
+    scaled_y: wide.of(@from.y).times(scale).plus(@dy().times(share)),
     scale,
   }
 }
@@ -52,6 +68,11 @@ pub fn ExactPoint.y(self) -> Fraction { in_lowest_terms(@scaled_y, @scale) }
 // Returns -1, 0 or 1, as this point comes before the other, is the same or comes after it. Points
 // are ordered by x, and then by y.
 pub fn ExactPoint.compare(self, other: ExactPoint) -> Int {
+  claim (result == -1) == @spot().is_before(other.spot())
+  claim (result == 0) == @spot().is_same(other.spot())
+  claim (result == 1) == other.spot().is_before(@spot())
+  claim never panics
+
   by_x = compare_ratios(@scaled_x, @scale, other.scaled_x, other.scale)
   if by_x != 0 {
     by_x
@@ -64,6 +85,13 @@ pub fn ExactPoint.compare(self, other: ExactPoint) -> Int {
 // second, at the same time or after it. A point that's off the line is passed when it's directly
 // to one side. If the segment has no length, the answer is always 0.
 pub fn Segment.compare_along(self, first: ExactPoint, second: ExactPoint) -> Int {
+  claim result
+    == (
+      first.spot().progress(self) * second.spot().scale
+        - second.spot().progress(self) * first.spot().scale
+    ).sign()
+  claim never panics
+
   compare_ratios(@scaled_dot(first), first.scale, @scaled_dot(second), second.scale)
 }
 
@@ -73,6 +101,9 @@ fn Segment.scaled_dot(self, point: ExactPoint) -> Wide<259> {
 
 // Says which side of the endless line through a segment this point is on, as `Point.side_of` does.
 pub fn ExactPoint.side_of(self, line: Segment) -> Side {
+  claim result.sign() == @spot().leftness(line).sign()
+  claim never panics
+
   offset_x = @scaled_x.minus(wide.of(line.from.x).times(@scale))
   offset_y = @scaled_y.minus(wide.of(line.from.y).times(@scale))
   side_by_sign(line.dx().times(offset_y).compare(line.dy().times(offset_x)))
@@ -80,7 +111,12 @@ pub fn ExactPoint.side_of(self, line: Segment) -> Side {
 
 // Returns true if this point is on the segment, which includes its ends.
 pub fn ExactPoint.is_on(self, segment: Segment) -> Bool {
+  claim result == @spot().is_on(segment)
+  claim never panics
+
   ends = segment.ascending()
+  proof reversing_swaps_sides(@spot(), segment)
+  proof if @spot().leftness(ends) == 0 { on_segment_by_order(@spot(), ends) }
   @side_of(segment) == :on and @compare(ends.from.exact()) >= 0 and @compare(ends.to.exact()) <= 0
 }
 
@@ -94,6 +130,9 @@ fn compare_ratios<bits>(
   b: Wide<bits>,
   b_scale: Wide<129>,
 ) -> Int {
+  proved require a_scale.value() > 0
+  claim result == (a.value() * b_scale.value() - b.value() * a_scale.value()).sign()
+
   if a_scale == b_scale { a.compare(b) } else { a.times(b_scale).compare(b.times(a_scale)) }
 }
 

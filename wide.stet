@@ -115,6 +115,12 @@ pub inline fn Wide.is_negative(self) -> Bool {
   @limbs[@limbs.size - 1] < 0
 }
 
+pub inline fn Wide.is_positive(self) -> Bool {
+  claim result == (@value() > 0)
+
+  not @is_negative() and @limbs != [0; bits / limb_bits + 1]
+}
+
 // Returns a float that's close to the number. Each limb adds a relative error of at most 2^-52.
 pub inline fn Wide.estimate(self) -> F64 {
   // A negative number's limbs would cancel, which would magnify their errors.

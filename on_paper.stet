@@ -1,0 +1,73 @@
+// Geometry as it's done on paper, with numbers of any size. The claims are written in these terms,
+// which are never compiled.
+
+part of crossings
+
+// The point (x / scale, y / scale).
+pub spec data Spot { x: Int, y: Int, scale: Int } where scale > 0
+
+pub spec fn Point.spot(self) -> Spot { Spot { x: @x, y: @y, scale: 1 } }
+
+pub spec fn ExactPoint.spot(self) -> Spot {
+  Spot { x: @scaled_x.value(), y: @scaled_y.value(), scale: @scale.value() }
+}
+
+pub spec fn Spot.is_same(self, other: Spot) -> Bool {
+  @x * other.scale == other.x * @scale and @y * other.scale == other.y * @scale
+}
+
+pub spec fn Spot.is_before(self, other: Spot) -> Bool {
+  @x * other.scale < other.x * @scale
+    or (@x * other.scale == other.x * @scale and @y * other.scale < other.y * @scale)
+}
+
+// This is positive to the left of a line, 0 on it and negative to its right.
+pub spec fn Spot.leftness(self, line: Segment) -> Int {
+  (line.to.x - line.from.x) * (@y - line.from.y * @scale)
+    - (line.to.y - line.from.y) * (@x - line.from.x * @scale)
+}
+
+// Divided by the scale, this grows steadily in the direction of the segment.
+pub spec fn Spot.progress(self, segment: Segment) -> Int {
+  (segment.to.x - segment.from.x) * @x + (segment.to.y - segment.from.y) * @y
+}
+
+pub spec fn Spot.is_on(self, segment: Segment) -> Bool {
+  @leftness(segment) == 0
+    and is_between(@x, segment.from.x * @scale, segment.to.x * @scale)
+    and is_between(@y, segment.from.y * @scale, segment.to.y * @scale)
+}
+
+spec fn is_between(n: Int, a: Int, b: Int) -> Bool { a <= n <= b or b <= n <= a }
+
+pub spec fn Side.sign(self) -> Int {
+  match self {
+    :left => 1
+    :on => 0
+    :right => -1
+  }
+}
+
+spec fn cross_product(a: Segment, b: Segment) -> Int {
+  (a.to.x - a.from.x) * (b.to.y - b.from.y) - (a.to.y - a.from.y) * (b.to.x - b.from.x)
+}
+
+// The point where two endless lines meet.
+spec fn lines_meet(a: Segment, b: Segment) -> Spot {
+  require cross_product(a, b) != 0
+
+  (start, end) = (a.from.spot().leftness(b), a.to.spot().leftness(b))
+  if start > end { part_way(a, start, start - end) } else { part_way(a, -start, end - start) }
+}
+
+// The point that's `share / scale` of the way along a segment.
+spec fn part_way(segment: Segment, share: Int, scale: Int) -> Spot {
+  require scale > 0
+
+  (from, to) = (segment.from, segment.to)
+  Spot {
+    x: from.x * scale + (to.x - from.x) * share,
+    y: from.y * scale + (to.y - from.y) * share,
+    scale,
+  }
+}
