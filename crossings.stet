@@ -2,7 +2,7 @@
 
 pub module
 
-part exact_point, meeting, rounding, cuts, on_paper, proofs/geometry
+part exact_point, meeting, rounding, cuts, on_paper, laws, proofs/geometry, proofs/meeting
 
 import big
 import ./sweep/rows { Rows }

@@ -10,6 +10,18 @@ pub type Meeting =
 
 // Says how two segments meet. The answer is the same if they're swapped, or if either is reversed.
 pub fn meet(a: Segment, b: Segment) -> Meeting {
+  spec ends = [a.from, a.to, b.from, b.to]
+
+  claim if result is :touch(point) { ends.has(point) }
+  claim if result is :cross(point) {
+    every end in ends { not point.spot().is_same(end.spot()) }
+  }
+
+  claim if result is :overlap(stretch) { stretch.from < stretch.to }
+  claim never panics
+  claim never allocates
+
+  proof cross_product_from_ends(a, b)
   (b_from, b_to) = (b.from.side_of(a), b.to.side_of(a))
   if b_from == b_to and b_from != :on { return :miss }
 
@@ -23,6 +35,7 @@ pub fn meet(a: Segment, b: Segment) -> Meeting {
   if a_to == :on { return :touch(a.to) }
   if b_from == :on { return :touch(b.from) }
   if b_to == :on { return :touch(b.to) }
+  proof crossing_is_no_end(a, b)
   :cross(crossing_of(a, b))
 }
 

@@ -71,3 +71,12 @@ spec fn part_way(segment: Segment, share: Int, scale: Int) -> Spot {
     scale,
   }
 }
+
+pub spec fn Meeting.has(self, spot: Spot) -> Bool {
+  match self {
+    :miss => false
+    :touch(point) => spot.is_same(point.spot())
+    :cross(point) => spot.is_same(point.spot())
+    :overlap(stretch) => spot.is_on(stretch)
+  }
+}

@@ -1,0 +1,25 @@
+// The rules that are about more than one call. Each is proved for all its arguments.
+
+part of crossings
+
+// A point is on both segments exactly when it's part of what `meet` says that they have in common.
+pub proof fn meeting_is_what_both_have(a: Segment, b: Segment, spot: Spot) {
+  claim (spot.is_on(a) and spot.is_on(b)) == meet(a, b).has(spot)
+
+  cross_product_from_ends(a, b)
+  ends_are_in_line(a)
+  ends_are_in_line(b)
+  if straddles(a, b) and straddles(b, a) {
+    lines_meet_on_segment(a, b)
+    if meet(a, b) is :touch(point) { straddling_segments_meet(a, b, point.spot(), spot) }
+    if meet(a, b) is :cross(point) { straddling_segments_meet(a, b, point.spot(), spot) }
+  } else if is_along(a, b) and is_along(b, a) {
+    reversing_swaps_sides(spot, a)
+    reversing_swaps_sides(spot, b)
+    prove is_along(a.ascending(), b.ascending()) and is_along(b.ascending(), a.ascending())
+    segments_in_line_meet(a.ascending(), b.ascending(), spot)
+  } else {
+    if spot.is_on(a) and not straddles(a, b) { same_side_as_ends(spot, a, b) }
+    if spot.is_on(b) and not straddles(b, a) { same_side_as_ends(spot, b, a) }
+  }
+}
