@@ -2,7 +2,15 @@
 
 pub module
 
-part exact_point, meeting, rounding, cuts, on_paper, laws, proofs/geometry, proofs/meeting
+part exact_point
+part meeting
+part rounding
+part cuts
+part on_paper
+part laws
+part proofs/geometry
+part proofs/meeting
+part proofs/symmetry
 
 import big
 import ./sweep/rows { Rows }

@@ -23,3 +23,26 @@ pub proof fn meeting_is_what_both_have(a: Segment, b: Segment, spot: Spot) {
     if spot.is_on(b) and not straddles(b, a) { same_side_as_ends(spot, b, a) }
   }
 }
+
+// Swapping two segments, or reversing either, changes neither how they meet nor where.
+pub proof fn order_is_ignored(a: Segment, b: Segment) {
+  claim meet(b, a) == meet(a, b) by { swapping_is_ignored(a, b) }
+  claim meet(a.reversed(), b) == meet(a, b) by { reversing_is_ignored(a, b) }
+  claim meet(a, b.reversed()) == meet(a, b) by {
+    swapping_is_ignored(a, b)
+    reversing_is_ignored(b, a)
+    swapping_is_ignored(a, b.reversed())
+  }
+}
+
+// If three segments pass through one point, then two pairs that cross do so at equal points.
+pub proof fn three_segments_share_one_point(a: Segment, b: Segment, c: Segment, spot: Spot) {
+  require spot.is_on(a), spot.is_on(b), spot.is_on(c)
+  claim if meet(a, b) is :cross(first) and meet(b, c) is :cross(second) { first == second }
+
+  meeting_is_what_both_have(a, b, spot)
+  meeting_is_what_both_have(b, c, spot)
+  if meet(a, b) is :cross(first) and meet(b, c) is :cross(second) {
+    sameness_is_transitive(spot, first.spot(), second.spot())
+  }
+}

@@ -33,3 +33,11 @@ proof fn reversing_swaps_sides(spot: Spot, segment: Segment) {
   claim spot.leftness(segment.reversed()) == -spot.leftness(segment)
   claim spot.is_on(segment.reversed()) == spot.is_on(segment)
 }
+
+proof fn sameness_is_transitive(spot: Spot, first: Spot, second: Spot) {
+  require spot.is_same(first), spot.is_same(second)
+  claim first.is_same(second)
+
+  prove spot.scale * (first.x * second.scale - second.x * first.scale) == 0
+  prove spot.scale * (first.y * second.scale - second.y * first.scale) == 0
+}

@@ -1,0 +1,42 @@
+// Why `meet` doesn't depend on the order of its segments, or of their ends.
+
+part of crossings
+
+// If ends of both segments are at the meeting point, it doesn't matter which is reported.
+proof fn touching_ends_are_equal(a: Segment, b: Segment, a_end: Point, b_end: Point) {
+  require cross_product(a, b) != 0,
+    a_end == a.from or a_end == a.to,
+    b_end == b.from or b_end == b.to
+  claim if a_end.spot().leftness(b) == 0 and b_end.spot().leftness(a) == 0 { a_end == b_end }
+
+  ends_are_in_line(a)
+  ends_are_in_line(b)
+  if a_end.spot().leftness(b) == 0 and b_end.spot().leftness(a) == 0 {
+    lines_meet_once(a, b, a_end.spot(), b_end.spot())
+  }
+}
+
+proof fn swapping_is_ignored(a: Segment, b: Segment) {
+  claim meet(b, a) == meet(a, b)
+
+  cross_product_from_ends(a, b)
+  if straddles(a, b) and straddles(b, a) {
+    touching_ends_are_equal(a, b, a.from, b.from)
+    touching_ends_are_equal(a, b, a.from, b.to)
+    touching_ends_are_equal(a, b, a.to, b.from)
+    touching_ends_are_equal(a, b, a.to, b.to)
+    lines_meet_on_segment(a, b)
+    lines_meet_on_segment(b, a)
+    lines_meet_once(a, b, lines_meet(b, a), lines_meet(a, b))
+  }
+}
+
+proof fn reversing_is_ignored(a: Segment, b: Segment) {
+  claim meet(a.reversed(), b) == meet(a, b)
+
+  cross_product_from_ends(a, b)
+  cross_product_from_ends(a.reversed(), b)
+  reversing_swaps_sides(b.from.spot(), a)
+  reversing_swaps_sides(b.to.spot(), a)
+  if straddles(a, b) { prove lines_meet(a.reversed(), b) == lines_meet(a, b) }
+}
