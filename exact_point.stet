@@ -7,7 +7,8 @@ part of crossings
 // The fractions aren't reduced, since a greatest common divisor would cost
 // far more than finding the point did, so one point has many forms. `==` compares values.
 pub type ExactPoint { scaled_x: Wide<194>, scaled_y: Wide<194>, scale: Wide<129> }
-  claim @scale.value() > 0
+  claim is_coordinate(@scaled_x.value(), @scale.value())
+  claim is_coordinate(@scaled_y.value(), @scale.value())
 
 ExactPoint is Equal {
   fn equals(self, other: ExactPoint) -> Bool { @compare(other) == 0 }
@@ -41,20 +42,21 @@ pub fn Point.exact(self) -> ExactPoint {
 internal fn crossing_of(a: Segment, b: Segment) -> ExactPoint {
   claim cross_product(a, b) != 0 and result.spot() == lines_meet(a, b)
 
-  scale = a.cross(b)
-  share = Segment { from: a.from, to: b.from }.cross(b)
+  var scale = a.cross(b), share = Segment { from: a.from, to: b.from }.cross(b)
   prove share.value() == a.from.spot().leftness(b)
   prove scale.value() == a.from.spot().leftness(b) - a.to.spot().leftness(b)
-  if scale.is_positive() { return a.point_along(share, scale) }
-  if scale.is_negative() { return a.point_along(share.negated(), scale.negated()) }
-  panic("parallel segments don't cross")
+  if scale.is_negative() { (share, scale) = (share.negated(), scale.negated()) }
+  if not (share.is_positive() and share.compare(scale) < 0) { panic("the segments don't cross") }
+  a.point_along(share, scale)
 }
 
 // Returns the point that's `share / scale` of the way along this segment.
 fn Segment.point_along(self, share: Wide<129>, scale: Wide<129>) -> ExactPoint {
-  proved require scale.value() > 0
+  proved require 0 < share.value() < scale.value()
   claim result.spot() == part_way(self, share.value(), scale.value())
 
+  proof part_way_stays_in_range(@from.x, @to.x, share.value(), scale.value())
+  proof part_way_stays_in_range(@from.y, @to.y, share.value(), scale.value())
   ExactPoint {
     scaled_x: wide.of(@from.x).times(scale).plus(@dx().times(share)),
     scaled_y: wide.of(@from.y).times(scale).plus(@dy().times(share)),

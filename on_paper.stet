@@ -38,6 +38,11 @@ pub spec fn Spot.is_on(self, segment: Segment) -> Bool {
     and is_between(@y, segment.from.y * @scale, segment.to.y * @scale)
 }
 
+// Whether `scaled / scale` is within the range of an Int.
+spec fn is_coordinate(scaled: Int, scale: Int) -> Bool {
+  scale > 0 and Int.min_value() * scale <= scaled <= Int.max_value() * scale
+}
+
 spec fn is_between(n: Int, a: Int, b: Int) -> Bool { a <= n <= b or b <= n <= a }
 
 pub spec fn Side.sign(self) -> Int {

@@ -8,6 +8,12 @@ const largest_exact_float = 1 << 53
 // Rounds each coordinate to a whole number. The result is within the ends of any segment that this
 // point is on, in both x and y, but it may not be on that segment.
 pub fn ExactPoint.round(self, rounding: Round = :half_even) -> Point {
+  claim big.is_rounded_quotient(result.x, @spot().x, @spot().scale, rounding)
+  claim big.is_rounded_quotient(result.y, @spot().y, @spot().scale, rounding)
+
+  // Big integers divide by recursion, though only when they are far longer than these.
+  claim never panics except ["deep recursion"]
+
   Point { x: rounded(@scaled_x, @scale, rounding), y: rounded(@scaled_y, @scale, rounding) }
 }
 
@@ -17,11 +23,15 @@ pub fn ExactPoint.to_floats(self) -> (F64, F64) {
 }
 
 fn rounded(scaled: Wide<194>, scale: Wide<129>, rounding: Round) -> Int {
+  proved require is_coordinate(scaled.value(), scale.value())
+  claim big.is_rounded_quotient(result, scaled.value(), scale.value(), rounding)
+
   if scaled.to_i128() is some(top) and scale.to_i128() is some(bottom) {
     return Int(top.div_round(bottom, rounding) else panic("a scale is positive"))
   }
 
   quotient = scaled.to_big().div_rounded(scale.to_big(), rounding) else panic("a scale is positive")
+  proof rounding_stays_in_range(quotient.value(), scaled.value(), scale.value())
   quotient.to_int() else panic("a point is between the ends of a segment")
 }
 

@@ -41,3 +41,15 @@ proof fn sameness_is_transitive(spot: Spot, first: Spot, second: Spot) {
   prove spot.scale * (first.x * second.scale - second.x * first.scale) == 0
   prove spot.scale * (first.y * second.scale - second.y * first.scale) == 0
 }
+
+proof fn part_way_stays_in_range(from: Int, to: Int, share: Int, scale: Int) {
+  require is_coordinate(from, 1), is_coordinate(to, 1), 0 < share < scale
+  claim is_coordinate(from * scale + (to - from) * share, scale)
+
+  cases from <= to
+}
+
+proof fn rounding_stays_in_range(quotient: Int, scaled: Int, scale: Int) {
+  require is_coordinate(scaled, scale), -scale < quotient * scale - scaled < scale
+  claim Int.min_value() <= quotient <= Int.max_value()
+}
