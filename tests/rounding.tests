@@ -34,6 +34,10 @@ test "a float is rounded once, and not once for each half of its fraction" {
   // x is 3 + 3 / 2^53, which is nearest to the float after 3. Rounding 2^53 + 1 first would give 3.
   point = crossing(Segment(0, 0, 4, 0), Segment(0, -(1 << 53) - 1, 6, (1 << 53) - 1))
   expect point.to_floats() == (F64(3.0).nextafter(4.0), 0.0)
+
+  // x is 1 / (2^53 + 1), whose denominator is the first integer that isn't a float.
+  tiny = crossing(Segment(0, 0, 1, 0), Segment(0, -1, 1, 1 << 53))
+  expect tiny.to_floats().0 == (1.0 / F64(1 << 53)).nextafter(0.0)
 }
 
 test "rounding agrees with dividing big integers" (seed: Int, rounding: Round) {
