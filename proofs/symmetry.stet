@@ -38,5 +38,15 @@ proof fn reversing_is_ignored(a: Segment, b: Segment) {
   cross_product_from_ends(a.reversed(), b)
   reversing_swaps_sides(b.from.spot(), a)
   reversing_swaps_sides(b.to.spot(), a)
-  if straddles(a, b) { prove lines_meet(a.reversed(), b) == lines_meet(a, b) }
+
+  // Settling the sides first leaves no algebra in the many paths through the two calls.
+  prove b.from.side_of(a.reversed()).sign() == -b.from.side_of(a).sign()
+  prove b.to.side_of(a.reversed()).sign() == -b.to.side_of(a).sign()
+  prove a.reversed().ascending() == a.ascending()
+  if straddles(a, b) { reversing_keeps_crossing(a, b) }
+}
+
+proof fn reversing_keeps_crossing(a: Segment, b: Segment) {
+  require cross_product(a, b) != 0, cross_product(a.reversed(), b) != 0
+  claim lines_meet(a.reversed(), b) == lines_meet(a, b)
 }
