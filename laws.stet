@@ -6,17 +6,17 @@ part of crossings
 pub proof fn meeting_is_what_both_have(a: Segment, b: Segment, spot: Spot) {
   claim (spot.is_on(a) and spot.is_on(b)) == meet(a, b).has(spot)
 
+  // Either each segment reaches the other's line, or they're on one line, or one is off to a side.
   cross_product_from_ends(a, b)
   ends_are_in_line(a)
   ends_are_in_line(b)
   if straddles(a, b) and straddles(b, a) {
     lines_meet_on_segment(a, b)
+
+    // A touch and a crossing are both the point that's on both lines.
     if meet(a, b) is :touch(point) { straddling_segments_meet(a, b, point.spot(), spot) }
     if meet(a, b) is :cross(point) { straddling_segments_meet(a, b, point.spot(), spot) }
   } else if is_along(a, b) and is_along(b, a) {
-    reversing_swaps_sides(spot, a)
-    reversing_swaps_sides(spot, b)
-    prove is_along(a.ascending(), b.ascending()) and is_along(b.ascending(), a.ascending())
     segments_in_line_meet(a.ascending(), b.ascending(), spot)
   } else {
     if spot.is_on(a) and not straddles(a, b) { same_side_as_ends(spot, a, b) }
@@ -28,6 +28,8 @@ pub proof fn meeting_is_what_both_have(a: Segment, b: Segment, spot: Spot) {
 pub proof fn order_is_ignored(a: Segment, b: Segment) {
   claim meet(b, a) == meet(a, b) by { swapping_is_ignored(a, b) }
   claim meet(a.reversed(), b) == meet(a, b) by { reversing_is_ignored(a, b) }
+
+  // To reverse the second, swap them, reverse the first and swap them back.
   claim meet(a, b.reversed()) == meet(a, b) by {
     swapping_is_ignored(a, b)
     reversing_is_ignored(b, a)
@@ -40,6 +42,7 @@ pub proof fn three_segments_share_one_point(a: Segment, b: Segment, c: Segment, 
   require spot.is_on(a), spot.is_on(b), spot.is_on(c)
   claim if meet(a, b) is :cross(first) and meet(b, c) is :cross(second) { first == second }
 
+  // Each crossing is the only point that its pair have in common, so both are this spot.
   meeting_is_what_both_have(a, b, spot)
   meeting_is_what_both_have(b, c, spot)
   if meet(a, b) is :cross(first) and meet(b, c) is :cross(second) {

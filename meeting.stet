@@ -21,7 +21,6 @@ pub fn meet(a: Segment, b: Segment) -> Meeting {
   claim never panics
   claim never allocates
 
-  proof cross_product_from_ends(a, b)
   (b_from, b_to) = (b.from.side_of(a), b.to.side_of(a))
   if b_from == b_to and b_from != :on { return :miss }
 

@@ -8,10 +8,6 @@ proof fn keeps_pace(dx: Int, dy: Int, u: Int, v: Int, scale: Int) {
   claim if u == 0 { v == 0 }
   claim if u == dx * scale { v == dy * scale }
   claim if 0 <= u <= dx * scale { is_between(v, 0, dy * scale) }
-
-  prove dx * (dy * scale - v) == dy * (dx * scale - u)
-
-  cases dy >= 0
 }
 
 // Along one line, being on a segment is being between its ends in the order of points.
@@ -22,11 +18,7 @@ proof fn on_segment_by_order(spot: Spot, segment: Segment) {
 
   (from, to) = (segment.from, segment.to)
   (u, v) = (spot.x - from.x * spot.scale, spot.y - from.y * spot.scale)
-  if from.x < to.x {
-    keeps_pace(to.x - from.x, to.y - from.y, u, v, spot.scale)
-  } else {
-    prove if from.y < to.y { u == 0 }
-  }
+  if from.x < to.x { keeps_pace(to.x - from.x, to.y - from.y, u, v, spot.scale) }
 }
 
 proof fn reversing_swaps_sides(spot: Spot, segment: Segment) {
@@ -37,16 +29,11 @@ proof fn reversing_swaps_sides(spot: Spot, segment: Segment) {
 proof fn sameness_is_transitive(spot: Spot, first: Spot, second: Spot) {
   require spot.is_same(first), spot.is_same(second)
   claim first.is_same(second)
-
-  prove spot.scale * (first.x * second.scale - second.x * first.scale) == 0
-  prove spot.scale * (first.y * second.scale - second.y * first.scale) == 0
 }
 
 proof fn part_way_stays_in_range(from: Int, to: Int, share: Int, scale: Int) {
   require is_coordinate(from, 1), is_coordinate(to, 1), 0 < share < scale
   claim is_coordinate(from * scale + (to - from) * share, scale)
-
-  cases from <= to
 }
 
 proof fn rounding_stays_in_range(quotient: Int, scaled: Int, scale: Int) {

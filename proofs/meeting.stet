@@ -58,8 +58,6 @@ proof fn blend_keeps_sign(
     is_between(behind, 0, length * scale)
   require blend * length == ahead * start + behind * end, start.sign() == end.sign()
   claim blend.sign() == start.sign()
-
-  cases length > 0, start > 0, start < 0
 }
 
 // Two lines that aren't parallel have only one point in common.
@@ -77,6 +75,8 @@ proof fn lines_meet_once(a: Segment, b: Segment, first: Spot, second: Spot) {
   )
   off_a = first.leftness(a) * second.scale - second.leftness(a) * first.scale
   off_b = first.leftness(b) * second.scale - second.leftness(b) * first.scale
+
+  // This is Cramer's rule. Both offsets are 0, so u and v are too.
   prove u * cross_product(a, b) == (b.to.x - b.from.x) * off_a - (a.to.x - a.from.x) * off_b
   prove v * cross_product(a, b) == (b.to.y - b.from.y) * off_a - (a.to.y - a.from.y) * off_b
 }
@@ -92,6 +92,8 @@ proof fn form_is_ignored(first: Spot, second: Spot, segment: Segment) {
     == (to.x - from.x) * (first.y * n - second.y * m)
       - (to.y - from.y) * (first.x * n - second.x * m)
   scaling_keeps_sign(first.leftness(segment), n, second.leftness(segment), m)
+
+  // Both forms are on the same side of each edge of the segment's bounding box.
   scaling_keeps_sign(first.x - from.x * m, n, second.x - from.x * n, m)
   scaling_keeps_sign(first.x - to.x * m, n, second.x - to.x * n, m)
   scaling_keeps_sign(first.y - from.y * m, n, second.y - from.y * n, m)
@@ -121,10 +123,6 @@ proof fn ends_are_in_line(segment: Segment) {
 proof fn part_way_is_on(segment: Segment, share: Int, scale: Int) {
   require 0 <= share <= scale, scale > 0
   claim part_way(segment, share, scale).is_on(segment)
-
-  prove part_way(segment, share, scale).leftness(segment) == 0
-
-  cases segment.from.x <= segment.to.x, segment.from.y <= segment.to.y
 }
 
 proof fn lines_meet_on_segment(a: Segment, b: Segment) {
@@ -132,12 +130,12 @@ proof fn lines_meet_on_segment(a: Segment, b: Segment) {
   claim lines_meet(a, b).is_on(a) and lines_meet(a, b).leftness(b) == 0
 
   (start, end) = (a.from.spot().leftness(b), a.to.spot().leftness(b))
+
+  // Leftness passes through 0 between the ends, whether it falls or rises.
   if start > end {
     part_way_is_on(a, start, start - end)
-    prove part_way(a, start, start - end).leftness(b) == 0
   } else {
     part_way_is_on(a, -start, end - start)
-    prove part_way(a, -start, end - start).leftness(b) == 0
   }
 }
 
@@ -146,9 +144,7 @@ proof fn straddling_segments_meet(a: Segment, b: Segment, point: Spot, spot: Spo
   require straddles(a, b), straddles(b, a), point.leftness(a) == 0, point.leftness(b) == 0
   claim (spot.is_on(a) and spot.is_on(b)) == spot.is_same(point)
 
-  cross_product_from_ends(a, b)
   lines_meet_on_segment(a, b)
-  lines_meet_on_segment(b, a)
   if spot.is_same(point) {
     form_is_ignored(spot, point, a)
     form_is_ignored(spot, point, b)

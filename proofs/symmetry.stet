@@ -9,8 +9,6 @@ proof fn touching_ends_are_equal(a: Segment, b: Segment, a_end: Point, b_end: Po
     b_end == b.from or b_end == b.to
   claim if a_end.spot().leftness(b) == 0 and b_end.spot().leftness(a) == 0 { a_end == b_end }
 
-  ends_are_in_line(a)
-  ends_are_in_line(b)
   if a_end.spot().leftness(b) == 0 and b_end.spot().leftness(a) == 0 {
     lines_meet_once(a, b, a_end.spot(), b_end.spot())
   }
@@ -25,6 +23,8 @@ proof fn swapping_is_ignored(a: Segment, b: Segment) {
     touching_ends_are_equal(a, b, a.from, b.to)
     touching_ends_are_equal(a, b, a.to, b.from)
     touching_ends_are_equal(a, b, a.to, b.to)
+
+    // A crossing is on both lines, whichever segment it's measured along.
     lines_meet_on_segment(a, b)
     lines_meet_on_segment(b, a)
     lines_meet_once(a, b, lines_meet(b, a), lines_meet(a, b))
@@ -36,8 +36,6 @@ proof fn reversing_is_ignored(a: Segment, b: Segment) {
 
   cross_product_from_ends(a, b)
   cross_product_from_ends(a.reversed(), b)
-  reversing_swaps_sides(b.from.spot(), a)
-  reversing_swaps_sides(b.to.spot(), a)
 
   // Settling the sides first leaves no algebra in the many paths through the two calls.
   prove b.from.side_of(a.reversed()).sign() == -b.from.side_of(a).sign()
