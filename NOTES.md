@@ -15,3 +15,13 @@
 5. Three or more lines through one point yield exactly one shared point, and two different points are never merged.
 6. Each segment is cut wherever it meets another and nowhere else, and its cuts come in order from its first end to its second.
 7. Nothing is rounded until the caller asks, and then only once.
+
+## Other rules that a user would notice
+
+- An overlap runs from its lesser end to its greater, by x and then y, whichever way the segments run.
+- A segment with no length has no direction. Every point is `:on` its line, and all points tie along it. Its path has one point, and it has no pieces.
+- `compare_along` accepts points that are off the segment, and orders them by where they're directly to one side of its line.
+- Segments that overlap or repeat aren't merged. Each gets its own pieces, between the same points.
+- `cuts.points` is the same list, however the segments are ordered or reversed.
+- `segments_at` lists segments in order of index.
+- A rounded point may be off its segment, and two points may round to one. Nothing is cut again after rounding.

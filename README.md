@@ -1,3 +1,75 @@
 # crossings
 
-A Stet package that decides exactly how line segments with 64-bit coordinates meet.
+A Stet package that says whether line segments cross, touch, overlap or miss, and cuts a drawing wherever they meet. A coordinate can be any Int. Crossing points are kept as exact fractions, so nothing is rounded until you ask.
+
+Add it to a program with `stet add DIR geometry/crossings`, where DIR is this folder.
+
+```stet
+import geometry/crossings { Segment }
+
+fn main() {
+  (a, b, c) = (Segment(0, 0, 10, 10), Segment(0, 10, 5, 0), Segment(0, 5, 10, 0))
+
+  if crossings.meet(a, b) is :cross(point) {
+    Console.print("{point}")                     // (10/3, 10/3)
+    Console.print("{point.side_of(c)}")          // on
+    Console.print("{point.round()}")             // (3, 3)
+    Console.print("{point.round().side_of(c)}")  // right, which is why rounding comes last
+  }
+
+  cuts = crossings.cut([a, b, c])
+  for piece in cuts.pieces(0) {
+    // (0, 0) to (10/3, 10/3), and then (10/3, 10/3) to (10, 10)
+    Console.print("{cuts.points[piece.from]} to {cuts.points[piece.to]}")
+  }
+
+  Console.print("{cuts.segments_at(cuts.path(0)[1])}")  // [0, 1, 2]
+}
+```
+
+demo/main.stet is a longer example. To run it, use `stet build demo/main.stet -o tmp/demo && tmp/demo`.
+
+## Calls
+
+| Call | What it returns |
+|-|-|
+| `meet(a, b)` | `:miss`, `:touch(Point)`, `:cross(ExactPoint)` or `:overlap(Segment)`. One common point is a touch if it's an end of either segment, and otherwise a crossing. |
+| `point.side_of(line)` | `:left`, `:on` or `:right` of the endless line through a segment, with y up. The point can be a Point or an ExactPoint. |
+| `point.exact()` | A Point as an ExactPoint. |
+| `exact.is_on(segment)` | Whether the point is on the segment, including its ends. |
+| `exact == other`, `exact.compare(other)` | Whether two points are the same, or -1, 0 or 1 by x and then y. |
+| `segment.compare_along(first, second)` | -1, 0 or 1, by which exact point comes first along the segment. |
+| `exact.x()`, `exact.y()` | A Fraction of big integers, in lowest terms. |
+| `exact.round(rounding)` | A Point. The default is `:half_even`. |
+| `exact.to_floats()` | The nearest floats to x and y. |
+| `cut(segments)` | The segments, cut at every crossing, touch and end of an overlap. |
+| `cuts.points` | Each end and crossing once, in order of x and then y. The calls below name a point by its index here, and a segment by its index in the input. |
+| `cuts.path(segment)` | The points on a segment, from its `from` to its `to`. |
+| `cuts.pieces(segment)` | The same, as a Piece for each neighboring pair. |
+| `cuts.segments_at(point)` | The segments that share a point. |
+
+An ExactPoint can't be the key of a Map, since its fractions aren't reduced. Use its index in `cuts.points`.
+
+## How it works
+
+Each formula is worked in fixed-size integers whose types give their widths: 64 bits and a sign for a difference, 129 for a cross product, 194 for a crossing's numerator, and up to 388 to compare two points (wide.stet). `cut` is a Bentley-Ottmann sweep (sweep/), and takes O(m log n) time for n segments whose paths have m points in all. It orders two points by float estimates only if they're too far apart for the estimates' errors to matter.
+
+On one core of a Xeon, `meet` takes 35 to 60 ns for random segments. Cutting 2,000 segments at a million crossings takes 0.2 to 0.5 s, and cutting a million segments takes 0.4 to 2 s. The result takes about 130 bytes for each crossing. test/large.stet prints the times for `cut`.
+
+## What's proved
+
+These hold for all coordinates. on_paper.stet defines their terms, and laws.stet has those that are about several calls.
+
+- What `meet` returns is exactly what the two segments have in common. A touch is at an end, a crossing isn't, and an overlap has some length.
+- Swapping two segments, or reversing either, doesn't change `meet`'s answer.
+- If three segments pass through one point, the crossings that `meet` finds between them are equal.
+- `side_of`, `is_on`, `==`, `compare` and `compare_along` give the answers that unlimited precision would.
+- `round` rounds each exact coordinate as asked, and the result fits an Int.
+- None of those calls can overflow. Nor can they panic, though the proof for `round` leaves out running out of stack. `meet` never allocates.
+
+## What's only tested
+
+- `cut` uses that proved arithmetic, but that it finds every point, lists each once and puts them in order is only tested, as are its float estimates. It's compared with a plain version in big fractions, on drawings full of shared points, overlaps and near misses. Drawings of up to a million segments are checked by their counts of points and pieces.
+- `x()`, `y()` and `to_floats()` are compared with big integers.
+
+`path`, `pieces` and `segments_at` check their index as they run, and panic if it's out of range.

@@ -4,8 +4,8 @@ part of crossings
 
 // The point (scaled_x / scale, scaled_y / scale). It's stored inline, and is never rounded.
 //
-// The fractions aren't reduced, since a greatest common divisor would cost
-// far more than finding the point did, so one point has many forms. `==` compares values.
+// The fractions aren't reduced, since a greatest common divisor would cost far more than finding
+// the point did, so one point has many forms. `==` compares values.
 pub type ExactPoint { scaled_x: Wide<194>, scaled_y: Wide<194>, scale: Wide<129> }
   claim is_coordinate(@scaled_x.value(), @scale.value())
   claim is_coordinate(@scaled_y.value(), @scale.value())
