@@ -11,7 +11,12 @@ pub type ExactPoint { scaled_x: Wide<194>, scaled_y: Wide<194>, scale: Wide<129>
   claim is_coordinate(@scaled_y.value(), @scale.value())
 
 ExactPoint is Equal {
-  fn equals(self, other: ExactPoint) -> Bool { @compare(other) == 0 }
+  fn equals(self, other: ExactPoint) -> Bool {
+    claim result == @spot().is_same(other.spot())
+    claim never panics
+
+    @compare(other) == 0
+  }
 }
 
 ExactPoint is Shown {
