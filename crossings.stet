@@ -13,6 +13,7 @@ part proofs/meeting
 part proofs/symmetry
 
 import big
+import ./estimates
 import ./sweep/rows { Rows }
 import ./sweep/sweep
 import ./wide { Wide }

@@ -127,8 +127,14 @@ pub fn ExactPoint.is_on(self, segment: Segment) -> Bool {
   @side_of(segment) == :on and @compare(ends.from.exact()) >= 0 and @compare(ends.to.exact()) <= 0
 }
 
-// Returns x with a relative error below 2^-49: 2^-52 for each of 7 limbs, and 2^-53 for dividing.
-internal fn ExactPoint.estimate_x(self) -> F64 { @scaled_x.estimate() / @scale.estimate() }
+// Returns a float that's close to x, and is quicker to find than the nearest.
+internal fn ExactPoint.estimate_x(self) -> F64 {
+  claim estimates.is_of_fraction(result, @spot().x, @spot().scale)
+
+  (top, bottom) = (@scaled_x.estimate(), @scale.estimate())
+  proof estimates.of_quotient(top, @scaled_x.value(), bottom, @scale.value())
+  top / bottom
+}
 
 // Compares a / a_scale with b / b_scale. Both scales are positive.
 fn compare_ratios<bits>(

@@ -6,6 +6,7 @@
 part proofs/wide
 
 import big
+import ./estimates
 
 // A limb leaves spare bits in its Int, so a column of products adds up in an i128, and there are no
 // carry flags to follow or signs to correct.
@@ -121,13 +122,26 @@ pub inline fn Wide.is_positive(self) -> Bool {
   not @is_negative() and @limbs != [0; bits / limb_bits + 1]
 }
 
-// Returns a float that's close to the number. Each limb adds a relative error of at most 2^-52.
+// Returns a float that's close to the number.
 pub inline fn Wide.estimate(self) -> F64 {
+  require bits <= 194
+  claim estimates.is_of_integer(result, @value())
+
   // A negative number's limbs would cancel, which would magnify their errors.
   magnitude = if @is_negative() { @negated() } else { self }
   var sum = 0.0
   for limb in reverse magnitude.limbs { sum = sum * F64(1 << limb_bits) + F64(limb) }
-  if @is_negative() { -sum } else { sum }
+  estimate = if @is_negative() { -sum } else { sum }
+  spec limbs = magnitude.limbs
+  proof estimates.of_limbs(
+    estimate,
+    @value(),
+    digit(limbs, 3),
+    digit(limbs, 2),
+    digit(limbs, 1),
+    digit(limbs, 0),
+  )
+  estimate
 }
 
 // Returns none if the number doesn't fit.

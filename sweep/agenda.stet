@@ -4,11 +4,8 @@
 // the sweep line does, and never holds one that's out of date.
 
 import ../crossings { ExactPoint, Point }
+import ../estimates { are_clearly_apart }
 import ./lineup { Slot }
-
-// Two estimates of x decide an order only if they differ by this share of their sizes. It's 8 times
-// the error that `estimate_x` can have, which leaves room for the rounding of the test itself.
-const margin = 1.0 / F64(1 << 46)
 
 // The heap's entries are small, so that it stays in the cache. The points are kept beside it.
 type Entry { estimated_x: F64, slot: Slot }
@@ -85,5 +82,3 @@ inline fn Agenda.is_before(self, a: Entry, b: Entry) -> Bool {
   if are_clearly_apart(a.estimated_x, b.estimated_x) { return a.estimated_x < b.estimated_x }
   @points[a.slot].compare(@points[b.slot]) < 0
 }
-
-fn are_clearly_apart(a: F64, b: F64) -> Bool { (a - b).abs() > (a.abs() + b.abs()) * margin }

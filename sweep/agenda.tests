@@ -34,6 +34,6 @@ test "two estimates of one x never decide an order" (seed: Int, style: Style) {
   found = drawings.any_crossing(edit rng, style)
   x = found.point.estimate_x()
   nearest = found.point.to_floats().0
-  expect (x - nearest).abs() <= nearest.abs() * margin / 8.0
+  expect (x - nearest).abs() <= nearest.abs() / F64(1 << 49)
   expect not are_clearly_apart(x, nearest)
 }
