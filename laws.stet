@@ -49,3 +49,10 @@ pub proof fn three_segments_share_one_point(a: Segment, b: Segment, c: Segment, 
     sameness_is_transitive(spot, first.spot(), second.spot())
   }
 }
+
+// Unless it's told otherwise, `round` goes to the nearest whole number, and a tie to the even one.
+pub proof fn ties_round_to_even(point: ExactPoint) {
+  spec spot = point.spot()
+  claim big.is_rounded_quotient(point.round().x, spot.x, spot.scale, :half_even)
+  claim big.is_rounded_quotient(point.round().y, spot.y, spot.scale, :half_even)
+}

@@ -18,6 +18,18 @@ test rounded_tie {
   :half_even => "(2, -2)"
 }
 
+// Rounds the point (x + 0.5, y + 0.5), without saying how.
+fn rounded_by_default(x: Int, y: Int) -> Text {
+  "{crossing(Segment(x, y, x + 1, y + 1), Segment(x, y + 1, x + 1, y)).round()}"
+}
+
+test rounded_by_default {
+  2, 3   => "(2, 4)"
+  3, 2   => "(4, 2)"
+  -3, -4 => "(-2, -4)"
+  -4, -3 => "(-4, -2)"
+}
+
 test "a crossing in the very corner rounds to a point that fits" {
   (low, high) = (Int.min_value(), Int.max_value())
   point = crossing(Segment(high, low, low, high), Segment(high - 1, low, high, high))
