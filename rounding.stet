@@ -2,8 +2,8 @@
 
 part of crossings
 
-// Every integer up to this size is exactly a float.
-const largest_exact_float = 1 << 53
+// Every integer that's smaller than this is exactly a float.
+const exact_float_limit = 1 << 53
 
 // Rounds each coordinate to a whole number. The result is within the ends of any segment that this
 // point is on, in both x and y, but it may not be on that segment.
@@ -44,6 +44,8 @@ fn nearest_float(scaled: Wide<194>, scale: Wide<129>) -> F64 {
 }
 
 inline fn exact_float<bits>(number: Wide<bits>) -> F64? {
+  claim if result is some(float) { float.to_int() is some(whole) and whole == number.value() }
+
   small = try number.to_i128()
-  if -largest_exact_float <= small <= largest_exact_float { F64(Int(small)) } else { none }
+  if -exact_float_limit < small < exact_float_limit { F64(Int(small)) } else { none }
 }
