@@ -69,8 +69,17 @@ fn Segment.point_along(self, share: Wide<129>, scale: Wide<129>) -> ExactPoint {
   }
 }
 
-pub fn ExactPoint.x(self) -> Fraction { in_lowest_terms(@scaled_x, @scale) }
-pub fn ExactPoint.y(self) -> Fraction { in_lowest_terms(@scaled_y, @scale) }
+pub fn ExactPoint.x(self) -> Fraction {
+  claim result.is_ratio(@spot().x, @spot().scale)
+
+  in_lowest_terms(@scaled_x, @scale)
+}
+
+pub fn ExactPoint.y(self) -> Fraction {
+  claim result.is_ratio(@spot().y, @spot().scale)
+
+  in_lowest_terms(@scaled_y, @scale)
+}
 
 // Returns -1, 0 or 1, as this point comes before the other, is the same or comes after it. Points
 // are ordered by x, and then by y.
@@ -150,12 +159,19 @@ fn compare_ratios<bits>(
 }
 
 fn in_lowest_terms(scaled: Wide<194>, scale: Wide<129>) -> Fraction {
+  proved require scale.value() > 0
+  claim result.is_ratio(scaled.value(), scale.value())
+
   (top, bottom) = (scaled.to_big(), scale.to_big())
   common = top.magnitude.gcd(bottom.magnitude).to_integer()
   Fraction { numerator: divided(top, common), denominator: divided(bottom, common) }
 }
 
+// Nothing is proved of the library's `gcd`, so this checks that it gave a factor.
 fn divided(number: big.Integer, factor: big.Integer) -> big.Integer {
+  claim factor.value() != 0 and result.value() * factor.value() == number.value()
+
   division = number.div_rem_truncated(factor) else panic("a scale has no factor of 0")
+  if not division.remainder.is_zero() { panic("a common divisor leaves no remainder") }
   division.quotient
 }

@@ -38,6 +38,11 @@ pub spec fn Spot.is_on(self, segment: Segment) -> Bool {
     and is_between(@y, segment.from.y * @scale, segment.to.y * @scale)
 }
 
+// Whether this fraction has the value `top / bottom`, and a positive denominator.
+pub spec fn Fraction.is_ratio(self, top: Int, bottom: Int) -> Bool {
+  @denominator.value() > 0 and @numerator.value() * bottom == top * @denominator.value()
+}
+
 // Whether `scaled / scale` is within the range of an Int.
 spec fn is_coordinate(scaled: Int, scale: Int) -> Bool {
   scale > 0 and Int.min_value() * scale <= scaled <= Int.max_value() * scale
