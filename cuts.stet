@@ -21,7 +21,7 @@ pub fn cut(segments: [Segment]) -> Cuts {
   sweep.Visits { points, segments_at } = sweep.visit_all(segments)
   var paths = segments_at.transposed(segments.size)
   for index, segment in segments {
-    if segment.to < segment.from { paths.row(index).reverse() }
+    if segment.to < segment.from { paths.reverse_row(index) }
   }
 
   Cuts { points, segments_by_point: segments_at, points_by_segment: paths }

@@ -1,34 +1,148 @@
 // Many short lists of numbers, kept end to end in one allocation.
 
+part proofs/rows
+
 // Row i is `items[bounds[i]..bounds[i + 1]]`. Any items after the last bound are the open row.
 pub type Rows { items: List<Size>, bounds: List<Size> }
+  claim @bounds.size > 0 and @bounds[0] == 0
+  claim every j in 0..@bounds.size {
+    @bounds[j] <= @items.size and every i in 0..j { @bounds[i] <= @bounds[j] }
+  }
 
-pub fn Rows.new() -> Rows { Rows { items: [], bounds: [0] } }
+pub spec fn Rows.open_row(self) -> [Size] { @items[@bounds[@bounds.size - 1]..] }
+
+// Whether each number is greater than those before it.
+pub spec fn is_rising(numbers: [Size]) -> Bool {
+  every j in 0..numbers.size {
+    every i in 0..j { numbers[i] < numbers[j] }
+  }
+}
+
+pub fn Rows.new() -> Rows {
+  claim result.count() == 0 and result.open_row() == []
+
+  Rows { items: [], bounds: [0] }
+}
 
 pub fn Rows.count(self) -> Size { @bounds.size - 1 }
-pub fn Rows.row(self, index: Size) -> edit [Size] { @items[@bounds[index]..@bounds[index + 1]] }
+
+pub fn Rows.row(self, index: Size) -> [Size] {
+  require index < @count()
+
+  @items[@bounds[index]..@bounds[index + 1]]
+}
 
 // Adds an item to the open row.
-pub fn Rows.push(edit self, item: Size) { @items.push(item) }
+pub fn Rows.push(edit self, item: Size) {
+  claim @open_row() == (old self).open_row() + [item]
+  claim @count() == old @count()
+  claim every index in 0..@count() { @row(index) == (old self).row(index) }
+  claim never panics
+
+  @items.push(item)
+}
 
 // Sorts the open row and closes it, so that the next item begins another.
 pub fn Rows.close_row(edit self) {
+  proved require every item: Size { @open_row().count_of(item) <= 1 }
+  claim @count() == old @count() + 1 and @open_row() == []
+  claim every index in 0..old @count() { @row(index) == (old self).row(index) }
+  claim is_rising(@row(old @count()))
+  claim every item: Size {
+    @row(old @count()).has(item) == (old self).open_row().has(item)
+  }
+
+  claim never panics
+
+  start = @bounds[@count()]
+  spec unsorted = @open_row()
+  @items[start..].sort()
+  proof sorting_makes_it_rise(@items[start..], unsorted)
   @bounds.push(@items.size)
-  @row(@count() - 1).sort()
+}
+
+pub fn Rows.reverse_row(edit self, index: Size) {
+  require index < @count()
+  claim @count() == old @count() and @row(index) == (old self).row(index).reversed()
+  claim every other in 0..@count() { other == index or @row(other) == (old self).row(other) }
+  claim never panics
+
+  @items[@bounds[index]..@bounds[index + 1]].reverse()
 }
 
 // Returns a row for each item in `0..item_count`, which lists the rows that have it, in order.
 pub fn Rows.transposed(self, item_count: Size) -> Rows {
+  proved require item_count <= Size.max_items(), @open_row() == []
+  proved require every index in 0..@count() {
+    is_rising(@row(index)) and every item in @row(index) { item < item_count }
+  }
+
+  claim result.count() == item_count
+  claim every item in 0..item_count { result.row(item) == @rows_with(item, @count()) }
+  claim never panics
+
+  proof items_are_in_rows(self, item_count, @count())
+  proof columns_fit(self, item_count)
+
   // Each bound starts at the end of its row, and moves to the start as the row is filled backward.
   var bounds = List<Size>.filled(item_count + 1, 0), items = List<Size>.filled(@items.size, 0)
-  for item in @items { bounds[item] += 1 }
-  for item in 0..item_count { bounds[item + 1] += bounds[item] }
+  for done, item in @items {
+    invariant bounds.size == item_count + 1
+    invariant every other in 0..=item_count { bounds[other] == @items[..done].count_of(other) }
+
+    bounds[item] += 1
+  }
+
+  for item in 0..item_count {
+    invariant bounds.size == item_count + 1
+    invariant every other in 0..=item_count {
+      bounds[other] == if other <= item { @start_of(other + 1) } else { @items.count_of(other) }
+    }
+
+    bounds[item + 1] += bounds[item]
+  }
+
   for index in reverse 0..@count() {
-    for item in @row(index) {
+    invariant bounds.size == item_count + 1 and items.size == @items.size
+    invariant bounds[item_count] == @items.size
+    invariant every other in 0..item_count {
+      bounds[other] == @start_of(other) + @rows_with(other, index).size
+    }
+
+    invariant @is_filled(items, bounds)
+
+    row = @row(index)
+    proof row_is_counted(self, index)
+    for done, item in row {
+      invariant bounds.size == item_count + 1 and items.size == @items.size
+      invariant bounds[item_count] == @items.size
+      invariant every other in 0..item_count {
+        bounds[other]
+          == @start_of(other) + @rows_with(other, index).size + Int(row[done..].has(other))
+      }
+
+      invariant @is_filled(items, bounds)
+
+      prove row[done..].has(item) and not row[done + 1..].has(item)
+      proof filling_one(self, items, bounds, index, item)
       bounds[item] -= 1
       items[bounds[item]] = index
     }
   }
 
+  proof filled_rows(self, items, bounds)
   Rows { items, bounds }
+}
+
+// Returns the indexes of the rows that have an item, among the first `count`.
+pub spec fn Rows.rows_with(self, item: Size, count: Int) -> [Size] {
+  opaque
+
+  require 0 <= count <= @count()
+  claim is_rising(result) and every index in result { index < count }
+  claim every index in 0..count { result.has(index) == @row(index).has(item) }
+
+  if count == 0 { return [] }
+  earlier = @rows_with(item, count - 1)
+  if @row(count - 1).has(item) { earlier + [count - 1] } else { earlier }
 }
