@@ -111,7 +111,7 @@ fn Sweep.finish_visit(edit self, point: ExactPoint, below: Slot, above: Slot) {
     if top != below { @agenda.cancel(top) }
     next = @lineup.above(top)
     top = if next == above { @lineup.insert_above(top, strand) } else { next }
-    @lineup.item(top) = strand
+    @lineup.set_item(top, strand)
   }
 
   @leaving.clear()
