@@ -10,6 +10,7 @@ part on_paper
 part laws
 part proofs/geometry
 part proofs/meeting
+part proofs/neighbors
 part proofs/ranks
 part proofs/symmetry
 

@@ -45,7 +45,9 @@ pub fn Point.exact(self) -> ExactPoint {
 
 // Returns the point where two segments cross. The caller has to know that they do.
 internal fn crossing_of(a: Segment, b: Segment) -> ExactPoint {
+  proved require crosses_line(a, b)
   claim cross_product(a, b) != 0 and result.spot() == lines_meet(a, b)
+  claim never panics
 
   var scale = a.cross(b), share = Segment { from: a.from, to: b.from }.cross(b)
   prove share.value() == a.from.spot().leftness(b)

@@ -58,12 +58,18 @@ pub spec fn Side.sign(self) -> Int {
   }
 }
 
-spec fn cross_product(a: Segment, b: Segment) -> Int {
+internal spec fn cross_product(a: Segment, b: Segment) -> Int {
   (a.to.x - a.from.x) * (b.to.y - b.from.y) - (a.to.y - a.from.y) * (b.to.x - b.from.x)
 }
 
+// Whether a segment's ends are on opposite sides of a line.
+internal spec fn crosses_line(segment: Segment, line: Segment) -> Bool {
+  (start, end) = (segment.from.spot().leftness(line), segment.to.spot().leftness(line))
+  start < 0 < end or end < 0 < start
+}
+
 // The point where two endless lines meet.
-spec fn lines_meet(a: Segment, b: Segment) -> Spot {
+internal spec fn lines_meet(a: Segment, b: Segment) -> Spot {
   require cross_product(a, b) != 0
 
   (start, end) = (a.from.spot().leftness(b), a.to.spot().leftness(b))
