@@ -38,6 +38,18 @@ pub spec fn Spot.is_on(self, segment: Segment) -> Bool {
     and is_between(@y, segment.from.y * @scale, segment.to.y * @scale)
 }
 
+pub spec fn Spot.is_end_of(self, segment: Segment) -> Bool {
+  @is_same(segment.from.spot()) or @is_same(segment.to.spot())
+}
+
+// Whether this is an end of one of the segments, or is on two of them that aren't parallel.
+pub spec fn Spot.is_end_or_crossing(self, segments: [Segment]) -> Bool {
+  opaque
+  any a in segments {
+    @is_end_of(a) or any b in segments { @is_on(a) and @is_on(b) and cross_product(a, b) != 0 }
+  }
+}
+
 // Whether this fraction has the value `top / bottom`, and a positive denominator.
 pub spec fn Fraction.is_ratio(self, top: Int, bottom: Int) -> Bool {
   @denominator.value() > 0 and @numerator.value() * bottom == top * @denominator.value()

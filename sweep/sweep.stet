@@ -5,7 +5,9 @@
 // Two segments have to be neighbors on the line just before they cross, so only neighbors are
 // tested. Each visit handles all the segments through its point, so no point is found twice.
 
-import ../crossings { ExactPoint, Point, Segment }
+part proofs/line
+
+import ../crossings { ExactPoint, Point, Segment, Spot, is_below, next_crossing, turn }
 import ./agenda { Agenda }
 import ./lineup { Lineup, Slot, edge }
 import ./rows { Rows }
