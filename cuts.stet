@@ -10,6 +10,7 @@ pub type Cuts {
   segments_by_point: Rows,
   points_by_segment: Rows,
 }
+  claim @segments_by_point.count() == @points.size
 
 // The part of a segment between two neighboring points, which are indexes in `Cuts.points`.
 pub data Piece { from: Size, to: Size }
@@ -18,6 +19,8 @@ pub data Piece { from: Size, to: Size }
 //
 // The time is O(m log n), for n segments whose paths have m points in all.
 pub fn cut(segments: [Segment]) -> Cuts {
+  claim result.segment_count() == segments.size
+
   sweep.Visits { points, segments_at } = sweep.visit_all(segments)
   var paths = segments_at.transposed(segments.size)
   for index, segment in segments {

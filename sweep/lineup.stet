@@ -45,7 +45,21 @@ pub spec fn Lineup.item_at(self, index: Int) -> T {
   @nodes[@slot_at(index)].item
 }
 
+pub spec fn Lineup.items(self) -> [T] {
+  opaque
+
+  require @is_list()
+  claim result.size == @size()
+    and every index in 0..@size() { identical(result[index], @item_at(index)) }
+
+  range_list(0, @size()).map(index => @item_at(index))
+}
+
 pub spec fn Lineup.is_valid(self) -> Bool {
+  opaque
+
+  claim if result { @is_list() }
+
   @is_list() and @is_tree() and @is_balanced_except(edge)
 }
 

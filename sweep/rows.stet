@@ -11,6 +11,14 @@ pub type Rows { items: List<Size>, bounds: List<Size> }
 
 pub spec fn Rows.open_row(self) -> [Size] { @items[@bounds[@bounds.size - 1]..] }
 
+pub spec fn Rows.closed_rows(self) -> [[Size]] {
+  opaque
+
+  claim result.size == @count() and every index in 0..@count() { result[index] == @row(index) }
+
+  range_list(0, @count()).map(index => @row(index))
+}
+
 // Whether each number is greater than those before it.
 pub spec fn is_rising(numbers: [Size]) -> Bool {
   every j in 0..numbers.size {
@@ -35,8 +43,7 @@ pub fn Rows.row(self, index: Size) -> [Size] {
 // Adds an item to the open row.
 pub fn Rows.push(edit self, item: Size) {
   claim @open_row() == (old self).open_row() + [item]
-  claim @count() == old @count()
-  claim every index in 0..@count() { @row(index) == (old self).row(index) }
+  claim @closed_rows() == (old self).closed_rows()
   claim never panics
 
   @items.push(item)
@@ -46,7 +53,7 @@ pub fn Rows.push(edit self, item: Size) {
 pub fn Rows.close_row(edit self) {
   proved require every item: Size { @open_row().count_of(item) <= 1 }
   claim @count() == old @count() + 1 and @open_row() == []
-  claim every index in 0..old @count() { @row(index) == (old self).row(index) }
+  claim @closed_rows() == (old self).closed_rows() + [@row(old @count())]
   claim is_rising(@row(old @count()))
   claim every item: Size {
     @row(old @count()).has(item) == (old self).open_row().has(item)

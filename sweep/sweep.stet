@@ -5,12 +5,14 @@
 // Two segments have to be neighbors on the line just before they cross, so only neighbors are
 // tested. Each visit handles all the segments through its point, so no point is found twice.
 
+part proofs/ends
 part proofs/line
+part proofs/state
 
 import ../crossings { ExactPoint, Point, Segment, Spot, is_below, next_crossing, turn }
 import ./agenda { Agenda }
-import ./lineup { Lineup, Slot, edge }
-import ./rows { Rows }
+import ./lineup { Lineup, Slot, edge, list_around, list_at }
+import ./rows { Rows, is_rising }
 
 // The points in order, and for each of them, a row of the segments that it's on.
 pub data Visits { points: List<ExactPoint>, segments_at: Rows }
@@ -26,109 +28,377 @@ type Sweep {
   lineup: Lineup<Strand>,  // The strands on the line, from bottom to top.
   agenda: Agenda,          // Where the strand in each slot will cross the one above it.
   leaving: List<Strand>,   // The strands that go on from the point that's being visited.
+  segments: ProofOnly<List<Segment>>,
 }
+  claim @segments.size <= Size.max_items()
 
 pub fn visit_all(segments: [Segment]) -> Visits {
+  claim result.segments_at.open_row() == []
+  claim is_record(result.points, result.segments_at.closed_rows(), segments)
+  claim every spot: Spot {
+    if spot.has_rank() and spot.is_end_or_crossing(segments) { is_listed(result.points, spot) }
+  }
+
+  claim never panics
+  claim terminates
+
   var sweep = Sweep {
     visits: Visits { points: [], segments_at: Rows.new() },
     lineup: Lineup.new(Strand { segment: Segment(0, 0, 0, 0), index: 0 }),
     agenda: Agenda.new(),
     leaving: [],
+    segments: proof_only(segments),
   }
 
   // Each crossing comes before its segments' greater ends, so none is left after the last end.
   ends = sorted_ends(segments)
-  for together in ends.chunks_by(end => end.point) {
+  groups = ends.chunks_by(end => end.point)
+  spec var at = 0
+  proof starting(sweep, ends)
+  for done, together in groups {
+    invariant sweep.is_ready() and sweep.segments == segments
+    invariant is_split_at(ends, at, sweep.reached().rank())
+    invariant groups[done..] == grouped(ends[at..])
+
+    proof next_group(segments, ends, at, sweep.reached().rank(), groups[done..])
     point = together[0].point
-    while sweep.agenda.first_before(point) is some(slot) { sweep.visit_crossing(slot) }
+    while sweep.agenda.first_before(point) is some(slot) {
+      invariant sweep.is_ready() and sweep.segments == segments
+      invariant sweep.reached().rank() < point.rank()
+        and has_no_ends(segments, sweep.reached().rank(), point.rank())
+      decreases point.rank() - sweep.reached().rank()
+
+      sweep.visit_crossing(slot)
+    }
+
     sweep.visit_ends(point, together, segments)
+    spec at += together.size
   }
 
+  proof finishing(sweep, ends, at)
   take sweep.visits
 }
 
 fn sorted_ends(segments: [Segment]) -> List<End> {
+  claim are_ends(result, segments) and are_sorted(result)
+  claim never panics
+
   var ends = List<End>()
   for index, segment in segments {
+    invariant are_first_ends(ends, segments, index)
+
     ascending = segment.ascending()
+    proof one_more_pair(ends, segments, index)
     ends.push(End { point: ascending.from, starts: index })
     ends.push(End { point: ascending.to, starts: none })
   }
 
+  spec unsorted = ends
   ends.sort_by_int(end => end.point.y)
+  spec by_y = ends
   ends.sort_by_int(end => end.point.x)
+  proof permutation_transitive(ends, by_y, unsorted)
+  proof sorting_keeps_ends(ends, unsorted, segments)
+  proof two_sorts_order_ends(ends, by_y)
   ends
 }
 
 // Visits the point where a slot's strand crosses the one above it. No segment ends there.
 fn Sweep.visit_crossing(edit self, slot: Slot) {
+  spec was = old self
+
+  proved require @is_ready(), @can_cross_at(slot)
+  claim @is_ready() and was.agenda.get(slot) == @reached()
+  claim @reached().rank() > was.reached().rank()
+  claim never panics
+
+  spec (strands, at) = (@lineup.items(), @lineup.index_of(slot))
   point = @agenda.point(slot)
+  proof crossing_is_next(self, slot, point.spot())
+  proof list_at(@lineup, at)
+  proof list_at(@lineup, at + 1)
+  proof list_at(@lineup, at - 1)
+  proof list_at(@lineup, at + 2)
   var below = @lineup.below(slot), above = @lineup.above(@lineup.above(slot))
-  while below != edge and point.side_of(@segment(below)) == :on { below = @lineup.below(below) }
-  while above != edge and point.side_of(@segment(above)) == :on { above = @lineup.above(above) }
+  spec var low = at, high = at + 2
+  while below != edge and point.side_of(@segment(below)) == :on {
+    invariant 0 <= low <= at and below == @lineup.slot_at(low - 1) and below < @lineup.slot_count()
+    invariant every i in low..at + 2 { point.spot().side(strands[i].segment) == 0 }
+    decreases low
+
+    proof look_at(@lineup, low - 1, point.spot())
+    below = @lineup.below(below)
+    spec low -= 1
+    proof list_at(@lineup, low - 1)
+  }
+
+  while above != edge and point.side_of(@segment(above)) == :on {
+    invariant at + 2 <= high <= strands.size
+      and above == @lineup.slot_at(high)
+      and above < @lineup.slot_count()
+    invariant every i in low..high { point.spot().side(strands[i].segment) == 0 }
+    decreases strands.size - high
+
+    proof look_at(@lineup, high, point.spot())
+    above = @lineup.above(above)
+    spec high += 1
+    proof list_at(@lineup, high)
+  }
+
+  proof look_at(@lineup, low - 1, point.spot())
+  proof look_at(@lineup, high, point.spot())
+  proof bundle_is_whole(strands, @segments, @reached(), point.spot(), low, high)
 
   // They all pass through, so they leave in the opposite order.
   var passing = @lineup.below(above)
+  spec var left = high
   while passing != below {
+    invariant low <= left <= high and passing == @lineup.slot_at(left - 1)
+    invariant @leaving == strands[left..high].reversed()
+    invariant @visits.segments_at.open_row() == @leaving.map(strand => strand.index)
+    invariant @visits.segments_at.closed_rows() == was.visits.segments_at.closed_rows()
+    decreases left
+
+    proof list_at(@lineup, left - 1)
     strand = @lineup.item(passing)
     @visits.segments_at.push(strand.index)
     @leaving.push(strand)
     passing = @lineup.below(passing)
+    spec left -= 1
   }
 
+  proof list_at(@lineup, left - 1)
+  prove left == low
+  proof crossing_is_gathered(
+    strands,
+    @segments,
+    @reached(),
+    point.spot(),
+    low,
+    high,
+    @leaving,
+    @visits.segments_at.open_row(),
+  )
   @finish_visit(point, below, above)
 }
 
 // Visits a point where some segments end or start. Others may pass through it.
 fn Sweep.visit_ends(edit self, point: Point, ends: [End], segments: [Segment]) {
+  spec was = old self
+
+  proved require @is_ready(), @segments == segments, are_ends_at(ends, segments, point)
+  proved require @reached().rank() < point.rank(),
+    has_no_ends(segments, @reached().rank(), point.rank())
+  proved require @agenda.has_none_before(point.rank())
+  claim @is_ready() and @reached() == point.spot()
+  claim never panics
+
+  spec (strands, spot) = (@lineup.items(), point.spot())
+  proof point_is_next(self, spot)
   below = @lineup.highest_where(strand => point.side_of(strand.segment) == :left)
+  spec low = @lineup.index_of(below) + 1
+  proof list_around(@lineup, below)
+  proof look_at(@lineup, low - 1, spot)
+  proof look_at(@lineup, low, spot)
   var above = @lineup.above(below)
+  spec var high = low
   while above != edge and point.side_of(@segment(above)) == :on {
+    invariant low <= high <= strands.size
+      and above == @lineup.slot_at(high)
+      and above < @lineup.slot_count()
+    invariant every i in low..high { spot.side(strands[i].segment) == 0 }
+    invariant @is_gathering(spot)
+      and @visits.segments_at.closed_rows() == was.visits.segments_at.closed_rows()
+    invariant every index: Size { @arrivals(index) == copies(strands[low..high], index) }
+    decreases strands.size - high
+
+    proof look_at(@lineup, high, spot)
+    proof strand_arrives(strands, segments, @reached(), spot, low, high)
     @arrive(@lineup.item(above), point)
     above = @lineup.above(above)
+    spec high += 1
+    proof list_at(@lineup, high)
   }
 
-  for end in ends {
+  proof look_at(@lineup, high, spot)
+  proof bundle_is_whole(strands, segments, @reached(), spot, low, high)
+  for done, end in ends {
+    invariant @is_gathering(spot)
+      and @visits.segments_at.closed_rows() == was.visits.segments_at.closed_rows()
+    invariant every index: Size {
+      @arrivals(index) == copies(strands[low..high], index) + starts_in(ends[..done], index)
+    }
+
+    proof end_arrives(ends, segments, point, done)
     index = end.starts else continue
     @arrive(Strand { segment: segments[index].ascending(), index }, point)
   }
 
+  prove ends[..ends.size] == ends
+  proof ends_are_gathered(
+    strands,
+    segments,
+    @reached(),
+    point,
+    low,
+    high,
+    ends,
+    @visits.segments_at.open_row(),
+  )
+  spec unsorted = @leaving
+  proof turns_can_be_sorted(@leaving, segments, spot)
   @leaving.sort_with((a, b) => a.segment.turn_to(b.segment) == :left)
+  proof sorting_fans_out(@leaving, unsorted, @visits.segments_at.open_row(), segments, spot)
   @finish_visit(point.exact(), below, above)
 }
 
 fn Sweep.arrive(edit self, strand: Strand, point: Point) {
+  proved require @is_gathering(point.spot()), strand.reaches(@segments, point.spot())
+  claim @is_gathering(point.spot())
+  claim every index: Size {
+    @arrivals(index) == (old self).arrivals(index) + Int(index == strand.index)
+  }
+
+  claim @visits.segments_at.closed_rows() == (old self).visits.segments_at.closed_rows()
+
+  proof crossings.points_are_in_order(strand.segment.to, point)
+  proof one_more_copy(@leaving, strand)
   @visits.segments_at.push(strand.index)
   if strand.segment.to != point { @leaving.push(strand) }
 }
 
 // Records the point, and puts the leaving strands in place of those between `below` and `above`.
 fn Sweep.finish_visit(edit self, point: ExactPoint, below: Slot, above: Slot) {
+  spec was = old self
+  spec low = was.lineup.index_of(below) + 1
+  spec high = was.index_of_upper(above)
+
+  proved require @has_line(), @has_record(), @has_slots(below, above)
+  proved require can_move(@lineup.items(), @segments, @reached(), point.spot())
+  proved require is_bundle(@lineup.items(), low, high, point.spot())
+  proved require is_gathered(@leaving, @visits.segments_at.open_row(), @segments, point.spot())
+  proved require point.spot().is_end_or_crossing(@segments)
+  claim @is_ready() and @reached() == point.spot()
+  claim never panics
+
+  spec (strands, spot) = (@lineup.items(), point.spot())
+  proof gathered_strands_leave(@leaving, @visits.segments_at.open_row(), @segments, spot)
+  proof line_moves_on(strands, @segments, @reached(), spot, low, high, @leaving)
+
   @visits.points.push(point)
   @visits.segments_at.close_row()
+  proof record_grows(
+    strands,
+    @segments,
+    was.visits.points,
+    was.visits.segments_at.closed_rows(),
+    point,
+    @visits.segments_at.row(was.visits.points.size),
+  )
+  prove @has_record() and @reached() == spot
 
+  spec recorded = self
+  top = @replace_between(below, above)
+  spec spliced = self
+  proof look_at(@lineup, low - 1, spot)
+  proof look_at(@lineup, low + was.leaving.size - 1, spot)
+  if top != below { @schedule(top) }
+  @schedule(below)
+  proof agenda_is_up_to_date(recorded, spliced, self, spot, low, high)
+}
+
+// Moves the leaving strands to the line, and returns the highest one's slot, or else `below`. The
+// crossings of that slot and of `below` are left out of date.
+fn Sweep.replace_between(edit self, below: Slot, above: Slot) -> Slot {
+  spec was = old self
+  spec low = was.lineup.index_of(below) + 1
+  spec high = was.index_of_upper(above)
+
+  proved require @is_wired(), @has_slots(below, above), low <= high
+  claim @is_wired() and @leaving == []
+  claim @lineup.items() == was.lineup.items()[..low] + was.leaving + was.lineup.items()[high..]
+  claim @has_spliced(was, low, high, was.leaving.size, low + was.leaving.size)
+  claim below == @lineup.slot_at(low - 1) and result == @lineup.slot_at(low + was.leaving.size - 1)
+  claim never panics
+
+  proof list_around(@lineup, below)
+  proof list_around(@lineup, above)
   var top = below
-  for strand in @leaving {
+  spec var end = high
+  for done, strand in @leaving {
+    invariant @is_wired()
+      and end == max(high, low + done)
+      and @has_spliced(was, low, high, done, end)
+    invariant top == @lineup.slot_at(low + done - 1)
+
     // Two strands that leave one point never cross after it.
+    spec at = low + done
+    proof slots_are_apart(@lineup)
+    proof list_at(@lineup, at - 1)
     if top != below { @agenda.cancel(top) }
+    prove @is_wired()
+      and @has_spliced(was, low, high, done, end)
+      and (done == 0 or @crossing_at(at - 1) is none)
     next = @lineup.above(top)
+    prove (next == above) == (at == end)
     top = if next == above { @lineup.insert_above(top, strand) } else { next }
+    proof list_at(@lineup, at)
     @lineup.set_item(top, strand)
+    proof slots_are_apart(@lineup)
+    spec end = max(high, at + 1)
   }
 
+  spec count = @leaving.size
   @leaving.clear()
+  proof list_at(@lineup, low + count - 1)
   while @lineup.above(top) != above {
+    invariant @is_wired() and @has_spliced(was, low, high, count, end)
+    invariant top == @lineup.slot_at(low + count - 1) and top < @lineup.slot_count()
+    decreases end
+
+    proof slots_are_apart(@lineup)
+    proof list_at(@lineup, low + count - 1)
+    prove end > low + count
     spare = @lineup.above(top)
     @agenda.cancel(spare)
     @lineup.remove(spare)
+    spec end -= 1
+    proof list_at(@lineup, low + count - 1)
   }
 
-  if top != below { @schedule(top) }
-  @schedule(below)
+  proof slots_are_apart(@lineup)
+  proof list_at(@lineup, low + count - 1)
+  prove end == low + count
+  proof spliced_items(was, self, low, high)
+  top
 }
 
 // Updates the agenda for a slot that has a new strand, or a new one above it.
 fn Sweep.schedule(edit self, slot: Slot) {
+  spec at = (old self).lineup.index_of(slot)
+
+  proved require @is_wired(),
+    slot == edge or @lineup.has(slot),
+    is_line(@lineup.items(), @segments, @reached())
+  claim @is_wired()
+  claim every index in 0..@lineup.size() {
+    @crossing_at(index)
+      == if index == at {
+        crossing_above(@lineup.items(), at)
+      } else {
+        (old self).crossing_at(index)
+      }
+  }
+
+  claim never panics
+
+  proof list_around(@lineup, slot)
+  proof slots_are_apart(@lineup)
+  proof unfold crossing_above(@lineup.items(), at)
+  proof if 0 <= at < @lineup.size() - 1 {
+    crossing_is_sound(@lineup.items(), @segments, @reached(), at)
+  }
+
   above = @lineup.above(slot)
   if slot != edge and above != edge and will_cross(@segment(slot), @segment(above)) {
     @agenda.put(slot, crossings.crossing_of(@segment(slot), @segment(above)))
@@ -140,6 +410,8 @@ fn Sweep.schedule(edit self, slot: Slot) {
 // Two neighbors will cross if each ends beyond the other. If they only touch, that's at an end,
 // which is visited anyway.
 fn will_cross(lower: Segment, upper: Segment) -> Bool {
+  claim result == crossings.ends_beyond(lower, upper)
+
   lower.to.side_of(upper) == :left and upper.to.side_of(lower) == :right
 }
 

@@ -520,18 +520,22 @@ proof fn neither_end_nor_crossing(segments: [Segment], spot: Spot) {
   unfold spot.is_end_or_crossing(segments)
 }
 
-// Nor is there any after the last end.
-proof fn nothing_is_left(segments: [Segment], spot: Spot, later: Spot) {
-  require later.has_rank(), spot.rank() < later.rank()
-  require every index in 0..segments.size { course(segments, index).to.rank() <= spot.rank() }
-  claim not later.is_end_or_crossing(segments)
-
-  prove every i in 0..segments.size {
-    not later.is_end_of(segments[i]) and not is_on_segment(segments, i, later)
-  } by {
-    ends_by_rank(segments, i, later)
-    course_by_rank(segments, i, later)
+// Nor is there any before the first end, or after the last.
+proof fn nothing_is_beyond(segments: [Segment], spot: Spot) {
+  require spot.has_rank()
+  require every index in 0..segments.size {
+    spot.rank() < course(segments, index).from.rank()
+      or course(segments, index).to.rank() < spot.rank()
   }
 
-  neither_end_nor_crossing(segments, later)
+  claim not spot.is_end_or_crossing(segments)
+
+  prove every i in 0..segments.size {
+    not spot.is_end_of(segments[i]) and not is_on_segment(segments, i, spot)
+  } by {
+    ends_by_rank(segments, i, spot)
+    course_by_rank(segments, i, spot)
+  }
+
+  neither_end_nor_crossing(segments, spot)
 }

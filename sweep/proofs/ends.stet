@@ -1,0 +1,250 @@
+// Why the sweep comes to every segment's ends, in order.
+
+part of sweep
+
+spec fn starts_in(ends: [End], index: Size) -> Int {
+  opaque
+
+  claim result >= 0
+
+  ends.count(end => end.starts == index)
+}
+
+spec fn End.is_from(self, segments: [Segment]) -> Bool {
+  @point.spot().is_end_or_crossing(segments)
+    and if @starts is some(index) {
+      index < segments.size and course(segments, index).from == @point
+    } else {
+      true
+    }
+}
+
+spec fn has_point(ends: [End], point: Point) -> Bool {
+  opaque
+  any end in ends { end.point == point }
+}
+
+// Whether these are the ends of the first `count` segments, each of which starts once.
+spec fn are_first_ends(ends: [End], segments: [Segment], count: Int) -> Bool {
+  (every end in ends { end.is_from(segments) }) and every index: Size {
+    starts_in(ends, index) == Int(index < count)
+      and (index >= count
+        or (has_point(ends, course(segments, index).from)
+          and has_point(ends, course(segments, index).to)))
+  }
+}
+
+spec fn are_ends(ends: [End], segments: [Segment]) -> Bool {
+  opaque
+  are_first_ends(ends, segments, segments.size)
+}
+
+spec fn are_sorted(ends: [End]) -> Bool {
+  opaque
+  every j in 0..ends.size {
+    every i in 0..j { ends[i].point.rank() <= ends[j].point.rank() }
+  }
+}
+
+// Whether the ends before an index are just those that the sweep has reached.
+spec fn is_split_at(ends: [End], at: Int, rank: Int) -> Bool {
+  0 <= at <= ends.size and every i in 0..ends.size { (ends[i].point.rank() <= rank) == (i < at) }
+}
+
+// Whether these are ends at one point, and each segment that starts there does so once.
+spec fn are_ends_at(ends: [End], segments: [Segment], point: Point) -> Bool {
+  opaque
+  point.spot().is_end_or_crossing(segments)
+    and (every end in ends { end.is_from(segments) and end.point == point })
+    and every index: Size {
+      starts_in(ends, index) == Int(index < segments.size and course(segments, index).from == point)
+    }
+}
+
+spec fn grouped(ends: [End]) -> [[End]] {
+  opaque
+
+  claim (result.size == 0) == (ends.size == 0)
+
+  ends.chunks_by(end => end.point)
+}
+
+proof fn joined_starts(first: [End], second: [End], index: Size) {
+  claim starts_in(first + second, index) == starts_in(first, index) + starts_in(second, index)
+
+  unfold starts_in(first + second, index)
+  unfold starts_in(first, index)
+  unfold starts_in(second, index)
+}
+
+proof fn one_more_pair(ends: [End], segments: [Segment], index: Size) {
+  require index < segments.size, are_first_ends(ends, segments, index)
+
+  spec ascending = segments[index].ascending()
+  spec pair = [
+    End { point: ascending.from, starts: index },
+    End { point: ascending.to, starts: none },
+  ]
+  claim are_first_ends(ends + pair, segments, index + 1)
+
+  unfold course(segments, index)
+  prove ascending.from.spot().is_end_or_crossing(segments) by {
+    an_end_counts(segments, index, ascending.from.spot())
+  }
+
+  prove ascending.to.spot().is_end_or_crossing(segments) by {
+    an_end_counts(segments, index, ascending.to.spot())
+  }
+
+  prove every other: Size {
+    starts_in(ends + pair, other) == starts_in(ends, other) + Int(other == index)
+  } by {
+    joined_starts(ends, pair, other)
+    unfold starts_in(pair, other)
+  }
+
+  prove every point: Point {
+    if has_point(ends, point) or point == ascending.from or point == ascending.to {
+      has_point(ends + pair, point)
+    }
+  } by {
+    unfold has_point(ends, point)
+    unfold has_point(ends + pair, point)
+    prove (ends + pair)[ends.size].point == ascending.from
+      and (ends + pair)[ends.size + 1].point == ascending.to
+  }
+}
+
+proof fn an_end_counts(segments: [Segment], index: Size, spot: Spot) {
+  require index < segments.size, spot.is_end_of(segments[index])
+  claim spot.is_end_or_crossing(segments) by { unfold spot.is_end_or_crossing(segments) }
+}
+
+proof fn sorting_keeps_ends(ends: [End], unsorted: [End], segments: [Segment]) {
+  require is_permutation(ends, unsorted), are_first_ends(unsorted, segments, segments.size)
+  claim are_ends(ends, segments)
+
+  permutation_has_same_items(ends, unsorted)
+  prove every index: Size { starts_in(ends, index) == starts_in(unsorted, index) } by {
+    unfold starts_in(ends, index)
+    unfold starts_in(unsorted, index)
+  }
+
+  prove every point: Point {
+    if has_point(unsorted, point) { has_point(ends, point) }
+  } by {
+    unfold has_point(ends, point)
+    unfold has_point(unsorted, point)
+  }
+
+  unfold are_ends(ends, segments)
+}
+
+// The second sort keeps the order of the first, among points that have the same x.
+proof fn two_sorts_order_ends(ends: [End], by_y: [End]) {
+  require by_y.sorted((a, b) => a.point.y < b.point.y), ends.sorted((a, b) => a.point.x < b.point.x)
+  require keeps_ties(ends, by_y, (a, b) => a.point.x < b.point.x)
+  claim are_sorted(ends)
+
+  prove every j in 0..ends.size {
+    every i in 0..j { ends[i].point.rank() <= ends[j].point.rank() }
+  } by {
+    tied_items_kept_order(ends, by_y, i, j, (a, b) => a.point.x < b.point.x)
+    crossings.points_are_in_order(ends[j].point, ends[i].point)
+  }
+
+  unfold are_sorted(ends)
+}
+
+proof fn first_group(ends: [End]) {
+  require ends.size > 0
+
+  spec size = grouped(ends)[0].size
+  claim 0 < size <= ends.size
+    and grouped(ends)[0] == ends[..size]
+    and grouped(ends)[1..] == grouped(ends[size..])
+  claim every i in 0..size { ends[i].point == ends[0].point }
+  claim size == ends.size or ends[size].point != ends[0].point
+
+  unfold grouped(ends)
+  unfold ends.chunks_by(end => end.point)
+}
+
+proof fn next_group(segments: [Segment], ends: [End], at: Int, rank: Int, groups: [[End]]) {
+  require are_ends(ends, segments), are_sorted(ends), is_split_at(ends, at, rank)
+  require groups == grouped(ends[at..]), groups.size > 0
+
+  spec together = groups[0]
+  claim together.size > 0
+  claim rank < together[0].point.rank() and has_no_ends(segments, rank, together[0].point.rank())
+  claim is_split_at(ends, at + together.size, together[0].point.rank())
+  claim groups[1..] == grouped(ends[at + together.size..])
+  claim are_ends_at(together, segments, together[0].point)
+
+  first_group(ends[at..])
+  (point, end) = (ends[at].point, at + together.size)
+  prove together == ends[at..end] and ends[at..][together.size..] == ends[end..]
+  prove every i in at..end { ends[i].point == point } by { prove ends[i] == ends[at..][i - at] }
+  unfold are_sorted(ends)
+  if end < ends.size { crossings.points_are_in_order(point, ends[end].point) }
+  prove every i in end..ends.size { ends[i].point.rank() > point.rank() }
+  prove is_split_at(ends, end, point.rank())
+  group_has_its_starts(segments, ends, at, end, point)
+  prove every other: Point {
+    if has_point(ends, other) { not (rank < other.rank() < point.rank()) }
+  } by {
+    unfold has_point(ends, other)
+  }
+
+  unfold are_ends(ends, segments)
+}
+
+proof fn group_has_its_starts(segments: [Segment], ends: [End], low: Int, high: Int, point: Point) {
+  require are_ends(ends, segments), 0 <= low < high <= ends.size
+  require every i in 0..ends.size { (ends[i].point == point) == (low <= i < high) }
+  claim are_ends_at(ends[low..high], segments, point)
+
+  unfold are_ends(ends, segments)
+  prove ends == ends[..low] + ends[low..high] + ends[high..] and ends[low].point == point
+  prove every index: Size {
+    starts_in(ends[low..high], index)
+      == Int(index < segments.size and course(segments, index).from == point)
+  } by {
+    joined_starts(ends[..low], ends[low..high], index)
+    joined_starts(ends[..low] + ends[low..high], ends[high..], index)
+    if course(segments, index).from == point {
+      no_starts(ends[..low], index)
+      no_starts(ends[high..], index)
+    } else {
+      no_starts(ends[low..high], index)
+    }
+  }
+
+  unfold are_ends_at(ends[low..high], segments, point)
+}
+
+proof fn no_starts(ends: [End], index: Size) {
+  require every end in ends { end.starts != index }
+  claim starts_in(ends, index) == 0 by { unfold starts_in(ends, index) }
+}
+
+proof fn end_arrives(ends: [End], segments: [Segment], point: Point, at: Int) {
+  require are_ends_at(ends, segments, point), 0 <= at < ends.size
+  claim if ends[at].starts is some(index) {
+    index < segments.size
+      and Strand { segment: segments[index].ascending(), index }.reaches(segments, point.spot())
+  }
+
+  claim every index: Size {
+    starts_in(ends[..at + 1], index) == starts_in(ends[..at], index) + Int(ends[at].starts == index)
+  } by {
+    unfold starts_in(ends[..at + 1], index)
+    unfold starts_in(ends[..at], index)
+  }
+
+  unfold are_ends_at(ends, segments, point)
+  if ends[at].starts is some(index) {
+    course_by_rank(segments, index, point.spot())
+    unfold course(segments, index)
+  }
+}

@@ -1,0 +1,572 @@
+// What a Sweep keeps true from one visit to the next, and during one.
+
+part of sweep
+
+// The last point that was visited. At first it's to the left of every point.
+spec fn last_spot(points: [ExactPoint]) -> Spot {
+  if points.last() is some(point) {
+    point.spot()
+  } else {
+    Spot { x: Int.min_value() - 1, y: 0, scale: 1 }
+  }
+}
+
+spec fn Sweep.reached(self) -> Spot { last_spot(@visits.points) }
+
+internal spec fn is_listed(points: [ExactPoint], spot: Spot) -> Bool {
+  opaque
+  any point in points { point.rank() == spot.rank() }
+}
+
+// Whether a row lists just the segments that a point is on, in order.
+internal spec fn is_row_of(row: [Size], spot: Spot, segments: [Segment]) -> Bool {
+  opaque
+  is_rising(row) and every index: Size {
+    row.has(index) == (index < segments.size and spot.is_on(segments[index]))
+  }
+}
+
+// Whether the points are ends and crossings, in order, each with its row.
+internal spec fn is_record(points: [ExactPoint], rows: [[Size]], segments: [Segment]) -> Bool {
+  opaque
+  rows.size == points.size and every j in 0..points.size {
+    points[j].spot().is_end_or_crossing(segments)
+      and is_row_of(rows[j], points[j].spot(), segments)
+      and every i in 0..j { points[i].rank() < points[j].rank() }
+  }
+}
+
+spec fn is_complete(points: [ExactPoint], segments: [Segment]) -> Bool {
+  opaque
+  every spot: Spot {
+    if spot.has_rank()
+        and spot.rank() <= last_spot(points).rank()
+        and spot.is_end_or_crossing(segments) {
+      is_listed(points, spot)
+    }
+  }
+}
+
+spec fn Sweep.has_record(self) -> Bool {
+  @visits.segments_at.count() == @visits.points.size
+    and is_record(@visits.points, @visits.segments_at.closed_rows(), @segments)
+    and is_complete(@visits.points, @segments)
+}
+
+// The agenda only has crossings for slots that are on the line.
+spec fn Sweep.is_wired(self) -> Bool {
+  @lineup.is_valid()
+    and @agenda.is_valid()
+    and every slot: Slot { @lineup.has(slot) or @agenda.get(slot) is none }
+}
+
+spec fn Sweep.crossing_at(self, index: Int) -> Spot? { @agenda.get(@lineup.slot_at(index)) }
+
+// The line is right, and the agenda has each crossing of two neighbors.
+spec fn Sweep.has_line(self) -> Bool {
+  @is_wired()
+    and is_line(@lineup.items(), @segments, @reached())
+    and every at in 0..@lineup.size() { @crossing_at(at) == crossing_above(@lineup.items(), at) }
+}
+
+// This holds between visits.
+spec fn Sweep.is_ready(self) -> Bool {
+  @has_line() and @has_record() and @leaving == [] and @visits.segments_at.open_row() == []
+}
+
+proof fn starting(sweep: Sweep, ends: [End]) {
+  require sweep.is_wired(),
+    sweep.lineup.size() == 0,
+    sweep.visits.points.size == 0,
+    sweep.visits.segments_at.count() == 0
+  claim sweep.has_line() and sweep.has_record() and is_split_at(ends, 0, sweep.reached().rank())
+
+  (start, segments) = (sweep.reached(), sweep.segments)
+  prove every point: Point { start.rank() < point.rank() } by {
+    crossings.ranks_are_in_order(start, point.spot())
+  }
+
+  prove every index: Size { copies(sweep.lineup.items(), index) == 0 } by {
+    unfold copies(sweep.lineup.items(), index)
+  }
+
+  prove every index in 0..segments.size { start.rank() < course(segments, index).from.rank() } by {
+    crossings.ranks_are_in_order(start, course(segments, index).from.spot())
+  }
+
+  unfold is_line(sweep.lineup.items(), segments, start)
+  unfold is_record(sweep.visits.points, sweep.visits.segments_at.closed_rows(), segments)
+  prove every spot: Spot {
+    if spot.has_rank() and spot.rank() <= start.rank() { not spot.is_end_or_crossing(segments) }
+  } by {
+    nothing_is_beyond(segments, spot)
+  }
+
+  unfold is_complete(sweep.visits.points, segments)
+}
+
+proof fn finishing(sweep: Sweep, ends: [End], at: Int) {
+  spec (points, segments) = (sweep.visits.points, sweep.segments)
+
+  require is_complete(points, segments), are_ends(ends, segments)
+  require is_split_at(ends, at, sweep.reached().rank()), at == ends.size
+
+  claim every spot: Spot {
+    if spot.has_rank() and spot.is_end_or_crossing(segments) { is_listed(points, spot) }
+  }
+
+  prove every index in 0..segments.size {
+    course(segments, index).to.rank() <= sweep.reached().rank()
+  } by {
+    unfold are_ends(ends, segments)
+    prove has_point(ends, course(segments, index).to)
+    unfold has_point(ends, course(segments, index).to)
+  }
+
+  prove every spot: Spot {
+    if spot.has_rank() and spot.rank() > sweep.reached().rank() {
+      not spot.is_end_or_crossing(segments)
+    }
+  } by {
+    nothing_is_beyond(segments, spot)
+  }
+
+  unfold is_complete(points, segments)
+}
+
+proof fn record_grows(
+  strands: [Strand],
+  segments: [Segment],
+  points: [ExactPoint],
+  rows: [[Size]],
+  point: ExactPoint,
+  row: [Size],
+) {
+  require is_record(points, rows, segments), is_complete(points, segments)
+  require can_move(strands, segments, last_spot(points), point.spot()),
+    point.spot().is_end_or_crossing(segments)
+  require is_rising(row),
+    every index: Size {
+      row.has(index) == is_on_segment(segments, index, point.spot())
+    }
+
+  claim is_record(points + [point], rows + [row], segments)
+    and is_complete(points + [point], segments)
+
+  prove is_row_of(row, point.spot(), segments) by {
+    prove every index: Size {
+      row.has(index) == (index < segments.size and point.spot().is_on(segments[index]))
+    } by {
+      unfold is_on_segment(segments, index, point.spot())
+    }
+
+    unfold is_row_of(row, point.spot(), segments)
+  }
+
+  prove is_record(points + [point], rows + [row], segments) by {
+    unfold is_record(points, rows, segments)
+    prove every i in 0..points.size { points[i].rank() < point.rank() }
+    unfold is_record(points + [point], rows + [row], segments)
+  }
+
+  prove every spot: Spot {
+    if spot.has_rank() and spot.rank() <= point.rank() and spot.is_end_or_crossing(segments) {
+      is_listed(points + [point], spot)
+    }
+  } by {
+    unfold is_listed(points + [point], spot)
+    if spot.rank() <= last_spot(points).rank() {
+      unfold is_complete(points, segments)
+      unfold is_listed(points, spot)
+    } else if spot.rank() < point.rank() {
+      nothing_is_passed(strands, segments, last_spot(points), spot, point.spot())
+    } else {
+      prove (points + [point])[points.size].rank() == spot.rank()
+    }
+  }
+
+  unfold is_complete(points + [point], segments)
+}
+
+// Reading the line.
+
+proof fn slots_are_apart(lineup: Lineup<Strand>) {
+  require lineup.is_list()
+  claim not lineup.has(edge) and lineup.slot_count() <= Size.max_items() by { list_at(lineup, -1) }
+  claim every at in 0..lineup.size() {
+    lineup.has(lineup.slot_at(at)) and lineup.index_of(lineup.slot_at(at)) == at
+  } by {
+    list_at(lineup, at)
+  }
+}
+
+// Says what the code finds at an index, and which side of it a point is on.
+proof fn look_at(lineup: Lineup<Strand>, at: Int, spot: Spot) {
+  require lineup.is_list()
+
+  spec slot = lineup.slot_at(at)
+  claim slot < lineup.slot_count() and (slot != edge) == (0 <= at < lineup.size())
+  claim if slot != edge {
+    lineup.has(slot)
+      and lineup.index_of(slot) == at
+      and lineup.item(slot) == lineup.items()[at]
+      and spot.side(lineup.items()[at].segment) == spot.leftness(lineup.item(slot).segment).sign()
+  }
+
+  claim lineup.index_of(edge) == -1
+  claim if -1 <= at < lineup.size() { lineup.above(slot) == lineup.slot_at(at + 1) }
+  claim if 0 <= at <= lineup.size() { lineup.below(slot) == lineup.slot_at(at - 1) }
+
+  list_at(lineup, at)
+}
+
+// Choosing the next point.
+
+proof fn point_is_next(sweep: Sweep, spot: Spot) {
+  require sweep.has_line(), spot.has_rank(), sweep.reached().rank() < spot.rank()
+  require has_no_ends(sweep.segments, sweep.reached().rank(), spot.rank()),
+    sweep.agenda.has_none_before(spot.rank())
+  claim can_move(sweep.lineup.items(), sweep.segments, sweep.reached(), spot)
+}
+
+// Whether a slot's crossing is the agenda's least, and comes before any more ends.
+spec fn Sweep.can_cross_at(self, slot: Slot) -> Bool {
+  @agenda.get(slot) is some(spot)
+    and @agenda.has_none_before(spot.rank())
+    and has_no_ends(@segments, @reached().rank(), spot.rank() + 1)
+}
+
+proof fn crossing_is_next(sweep: Sweep, slot: Slot, spot: Spot) {
+  require sweep.has_line(), sweep.can_cross_at(slot), sweep.agenda.get(slot) == spot
+
+  spec (strands, at) = (sweep.lineup.items(), sweep.lineup.index_of(slot))
+  claim 0 <= at < strands.size - 1 and sweep.lineup.slot_at(at) == slot
+  claim can_move(strands, sweep.segments, sweep.reached(), spot)
+  claim spot.side(strands[at].segment) == 0 and spot.side(strands[at + 1].segment) == 0
+  claim spot.is_end_or_crossing(sweep.segments)
+
+  list_around(sweep.lineup, slot)
+  prove sweep.crossing_at(at) == crossing_above(strands, at)
+  prove at < strands.size - 1 by { unfold crossing_above(strands, at) }
+  crossing_is_sound(strands, sweep.segments, sweep.reached(), at)
+  point_is_next(sweep, spot)
+  a_crossing_counts(strands, sweep.segments, sweep.reached(), at, spot)
+}
+
+proof fn a_crossing_counts(
+  strands: [Strand],
+  segments: [Segment],
+  spot: Spot,
+  at: Int,
+  next: Spot,
+) {
+  require is_line(strands, segments, spot),
+    0 <= at < strands.size - 1,
+    crossing_above(strands, at) == next
+  claim next.is_end_or_crossing(segments)
+
+  (i, j) = (strands[at].index, strands[at + 1].index)
+  crossing_is_sound(strands, segments, spot, at)
+  course_by_rank(segments, i, next)
+  course_by_rank(segments, j, next)
+  prove i < segments.size and j < segments.size and is_crossing(segments, i, j, next) by {
+    unfold is_line(strands, segments, spot)
+  }
+
+  crossing_on_paper(segments, i, j, next)
+  unfold next.is_end_or_crossing(segments)
+}
+
+// Gathering the strands at a point.
+
+spec fn Sweep.arrivals(self, index: Size) -> Int { @visits.segments_at.open_row().count_of(index) }
+
+spec fn Strand.reaches(self, segments: [Segment], spot: Spot) -> Bool {
+  @is_from(segments)
+    and spot.side(@segment) == 0
+    and @segment.from.rank() <= spot.rank() <= @segment.to.rank()
+}
+
+// The leaving strands are those of the row's segments, apart from any that end at the point.
+spec fn follows_row(leaving: [Strand], row: [Size], segments: [Segment], spot: Spot) -> Bool {
+  (every strand in leaving { strand.leaves(segments, spot) }) and every index: Size {
+    copies(leaving, index)
+      == if course(segments, index).to.rank() == spot.rank() { 0 } else { row.count_of(index) }
+  }
+}
+
+spec fn Sweep.is_gathering(self, spot: Spot) -> Bool {
+  follows_row(@leaving, @visits.segments_at.open_row(), @segments, spot)
+}
+
+spec fn has_each_once(row: [Size], segments: [Segment], spot: Spot) -> Bool {
+  every index: Size {
+    row.count_of(index) == Int(is_on_segment(segments, index, spot))
+  }
+}
+
+spec fn is_gathered(leaving: [Strand], row: [Size], segments: [Segment], spot: Spot) -> Bool {
+  opaque
+  has_each_once(row, segments, spot)
+    and follows_row(leaving, row, segments, spot)
+    and is_fanned_out(leaving)
+}
+
+proof fn gathered_strands_leave(leaving: [Strand], row: [Size], segments: [Segment], spot: Spot) {
+  require spot.has_rank(), is_gathered(leaving, row, segments, spot)
+  claim are_leaving(leaving, segments, spot) and is_fanned_out(leaving)
+  claim every index: Size {
+    row.count_of(index) <= 1 and row.has(index) == is_on_segment(segments, index, spot)
+  } by {
+    count_of_positive(row, index)
+  }
+
+  unfold is_gathered(leaving, row, segments, spot)
+  prove every index: Size {
+    copies(leaving, index)
+      == Int(course(segments, index).spans(spot) and spot.side(course(segments, index)) == 0)
+  } by {
+    course_by_rank(segments, index, spot)
+  }
+}
+
+proof fn indexes_are_copies(strands: [Strand], index: Size) {
+  claim strands.map(strand => strand.index).count_of(index) == copies(strands, index)
+  claim copies(strands.reversed(), index) == copies(strands, index)
+
+  unfold copies(strands, index)
+  unfold copies(strands.reversed(), index)
+}
+
+proof fn crossing_is_gathered(
+  strands: [Strand],
+  segments: [Segment],
+  spot: Spot,
+  next: Spot,
+  low: Int,
+  high: Int,
+  leaving: [Strand],
+  row: [Size],
+) {
+  require can_move(strands, segments, spot, next), is_bundle(strands, low, high, next)
+  require has_no_ends(segments, spot.rank(), next.rank() + 1)
+  require leaving == strands[low..high].reversed(), row == leaving.map(strand => strand.index)
+  claim is_gathered(leaving, row, segments, next)
+
+  prove every i in 0..leaving.size { leaving[i] == strands[high - 1 - i] }
+  prove every index: Size {
+    row.count_of(index) == copies(leaving, index)
+      and copies(leaving, index) == Int(is_on_segment(segments, index, next))
+      and (copies(leaving, index) == 0 or course(segments, index).to.rank() != next.rank())
+  } by {
+    indexes_are_copies(leaving, index)
+    indexes_are_copies(strands[low..high], index)
+    bundle_copies(strands, segments, spot, next, low, high, index)
+    course_by_rank(segments, index, next)
+  }
+
+  prove every i in 0..leaving.size { leaving[i].leaves(segments, next) } by {
+    unfold is_line(strands, segments, spot)
+  }
+
+  prove every j in 0..leaving.size {
+    every i in 0..j { turn(leaving[i].segment, leaving[j].segment) >= 0 }
+  } by {
+    sides_fall(strands, segments, spot, next, high - 1 - j, high - 1 - i)
+    crossings.turns_are_opposite(leaving[i].segment, leaving[j].segment)
+  }
+
+  unfold is_gathered(leaving, row, segments, next)
+}
+
+proof fn strand_arrives(
+  strands: [Strand],
+  segments: [Segment],
+  spot: Spot,
+  next: Spot,
+  low: Int,
+  high: Int,
+) {
+  require can_move(strands, segments, spot, next),
+    0 <= low <= high < strands.size,
+    next.side(strands[high].segment) == 0
+  claim strands[high].reaches(segments, next) by { unfold is_line(strands, segments, spot) }
+  claim every index: Size {
+    copies(strands[low..high + 1], index)
+      == copies(strands[low..high], index) + Int(strands[high].index == index)
+  }
+
+  prove strands[low..high + 1] == strands[low..high] + [strands[high]]
+
+  one_more_copy(strands[low..high], strands[high])
+}
+
+proof fn ends_are_gathered(
+  strands: [Strand],
+  segments: [Segment],
+  spot: Spot,
+  point: Point,
+  low: Int,
+  high: Int,
+  ends: [End],
+  row: [Size],
+) {
+  require can_move(strands, segments, spot, point.spot()),
+    is_bundle(strands, low, high, point.spot())
+  require are_ends_at(ends, segments, point)
+  require every index: Size {
+    row.count_of(index) == copies(strands[low..high], index) + starts_in(ends, index)
+  }
+
+  claim has_each_once(row, segments, point.spot()) and point.spot().is_end_or_crossing(segments)
+
+  unfold are_ends_at(ends, segments, point)
+  prove every index: Size {
+    row.count_of(index) == Int(is_on_segment(segments, index, point.spot()))
+  } by {
+    bundle_copies(strands, segments, spot, point.spot(), low, high, index)
+    course_by_rank(segments, index, point.spot())
+    crossings.points_are_in_order(course(segments, index).from, point)
+  }
+}
+
+proof fn turns_left(a: Strand, b: Strand) {
+  claim (a.segment.turn_to(b.segment) == :left) == (turn(a.segment, b.segment) > 0) by {
+    unfold turn(a.segment, b.segment)
+  }
+
+  claim turn(b.segment, a.segment) == -turn(a.segment, b.segment) by {
+    crossings.turns_are_opposite(a.segment, b.segment)
+  }
+}
+
+proof fn turns_can_be_sorted(strands: [Strand], segments: [Segment], spot: Spot) {
+  require every strand in strands { strand.leaves(segments, spot) }
+  claim is_strict_weak_order(strands, (a, b) => a.segment.turn_to(b.segment) == :left)
+
+  prove every a in strands {
+    every b in strands {
+      (a.segment.turn_to(b.segment) == :left) == (turn(a.segment, b.segment) > 0)
+        and turn(b.segment, a.segment) == -turn(a.segment, b.segment)
+    }
+  } by {
+    turns_left(a, b)
+  }
+
+  prove every a in strands {
+    every b in strands {
+      every c in strands {
+        turn(a.segment, c.segment) <= 0
+          or turn(a.segment, b.segment) > 0
+          or turn(b.segment, c.segment) > 0
+      }
+    }
+  } by {
+    crossings.turns_are_in_order(a.segment, b.segment, c.segment)
+  }
+}
+
+proof fn sorting_fans_out(
+  leaving: [Strand],
+  unsorted: [Strand],
+  row: [Size],
+  segments: [Segment],
+  spot: Spot,
+) {
+  require has_each_once(row, segments, spot), follows_row(unsorted, row, segments, spot)
+  require is_permutation(leaving, unsorted),
+    leaving.sorted((a, b) => a.segment.turn_to(b.segment) == :left)
+  claim is_gathered(leaving, row, segments, spot)
+
+  permutation_has_same_items(leaving, unsorted)
+  prove every index: Size { copies(leaving, index) == copies(unsorted, index) } by {
+    unfold copies(leaving, index)
+    unfold copies(unsorted, index)
+  }
+
+  prove every j in 0..leaving.size {
+    every i in 0..j { turn(leaving[i].segment, leaving[j].segment) >= 0 }
+  } by {
+    turns_left(leaving[j], leaving[i])
+  }
+
+  unfold is_gathered(leaving, row, segments, spot)
+}
+
+// Putting them on the line.
+
+spec fn Sweep.has_slots(self, below: Slot, above: Slot) -> Bool {
+  (below == edge or @lineup.has(below)) and (above == edge or @lineup.has(above))
+}
+
+spec fn Sweep.index_of_upper(self, above: Slot) -> Int {
+  if above == edge { @lineup.size() } else { @lineup.index_of(above) }
+}
+
+// The line is as it was, but for its stretch `low..high`, which now stops at `end` and begins with
+// the first `count` of the leaving strands. Only the last of those can have a crossing.
+spec fn Sweep.has_spliced(self, was: Sweep, low: Int, high: Int, count: Int, end: Int) -> Bool {
+  require @lineup.is_list(), was.lineup.is_list()
+
+  0 <= low <= high <= was.lineup.size()
+    and 0 <= count <= was.leaving.size
+    and low + count <= end
+    and @lineup.size() == was.lineup.size() + end - high
+    and @lineup.slot_at(low - 1) == was.lineup.slot_at(low - 1)
+    and @lineup.slot_at(end) == was.lineup.slot_at(high)
+    and every at in 0..@lineup.size() {
+      if at < low or at >= end {
+        old_at = if at < low { at } else { at - end + high }
+        @lineup.item_at(at) == was.lineup.item_at(old_at)
+          and @crossing_at(at) == was.crossing_at(old_at)
+      } else {
+        (at >= low + count or @lineup.item_at(at) == was.leaving[at - low])
+          and (at >= low + count - 1 or @crossing_at(at) is none)
+      }
+    }
+}
+
+proof fn spliced_items(was: Sweep, now: Sweep, low: Int, high: Int) {
+  require was.lineup.is_list(),
+    now.lineup.is_list(),
+    now.has_spliced(was, low, high, was.leaving.size, low + was.leaving.size)
+  claim now.lineup.items() == was.lineup.items()[..low] + was.leaving + was.lineup.items()[high..]
+}
+
+// Once the two seams have been scheduled, every slot has its crossing again.
+proof fn agenda_is_up_to_date(
+  was: Sweep,
+  spliced: Sweep,
+  now: Sweep,
+  spot: Spot,
+  low: Int,
+  high: Int,
+) {
+  require was.lineup.is_list(), spliced.lineup.is_list(), spot.has_rank()
+
+  spec (strands, line, top) = (was.lineup.items(), spliced.lineup.items(), low + was.leaving.size)
+
+  require spliced.has_spliced(was, low, high, was.leaving.size, top)
+  require are_leaving(was.leaving, was.segments, spot), is_fanned_out(was.leaving)
+  require every at in 0..strands.size { was.crossing_at(at) == crossing_above(strands, at) }
+  require every at in 0..line.size {
+    now.crossing_at(at)
+      == if at == low - 1 or at == top - 1 {
+        crossing_above(line, at)
+      } else {
+        spliced.crossing_at(at)
+      }
+  }
+
+  claim every at in 0..line.size { now.crossing_at(at) == crossing_above(line, at) } by {
+    if at < low - 1 {
+      prove spliced.crossing_at(at) == was.crossing_at(at)
+    } else if at >= top {
+      prove spliced.crossing_at(at) == was.crossing_at(at - top + high)
+      prove was.crossing_at(at - top + high) == crossing_above(strands, at - top + high)
+    }
+  }
+
+  spliced_items(was, spliced, low, high)
+  crossings_move_on(strands, was.segments, spot, low, high, was.leaving)
+}
