@@ -8,6 +8,7 @@ part rounding
 part cuts
 part on_paper
 part laws
+part proofs/cuts
 part proofs/geometry
 part proofs/meeting
 part proofs/neighbors
@@ -16,7 +17,7 @@ part proofs/symmetry
 
 import big
 import ./estimates
-import ./sweep/rows { Rows }
+import ./sweep/rows { Rows, is_rising }
 import ./sweep/sweep
 import ./wide { Wide }
 

@@ -11,6 +11,7 @@ pub type Cuts {
   points_by_segment: Rows,
 }
   claim @segments_by_point.count() == @points.size
+  claim every segment in 0..@points_by_segment.count() { @points_by_segment.row(segment).size > 0 }
 
 // The part of a segment between two neighboring points, which are indexes in `Cuts.points`.
 pub data Piece { from: Size, to: Size }
@@ -19,11 +20,35 @@ pub data Piece { from: Size, to: Size }
 //
 // The time is O(m log n), for n segments whose paths have m points in all.
 pub fn cut(segments: [Segment]) -> Cuts {
+  // The points are in order, so none is listed twice.
+  claim are_in_order(result.points)
+
+  // They're the ends and the crossings, all of them and nothing else.
+  claim every point in result.points { point.spot().is_end_or_crossing(segments) }
+  claim every point: ExactPoint {
+    if point.spot().is_end_or_crossing(segments) { point.spot().is_among(result.points) }
+  }
+
   claim result.segment_count() == segments.size
+  claim every index, segment in segments { is_path(result.path(index), result.points, segment) }
+  claim every index, point in result.points {
+    are_segments_at(result.segments_at(index), point.spot(), segments)
+  }
+
+  claim never panics
+  claim terminates
 
   sweep.Visits { points, segments_at } = sweep.visit_all(segments)
+  proof record_on_paper(points, segments_at, segments)
   var paths = segments_at.transposed(segments.size)
   for index, segment in segments {
+    invariant paths.count() == segments.size
+    invariant every other in 0..index { is_path(paths.row(other), points, segments[other]) }
+    invariant every other in index..segments.size {
+      paths.row(other) == segments_at.rows_with(other, points.size)
+    }
+
+    proof rows_make_a_path(points, segments_at, segments, index)
     if segment.to < segment.from { paths.reverse_row(index) }
   }
 
@@ -36,6 +61,7 @@ pub fn Cuts.segment_count(self) -> Size { @points_by_segment.count() }
 // segment with no length has just one.
 pub fn Cuts.path(self, segment: Size) -> [Size] {
   require segment < @segment_count()
+  claim never panics
 
   @points_by_segment.row(segment)
 }
@@ -44,6 +70,12 @@ pub fn Cuts.path(self, segment: Size) -> [Size] {
 // each has its own piece between the same two points.
 pub fn Cuts.pieces(self, segment: Size) -> List<Piece> {
   require segment < @segment_count()
+  claim result.size == @path(segment).size - 1
+  claim every i, piece in result {
+    piece.from == @path(segment)[i] and piece.to == @path(segment)[i + 1]
+  }
+
+  claim never panics
 
   path = @path(segment)
   List.filled_by(path.size - 1, i => Piece { from: path[i], to: path[i + 1] })
@@ -52,6 +84,7 @@ pub fn Cuts.pieces(self, segment: Size) -> List<Piece> {
 // Returns the segments that a point is on, in order of index. It's shared if there are several.
 pub fn Cuts.segments_at(self, point: Size) -> [Size] {
   require point < @points.size
+  claim never panics
 
   @segments_by_point.row(point)
 }

@@ -108,3 +108,56 @@ pub spec fn Meeting.has(self, spot: Spot) -> Bool {
     :overlap(stretch) => spot.is_on(stretch)
   }
 }
+
+// Whether a meeting is a place to cut: a touch, a crossing or an end of an overlap.
+pub spec fn Meeting.cuts_at(self, spot: Spot) -> Bool {
+  if self is :overlap(stretch) { spot.is_end_of(stretch) } else { @has(spot) }
+}
+
+pub spec fn Spot.is_among(self, points: [ExactPoint]) -> Bool {
+  opaque
+  any point in points { @is_same(point.spot()) }
+}
+
+pub spec fn are_in_order(points: [ExactPoint]) -> Bool {
+  opaque
+  every j in 0..points.size {
+    every i in 0..j { points[i].spot().is_before(points[j].spot()) }
+  }
+}
+
+// Whether someone who walks along the segment passes this point before the other.
+pub spec fn Spot.is_passed_before(self, other: Spot, segment: Segment) -> Bool {
+  opaque
+  @progress(segment) * other.scale < other.progress(segment) * @scale
+}
+
+// Whether a path has just the points that are on a segment, in order from its first end to its
+// second.
+pub spec fn is_path(path: [Size], points: [ExactPoint], segment: Segment) -> Bool {
+  opaque
+
+  claim if result { path.size > 0 }
+
+  path.size > 0
+    and (every index in path { index < points.size })
+    and (every index, point in points { path.has(index) == point.spot().is_on(segment) })
+    and points[path[0]].spot().is_same(segment.from.spot())
+    and points[path[path.size - 1]].spot().is_same(segment.to.spot())
+    and every j in 0..path.size {
+      every i in 0..j {
+        points[path[i]].spot().is_passed_before(points[path[j]].spot(), segment)
+      }
+    }
+}
+
+// Whether these are the indexes of just the segments that a point is on, in order.
+pub spec fn are_segments_at(indexes: [Size], spot: Spot, segments: [Segment]) -> Bool {
+  opaque
+  (every index: Size {
+    indexes.has(index) == (index < segments.size and spot.is_on(segments[index]))
+  })
+    and every j in 0..indexes.size {
+      every i in 0..j { indexes[i] < indexes[j] }
+    }
+}

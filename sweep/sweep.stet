@@ -9,7 +9,9 @@ part proofs/ends
 part proofs/line
 part proofs/state
 
-import ../crossings { ExactPoint, Point, Segment, Spot, is_below, next_crossing, turn }
+import ../crossings {
+  ExactPoint, Point, Segment, Spot, are_segments_at, is_below, next_crossing, turn,
+}
 import ./agenda { Agenda }
 import ./lineup { Lineup, Slot, edge, list_around, list_at }
 import ./rows { Rows, is_rising }

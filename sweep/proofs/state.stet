@@ -13,25 +13,17 @@ spec fn last_spot(points: [ExactPoint]) -> Spot {
 
 spec fn Sweep.reached(self) -> Spot { last_spot(@visits.points) }
 
-internal spec fn is_listed(points: [ExactPoint], spot: Spot) -> Bool {
+pub spec fn is_listed(points: [ExactPoint], spot: Spot) -> Bool {
   opaque
   any point in points { point.rank() == spot.rank() }
 }
 
-// Whether a row lists just the segments that a point is on, in order.
-internal spec fn is_row_of(row: [Size], spot: Spot, segments: [Segment]) -> Bool {
-  opaque
-  is_rising(row) and every index: Size {
-    row.has(index) == (index < segments.size and spot.is_on(segments[index]))
-  }
-}
-
 // Whether the points are ends and crossings, in order, each with its row.
-internal spec fn is_record(points: [ExactPoint], rows: [[Size]], segments: [Segment]) -> Bool {
+pub spec fn is_record(points: [ExactPoint], rows: [[Size]], segments: [Segment]) -> Bool {
   opaque
   rows.size == points.size and every j in 0..points.size {
     points[j].spot().is_end_or_crossing(segments)
-      and is_row_of(rows[j], points[j].spot(), segments)
+      and are_segments_at(rows[j], points[j].spot(), segments)
       and every i in 0..j { points[i].rank() < points[j].rank() }
   }
 }
@@ -153,14 +145,14 @@ proof fn record_grows(
   claim is_record(points + [point], rows + [row], segments)
     and is_complete(points + [point], segments)
 
-  prove is_row_of(row, point.spot(), segments) by {
+  prove are_segments_at(row, point.spot(), segments) by {
     prove every index: Size {
       row.has(index) == (index < segments.size and point.spot().is_on(segments[index]))
     } by {
       unfold is_on_segment(segments, index, point.spot())
     }
 
-    unfold is_row_of(row, point.spot(), segments)
+    unfold are_segments_at(row, point.spot(), segments)
   }
 
   prove is_record(points + [point], rows + [row], segments) by {
