@@ -56,3 +56,33 @@ pub proof fn ties_round_to_even(point: ExactPoint) {
   claim big.is_rounded_quotient(point.round().x, spot.x, spot.scale, :half_even)
   claim big.is_rounded_quotient(point.round().y, spot.y, spot.scale, :half_even)
 }
+
+// A segment's path has a point exactly when that's one of its ends, or `meet` says that another
+// segment touches it, crosses it, or starts or stops overlapping it there.
+pub proof fn cuts_are_where_segments_meet(segments: [Segment], index: Size, point: ExactPoint) {
+  require index < segments.size
+
+  spec (cuts, segment, spot) = (cut(segments), segments[index], point.spot())
+  claim (any at in cuts.path(index) { cuts.points[at] == point })
+    == (spot.is_end_of(segment) or any other in segments { meet(segment, other).cuts_at(spot) })
+
+  path_has_its_points(cuts.path(index), cuts.points, segments, segment, point)
+  meetings_are_ends_or_crossings(segments, index, spot)
+}
+
+// If two paths pass through one place, they name it by the same index. So however many segments
+// pass through a point, it's one shared point.
+pub proof fn paths_share_their_points(segments: [Segment], a: Size, b: Size) {
+  require a < segments.size, b < segments.size
+
+  spec cuts = cut(segments)
+  claim every first in cuts.path(a) {
+    every second in cuts.path(b) {
+      (first == second) == (cuts.points[first] == cuts.points[second])
+    }
+  }
+
+  unfold is_path(cuts.path(a), cuts.points, segments[a])
+  unfold is_path(cuts.path(b), cuts.points, segments[b])
+  unfold are_in_order(cuts.points)
+}

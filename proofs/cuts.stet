@@ -172,3 +172,157 @@ proof fn passing_the_other_way(first: Spot, second: Spot, segment: Segment) {
   claim second.is_passed_before(first, segment.reversed())
     == first.is_passed_before(second, segment)
 }
+
+proof fn path_has_its_points(
+  path: [Size],
+  points: [ExactPoint],
+  segments: [Segment],
+  segment: Segment,
+  point: ExactPoint,
+) {
+  spec spot = point.spot()
+
+  require is_path(path, points, segment),
+    every listed in points { listed.spot().is_end_or_crossing(segments) }
+  require if spot.is_end_or_crossing(segments) { spot.is_among(points) }
+
+  claim every at in path { at < points.size }
+  claim (any at in path { points[at].spot().is_same(spot) })
+    == (spot.is_on(segment) and spot.is_end_or_crossing(segments))
+
+  unfold is_path(path, points, segment)
+  prove every at in path {
+    if points[at].spot().is_same(spot) { spot.is_on(segment) and spot.is_end_or_crossing(segments) }
+  } by {
+    prove path.has(at)
+    form_is_ignored(points[at].spot(), spot, segment)
+    form_keeps_ends_and_crossings(points[at].spot(), spot, segments)
+  }
+
+  if spot.is_on(segment) and spot.is_end_or_crossing(segments) {
+    unfold spot.is_among(points)
+    if points.find_where(listed => spot.is_same(listed.spot())) is some(at) {
+      form_is_ignored(spot, points[at].spot(), segment)
+      prove path.has(at)
+    }
+  }
+}
+
+proof fn form_keeps_ends_and_crossings(first: Spot, second: Spot, segments: [Segment]) {
+  require first.is_same(second), first.is_end_or_crossing(segments)
+  claim second.is_end_or_crossing(segments)
+
+  prove every segment in segments {
+    first.is_on(segment) == second.is_on(segment)
+      and (not first.is_end_of(segment) or second.is_end_of(segment))
+  } by {
+    form_is_ignored(first, second, segment)
+    if first.is_same(segment.from.spot()) {
+      sameness_is_transitive(first, second, segment.from.spot())
+    }
+
+    if first.is_same(segment.to.spot()) { sameness_is_transitive(first, second, segment.to.spot()) }
+  }
+
+  unfold first.is_end_or_crossing(segments)
+  unfold second.is_end_or_crossing(segments)
+}
+
+// On one segment, the drawing's ends and crossings are its own ends and the cuts that `meet` finds.
+proof fn meetings_are_ends_or_crossings(segments: [Segment], index: Size, spot: Spot) {
+  require index < segments.size, spot.has_rank()
+
+  spec segment = segments[index]
+  claim (spot.is_on(segment) and spot.is_end_or_crossing(segments))
+    == (spot.is_end_of(segment) or any other in segments { meet(segment, other).cuts_at(spot) })
+
+  prove every other in segments {
+    meet(segment, other).cuts_at(spot) == is_cut_by(segment, other, spot)
+  } by {
+    meeting_cuts(segment, other, spot)
+  }
+
+  prove every other in segments {
+    if spot.is_end_of(other) { spot.is_on(other) }
+  } by {
+    ends_are_on(spot, other)
+  }
+
+  if spot.is_on(segment) and not spot.is_end_of(segment) {
+    prove every a in segments {
+      every b in segments {
+        cross_product(a, b) == 0 or cross_product(segment, a) != 0 or cross_product(segment, b) != 0
+      }
+    } by {
+      parallels_are_parallel(segment, a, b, spot)
+    }
+  }
+
+  unfold spot.is_end_or_crossing(segments)
+}
+
+spec fn is_cut_by(a: Segment, b: Segment, spot: Spot) -> Bool {
+  spot.is_on(a)
+    and spot.is_on(b)
+    and (spot.is_end_of(a) or spot.is_end_of(b) or cross_product(a, b) != 0)
+}
+
+proof fn ends_are_on(spot: Spot, segment: Segment) {
+  require spot.is_end_of(segment)
+  claim spot.is_on(segment)
+
+  form_is_ignored(
+    spot,
+    if spot.is_same(segment.from.spot()) { segment.from.spot() } else { segment.to.spot() },
+    segment,
+  )
+}
+
+proof fn parallels_are_parallel(segment: Segment, a: Segment, b: Segment, spot: Spot) {
+  require spot.is_on(segment), not spot.is_end_of(segment)
+  claim cross_product(a, b) == 0 or cross_product(segment, a) != 0 or cross_product(segment, b) != 0
+
+  (to_a, to_b) = (cross_product(segment, a), cross_product(segment, b))
+  prove segment.from != segment.to
+  prove cross_product(a, b) * (segment.to.x - segment.from.x)
+    == to_b * (a.to.x - a.from.x) - to_a * (b.to.x - b.from.x)
+  prove cross_product(a, b) * (segment.to.y - segment.from.y)
+    == to_b * (a.to.y - a.from.y) - to_a * (b.to.y - b.from.y)
+}
+
+proof fn meeting_cuts(a: Segment, b: Segment, spot: Spot) {
+  require spot.has_rank()
+  claim meet(a, b).cuts_at(spot) == is_cut_by(a, b, spot)
+
+  meeting_is_what_both_have(a, b, spot)
+  cross_product_from_ends(a, b)
+  if meet(a, b) is :overlap(stretch) {
+    (first, second) = (a.ascending(), b.ascending())
+    prove cross_product(a, b) == 0
+      and stretch == Segment { from: max(first.from, second.from), to: min(first.to, second.to) }
+    if spot.is_end_of(stretch) { ends_are_on(spot, stretch) }
+    if spot.is_on(a) and spot.is_on(b) { ends_of_overlap(a, b, stretch, spot) }
+  } else if meet(a, b) is :cross(_) {
+    prove cross_product(a, b) != 0
+  }
+}
+
+proof fn ends_of_overlap(a: Segment, b: Segment, stretch: Segment, spot: Spot) {
+  spec (first, second) = (a.ascending(), b.ascending())
+
+  require spot.has_rank(), spot.is_on(a), spot.is_on(b)
+  require stretch == Segment { from: max(first.from, second.from), to: min(first.to, second.to) }
+
+  claim spot.is_end_of(stretch) == (spot.is_end_of(a) or spot.is_end_of(b))
+
+  on_segment_by_rank(spot, a)
+  on_segment_by_rank(spot, b)
+  prove every end in [a.from, a.to, b.from, b.to] {
+    spot.is_same(end.spot()) == (spot.rank() == end.rank())
+  } by {
+    ranks_are_in_order(spot, end.spot())
+  }
+
+  points_are_in_order(first.from, second.from)
+  points_are_in_order(first.to, second.to)
+}
