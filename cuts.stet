@@ -42,7 +42,6 @@ pub fn cut(segments: [Segment]) -> Cuts {
   proof record_on_paper(points, segments_at, segments)
   var paths = segments_at.transposed(segments.size)
   for index, segment in segments {
-    invariant paths.count() == segments.size
     invariant every other in 0..index { is_path(paths.row(other), points, segments[other]) }
     invariant every other in index..segments.size {
       paths.row(other) == segments_at.rows_with(other, points.size)

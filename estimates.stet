@@ -48,13 +48,9 @@ pub proof fn decide_order(a: F64, a_top: Int, a_bottom: Int, b: F64, b_top: Int,
     b_top * a_bottom < a_top * b_bottom
   }
 
-  unfold is_of_fraction(a, a_top, a_bottom)
-  unfold is_of_fraction(b, b_top, b_bottom)
   if a_top > 0 and b_top > 0 {
     positive_order(a, a_top, a_bottom, b, b_top, b_bottom)
   } else if a_top < 0 and b_top < 0 {
     positive_order(-a, -a_top, a_bottom, -b, -b_top, b_bottom)
-  } else {
-    prove (a_top * b_bottom).sign() == a_top.sign() and (b_top * a_bottom).sign() == b_top.sign()
   }
 }

@@ -22,18 +22,13 @@ proof fn record_on_paper(points: [ExactPoint], rows: Rows, segments: [Segment]) 
   claim every index, point in points { are_segments_at(rows.row(index), point.spot(), segments) }
   claim every index in 0..points.size {
     is_rising(rows.row(index)) and every item in rows.row(index) { item < segments.size }
-  } by {
-    unfold are_segments_at(rows.row(index), points[index].spot(), segments)
   }
 
-  unfold sweep.is_record(points, rows.closed_rows(), segments)
   prove every j in 0..points.size {
     every i in 0..j { points[i].spot().is_before(points[j].spot()) }
   } by {
     ranks_are_in_order(points[i].spot(), points[j].spot())
   }
-
-  unfold are_in_order(points)
 }
 
 // Returns the index of a point that's listed.
@@ -54,7 +49,6 @@ proof fn listed_is_among(points: [ExactPoint], spot: Spot) {
   claim spot.is_among(points)
 
   ranks_are_in_order(spot, points[index_among(points, spot)].spot())
-  unfold spot.is_among(points)
 }
 
 // The points whose rows have a segment are its path, once they're turned to start at its first end.
@@ -67,17 +61,8 @@ proof fn rows_make_a_path(points: [ExactPoint], rows: Rows, segments: [Segment],
   claim is_path(if segment.to < segment.from { path.reversed() } else { path }, points, segment)
 
   ends = segment.ascending()
-  unfold sweep.is_record(points, rows.closed_rows(), segments)
   prove every at in 0..points.size { path.has(at) == points[at].spot().is_on(ends) } by {
     unfold are_segments_at(rows.row(at), points[at].spot(), segments)
-    reversing_swaps_sides(points[at].spot(), segment)
-  }
-
-  prove ends.from.spot().is_end_or_crossing(segments)
-      and ends.to.spot().is_end_or_crossing(segments) by {
-    prove ends.from.spot().is_end_of(segment) and ends.to.spot().is_end_of(segment)
-    unfold ends.from.spot().is_end_or_crossing(segments)
-    unfold ends.to.spot().is_end_or_crossing(segments)
   }
 
   ascending_path(path, points, ends)
@@ -126,7 +111,6 @@ proof fn passing_in_order(first: Spot, second: Spot, segment: Segment) {
   on_segment_by_rank(first, segment)
   on_segment_by_rank(second, segment)
   ranks_are_in_order(first, second)
-  points_are_in_order(segment.from, segment.to)
   (dx, dy) = (segment.to.x - segment.from.x, segment.to.y - segment.from.y)
   (u, v) = (
     second.x * first.scale - first.x * second.scale,
@@ -135,14 +119,11 @@ proof fn passing_in_order(first: Spot, second: Spot, segment: Segment) {
   prove dx * v - dy * u
     == second.leftness(segment) * first.scale - first.leftness(segment) * second.scale
   heading_the_same_way(dx, dy, u, v)
-  unfold first.is_passed_before(second, segment)
 }
 
 proof fn heading_the_same_way(dx: Int, dy: Int, u: Int, v: Int) {
   require heading(dx, dy) > 0, heading(u, v) > 0, dx * v == dy * u
   claim dx * u + dy * v > 0
-
-  prove (dx * u + dy * v) * dx == u * (dx * dx + dy * dy)
 }
 
 proof fn reversed_path(path: [Size], points: [ExactPoint], segment: Segment) {
@@ -151,7 +132,6 @@ proof fn reversed_path(path: [Size], points: [ExactPoint], segment: Segment) {
   spec (back, turned) = (path.reversed(), segment.reversed())
   claim is_path(back, points, turned)
 
-  unfold is_path(path, points, segment)
   prove every index, point in points { back.has(index) == point.spot().is_on(turned) } by {
     reversing_swaps_sides(point.spot(), segment)
   }
@@ -161,11 +141,8 @@ proof fn reversed_path(path: [Size], points: [ExactPoint], segment: Segment) {
       points[back[i]].spot().is_passed_before(points[back[j]].spot(), turned)
     }
   } by {
-    prove back[i] == path[path.size - 1 - i] and back[j] == path[path.size - 1 - j]
     passing_the_other_way(points[back[j]].spot(), points[back[i]].spot(), segment)
   }
-
-  unfold is_path(back, points, turned)
 }
 
 proof fn passing_the_other_way(first: Spot, second: Spot, segment: Segment) {
@@ -190,7 +167,6 @@ proof fn path_has_its_points(
   claim (any at in path { points[at].spot().is_same(spot) })
     == (spot.is_on(segment) and spot.is_end_or_crossing(segments))
 
-  unfold is_path(path, points, segment)
   prove every at in path {
     if points[at].spot().is_same(spot) { spot.is_on(segment) and spot.is_end_or_crossing(segments) }
   } by {
@@ -200,7 +176,6 @@ proof fn path_has_its_points(
   }
 
   if spot.is_on(segment) and spot.is_end_or_crossing(segments) {
-    unfold spot.is_among(points)
     if points.find_where(listed => spot.is_same(listed.spot())) is some(at) {
       form_is_ignored(spot, points[at].spot(), segment)
       prove path.has(at)
@@ -220,12 +195,7 @@ proof fn form_keeps_ends_and_crossings(first: Spot, second: Spot, segments: [Seg
     if first.is_same(segment.from.spot()) {
       sameness_is_transitive(first, second, segment.from.spot())
     }
-
-    if first.is_same(segment.to.spot()) { sameness_is_transitive(first, second, segment.to.spot()) }
   }
-
-  unfold first.is_end_or_crossing(segments)
-  unfold second.is_end_or_crossing(segments)
 }
 
 // On one segment, the drawing's ends and crossings are its own ends and the cuts that `meet` finds.
@@ -244,8 +214,6 @@ proof fn meetings_are_ends_or_crossings(segments: [Segment], index: Size, spot: 
 
   prove every other in segments {
     if spot.is_end_of(other) { spot.is_on(other) }
-  } by {
-    ends_are_on(spot, other)
   }
 
   if spot.is_on(segment) and not spot.is_end_of(segment) {
@@ -257,25 +225,12 @@ proof fn meetings_are_ends_or_crossings(segments: [Segment], index: Size, spot: 
       parallels_are_parallel(segment, a, b, spot)
     }
   }
-
-  unfold spot.is_end_or_crossing(segments)
 }
 
 spec fn is_cut_by(a: Segment, b: Segment, spot: Spot) -> Bool {
   spot.is_on(a)
     and spot.is_on(b)
     and (spot.is_end_of(a) or spot.is_end_of(b) or cross_product(a, b) != 0)
-}
-
-proof fn ends_are_on(spot: Spot, segment: Segment) {
-  require spot.is_end_of(segment)
-  claim spot.is_on(segment)
-
-  form_is_ignored(
-    spot,
-    if spot.is_same(segment.from.spot()) { segment.from.spot() } else { segment.to.spot() },
-    segment,
-  )
 }
 
 proof fn parallels_are_parallel(segment: Segment, a: Segment, b: Segment, spot: Spot) {
@@ -300,7 +255,6 @@ proof fn meeting_cuts(a: Segment, b: Segment, spot: Spot) {
     (first, second) = (a.ascending(), b.ascending())
     prove cross_product(a, b) == 0
       and stretch == Segment { from: max(first.from, second.from), to: min(first.to, second.to) }
-    if spot.is_end_of(stretch) { ends_are_on(spot, stretch) }
     if spot.is_on(a) and spot.is_on(b) { ends_of_overlap(a, b, stretch, spot) }
   } else if meet(a, b) is :cross(_) {
     prove cross_product(a, b) != 0

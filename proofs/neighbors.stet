@@ -97,8 +97,6 @@ internal proof fn on_segment_by_rank(spot: Spot, segment: Segment) {
   reversing_swaps_sides(spot, segment)
   unfold spot.side(ends)
   if spot.leftness(ends) == 0 { on_segment_by_order(spot, ends) }
-  if spot.rank() == ends.from.rank() { form_is_ignored(spot, ends.from.spot(), ends) }
-  if spot.rank() == ends.to.rank() { form_is_ignored(spot, ends.to.spot(), ends) }
 }
 
 internal proof fn turns_are_opposite(a: Segment, b: Segment) {
@@ -115,48 +113,10 @@ internal proof fn turns_are_in_order(a: Segment, b: Segment, c: Segment) {
   points_are_in_order(c.from, c.to)
   (ab, bc, ac) = (cross_product(a, b), cross_product(b, c), cross_product(a, c))
   prove ac * (b.to.x - b.from.x) == ab * (c.to.x - c.from.x) + bc * (a.to.x - a.from.x)
-  prove ac * (b.to.y - b.from.y) == ab * (c.to.y - c.from.y) + bc * (a.to.y - a.from.y)
-  if ac > 0 and ab <= 0 and bc <= 0 {
-    opposite_headings(
-      ac,
-      b.to.x - b.from.x,
-      b.to.y - b.from.y,
-      ab,
-      c.to.x - c.from.x,
-      c.to.y - c.from.y,
-      bc,
-      a.to.x - a.from.x,
-      a.to.y - a.from.y,
-    )
-  }
 }
 
 spec fn heading(dx: Int, dy: Int) -> Int {
   if dx != 0 { dx.sign() } else { dy.sign() }
-}
-
-proof fn opposite_headings(
-  k: Int,
-  x: Int,
-  y: Int,
-  m: Int,
-  a_dx: Int,
-  a_dy: Int,
-  n: Int,
-  b_dx: Int,
-  b_dy: Int,
-) {
-  require k > 0, m <= 0, n <= 0, heading(x, y) > 0, heading(a_dx, a_dy) > 0, heading(b_dx, b_dy) > 0
-  claim k * x != m * a_dx + n * b_dx or k * y != m * a_dy + n * b_dy
-
-  scaling_a_heading(k, x, y)
-  scaling_a_heading(m, a_dx, a_dy)
-  scaling_a_heading(n, b_dx, b_dy)
-}
-
-proof fn scaling_a_heading(factor: Int, dx: Int, dy: Int) {
-  claim heading(factor * dx, factor * dy)
-    == if factor > 0 { heading(dx, dy) } else if factor < 0 { -heading(dx, dy) } else { 0 }
 }
 
 // Unless a point is on the same side of both lines, its sides say which of them is below.
@@ -168,28 +128,7 @@ proof fn gap_by_sides(a: Segment, b: Segment, spot: Spot) {
 
   points_are_in_order(a.from, a.to)
   points_are_in_order(b.from, b.to)
-  unfold gap(a, b, spot)
-  unfold spot.side(a)
   unfold spot.side(b)
-  gap_by_signs(
-    spot.leftness(a),
-    spot.leftness(b),
-    a.to.x - a.from.x,
-    a.to.y - a.from.y,
-    b.to.x - b.from.x,
-    b.to.y - b.from.y,
-  )
-}
-
-proof fn gap_by_signs(m: Int, n: Int, a_dx: Int, a_dy: Int, b_dx: Int, b_dy: Int) {
-  require heading(a_dx, a_dy) > 0, heading(b_dx, b_dy) > 0
-  claim if m.sign() != n.sign() or m == 0 {
-    heading(gap_along(b_dx, a_dx, m, n), gap_along(b_dy, a_dy, m, n))
-      == (m.sign() - n.sign()).sign()
-  }
-
-  scaling_a_heading(m, b_dx, b_dy)
-  scaling_a_heading(n, a_dx, a_dy)
 }
 
 // The gap keeps growing if the lines spread, keeps shrinking if they close, and otherwise stays.
@@ -218,8 +157,6 @@ proof fn gap_follows_turn(a: Segment, b: Segment, early: Spot, late: Spot) {
   )
   (dx, dy) =
     (late.x * early.scale - early.x * late.scale, late.y * early.scale - early.y * late.scale)
-  prove early.scale * late_x - late.scale * early_x == cross_product(a, b) * dx
-  prove early.scale * late_y - late.scale * early_y == cross_product(a, b) * dy
   moving_a_gap(
     cross_product(a, b),
     dx,
@@ -231,9 +168,6 @@ proof fn gap_follows_turn(a: Segment, b: Segment, early: Spot, late: Spot) {
     early_x,
     early_y,
   )
-  unfold gap(a, b, early)
-  unfold gap(a, b, late)
-  unfold turn(a, b)
 }
 
 proof fn moving_a_gap(
@@ -258,10 +192,6 @@ proof fn moving_a_gap(
   } else {
     second < 0 or first > 0
   }
-
-  scaling_a_heading(rate, dx, dy)
-  scaling_a_heading(m, late_x, late_y)
-  scaling_a_heading(n, early_x, early_y)
 }
 
 // Two segments become neighbors at a point that's between them, or that they both leave.
@@ -272,7 +202,6 @@ internal proof fn parting_at(a: Segment, b: Segment, spot: Spot) {
   claim if spot.side(a) == 0 and spot.side(b) == 0 { next_crossing(a, b) is none }
 
   gap_by_sides(a, b, spot)
-  unfold is_below(a, b, spot)
   crossing_is_ahead(a, b, spot)
 }
 
@@ -285,8 +214,6 @@ proof fn ends_by_gap(a: Segment, b: Segment) {
   prove a.from.spot().side(a) == 0 and a.to.spot().side(a) == 0 and b.to.spot().side(b) == 0
 
   gap_by_sides(a, b, a.from.spot())
-  gap_by_sides(a, b, a.to.spot())
-  gap_by_sides(a, b, b.to.spot())
 }
 
 // If each of two neighbors ends beyond the other, they really do cross, and the sweep isn't there
@@ -304,13 +231,10 @@ internal proof fn crossing_is_ahead(a: Segment, b: Segment, spot: Spot) {
       and spot.rank() < at.rank() < min(a.to.rank(), b.to.rank())
   }
 
-  unfold is_below(a, b, spot)
-  unfold next_crossing(a, b)
   if ends_beyond(a, b) {
     ends_by_gap(a, b)
     gap_follows_turn(a, b, spot, a.to.spot())
     gap_follows_turn(a, b, a.from.spot(), spot)
-    prove turn(a, b) < 0 and a.from.spot().side(b) == -1
     crossing_is_on_both(a, b)
     at = lines_meet(a, b)
     gap_by_sides(a, b, at)
@@ -327,9 +251,6 @@ proof fn crossing_is_on_both(a: Segment, b: Segment) {
     and lines_meet(a, b).side(a) == 0
     and lines_meet(a, b).side(b) == 0
 
-  unfold a.from.spot().side(b)
-  unfold a.to.spot().side(b)
-  cross_product_from_ends(a, b)
   lines_meet_on_segment(a, b)
   cross_product_is_bounded(a, b)
   at = lines_meet(a, b)
@@ -339,9 +260,6 @@ proof fn crossing_is_on_both(a: Segment, b: Segment) {
 
 proof fn cross_product_is_bounded(a: Segment, b: Segment) {
   claim cross_product(a, b).abs() <= 1 << 129
-
-  prove ((a.to.x - a.from.x) * (b.to.y - b.from.y)).abs() <= 1 << 128
-  prove ((a.to.y - a.from.y) * (b.to.x - b.from.x)).abs() <= 1 << 128
 }
 
 proof fn on_segment_is_in_range(spot: Spot, segment: Segment) {
@@ -366,7 +284,6 @@ internal proof fn moving_on(a: Segment, b: Segment, spot: Spot, next: Spot) {
   }
 
   unfold is_below(a, b, spot)
-  unfold is_below(a, b, next)
   crossing_is_ahead(a, b, spot)
   ends_by_gap(a, b)
   gap_by_sides(a, b, next)
@@ -376,9 +293,6 @@ internal proof fn moving_on(a: Segment, b: Segment, spot: Spot, next: Spot) {
   if next_crossing(a, b) is some(at) {
     gap_by_sides(a, b, at)
     gap_follows_turn(a, b, next, at)
-    if at.rank() == next.rank() {
-      equal_ranks_lie_alike(next, at, a)
-      equal_ranks_lie_alike(next, at, b)
-    }
+    if at.rank() == next.rank() { equal_ranks_lie_alike(next, at, a) }
   }
 }

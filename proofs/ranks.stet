@@ -19,12 +19,12 @@ internal proof fn ranks_are_in_order(a: Spot, b: Spot) {
   claim (a.rank() < b.rank()) == a.is_before(b) and (b.rank() < a.rank()) == b.is_before(a)
   claim (a.rank() == b.rank()) == a.is_same(b)
 
-  unfold a.rank()
-  unfold b.rank()
   floors_are_in_order(a.x, a.scale, b.x, b.scale)
   floors_are_in_order(b.x, b.scale, a.x, a.scale)
   floors_are_in_order(a.y, a.scale, b.y, b.scale)
   floors_are_in_order(b.y, b.scale, a.y, a.scale)
+
+  // Neither y can reach the bits that x has.
   floor_is_in_range(a.y, a.scale)
   floor_is_in_range(b.y, b.scale)
 }
@@ -36,7 +36,6 @@ proof fn floors_are_in_order(a: Int, a_scale: Int, b: Int, b_scale: Int) {
   claim (a_floor < b_floor) == (a * b_scale < b * a_scale)
 
   both = a_scale * b_scale
-  prove 0 < both <= 1 << 258
   prove a_floor * both <= (a << 260) * b_scale < (a_floor + 1) * both
   prove b_floor * both <= (b << 260) * a_scale < (b_floor + 1) * both
   if a_floor < b_floor {

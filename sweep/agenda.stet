@@ -79,7 +79,6 @@ pub fn Agenda.put(edit self, slot: Slot, point: ExactPoint) {
   claim every other: Slot { other == slot or @get(other) == (old self).get(other) }
   claim never panics
 
-  proof unfold @is_valid()
   @positions.grow_to(slot + 1, none)
   @points.grow_to(slot + 1, point)
   @points[slot] = point
@@ -98,7 +97,6 @@ pub fn Agenda.cancel(edit self, slot: Slot) {
   claim every other: Slot { other == slot or @get(other) == (old self).get(other) }
   claim never panics
 
-  proof unfold @is_valid()
   if slot >= @positions.size { return }
   position = @positions[slot].take() else return
   last = @heap.pop() else panic("a slot with a position has an entry")
@@ -118,8 +116,6 @@ fn Agenda.settle(edit self, start: Size, entry: Entry) {
   while hole > 0 and @is_before(entry, @heap[(hole - 1) / 2]) {
     invariant @is_linked_around(hole, entry) and @is_heap_around(hole) and hole <= start
     invariant hole == start or @has_children_from(hole, rank)
-    invariant identical(@points, old @points)
-    invariant every slot: Slot { slot == entry.slot or @has(slot) == (old self).has(slot) }
 
     parent = (hole - 1) / 2
     @move(parent, hole, proof_only(entry))
@@ -130,8 +126,6 @@ fn Agenda.settle(edit self, start: Size, entry: Entry) {
     invariant @is_linked_around(hole, entry) and @is_heap_around(hole)
     invariant hole >= start or @has_children_from(hole, rank)
     invariant hole == 0 or @rank_at((hole - 1) / 2) <= rank
-    invariant identical(@points, old @points)
-    invariant every slot: Slot { slot == entry.slot or @has(slot) == (old self).has(slot) }
 
     var child = 2 * hole + 1
     if child + 1 < @heap.size { child += Int(@is_before(@heap[child + 1], @heap[child])) }
@@ -141,13 +135,10 @@ fn Agenda.settle(edit self, start: Size, entry: Entry) {
   }
 
   spec before = self
-  prove @has_children_from(hole, rank)
   @place(hole, entry)
   prove every at in 0..@heap.size {
     @rank_at(at) == if at == hole { rank } else { before.rank_at(at) }
   }
-
-  proof unfold @is_valid()
 }
 
 // Moves an entry into the hole, which leaves the hole where that entry was.

@@ -89,9 +89,7 @@ pub fn Lineup.set_item(edit self, slot: Slot, item: T) {
   claim never panics
 
   spec was = self
-  proof list_around(self, slot)
   @nodes[slot].item = item
-  prove every other: Slot { @links(other) == was.links(other) }
   proof same_links_are_valid(was, self)
 }
 
@@ -102,7 +100,6 @@ pub fn Lineup.highest_where(self, passes: fn(T) -> Bool) -> Slot {
   claim result == edge or (@has(result) and passes(@item(result)))
   claim @above(result) == edge or not passes(@item(@above(result)))
 
-  proof list_at(self, -1)
   var found = edge, slot = @nodes[edge].right
   spec var high = @size()
   while slot != edge {
@@ -111,7 +108,6 @@ pub fn Lineup.highest_where(self, passes: fn(T) -> Bool) -> Slot {
     invariant @covers(slot, @index_of(found) + 1, high)
     decreases high - @index_of(found)
 
-    proof unfold @is_in_tree(slot)
     proof list_around(self, slot)
     node = @nodes[slot]
     if passes(node.item) {
@@ -239,7 +235,6 @@ fn Lineup.rebalance_from(edit self, start: Slot) {
     invariant @is_tree() and @needs_balancing_at(slot) and @has_order_of(old self)
     decreases @size() + 1 - @shape.place(slot).size()
 
-    proof family_of(self, slot)
     old_height = @height(slot)
     spec was = self
     top = @balance(slot)
@@ -263,7 +258,6 @@ fn Lineup.balance(edit self, slot: Slot) -> Slot {
   lean = @lean(slot)
   if -1 <= lean <= 1 {
     @update_height(slot)
-    prove every other: Slot { @links(other) == was.links_with_height(slot, other) }
     proof new_height_keeps_the_tree(was, self, slot)
     return slot
   }

@@ -94,14 +94,12 @@ pub fn Rows.transposed(self, item_count: Size) -> Rows {
   // Each bound starts at the end of its row, and moves to the start as the row is filled backward.
   var bounds = List<Size>.filled(item_count + 1, 0), items = List<Size>.filled(@items.size, 0)
   for done, item in @items {
-    invariant bounds.size == item_count + 1
     invariant every other in 0..=item_count { bounds[other] == @items[..done].count_of(other) }
 
     bounds[item] += 1
   }
 
   for item in 0..item_count {
-    invariant bounds.size == item_count + 1
     invariant every other in 0..=item_count {
       bounds[other] == if other <= item { @start_of(other + 1) } else { @items.count_of(other) }
     }
@@ -110,7 +108,6 @@ pub fn Rows.transposed(self, item_count: Size) -> Rows {
   }
 
   for index in reverse 0..@count() {
-    invariant bounds.size == item_count + 1 and items.size == @items.size
     invariant bounds[item_count] == @items.size
     invariant every other in 0..item_count {
       bounds[other] == @start_of(other) + @rows_with(other, index).size
@@ -121,7 +118,6 @@ pub fn Rows.transposed(self, item_count: Size) -> Rows {
     row = @row(index)
     proof row_is_counted(self, index)
     for done, item in row {
-      invariant bounds.size == item_count + 1 and items.size == @items.size
       invariant bounds[item_count] == @items.size
       invariant every other in 0..item_count {
         bounds[other]

@@ -58,14 +58,13 @@ pub fn visit_all(segments: [Segment]) -> Visits {
   spec var at = 0
   proof starting(sweep, ends)
   for done, together in groups {
-    invariant sweep.is_ready() and sweep.segments == segments
-    invariant is_split_at(ends, at, sweep.reached().rank())
+    // The sweep has visited the first `at` ends, and every crossing before them.
+    invariant sweep.is_ready() and is_split_at(ends, at, sweep.reached().rank())
     invariant groups[done..] == grouped(ends[at..])
 
     proof next_group(segments, ends, at, sweep.reached().rank(), groups[done..])
     point = together[0].point
     while sweep.agenda.first_before(point) is some(slot) {
-      invariant sweep.is_ready() and sweep.segments == segments
       invariant sweep.reached().rank() < point.rank()
         and has_no_ends(segments, sweep.reached().rank(), point.rank())
       decreases point.rank() - sweep.reached().rank()
@@ -87,8 +86,6 @@ fn sorted_ends(segments: [Segment]) -> List<End> {
 
   var ends = List<End>()
   for index, segment in segments {
-    invariant are_first_ends(ends, segments, index)
-
     ascending = segment.ascending()
     proof one_more_pair(ends, segments, index)
     ends.push(End { point: ascending.from, starts: index })
@@ -99,7 +96,6 @@ fn sorted_ends(segments: [Segment]) -> List<End> {
   ends.sort_by_int(end => end.point.y)
   spec by_y = ends
   ends.sort_by_int(end => end.point.x)
-  proof permutation_transitive(ends, by_y, unsorted)
   proof sorting_keeps_ends(ends, unsorted, segments)
   proof two_sorts_order_ends(ends, by_y)
   ends
@@ -125,6 +121,8 @@ fn Sweep.visit_crossing(edit self, slot: Slot) {
   spec var low = at, high = at + 2
   while below != edge and point.side_of(@segment(below)) == :on {
     invariant 0 <= low <= at and below == @lineup.slot_at(low - 1) and below < @lineup.slot_count()
+
+    // The strands from `low` up to the crossing pair all pass through the point.
     invariant every i in low..at + 2 { point.spot().side(strands[i].segment) == 0 }
     decreases low
 
@@ -158,7 +156,6 @@ fn Sweep.visit_crossing(edit self, slot: Slot) {
     invariant low <= left <= high and passing == @lineup.slot_at(left - 1)
     invariant @leaving == strands[left..high].reversed()
     invariant @visits.segments_at.open_row() == @leaving.map(strand => strand.index)
-    invariant @visits.segments_at.closed_rows() == was.visits.segments_at.closed_rows()
     decreases left
 
     proof list_at(@lineup, left - 1)
@@ -201,7 +198,6 @@ fn Sweep.visit_ends(edit self, point: Point, ends: [End], segments: [Segment]) {
   spec low = @lineup.index_of(below) + 1
   proof list_around(@lineup, below)
   proof look_at(@lineup, low - 1, spot)
-  proof look_at(@lineup, low, spot)
   var above = @lineup.above(below)
   spec var high = low
   while above != edge and point.side_of(@segment(above)) == :on {
@@ -209,8 +205,8 @@ fn Sweep.visit_ends(edit self, point: Point, ends: [End], segments: [Segment]) {
       and above == @lineup.slot_at(high)
       and above < @lineup.slot_count()
     invariant every i in low..high { spot.side(strands[i].segment) == 0 }
-    invariant @is_gathering(spot)
-      and @visits.segments_at.closed_rows() == was.visits.segments_at.closed_rows()
+
+    // The point's row has each strand that has been passed.
     invariant every index: Size { @arrivals(index) == copies(strands[low..high], index) }
     decreases strands.size - high
 
@@ -236,7 +232,6 @@ fn Sweep.visit_ends(edit self, point: Point, ends: [End], segments: [Segment]) {
     @arrive(Strand { segment: segments[index].ascending(), index }, point)
   }
 
-  prove ends[..ends.size] == ends
   proof ends_are_gathered(
     strands,
     segments,
@@ -264,7 +259,6 @@ fn Sweep.arrive(edit self, strand: Strand, point: Point) {
   claim @visits.segments_at.closed_rows() == (old self).visits.segments_at.closed_rows()
 
   proof crossings.points_are_in_order(strand.segment.to, point)
-  proof one_more_copy(@leaving, strand)
   @visits.segments_at.push(strand.index)
   if strand.segment.to != point { @leaving.push(strand) }
 }
@@ -297,7 +291,6 @@ fn Sweep.finish_visit(edit self, point: ExactPoint, below: Slot, above: Slot) {
     point,
     @visits.segments_at.row(was.visits.points.size),
   )
-  prove @has_record() and @reached() == spot
 
   spec recorded = self
   top = @replace_between(below, above)
@@ -333,10 +326,11 @@ fn Sweep.replace_between(edit self, below: Slot, above: Slot) -> Slot {
       and @has_spliced(was, low, high, done, end)
     invariant top == @lineup.slot_at(low + done - 1)
 
-    // Two strands that leave one point never cross after it.
     spec at = low + done
     proof slots_are_apart(@lineup)
     proof list_at(@lineup, at - 1)
+
+    // Two strands that leave one point never cross after it.
     if top != below { @agenda.cancel(top) }
     prove @is_wired()
       and @has_spliced(was, low, high, done, end)
@@ -370,7 +364,6 @@ fn Sweep.replace_between(edit self, below: Slot, above: Slot) -> Slot {
 
   proof slots_are_apart(@lineup)
   proof list_at(@lineup, low + count - 1)
-  prove end == low + count
   proof spliced_items(was, self, low, high)
   top
 }
@@ -396,7 +389,6 @@ fn Sweep.schedule(edit self, slot: Slot) {
 
   proof list_around(@lineup, slot)
   proof slots_are_apart(@lineup)
-  proof unfold crossing_above(@lineup.items(), at)
   proof if 0 <= at < @lineup.size() - 1 {
     crossing_is_sound(@lineup.items(), @segments, @reached(), at)
   }

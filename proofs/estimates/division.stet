@@ -1,4 +1,7 @@
 // Why dividing two estimates gives a float that's close to `quotient`'s.
+//
+// The prover follows only a few roundings at once, and needs a range below 1e60 for every value. So
+// most lemmas here are one step of algebra on floats, and the chains add up those steps' errors.
 
 part of estimates
 
@@ -8,18 +11,14 @@ pub proof fn of_quotient(top_estimate: F64, top: Int, bottom_estimate: F64, bott
   require is_in_range(top, bottom)
   claim is_of_fraction(top_estimate / bottom_estimate, top, bottom)
 
-  unfold is_of_integer(top_estimate, top)
-  unfold is_of_integer(bottom_estimate, bottom)
-  unfold is_of_fraction(top_estimate / bottom_estimate, top, bottom)
   if top != 0 {
     (a, b) = (leading(top.abs()), leading(bottom))
     quotient_is_close(top.abs(), bottom)
-    unfold quotient(top.abs(), bottom)
-    ratio_is_close(a.digits, b.digits)
     dividing_leads(top_estimate, bottom_estimate, a, b, quotient(top.abs(), bottom))
   }
 }
 
+// Divides the digits and the places separately, and then puts them back together.
 proof fn dividing_leads(top: F64, bottom: F64, a: Scientific, b: Scientific, quotient: Scientific) {
   require a.is_normal(), 1 << 60 <= a.digits < 1 << 120, -1 <= a.place <= b.place + 2
   require b.is_normal(), 1 << 60 <= b.digits < 1 << 120, b.place >= -1
@@ -59,9 +58,7 @@ proof fn powers_divide(i: Int, j: Int) {
 proof fn powers_multiply(i: Int, j: Int) {
   require -1 <= i <= 0, -2 <= j <= 2
   claim (power(i) == 1.0 and power(j) == power(i + j))
-      or (power(i) == 1.0 / base and power(j) == power(i + j) * base) by {
-    cases i, j
-  }
+    or (power(i) == 1.0 / base and power(j) == power(i + j) * base)
 }
 
 proof fn dividing_scientific(top: F64, bottom: F64, a: F64, b: F64, s: F64, t: F64) {
@@ -91,8 +88,8 @@ proof fn chain(a: F64, b: F64, c: F64, d: F64) {
 
 proof fn dividing_sizes(a: F64, b: F64) {
   require 0.5 <= a.abs() <= 1e59, 0.5 <= b <= 2e40
-  claim is_near((a / b).abs(), a.abs() / b, 5e-16) by { cases a < 0.0 }
-  claim (a / b < 0.0) == (a < 0.0) and 1e-41 <= (a / b).abs() <= 3e59 by { cases a < 0.0 }
+  claim is_near((a / b).abs(), a.abs() / b, 5e-16)
+  claim (a / b < 0.0) == (a < 0.0) and 1e-41 <= (a / b).abs() <= 3e59
 }
 
 proof fn dividing(a: F64, near_a: F64, b: F64, near_b: F64) {
@@ -101,6 +98,7 @@ proof fn dividing(a: F64, near_a: F64, b: F64, near_b: F64) {
   claim is_near(a / b, near_a / near_b, 42e-16)
 }
 
+// The three cases keep each product within the range that the prover allows.
 proof fn dividing_factors(a: F64, b: F64, s: F64, t: F64) {
   require 1e18 <= a <= 3e36, 1e18 <= b <= 3e36, 8e-19 <= s <= 1.4e36, 8e-19 <= t <= 1.2e18
   require 0.7 <= a * s <= 6e58, 0.7 <= b * t <= 1.5e39
@@ -139,6 +137,7 @@ proof fn dividing_small_ones(a: F64, b: F64, s: F64, t: F64) {
   claim is_near(a * s / (b * t), a / b * (s / t), 12e-16)
 }
 
+// Moves the quotient of the digits to its place.
 proof fn placing(estimate: F64, front: F64, digits: F64, s: F64, t: F64, unit: F64) {
   require 1e-55 <= unit <= 1.2e18,
     (s == 1.0 and t == unit) or (s == 1.0 / base and t == unit * base)
@@ -177,13 +176,13 @@ proof fn long_chain(a: F64, b: F64, c: F64, d: F64, e: F64) {
 proof fn scaling(a: F64, b: F64, t: F64) {
   require 0.3 <= a <= 4e36, 0.3 <= b <= 4e36, 7e-37 <= t <= 1.4e36, is_near(a, b, 170e-16)
   require t <= 1.2e18 or (a <= 4e18 and b <= 4e18)
-  claim is_near(a * t, b * t, 180e-16) by { cases t <= 1.2e18 }
+  claim is_near(a * t, b * t, 180e-16)
 }
 
 proof fn swapping(a: F64, t: F64) {
   require 3e-19 <= a <= 3e18, 7e-37 <= t <= 1.4e36, t <= 1.2e18 or a * base <= 4e18
-  claim a * t <= 1e37 by { cases t <= 1.2e18 }
-  claim is_near(a * t * base, a * base * t, 8e-16) by { cases t <= 1.2e18 }
+  claim a * t <= 1e37
+  claim is_near(a * t * base, a * base * t, 8e-16)
 }
 
 proof fn associating(a: F64, s: F64, t: F64, unit: F64) {
@@ -196,6 +195,8 @@ proof fn associating(a: F64, s: F64, t: F64, unit: F64) {
   }
 }
 
+// Each number is split into its top bits and a power of two, which are both Ints: a is about m * p,
+// b is about d * q, and their ratio is y * s.
 proof fn ratio_is_near(a: Int, b: Int) {
   require 1 << 60 <= a < 1 << 120, 1 << 60 <= b < 1 << 120, ratio(a, b).is_normal()
   claim is_near(two_limbs(a) / two_limbs(b) * base, ratio(a, b).float(), 170e-16)
@@ -228,7 +229,6 @@ proof fn two_limbs_as_product(n: Int, digits: Int, unit: Int) {
   require 0 <= n - digits * unit < unit
   claim is_near(two_limbs(n), F64(digits) * F64(unit), 11e-16)
 
-  unfold two_limbs(n)
   limbs_as_product(n >> 60, n % (1 << 60), digits, unit, n - digits * unit)
 }
 
@@ -249,8 +249,6 @@ proof fn units_are_near(p: Int, q: Int, s: Int, place: Int) {
   require s * q == if place == 0 { p } else { p << 60 }
   claim 8e-19 <= F64(p) / F64(q) <= 1.2e18
   claim is_near(F64(p) / F64(q), F64(s) * power(place), 9e-16)
-
-  if place == 0 { prove power(place) == 1.0 } else { prove power(place) == 1.0 / base }
 }
 
 proof fn dividing_products(a: F64, b: F64, m: F64, p: F64, d: F64, q: F64) {

@@ -19,12 +19,9 @@ proof fn quotient_is_close(top: Int, bottom: Int) {
 
   (a, b) = (leading(top), leading(bottom))
   (front, whole) = (ratio(a.digits, b.digits), quotient(top, bottom))
-  unfold quotient(top, bottom)
   ratio_is_close(a.digits, b.digits)
   leading_is_close(top)
   leading_is_close(bottom)
-  prove a.place - b.place <= 2 and b.place <= 1
-  weights_multiply(front.place, a.place, b.place)
   products_are_about(
     front.digits,
     a.digits,
@@ -36,26 +33,11 @@ proof fn quotient_is_close(top: Int, bottom: Int) {
     top,
     bottom,
   )
-  prove whole.scaled() <= 1 << 304 by { quotient_is_bounded(whole.scaled(), top, bottom) }
-  prove weight(2) == 1 << 300
-}
-
-proof fn quotient_is_bounded(scaled: Int, top: Int, bottom: Int) {
-  require top > 0, is_in_range(top, bottom), is_about(scaled * bottom, top << 240, 10)
-  claim scaled <= 1 << 304
 }
 
 proof fn leading_is_close(n: Int) {
   require 1 <= n <= 1 << 194
   claim is_about(leading(n).scaled(), n << 180, 1)
-
-  prove weight(-1) == 1 << 120 and weight(0) == 1 << 180
-  prove weight(1) == 1 << 240 and weight(2) == 1 << 300
-}
-
-proof fn weights_multiply(k: Int, i: Int, j: Int) {
-  require -1 <= k <= 0, -1 <= i <= 2, -1 <= j <= 1, i - j <= 2
-  claim weight(k + i - j) * weight(j) == weight(k) * weight(i) by { cases k, i, j }
 }
 
 proof fn products_are_about(
@@ -76,7 +58,6 @@ proof fn products_are_about(
 
   scaling_about(b * b_unit, bottom << 180, 1, n * unit)
   scaling_about(n * n_unit * b, a << 240, 6, a_unit)
-  prove n * b * (unit * b_unit) == n * b * (n_unit * a_unit)
 }
 
 proof fn ratio_is_close(a: Int, b: Int) {
@@ -89,16 +70,12 @@ proof fn ratio_is_close(a: Int, b: Int) {
   unfold ratio(a, b)
   unit_ratio_is_whole(a, b)
   digits_are_close(m, d)
-  prove 1 << 59 <= y * s < 1 << 121
   scaling_about(b, d * q, 1, y * s)
   scaling_about(y * d, m << 60, 2, s * q)
-  prove is_about(m * p, a, 1)
   if a >= b {
     prove m * (s * q) == m * p and weight(0) == 1 << 180
-    prove is_about(y * s * b, a << 60, 6)
   } else {
     prove m * (s * q) == (m * p) << 60 and weight(-1) == 1 << 120
-    prove is_about(y * s * b, a << 120, 6)
   }
 }
 
@@ -106,8 +83,6 @@ proof fn units_divide(a: Int, b: Int) {
   require 1 << 60 <= b <= a
   claim unit_of(a) % unit_of(b) == 0
 
-  unfold unit_of(a)
-  unfold unit_of(b)
   if b >= 1 << 61 { units_divide(a / 2, b / 2) }
 }
 
@@ -122,18 +97,8 @@ proof fn unit_ratio_is_whole(a: Int, b: Int) {
   } else {
     units_divide(b, a)
     units_divide(1 << 120, b)
-    prove unit_of(1 << 120) == 1 << 60 by { unit_of_power(60) }
-    prove unit_of(a) << 60 == unit_of(a) * ((1 << 60) / unit_of(b)) * unit_of(b)
-    prove unit_of(a) <= unit_of(b)
+    prove unit_of(1 << 120) == 1 << 60
   }
-}
-
-proof fn unit_of_power(bits: Int) {
-  require bits >= 0
-  claim unit_of((1 << bits) << 60) == 1 << bits
-
-  unfold unit_of((1 << bits) << 60)
-  if bits > 0 { unit_of_power(bits - 1) }
 }
 
 proof fn digits_are_close(m: Int, d: Int) {

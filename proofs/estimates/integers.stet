@@ -13,16 +13,7 @@ pub proof fn of_limbs(estimate: F64, n: Int, a: Int, b: Int, c: Int, d: Int) {
 
   claim is_of_integer(estimate, n)
 
-  unfold is_of_integer(estimate, n)
-  if n != 0 {
-    sum_of_limbs(a, b, c, d)
-    prove estimate.abs() == sum and (estimate < 0.0) == (n < 0) by { with_sign(estimate, sum, n) }
-  }
-}
-
-proof fn with_sign(estimate: F64, size: F64, n: Int) {
-  require 0.5 <= size <= 1e59, identical(estimate, if n < 0 { -size } else { size })
-  claim estimate.abs() == size and (estimate < 0.0) == (n < 0)
+  if n != 0 { sum_of_limbs(a, b, c, d) }
 }
 
 proof fn sum_of_limbs(a: Int, b: Int, c: Int, d: Int) {
@@ -58,15 +49,11 @@ proof fn sum_of_limbs(a: Int, b: Int, c: Int, d: Int) {
 proof fn no_more_limbs(limb: F64) {
   require 0.9 <= limb <= 1.2e18
   claim is_near(limb, (limb * base + 0.0) * power(-1), 16e-16)
-
-  prove power(-1) == 1.0 / base
 }
 
 proof fn one_more_limb(front: F64, limb: F64) {
   require 1e18 <= front <= 3e36, 0.0 <= limb <= 1.2e18
   claim is_near(front * base + limb, front * power(1), 16e-16)
-
-  prove power(1) == base
 }
 
 proof fn two_more_limbs(front: F64, third: F64, fourth: F64) {
@@ -74,23 +61,6 @@ proof fn two_more_limbs(front: F64, third: F64, fourth: F64) {
   claim is_near((front * base + third) * base + fourth, front * power(2), 16e-16)
 
   prove is_near((front * base + third) * base + fourth, front * base * base, 8e-16)
-
-  raising(front, 1)
-  prove power(1) == base
-}
-
-proof fn raising(front: F64, place: Int) {
-  require 1e17 <= front <= 3e36, -3 <= place <= 1, front <= 4e22 or place <= 0
-  claim is_near(front * power(place) * base, front * power(place + 1), 6e-16)
-
-  prove power(place) * base == power(place + 1) by { cases place }
-
-  regrouping(front, power(place))
-}
-
-proof fn regrouping(front: F64, unit: F64) {
-  require 1e17 <= front <= 3e36, 1e-55 <= unit <= 1.2e18, front <= 4e22 or unit <= 1.0
-  claim is_near(front * unit * base, front * (unit * base), 6e-16) by { cases front <= 4e22 }
 }
 
 // Converting an Int gives an estimate of it.
@@ -121,11 +91,11 @@ pub proof fn of_int(n: Int) {
 
 proof fn small_int(n: Int, size: Int) {
   require size == n.abs(), 1 <= size < 1 << 60
-  claim is_near(F64(n).abs(), (F64(size) * base + 0.0) * (1.0 / base), 16e-16) by { cases n < 0 }
+  claim is_near(F64(n).abs(), (F64(size) * base + 0.0) * (1.0 / base), 16e-16)
 }
 
 proof fn large_int(n: Int, high: Int, low: Int) {
   require Int.min_value() <= n <= Int.max_value(), 1 <= high <= 8, 0 <= low < 1 << 60
   require n.abs() == (high << 60) + low
-  claim is_near(F64(n).abs(), (F64(high) * base + F64(low)) * 1.0, 16e-16) by { cases n < 0 }
+  claim is_near(F64(n).abs(), (F64(high) * base + F64(low)) * 1.0, 16e-16)
 }

@@ -56,7 +56,6 @@ proof fn scaled_keep_order(a: Int, a_top: Int, a_bottom: Int, b: Int, b_top: Int
 
   scaling_about(a * a_bottom, a_top << 240, 10, b_bottom)
   scaling_about(b * b_bottom, b_top << 240, 10, a_bottom)
-  prove a_top * b_bottom > 0 and a_bottom * b_bottom > 0
   canceling(a, b, a_bottom * b_bottom)
 }
 
@@ -73,7 +72,6 @@ proof fn floats_keep_order(a: Scientific, b: Scientific) {
   places_are_apart(a.place, b.place)
   places_are_apart(b.place, a.place)
   if a.place == b.place {
-    canceling(a.digits, b.digits, weight(a.place))
     in_one_place(a.digits, b.digits)
     scaling_keeps_order(t, u, power(a.place))
   } else if a.place + 1 == b.place {
@@ -81,7 +79,6 @@ proof fn floats_keep_order(a: Scientific, b: Scientific) {
     from_the_place_below(a.digits, b.digits)
     raising_the_greater(t, u, power(a.place))
   } else if a.place == b.place + 1 {
-    canceling(a.digits << 60, b.digits, weight(b.place))
     from_the_place_above(a.digits, b.digits)
     raising_the_lesser(t, u, power(b.place))
   } else if a.place < b.place {
@@ -95,14 +92,10 @@ proof fn places_are_apart(low: Int, high: Int) {
   require -3 <= low <= 1, -3 <= high <= 1
   claim if low + 1 == high {
     weight(high) == weight(low) << 60 and power(high) == power(low) * base
-  } by {
-    cases low, high
   }
 
   claim if low + 1 < high {
     weight(high) >= weight(low) << 120 and power(high) >= power(low) * base * 16.0
-  } by {
-    cases low, high
   }
 }
 
@@ -111,7 +104,6 @@ proof fn in_one_place(a: Int, b: Int) {
   claim two_limbs(a) <= two_limbs(b) * (1.0 + 16e-16)
 
   unfold two_limbs(a)
-  unfold two_limbs(b)
 }
 
 proof fn one_limb(n: Int) {
@@ -122,13 +114,6 @@ proof fn one_limb(n: Int) {
 proof fn from_the_place_below(a: Int, b: Int) {
   require 1 << 59 <= a < 1 << 121, 1 << 59 <= b < 1 << 121, is_up_to(a, b << 60)
   claim two_limbs(a) <= two_limbs(b) * base * (1.0 + 20e-16)
-
-  if b < 1 << 62 {
-    one_limb(b)
-    prove two_limbs(a) <= F64(b) * base * (1.0 + 9e-16) by { unfold two_limbs(a) }
-  } else {
-    prove two_limbs(b) >= 4e18 by { unfold two_limbs(b) }
-  }
 }
 
 proof fn from_the_place_above(a: Int, b: Int) {

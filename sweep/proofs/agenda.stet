@@ -78,15 +78,9 @@ proof fn first_is_least(agenda: Agenda) {
       and agenda.has_none_before(agenda.rank_of(first))
   }
 
-  unfold agenda.is_valid()
-  prove every at in 0..agenda.heap.size { agenda.rank_at(0) <= agenda.rank_at(at) } by {
-    root_is_least(agenda, at)
-  }
-
   prove every slot: Slot {
     if agenda.get(slot) is some(spot) { agenda.heap.size > 0 and agenda.rank_at(0) <= spot.rank() }
   } by {
-    unfold agenda.get(slot)
     if agenda.has(slot) and agenda.positions[slot] is some(at) { root_is_least(agenda, at) }
   }
 }
@@ -95,6 +89,5 @@ proof fn root_is_least(agenda: Agenda, at: Int) {
   require agenda.is_valid(), 0 <= at < agenda.heap.size
   claim agenda.rank_at(0) <= agenda.rank_at(at)
 
-  unfold agenda.is_valid()
   if at > 0 { root_is_least(agenda, (at - 1) / 2) }
 }

@@ -71,10 +71,6 @@ spec fn grouped(ends: [End]) -> [[End]] {
 
 proof fn joined_starts(first: [End], second: [End], index: Size) {
   claim starts_in(first + second, index) == starts_in(first, index) + starts_in(second, index)
-
-  unfold starts_in(first + second, index)
-  unfold starts_in(first, index)
-  unfold starts_in(second, index)
 }
 
 proof fn one_more_pair(ends: [End], segments: [Segment], index: Size) {
@@ -87,57 +83,16 @@ proof fn one_more_pair(ends: [End], segments: [Segment], index: Size) {
   ]
   claim are_first_ends(ends + pair, segments, index + 1)
 
-  unfold course(segments, index)
-  prove ascending.from.spot().is_end_or_crossing(segments) by {
-    an_end_counts(segments, index, ascending.from.spot())
-  }
-
-  prove ascending.to.spot().is_end_or_crossing(segments) by {
-    an_end_counts(segments, index, ascending.to.spot())
-  }
-
-  prove every other: Size {
-    starts_in(ends + pair, other) == starts_in(ends, other) + Int(other == index)
-  } by {
-    joined_starts(ends, pair, other)
-    unfold starts_in(pair, other)
-  }
-
   prove every point: Point {
     if has_point(ends, point) or point == ascending.from or point == ascending.to {
       has_point(ends + pair, point)
     }
-  } by {
-    unfold has_point(ends, point)
-    unfold has_point(ends + pair, point)
-    prove (ends + pair)[ends.size].point == ascending.from
-      and (ends + pair)[ends.size + 1].point == ascending.to
   }
-}
-
-proof fn an_end_counts(segments: [Segment], index: Size, spot: Spot) {
-  require index < segments.size, spot.is_end_of(segments[index])
-  claim spot.is_end_or_crossing(segments) by { unfold spot.is_end_or_crossing(segments) }
 }
 
 proof fn sorting_keeps_ends(ends: [End], unsorted: [End], segments: [Segment]) {
   require is_permutation(ends, unsorted), are_first_ends(unsorted, segments, segments.size)
   claim are_ends(ends, segments)
-
-  permutation_has_same_items(ends, unsorted)
-  prove every index: Size { starts_in(ends, index) == starts_in(unsorted, index) } by {
-    unfold starts_in(ends, index)
-    unfold starts_in(unsorted, index)
-  }
-
-  prove every point: Point {
-    if has_point(unsorted, point) { has_point(ends, point) }
-  } by {
-    unfold has_point(ends, point)
-    unfold has_point(unsorted, point)
-  }
-
-  unfold are_ends(ends, segments)
 }
 
 // The second sort keeps the order of the first, among points that have the same x.
@@ -149,11 +104,8 @@ proof fn two_sorts_order_ends(ends: [End], by_y: [End]) {
   prove every j in 0..ends.size {
     every i in 0..j { ends[i].point.rank() <= ends[j].point.rank() }
   } by {
-    tied_items_kept_order(ends, by_y, i, j, (a, b) => a.point.x < b.point.x)
     crossings.points_are_in_order(ends[j].point, ends[i].point)
   }
-
-  unfold are_sorted(ends)
 }
 
 proof fn first_group(ends: [End]) {
@@ -165,9 +117,6 @@ proof fn first_group(ends: [End]) {
     and grouped(ends)[1..] == grouped(ends[size..])
   claim every i in 0..size { ends[i].point == ends[0].point }
   claim size == ends.size or ends[size].point != ends[0].point
-
-  unfold grouped(ends)
-  unfold ends.chunks_by(end => end.point)
 }
 
 proof fn next_group(segments: [Segment], ends: [End], at: Int, rank: Int, groups: [[End]]) {
@@ -183,20 +132,11 @@ proof fn next_group(segments: [Segment], ends: [End], at: Int, rank: Int, groups
 
   first_group(ends[at..])
   (point, end) = (ends[at].point, at + together.size)
-  prove together == ends[at..end] and ends[at..][together.size..] == ends[end..]
-  prove every i in at..end { ends[i].point == point } by { prove ends[i] == ends[at..][i - at] }
-  unfold are_sorted(ends)
   if end < ends.size { crossings.points_are_in_order(point, ends[end].point) }
-  prove every i in end..ends.size { ends[i].point.rank() > point.rank() }
-  prove is_split_at(ends, end, point.rank())
   group_has_its_starts(segments, ends, at, end, point)
   prove every other: Point {
     if has_point(ends, other) { not (rank < other.rank() < point.rank()) }
-  } by {
-    unfold has_point(ends, other)
   }
-
-  unfold are_ends(ends, segments)
 }
 
 proof fn group_has_its_starts(segments: [Segment], ends: [End], low: Int, high: Int, point: Point) {
@@ -204,28 +144,13 @@ proof fn group_has_its_starts(segments: [Segment], ends: [End], low: Int, high: 
   require every i in 0..ends.size { (ends[i].point == point) == (low <= i < high) }
   claim are_ends_at(ends[low..high], segments, point)
 
-  unfold are_ends(ends, segments)
   prove ends == ends[..low] + ends[low..high] + ends[high..] and ends[low].point == point
   prove every index: Size {
     starts_in(ends[low..high], index)
       == Int(index < segments.size and course(segments, index).from == point)
   } by {
-    joined_starts(ends[..low], ends[low..high], index)
     joined_starts(ends[..low] + ends[low..high], ends[high..], index)
-    if course(segments, index).from == point {
-      no_starts(ends[..low], index)
-      no_starts(ends[high..], index)
-    } else {
-      no_starts(ends[low..high], index)
-    }
   }
-
-  unfold are_ends_at(ends[low..high], segments, point)
-}
-
-proof fn no_starts(ends: [End], index: Size) {
-  require every end in ends { end.starts != index }
-  claim starts_in(ends, index) == 0 by { unfold starts_in(ends, index) }
 }
 
 proof fn end_arrives(ends: [End], segments: [Segment], point: Point, at: Int) {
@@ -237,14 +162,7 @@ proof fn end_arrives(ends: [End], segments: [Segment], point: Point, at: Int) {
 
   claim every index: Size {
     starts_in(ends[..at + 1], index) == starts_in(ends[..at], index) + Int(ends[at].starts == index)
-  } by {
-    unfold starts_in(ends[..at + 1], index)
-    unfold starts_in(ends[..at], index)
   }
 
-  unfold are_ends_at(ends, segments, point)
-  if ends[at].starts is some(index) {
-    course_by_rank(segments, index, point.spot())
-    unfold course(segments, index)
-  }
+  if ends[at].starts is some(index) { course_by_rank(segments, index, point.spot()) }
 }

@@ -111,8 +111,6 @@ proof fn course_by_rank(segments: [Segment], index: Size, spot: Spot) {
     spot.side(ends) == 0
   }
 
-  unfold course(segments, index)
-  unfold is_on_segment(segments, index, spot)
   if index < segments.size { crossings.on_segment_by_rank(spot, segments[index]) }
 }
 
@@ -120,27 +118,6 @@ proof fn copies_add_up(strands: [Strand], low: Int, middle: Int, high: Int, inde
   require 0 <= low <= middle <= high <= strands.size
   claim copies(strands[low..high], index)
     == copies(strands[low..middle], index) + copies(strands[middle..high], index)
-
-  prove strands[low..high] == strands[low..middle] + strands[middle..high]
-
-  joined_copies(strands[low..middle], strands[middle..high], index)
-}
-
-proof fn joined_copies(first: [Strand], second: [Strand], index: Size) {
-  claim copies(first + second, index) == copies(first, index) + copies(second, index)
-
-  unfold copies(first + second, index)
-  unfold copies(first, index)
-  unfold copies(second, index)
-}
-
-proof fn one_more_copy(strands: [Strand], strand: Strand) {
-  claim every index: Size {
-    copies(strands + [strand], index) == copies(strands, index) + Int(strand.index == index)
-  } by {
-    unfold copies(strands + [strand], index)
-    unfold copies(strands, index)
-  }
 }
 
 // Returns where a segment's strand is, if it has one.
@@ -197,7 +174,6 @@ proof fn sides_fall(
   claim next.side(a) >= next.side(b)
   claim if next.side(a) == 0 and next.side(b) == 0 { turn(a, b) <= 0 }
 
-  crossings.turns_are_opposite(a, a)
   if i < j {
     sides_fall(strands, segments, spot, next, i, j - 1)
     neighbors_move_on(strands, segments, spot, next, j - 1)
@@ -257,15 +233,10 @@ proof fn bundle_copies(
     == Int(ends.spans(spot) and next.side(ends) != 0)
 
   unfold is_line(strands, segments, spot)
-  prove strands[0..strands.size] == strands
   copies_add_up(strands, 0, low, strands.size, index)
   copies_add_up(strands, low, high, strands.size, index)
   if copies(strands[..low], index) > 0 {
     prove strands[place_of(strands[..low], index)].index == index and next.side(ends) == 1
-  }
-
-  if copies(strands[low..high], index) > 0 {
-    prove strands[low + place_of(strands[low..high], index)].index == index and next.side(ends) == 0
   }
 
   if copies(strands[high..], index) > 0 {
@@ -292,7 +263,6 @@ proof fn line_moves_on(
   prove every at in 0..strands.size {
     low <= at < high or (strands[at].is_from(segments) and strands[at].segment.spans(next))
   } by {
-    unfold is_line(strands, segments, spot)
     course_by_rank(segments, strands[at].index, next)
   }
 
@@ -301,21 +271,16 @@ proof fn line_moves_on(
       and line[at].segment.spans(next)
       and next.side(line[at].segment)
         == if at < low { 1 } else if at < low + leaving.size { 0 } else { -1 }
-  } by {
-    cases at < low, at < low + leaving.size
   }
 
   prove every index: Size {
     copies(line, index) == Int(course(segments, index).spans(next))
   } by {
     bundle_copies(strands, segments, spot, next, low, high, index)
-    joined_copies(strands[..low], leaving, index)
-    joined_copies(strands[..low] + leaving, strands[high..], index)
     course_by_rank(segments, index, next)
   }
 
   prove every at in 0..line.size - 1 { are_in_order(line, at, next) } by {
-    unfold are_in_order(line, at, next)
     if at + 1 < low {
       neighbors_move_on(strands, segments, spot, next, at)
     } else if at >= low + leaving.size {
@@ -324,8 +289,6 @@ proof fn line_moves_on(
       crossings.parting_at(line[at].segment, line[at + 1].segment, next)
     }
   }
-
-  unfold is_line(line, segments, next)
 }
 
 // Only the strands at the two seams can have new crossings.
@@ -354,9 +317,6 @@ proof fn crossings_move_on(
           crossing_above(strands, at - top + high)
         }
   } by {
-    unfold crossing_above(line, at)
-    unfold crossing_above(strands, at)
-    unfold crossing_above(strands, at - top + high)
     if low <= at < top - 1 {
       crossings.parting_at(leaving[at - low].segment, leaving[at - low + 1].segment, next)
     }
@@ -378,9 +338,7 @@ proof fn crossing_is_sound(strands: [Strand], segments: [Segment], spot: Spot, a
       and spot.rank() < crossing.rank() < min(a.to.rank(), b.to.rank())
   }
 
-  unfold is_line(strands, segments, spot)
   unfold are_in_order(strands, at, spot)
-  unfold crossing_above(strands, at)
   crossings.crossing_is_ahead(a, b, spot)
 }
 
@@ -403,8 +361,6 @@ proof fn passed_strands_are_parallel(
   decreases j - i
   claim turn(strands[i].segment, strands[j].segment) == 0
 
-  prove can_move(strands, segments, spot, passed)
-
   (a, c) = (strands[i].segment, strands[j].segment)
   sides_fall(strands, segments, spot, passed, i, j)
   crossings.turns_are_opposite(a, c)
@@ -415,8 +371,6 @@ proof fn passed_strands_are_parallel(
     passed_strands_are_parallel(strands, segments, spot, passed, next, i, j - 1)
     unfold is_line(strands, segments, spot)
     prove turn(b, c) == 0
-    crossings.turns_are_opposite(a, b)
-    crossings.turns_are_opposite(b, c)
     crossings.turns_are_in_order(c, b, a)
   }
 }
@@ -475,16 +429,6 @@ proof fn crossing_on_paper(segments: [Segment], i: Size, j: Size, spot: Spot) {
   spec (a, b) = (segments[i], segments[j])
   claim is_crossing(segments, i, j, spot)
     == (spot.is_on(a) and spot.is_on(b) and crossings.cross_product(a, b) != 0)
-
-  unfold is_on_segment(segments, i, spot)
-  unfold is_on_segment(segments, j, spot)
-  unfold course(segments, i)
-  unfold course(segments, j)
-  unfold turn(course(segments, i), course(segments, j))
-  prove crossings.cross_product(a.ascending(), b.ascending()).abs()
-      == crossings.cross_product(a, b).abs() by {
-    cases a.from <= a.to, b.from <= b.to
-  }
 }
 
 proof fn ends_by_rank(segments: [Segment], index: Size, spot: Spot) {
@@ -494,7 +438,6 @@ proof fn ends_by_rank(segments: [Segment], index: Size, spot: Spot) {
   claim spot.is_end_of(segments[index])
     == (spot.rank() == ends.from.rank() or spot.rank() == ends.to.rank())
 
-  unfold course(segments, index)
   crossings.ranks_are_in_order(spot, segments[index].from.spot())
   crossings.ranks_are_in_order(spot, segments[index].to.spot())
 }
@@ -516,8 +459,6 @@ proof fn neither_end_nor_crossing(segments: [Segment], spot: Spot) {
   } by {
     crossing_on_paper(segments, i, j, spot)
   }
-
-  unfold spot.is_end_or_crossing(segments)
 }
 
 // Nor is there any before the first end, or after the last.
@@ -533,9 +474,6 @@ proof fn nothing_is_beyond(segments: [Segment], spot: Spot) {
   prove every i in 0..segments.size {
     not spot.is_end_of(segments[i]) and not is_on_segment(segments, i, spot)
   } by {
-    ends_by_rank(segments, i, spot)
     course_by_rank(segments, i, spot)
   }
-
-  neither_end_nor_crossing(segments, spot)
 }

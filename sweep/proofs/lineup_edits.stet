@@ -13,18 +13,6 @@ spec fn Links.with_child(self, child: Slot, replacement: Slot) -> Links {
 proof fn same_order_keeps_the_list<T: Plain>(was: Lineup<T>, now: Lineup<T>) {
   require was.is_list(), now.has_order_of(was)
   claim now.is_list()
-
-  unfold was.is_list()
-  unfold now.is_list()
-  prove every index in 0..now.size() { now.is_listed_at(index) } by {
-    list_at(was, index)
-    unfold now.is_listed_at(index)
-  }
-
-  prove every slot in 0..now.nodes.size { not now.has(slot) or now.is_in_list(slot) } by {
-    unfold was.is_in_list(slot)
-    unfold now.is_in_list(slot)
-  }
 }
 
 proof fn same_links_are_valid<T: Plain>(was: Lineup<T>, now: Lineup<T>) {
@@ -40,26 +28,8 @@ proof fn same_links_are_valid<T: Plain>(was: Lineup<T>, now: Lineup<T>) {
   claim now.is_valid()
 
   unfold was.is_list()
-  unfold now.is_list()
-  prove every index in 0..now.size() { now.is_listed_at(index) } by {
-    list_at(was, index)
-    unfold now.is_listed_at(index)
-  }
 
-  prove every slot in 0..now.nodes.size { not now.has(slot) or now.is_in_list(slot) } by {
-    unfold was.is_in_list(slot)
-    unfold now.is_in_list(slot)
-  }
-
-  prove every slot: Slot { not now.has(slot) or now.is_in_tree(slot) } by {
-    unfold was.is_in_tree(slot)
-    unfold now.is_in_tree(slot)
-  }
-
-  prove every slot: Slot { now.heights(slot) == was.heights(slot) } by {
-    unfold was.heights(slot)
-    unfold now.heights(slot)
-  }
+  prove every slot: Slot { not now.has(slot) or now.is_in_tree(slot) }
 }
 
 // Inserting.
@@ -126,25 +96,13 @@ proof fn inserting_keeps_the_list<T: Plain>(was: Lineup<T>, now: Lineup<T>, slot
   claim now.is_list() and slot != edge and not was.has(slot)
   claim every index in 0..now.size() {
     index == at or (now.slot_at(index) != slot and now.slot_at(index) < was.nodes.size)
-  } by {
-    list_at(was, index - Int(index > at))
   }
 
-  unfold was.is_list()
-  list_at(was, at - 1)
-  list_at(was, at)
   prove every index in 0..now.size() { now.is_listed_at(index) } by {
     list_at(was, index - Int(index > at))
-    unfold now.is_listed_at(index)
   }
 
-  prove every other in 0..now.nodes.size { not now.has(other) or now.is_in_list(other) } by {
-    unfold was.is_in_list(other)
-    unfold now.is_in_list(other)
-    cases other == slot, was.index_of(other) < at
-  }
-
-  unfold now.is_list()
+  prove every other in 0..now.nodes.size { not now.has(other) or now.is_in_list(other) }
 }
 
 spec fn Lineup.links_with_leaf(
@@ -192,19 +150,14 @@ proof fn inserting_keeps_the_tree<T: Plain>(
     }
 
     unfold now.is_in_tree(other)
-    cases other == slot, other == parent
   }
 
   prove every other: Slot {
     not was.has(other) or other == parent or now.heights(other) == was.heights(other)
-  } by {
-    unfold was.is_in_tree(other)
-    unfold was.heights(other)
-    unfold now.heights(other)
   }
 
-  prove now.heights(slot) == Heights.of(0, 0) by { unfold now.heights(slot) }
-  prove parent == edge or now.heights(parent).is_nearly_balanced() by { unfold now.heights(parent) }
+  prove now.heights(slot) == Heights.of(0, 0)
+  prove parent == edge or now.heights(parent).is_nearly_balanced()
 }
 
 // Removing.
@@ -269,27 +222,11 @@ spec fn Lineup.is_list_without(self, was: Lineup<T>, slot: Slot) -> Bool {
 proof fn removing_keeps_the_list<T: Plain>(was: Lineup<T>, now: Lineup<T>, slot: Slot) {
   require was.is_list(), was.has(slot), now.is_list_without(was, slot)
   claim now.is_list()
-  claim every index in 0..now.size() { now.slot_at(index) < now.nodes.size } by {
-    list_at(now, index)
-  }
+  claim every index in 0..now.size() { now.slot_at(index) < now.nodes.size }
 
   at = was.index_of(slot)
-  unfold was.is_list()
-  list_around(was, slot)
-  list_at(was, at - 1)
   list_at(was, at + 1)
-  prove every index in 0..now.size() { now.is_listed_at(index) } by {
-    list_at(was, index + Int(index >= at))
-    unfold now.is_listed_at(index)
-  }
-
-  prove every other in 0..now.nodes.size { not now.has(other) or now.is_in_list(other) } by {
-    unfold was.is_in_list(other)
-    unfold now.is_in_list(other)
-    cases was.index_of(other) < at
-  }
-
-  prove now.is_list() by { unfold now.is_list() }
+  prove every index in 0..now.size() { now.is_listed_at(index) }
 }
 
 // The slot has at most one child, which takes its place.
@@ -361,10 +298,8 @@ proof fn heir_is_lowest<T: Plain>(lineup: Lineup<T>, slot: Slot, heir: Slot) {
   require lineup.links(slot).left != edge, lineup.links(slot).right != edge
   claim lineup.is_heir(slot, heir)
 
-  family_of(lineup, slot)
   lowest_has_no_left(lineup, lineup.links(slot).right)
   list_at(lineup, lineup.index_of(slot) + 1)
-  family_of(lineup, heir)
 }
 
 spec fn Lineup.links_with_heir(self, slot: Slot, heir: Slot, other: Slot) -> Links {
@@ -409,8 +344,6 @@ proof fn inheriting_keeps_the_tree<T: Plain>(
     if now.has(other) { inheriting_keeps_heights(was, now, slot, heir, other) }
   }
 
-  unfold was.is_in_tree(slot)
-  prove now.is_tree()
   inheriting_shortens(was, now, slot, heir)
 }
 
@@ -471,17 +404,9 @@ proof fn inheriting_shortens<T: Plain>(was: Lineup<T>, now: Lineup<T>, slot: Slo
   }
 
   prove was.heights(heir).is_balanced() and was.heights(slot).is_balanced()
-  unfold was.heights(heir)
-  unfold was.heights(slot)
-  unfold now.heights(heir)
   if heir != gone.right {
     unfold was.is_in_tree(shortened)
-    prove was.links(shortened).right != heir
-    prove now.links(shortened).left == moved.right
-      and now.links(shortened).right == was.links(shortened).right
     prove was.heights(shortened).is_balanced()
-    unfold was.heights(shortened)
-    unfold now.heights(shortened)
   }
 }
 
@@ -531,23 +456,13 @@ proof fn inheriting_keeps_a_slot<T: Plain>(
     list_around(was, heir)
   }
 
-  unfold was.is_in_tree(slot)
-  unfold was.is_in_tree(other)
   prove 0 <= place.low <= place.index < place.high <= now.size()
-  prove now.is_child(new.left, other, place.low, place.index) by {
-    cases other == heir, links.left == slot, links.left == heir
-  }
+  prove now.is_child(new.left, other, place.low, place.index)
 
-  prove now.is_child(new.right, other, place.index + 1, place.high) by {
-    cases other == heir, links.right == slot, heir == gone.right
-  }
+  prove now.is_child(new.right, other, place.index + 1, place.high)
 
   prove (new.parent == edge or now.has(new.parent))
-      and (now.links(new.parent).left == other or now.links(new.parent).right == other) by {
-    cases other == heir, links.parent == slot, links.parent == heir, heir == gone.right
-  }
-
-  unfold now.is_in_tree(other)
+    and (now.links(new.parent).left == other or now.links(new.parent).right == other)
 }
 
 // Balancing.
@@ -581,26 +496,14 @@ proof fn new_height_keeps_the_tree<T: Plain>(was: Lineup<T>, now: Lineup<T>, slo
   claim now.is_tree() and now.is_balanced_from(was, slot, slot)
 
   family_of(was, slot)
-  unfold now.heights(slot)
-  unfold now.heights(parent)
-  unfold was.heights(parent)
-  prove every other: Slot { not now.has(other) or now.is_in_tree(other) } by {
-    unfold was.is_in_tree(other)
-    unfold now.is_in_tree(other)
-  }
+  prove every other: Slot { not now.has(other) or now.is_in_tree(other) }
 
   prove every other: Slot {
     not was.has(other)
       or other == slot
       or other == parent
       or now.heights(other) == was.heights(other)
-  } by {
-    unfold was.is_in_tree(other)
-    unfold was.heights(other)
-    unfold now.heights(other)
   }
-
-  unfold now.is_balanced_from(was, slot, slot)
 }
 
 spec fn Shape.rotated(self, slot: Slot, parent: Slot) -> Shape {
@@ -686,21 +589,12 @@ proof fn rotating_keeps_the_tree<T: Plain>(was: Lineup<T>, now: Lineup<T>, slot:
       or other == parent
       or other == top
       or now.heights(other) == was.heights(other)
-  } by {
-    if was.has(other) { rotating_keeps_a_slot(was, now, slot, other) }
   }
 
   prove now.is_tree()
-  prove (now.heights(slot), now.heights(parent)) == was.heights_rotated(slot) by {
-    unfold now.heights(slot)
-    unfold now.heights(parent)
-    cases was.links(parent).left == slot
-  }
+  prove (now.heights(slot), now.heights(parent)) == was.heights_rotated(slot)
 
-  prove now.heights(top) == was.heights_above(parent, now.heights(slot).own) by {
-    unfold now.heights(top)
-    unfold was.heights(top)
-  }
+  prove now.heights(top) == was.heights_above(parent, now.heights(slot).own)
 
   prove now.links(top) == was.links(top).with_child(parent, slot)
   prove top == edge or now.links(now.links(top).parent) == was.links(was.links(top).parent)
@@ -791,10 +685,7 @@ proof fn balancing_moves_up<T: Plain>(was: Lineup<T>, now: Lineup<T>, slot: Slot
   claim if now.links(top).height == was.links(slot).height { now.is_balanced_except(edge) }
   claim was.shape.place(slot).size() < now.shape.place(parent).size() <= now.size() + 1
 
-  unfold now.is_balanced_from(was, slot, top)
   family_of(was, slot)
-  family_of(now, top)
-  if parent != edge { family_of(now, parent) }
 }
 
 spec fn Lineup.taller_side(self, slot: Slot) -> Slot {
@@ -816,11 +707,7 @@ proof fn one_rotation_balances<T: Plain>(was: Lineup<T>, now: Lineup<T>, slot: S
   prove was.has(top) and was.links(top).parent == slot
   family_of(was, top)
   prove was.heights(top).is_balanced()
-  prove now.heights(top).is_balanced() and now.heights(slot).is_balanced() by {
-    cases was.heights(slot).lean() > 0
-  }
-
-  unfold now.is_balanced_from(was, slot, top)
+  prove now.heights(top).is_balanced() and now.heights(slot).is_balanced()
 }
 
 proof fn two_rotations_balance<T: Plain>(
@@ -862,12 +749,9 @@ proof fn two_rotations_balance<T: Plain>(
   prove was.heights(top).is_balanced() and was.heights(child).is_balanced()
   prove now.heights(child) == between.heights(child)
   prove now.heights(top).is_balanced()
-      and now.heights(slot).is_balanced()
-      and now.heights(child).is_balanced()
-      and -1 <= now.heights(top).own - was.heights(slot).own <= 1 by {
-    cases was.heights(slot).lean() > 0
-  }
+    and now.heights(slot).is_balanced()
+    and now.heights(child).is_balanced()
+    and -1 <= now.heights(top).own - was.heights(slot).own <= 1
 
   prove now.is_balanced_except(parent)
-  unfold now.is_balanced_from(was, slot, top)
 }

@@ -61,10 +61,6 @@ pub proof fn list_at<T: Plain>(lineup: Lineup<T>, index: Int) {
   claim if slot != edge { lineup.has(slot) and lineup.index_of(slot) == index }
   claim if -1 <= index < lineup.size() { lineup.above(slot) == lineup.slot_at(index + 1) }
   claim if 0 <= index <= lineup.size() { lineup.below(slot) == lineup.slot_at(index - 1) }
-
-  unfold lineup.is_list()
-  unfold lineup.is_listed_at(index)
-  unfold lineup.is_in_list(slot)
 }
 
 pub spec fn Lineup.slot_count(self) -> Int { @nodes.size }
@@ -81,12 +77,6 @@ pub proof fn list_around<T: Plain>(lineup: Lineup<T>, slot: Slot) {
   claim lineup.below(slot) < lineup.slot_count()
   claim lineup.above(slot) == edge
     or (lineup.has(lineup.above(slot)) and lineup.index_of(lineup.above(slot)) == index + 1)
-
-  unfold lineup.is_list()
-  unfold lineup.is_in_list(slot)
-  list_at(lineup, index + 1)
-  list_at(lineup, index - 1)
-  list_at(lineup, lineup.size() - 1)
 }
 
 proof fn list_has_room<T: Plain>(lineup: Lineup<T>) {
@@ -94,8 +84,6 @@ proof fn list_has_room<T: Plain>(lineup: Lineup<T>) {
   claim if lineup.vacant.last() is some(slot) {
     edge < slot < lineup.nodes.size and not lineup.has(slot)
   }
-
-  unfold lineup.is_list()
 }
 
 // Nothing has changed but the tree.
@@ -227,11 +215,6 @@ proof fn family_of<T: Plain>(lineup: Lineup<T>, slot: Slot) {
     } else {
       lineup.heights(links.parent).right
     }
-
-  unfold lineup.is_in_tree(slot)
-  unfold lineup.is_in_tree(links.parent)
-  unfold lineup.heights(slot)
-  unfold lineup.heights(links.parent)
 }
 
 proof fn height_is_small<T: Plain>(lineup: Lineup<T>, slot: Slot, odd: Slot) {
@@ -246,7 +229,6 @@ proof fn height_is_small<T: Plain>(lineup: Lineup<T>, slot: Slot, odd: Slot) {
   claim lineup.links(slot).height <= if slot == edge { 0 } else { place.size() }
 
   if slot != edge {
-    family_of(lineup, slot)
     height_is_small(lineup, lineup.links(slot).left, odd)
     height_is_small(lineup, lineup.links(slot).right, odd)
   }
@@ -256,9 +238,7 @@ proof fn children_are_short<T: Plain>(lineup: Lineup<T>, slot: Slot) {
   require lineup.is_tree(), lineup.has(slot), lineup.is_balanced_except(slot)
   claim lineup.heights(slot).left <= 1 << 48 and lineup.heights(slot).right <= 1 << 48
 
-  family_of(lineup, slot)
   height_is_small(lineup, lineup.links(slot).left, slot)
-  height_is_small(lineup, lineup.links(slot).right, slot)
 }
 
 proof fn lowest_has_no_left<T: Plain>(lineup: Lineup<T>, slot: Slot) {
@@ -291,8 +271,6 @@ proof fn next_has_a_left<T: Plain>(lineup: Lineup<T>, slot: Slot) {
   family_of(lineup, slot)
   parent = lineup.links(slot).parent
   if parent != edge {
-    family_of(lineup, parent)
-    list_around(lineup, parent)
     if lineup.links(parent).right == slot { next_has_a_left(lineup, parent) }
   }
 }
@@ -304,7 +282,6 @@ proof fn neighbors_have_room<T: Plain>(lineup: Lineup<T>, below: Slot) {
   spec above = lineup.slot_at(lineup.index_of(below) + 1)
   claim (lineup.links(below).right != edge) == (above != edge and lineup.links(above).left == edge)
 
-  if below != edge { family_of(lineup, below) }
   if lineup.links(below).right != edge {
     lowest_has_no_left(lineup, lineup.links(below).right)
   } else if below != edge {

@@ -7,15 +7,6 @@ proof fn sorting_makes_it_rise(sorted: [Size], unsorted: [Size]) {
   require every item: Size { unsorted.count_of(item) <= 1 }
   claim is_rising(sorted)
   claim every item: Size { sorted.has(item) == unsorted.has(item) }
-
-  prove every j in 0..sorted.size {
-    every i in 0..j { sorted[i] != sorted[j] }
-  } by {
-    permutation_count_of(sorted, unsorted, sorted[j])
-    prove sorted == sorted[..j] + sorted[j..]
-    count_of_positive(sorted[..j], sorted[j])
-    count_of_positive(sorted[j..], sorted[j])
-  }
 }
 
 // Where an item's row starts in the transposed items.
@@ -43,14 +34,7 @@ proof fn items_are_in_rows(rows: Rows, item_count: Int, count: Int) {
 
   claim every at in 0..rows.bounds[count] { rows.items[at] < item_count }
 
-  if count > 0 {
-    items_are_in_rows(rows, item_count, count - 1)
-    prove every at in rows.bounds[count - 1]..rows.bounds[count] {
-      rows.items[at] < item_count
-    } by {
-      prove rows.items[at] == rows.row(count - 1)[at - rows.bounds[count - 1]]
-    }
-  }
+  if count > 0 { items_are_in_rows(rows, item_count, count - 1) }
 }
 
 proof fn rising_has_one(numbers: [Size], number: Size) {
@@ -62,23 +46,15 @@ proof fn column_size(rows: Rows, item: Size, count: Int) {
   require 0 <= count <= rows.count(), every index in 0..count { is_rising(rows.row(index)) }
   claim rows.items[..rows.bounds[count]].count_of(item) == rows.rows_with(item, count).size
 
-  unfold rows.rows_with(item, count)
   if count > 0 {
     column_size(rows, item, count - 1)
     rising_has_one(rows.row(count - 1), item)
-    prove rows.items[..rows.bounds[count]]
-      == rows.items[..rows.bounds[count - 1]] + rows.row(count - 1)
   }
 }
 
 proof fn counting_one_more(items: [Size], item: Size) {
   claim items.count(other => other < item + 1)
     == items.count(other => other < item) + items.count_of(item)
-}
-
-proof fn counting_more(items: [Size], lesser: Int, greater: Int) {
-  require lesser <= greater
-  claim items.count(other => other < lesser) <= items.count(other => other < greater)
 }
 
 proof fn columns_fit(rows: Rows, item_count: Size) {
@@ -91,20 +67,9 @@ proof fn columns_fit(rows: Rows, item_count: Size) {
       and rows.start_of(item + 1) == rows.start_of(item) + rows.items.count_of(item)
       and rows.items.count_of(item) == rows.rows_with(item, rows.count()).size
   } by {
-    unfold rows.start_of(item)
-    unfold rows.start_of(item + 1)
     counting_one_more(rows.items, item)
     column_size(rows, item, rows.count())
   }
-}
-
-proof fn starts_rise(rows: Rows, lesser: Int, greater: Int) {
-  require lesser <= greater
-  claim 0 <= rows.start_of(lesser) <= rows.start_of(greater) <= rows.items.size
-
-  unfold rows.start_of(lesser)
-  unfold rows.start_of(greater)
-  counting_more(rows.items, lesser, greater)
 }
 
 proof fn row_is_counted(rows: Rows, index: Size) {
@@ -112,8 +77,6 @@ proof fn row_is_counted(rows: Rows, index: Size) {
   claim every item: Size {
     rows.rows_with(item, index + 1).size
       == rows.rows_with(item, index).size + Int(rows.row(index).has(item))
-  } by {
-    unfold rows.rows_with(item, index + 1)
   }
 }
 
@@ -121,7 +84,6 @@ proof fn place_in_column(rows: Rows, item: Size, index: Size, count: Int) {
   require index < count <= rows.count(), rows.row(index).has(item)
   claim rows.rows_with(item, count).get(rows.rows_with(item, index).size) == index
 
-  unfold rows.rows_with(item, count)
   if count > index + 1 { place_in_column(rows, item, index, count - 1) }
 }
 
@@ -138,19 +100,9 @@ proof fn filling_one(rows: Rows, items: [Size], bounds: [Size], index: Size, ite
   )
 
   place_in_column(rows, item, index, rows.count())
-  starts_rise(rows, item, item + 1)
   prove every other in 0..bounds.size - 1 {
     other == item or bounds[item] <= bounds[other] or rows.start_of(other + 1) < bounds[item]
-  } by {
-    if other < item { starts_rise(rows, other + 1, item) }
-    if other > item { starts_rise(rows, item + 1, other) }
   }
-
-  unfold rows.is_filled(items, bounds)
-  unfold rows.is_filled(
-    items.with_item_at(bounds[item] - 1, index),
-    bounds.with_item_at(item, bounds[item] - 1),
-  )
 }
 
 proof fn filled_rows(rows: Rows, items: [Size], bounds: [Size]) {
@@ -160,16 +112,12 @@ proof fn filled_rows(rows: Rows, items: [Size], bounds: [Size]) {
     rows.start_of(item + 1) == rows.start_of(item) + rows.rows_with(item, rows.count()).size
   }
 
-  claim every j in 0..bounds.size { bounds[j] <= items.size } by { starts_rise(rows, j, j) }
+  claim every j in 0..bounds.size { bounds[j] <= items.size }
   claim every j in 0..bounds.size {
     every i in 0..j { bounds[i] <= bounds[j] }
-  } by {
-    starts_rise(rows, i, j)
   }
 
   claim every item in 0..bounds.size - 1 {
     items[bounds[item]..bounds[item + 1]] == rows.rows_with(item, rows.count())
-  } by {
-    unfold rows.is_filled(items, bounds)
   }
 }

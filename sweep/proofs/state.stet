@@ -74,27 +74,13 @@ proof fn starting(sweep: Sweep, ends: [End]) {
   claim sweep.has_line() and sweep.has_record() and is_split_at(ends, 0, sweep.reached().rank())
 
   (start, segments) = (sweep.reached(), sweep.segments)
-  prove every point: Point { start.rank() < point.rank() } by {
-    crossings.ranks_are_in_order(start, point.spot())
-  }
+  prove every point: Point { start.rank() < point.rank() }
 
-  prove every index: Size { copies(sweep.lineup.items(), index) == 0 } by {
-    unfold copies(sweep.lineup.items(), index)
-  }
-
-  prove every index in 0..segments.size { start.rank() < course(segments, index).from.rank() } by {
-    crossings.ranks_are_in_order(start, course(segments, index).from.spot())
-  }
-
-  unfold is_line(sweep.lineup.items(), segments, start)
-  unfold is_record(sweep.visits.points, sweep.visits.segments_at.closed_rows(), segments)
   prove every spot: Spot {
     if spot.has_rank() and spot.rank() <= start.rank() { not spot.is_end_or_crossing(segments) }
   } by {
     nothing_is_beyond(segments, spot)
   }
-
-  unfold is_complete(sweep.visits.points, segments)
 }
 
 proof fn finishing(sweep: Sweep, ends: [End], at: Int) {
@@ -110,9 +96,7 @@ proof fn finishing(sweep: Sweep, ends: [End], at: Int) {
   prove every index in 0..segments.size {
     course(segments, index).to.rank() <= sweep.reached().rank()
   } by {
-    unfold are_ends(ends, segments)
     prove has_point(ends, course(segments, index).to)
-    unfold has_point(ends, course(segments, index).to)
   }
 
   prove every spot: Spot {
@@ -122,8 +106,6 @@ proof fn finishing(sweep: Sweep, ends: [End], at: Int) {
   } by {
     nothing_is_beyond(segments, spot)
   }
-
-  unfold is_complete(points, segments)
 }
 
 proof fn record_grows(
@@ -148,17 +130,12 @@ proof fn record_grows(
   prove are_segments_at(row, point.spot(), segments) by {
     prove every index: Size {
       row.has(index) == (index < segments.size and point.spot().is_on(segments[index]))
-    } by {
-      unfold is_on_segment(segments, index, point.spot())
     }
-
-    unfold are_segments_at(row, point.spot(), segments)
   }
 
   prove is_record(points + [point], rows + [row], segments) by {
     unfold is_record(points, rows, segments)
     prove every i in 0..points.size { points[i].rank() < point.rank() }
-    unfold is_record(points + [point], rows + [row], segments)
   }
 
   prove every spot: Spot {
@@ -166,29 +143,19 @@ proof fn record_grows(
       is_listed(points + [point], spot)
     }
   } by {
-    unfold is_listed(points + [point], spot)
-    if spot.rank() <= last_spot(points).rank() {
-      unfold is_complete(points, segments)
-      unfold is_listed(points, spot)
-    } else if spot.rank() < point.rank() {
+    if spot.rank() <= last_spot(points).rank() {} else if spot.rank() < point.rank() {
       nothing_is_passed(strands, segments, last_spot(points), spot, point.spot())
-    } else {
-      prove (points + [point])[points.size].rank() == spot.rank()
     }
   }
-
-  unfold is_complete(points + [point], segments)
 }
 
 // Reading the line.
 
 proof fn slots_are_apart(lineup: Lineup<Strand>) {
   require lineup.is_list()
-  claim not lineup.has(edge) and lineup.slot_count() <= Size.max_items() by { list_at(lineup, -1) }
+  claim not lineup.has(edge) and lineup.slot_count() <= Size.max_items()
   claim every at in 0..lineup.size() {
     lineup.has(lineup.slot_at(at)) and lineup.index_of(lineup.slot_at(at)) == at
-  } by {
-    list_at(lineup, at)
   }
 }
 
@@ -208,8 +175,6 @@ proof fn look_at(lineup: Lineup<Strand>, at: Int, spot: Spot) {
   claim lineup.index_of(edge) == -1
   claim if -1 <= at < lineup.size() { lineup.above(slot) == lineup.slot_at(at + 1) }
   claim if 0 <= at <= lineup.size() { lineup.below(slot) == lineup.slot_at(at - 1) }
-
-  list_at(lineup, at)
 }
 
 // Choosing the next point.
@@ -238,10 +203,7 @@ proof fn crossing_is_next(sweep: Sweep, slot: Slot, spot: Spot) {
   claim spot.is_end_or_crossing(sweep.segments)
 
   list_around(sweep.lineup, slot)
-  prove sweep.crossing_at(at) == crossing_above(strands, at)
-  prove at < strands.size - 1 by { unfold crossing_above(strands, at) }
   crossing_is_sound(strands, sweep.segments, sweep.reached(), at)
-  point_is_next(sweep, spot)
   a_crossing_counts(strands, sweep.segments, sweep.reached(), at, spot)
 }
 
@@ -266,7 +228,6 @@ proof fn a_crossing_counts(
   }
 
   crossing_on_paper(segments, i, j, next)
-  unfold next.is_end_or_crossing(segments)
 }
 
 // Gathering the strands at a point.
@@ -309,11 +270,8 @@ proof fn gathered_strands_leave(leaving: [Strand], row: [Size], segments: [Segme
   claim are_leaving(leaving, segments, spot) and is_fanned_out(leaving)
   claim every index: Size {
     row.count_of(index) <= 1 and row.has(index) == is_on_segment(segments, index, spot)
-  } by {
-    count_of_positive(row, index)
   }
 
-  unfold is_gathered(leaving, row, segments, spot)
   prove every index: Size {
     copies(leaving, index)
       == Int(course(segments, index).spans(spot) and spot.side(course(segments, index)) == 0)
@@ -325,9 +283,6 @@ proof fn gathered_strands_leave(leaving: [Strand], row: [Size], segments: [Segme
 proof fn indexes_are_copies(strands: [Strand], index: Size) {
   claim strands.map(strand => strand.index).count_of(index) == copies(strands, index)
   claim copies(strands.reversed(), index) == copies(strands, index)
-
-  unfold copies(strands, index)
-  unfold copies(strands.reversed(), index)
 }
 
 proof fn crossing_is_gathered(
@@ -345,21 +300,17 @@ proof fn crossing_is_gathered(
   require leaving == strands[low..high].reversed(), row == leaving.map(strand => strand.index)
   claim is_gathered(leaving, row, segments, next)
 
-  prove every i in 0..leaving.size { leaving[i] == strands[high - 1 - i] }
   prove every index: Size {
     row.count_of(index) == copies(leaving, index)
       and copies(leaving, index) == Int(is_on_segment(segments, index, next))
       and (copies(leaving, index) == 0 or course(segments, index).to.rank() != next.rank())
   } by {
     indexes_are_copies(leaving, index)
-    indexes_are_copies(strands[low..high], index)
     bundle_copies(strands, segments, spot, next, low, high, index)
     course_by_rank(segments, index, next)
   }
 
-  prove every i in 0..leaving.size { leaving[i].leaves(segments, next) } by {
-    unfold is_line(strands, segments, spot)
-  }
+  prove every i in 0..leaving.size { leaving[i].leaves(segments, next) }
 
   prove every j in 0..leaving.size {
     every i in 0..j { turn(leaving[i].segment, leaving[j].segment) >= 0 }
@@ -367,8 +318,6 @@ proof fn crossing_is_gathered(
     sides_fall(strands, segments, spot, next, high - 1 - j, high - 1 - i)
     crossings.turns_are_opposite(leaving[i].segment, leaving[j].segment)
   }
-
-  unfold is_gathered(leaving, row, segments, next)
 }
 
 proof fn strand_arrives(
@@ -382,15 +331,11 @@ proof fn strand_arrives(
   require can_move(strands, segments, spot, next),
     0 <= low <= high < strands.size,
     next.side(strands[high].segment) == 0
-  claim strands[high].reaches(segments, next) by { unfold is_line(strands, segments, spot) }
+  claim strands[high].reaches(segments, next)
   claim every index: Size {
     copies(strands[low..high + 1], index)
       == copies(strands[low..high], index) + Int(strands[high].index == index)
   }
-
-  prove strands[low..high + 1] == strands[low..high] + [strands[high]]
-
-  one_more_copy(strands[low..high], strands[high])
 }
 
 proof fn ends_are_gathered(
@@ -412,23 +357,12 @@ proof fn ends_are_gathered(
 
   claim has_each_once(row, segments, point.spot()) and point.spot().is_end_or_crossing(segments)
 
-  unfold are_ends_at(ends, segments, point)
   prove every index: Size {
     row.count_of(index) == Int(is_on_segment(segments, index, point.spot()))
   } by {
     bundle_copies(strands, segments, spot, point.spot(), low, high, index)
     course_by_rank(segments, index, point.spot())
     crossings.points_are_in_order(course(segments, index).from, point)
-  }
-}
-
-proof fn turns_left(a: Strand, b: Strand) {
-  claim (a.segment.turn_to(b.segment) == :left) == (turn(a.segment, b.segment) > 0) by {
-    unfold turn(a.segment, b.segment)
-  }
-
-  claim turn(b.segment, a.segment) == -turn(a.segment, b.segment) by {
-    crossings.turns_are_opposite(a.segment, b.segment)
   }
 }
 
@@ -441,8 +375,6 @@ proof fn turns_can_be_sorted(strands: [Strand], segments: [Segment], spot: Spot)
       (a.segment.turn_to(b.segment) == :left) == (turn(a.segment, b.segment) > 0)
         and turn(b.segment, a.segment) == -turn(a.segment, b.segment)
     }
-  } by {
-    turns_left(a, b)
   }
 
   prove every a in strands {
@@ -471,18 +403,10 @@ proof fn sorting_fans_out(
   claim is_gathered(leaving, row, segments, spot)
 
   permutation_has_same_items(leaving, unsorted)
-  prove every index: Size { copies(leaving, index) == copies(unsorted, index) } by {
-    unfold copies(leaving, index)
-    unfold copies(unsorted, index)
-  }
 
   prove every j in 0..leaving.size {
     every i in 0..j { turn(leaving[i].segment, leaving[j].segment) >= 0 }
-  } by {
-    turns_left(leaving[j], leaving[i])
   }
-
-  unfold is_gathered(leaving, row, segments, spot)
 }
 
 // Putting them on the line.
@@ -550,15 +474,7 @@ proof fn agenda_is_up_to_date(
       }
   }
 
-  claim every at in 0..line.size { now.crossing_at(at) == crossing_above(line, at) } by {
-    if at < low - 1 {
-      prove spliced.crossing_at(at) == was.crossing_at(at)
-    } else if at >= top {
-      prove spliced.crossing_at(at) == was.crossing_at(at - top + high)
-      prove was.crossing_at(at - top + high) == crossing_above(strands, at - top + high)
-    }
-  }
+  claim every at in 0..line.size { now.crossing_at(at) == crossing_above(line, at) }
 
-  spliced_items(was, spliced, low, high)
   crossings_move_on(strands, was.segments, spot, low, high, was.leaving)
 }
