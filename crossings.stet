@@ -45,7 +45,11 @@ pub fn Segment.new(x1: Int, y1: Int, x2: Int, y2: Int) -> Segment {
   Segment { from: Point { x: x1, y: y1 }, to: Point { x: x2, y: y2 } }
 }
 
-pub fn Segment.reversed(self) -> Segment { Segment { from: @to, to: @from } }
+pub fn Segment.reversed(self) -> Segment {
+  claim result.from == @to and result.to == @from
+
+  Segment { from: @to, to: @from }
+}
 
 // Returns the same segment, starting from the lesser of its ends.
 internal fn Segment.ascending(self) -> Segment {
