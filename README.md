@@ -58,18 +58,41 @@ On one core of a Xeon, `meet` takes 35 to 60 ns for random segments. Cutting 2,0
 
 ## What's proved
 
-These hold for all coordinates. on_paper.stet defines their terms, and laws.stet has those that are about several calls.
+These hold for all coordinates, and for drawings of any size. on_paper.stet defines their terms, and laws.stet has those that are about several calls.
+
+**Two segments, and exact points**
 
 - What `meet` returns is exactly what the two segments have in common. A touch is at an end, a crossing isn't, and an overlap has some length.
 - Swapping two segments, or reversing either, doesn't change `meet`'s answer.
 - If three segments pass through one point, the crossings that `meet` finds between them are equal.
 - `side_of`, `is_on`, `==`, `compare` and `compare_along` give the answers that unlimited precision would.
-- `round` rounds each exact coordinate as asked, and the result fits an Int.
-- None of those calls can overflow. Nor can they panic, though the proof for `round` leaves out running out of stack. `meet` never allocates.
+- `round` rounds each exact coordinate as asked, and the result fits an Int. By default it goes to the nearest, and a tie to the even one.
+- None of those calls can overflow or panic. `meet` never allocates.
+
+**Cutting a drawing**
+
+- `cuts.points` has every end and every crossing, each just once and in order of x and then y, and nothing else. So however many segments pass through a point, it's one shared point.
+- A segment's path has just the points that are on it, in order from its `from` to its `to`. Its pieces join each point of the path to the next.
+- A segment is cut wherever `meet` says that another touches it, crosses it, or starts or stops overlapping it, and nowhere else.
+- `segments_at` lists just the segments that a point is on, in order of index.
+- The float estimates never put two points in the wrong order (estimates.stet), and the sweep's tree stays balanced.
+- `cut` always finishes, and can't overflow or panic. Nor can `path`, `pieces` or `segments_at`, given an index that's in range.
+
+**Where the proofs stop**
+
+- They say nothing of how long `cut` takes or how much memory it needs, and any call that allocates can run out of memory. The proof for `round` also leaves out running out of stack.
+- They assume the claims of Stet's own sorts and big integers.
+- Of `to_floats`, they show only that its quick division starts from floats that are exact.
+
+## What's checked as it runs
+
+- `x()` and `y()` have exactly the point's value, and a positive denominator. That's checked on every call: they'd panic if the big integers' `gcd`, which isn't proved, didn't divide both numbers.
+- `path`, `pieces` and `segments_at` panic if their index is out of range.
 
 ## What's only tested
 
-- `cut` uses that proved arithmetic, but that it finds every point, lists each once and puts them in order is only tested, as are its float estimates. It's compared with a plain version in big fractions, on drawings full of shared points, overlaps and near misses. Drawings of up to a million segments are checked by their counts of points and pieces.
-- `x()`, `y()` and `to_floats()` are compared with big integers.
+- That `to_floats()` gives the nearest floats. They're compared with their neighbors in exact fractions, for random crossings and on both sides of each limit of the quick division.
+- That `x()` and `y()` are in lowest terms, that neither they nor `to_floats()` panic, and how points are printed.
+- That `cut` is fast. test/large.stet cuts drawings of up to a million segments, and several would never finish in quadratic time.
 
-`path`, `pieces` and `segments_at` check their index as they run, and panic if it's out of range.
+The tests also compare `meet`, the exact points and `cut` with a plain version in big fractions, on drawings full of shared points, overlaps and near misses. It shares nothing with on_paper.stet, so it's a check on the claims too.
