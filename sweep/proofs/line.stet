@@ -389,6 +389,9 @@ proof fn nothing_is_passed(
   claim not passed.is_end_or_crossing(segments)
 
   prove every i in 0..segments.size { not passed.is_end_of(segments[i]) } by {
+    // The line can only move over a stretch that has no ends.
+    prove not (spot.rank() < course(segments, i).from.rank() < next.rank())
+    prove not (spot.rank() < course(segments, i).to.rank() < next.rank())
     ends_by_rank(segments, i, passed)
   }
 

@@ -143,8 +143,15 @@ proof fn record_grows(
       is_listed(points + [point], spot)
     }
   } by {
-    if spot.rank() <= last_spot(points).rank() {} else if spot.rank() < point.rank() {
+    // It was listed already, or it can't be an end or a crossing, or it's the new point.
+    unfold is_listed(points + [point], spot)
+    if spot.rank() <= last_spot(points).rank() {
+      unfold is_complete(points, segments)
+      unfold is_listed(points, spot)
+    } else if spot.has_rank() and spot.rank() < point.rank() {
       nothing_is_passed(strands, segments, last_spot(points), spot, point.spot())
+    } else if spot.rank() == point.rank() {
+      prove (points + [point])[points.size].rank() == spot.rank()
     }
   }
 }
