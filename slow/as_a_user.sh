@@ -1,8 +1,9 @@
 #!/bin/sh
 # Does what a user does: adds the package to a new program, releases that, and runs it.
 #
-# A user's release proves the package's claims again, and takes less for granted than `stet prove`
-# does here, so only this shows that they can ship. Run it from the project's top. It takes minutes.
+# A user's release proves the package's claims again. It takes less for granted than `stet prove`
+# does here, and doesn't get proofs/found/, so only this shows that they can ship. Run it from the
+# project's top, after any change to a claim or a proof. It takes a few minutes.
 set -eu
 
 package=$PWD
@@ -13,11 +14,17 @@ stet new user tool empty >/dev/null
 cd user
 stet add "$package" geometry/crossings >/dev/null
 
+# Releases src/main.stet with no help from this machine's cache, and checks what it prints.
+expect_release_to_print() {
+  rm -rf proofs
+  stet release --fresh </dev/null
+  out/main </dev/null >"$work/printed"
+  diff - "$work/printed"
+}
+
 echo "Releasing README.md's example"
 sed -n '/^```stet$/,/^```$/{/^```/!p;}' "$package/README.md" >src/main.stet
-stet release
-out/main >"$work/printed"
-diff - "$work/printed" <<'END'
+expect_release_to_print <<'END'
 (10/3, 10/3)
 on
 (3, 3)
@@ -25,4 +32,11 @@ right
 (0, 0) to (10/3, 10/3)
 (10/3, 10/3) to (10, 10)
 [0, 1, 2]
+END
+
+echo "Releasing slow/user.stet"
+sed 's|^import crossings|import geometry/crossings|' "$package/slow/user.stet" >src/main.stet
+expect_release_to_print <<'END'
+true [0, 1]
+3/2 1/2 (2, 0) (1.5, 0.5)
 END

@@ -1,0 +1,85 @@
+// A user's program, which makes every public call and builds its own claims on the package's.
+// as_a_user.sh releases it from a project of its own.
+
+import big
+import crossings { Cuts, ExactPoint, Segment, Spot, cut, meet }
+
+pub proof fn a_miss_shares_no_point(a: Segment, b: Segment, spot: Spot) {
+  claim if meet(a, b) is :miss { not (spot.is_on(a) and spot.is_on(b)) }
+
+  crossings.meeting_is_what_both_have(a, b, spot)
+}
+
+pub proof fn order_never_matters(a: Segment, b: Segment) {
+  claim meet(b, a) == meet(a, b)
+  claim meet(a.reversed(), b) == meet(a, b)
+  claim meet(a, b.reversed()) == meet(a, b)
+
+  crossings.order_is_ignored(a, b)
+}
+
+pub proof fn a_junction_is_one_point(a: Segment, b: Segment, c: Segment, spot: Spot) {
+  require spot.is_on(a), spot.is_on(b), spot.is_on(c)
+  claim if meet(a, b) is :cross(first) and meet(b, c) is :cross(second) { first == second }
+
+  crossings.three_segments_share_one_point(a, b, c, spot)
+}
+
+pub proof fn x_rounds_to_the_nearest(point: ExactPoint) {
+  claim big.is_rounded_quotient(point.round().x, point.spot().x, point.spot().scale, :half_even)
+
+  crossings.ties_round_to_even(point)
+}
+
+pub proof fn an_index_names_a_place(segments: [Segment], a: Size, b: Size) {
+  require a < segments.size, b < segments.size, segments.size <= Size.max_items()
+
+  spec cuts = cut(segments)
+  claim every first in cuts.path(a) {
+    every second in cuts.path(b) {
+      (first == second) == (cuts.points[first] == cuts.points[second])
+    }
+  }
+
+  crossings.paths_share_their_points(segments, a, b)
+}
+
+fn network(segments: [Segment]) -> Cuts {
+  claim crossings.are_in_order(result.points) and result.segment_count() == segments.size
+  claim every point in result.points { point.spot().is_end_or_crossing(segments) }
+  claim every point: ExactPoint {
+    if point.spot().is_end_or_crossing(segments) { point.spot().is_among(result.points) }
+  }
+
+  claim every index, segment in segments {
+    crossings.is_path(result.path(index), result.points, segment)
+  }
+
+  claim every index, point in result.points {
+    crossings.are_segments_at(result.segments_at(index), point.spot(), segments)
+  }
+
+  claim terminates
+
+  cut(segments)
+}
+
+fn cross_inside(a: Segment, b: Segment) -> Bool {
+  claim never panics
+
+  :cross(point) = meet(a, b) else return false
+  start = a.from.exact()
+  point.is_on(b)
+    and point.side_of(a) == a.to.side_of(a)
+    and point != start
+    and point.compare(start) == a.compare_along(point, start)
+}
+
+fn main() {
+  (a, b) = (Segment(0, 0, 3, 1), Segment(0, 1, 3, 0))
+  cuts = network([a, b])
+  middle = cuts.pieces(0)[0].to
+  point = cuts.points[middle]
+  Console.print("{cross_inside(a, b)} {cuts.segments_at(middle)}")
+  Console.print("{point.x()} {point.y()} {point.round()} {point.to_floats()}")
+}
