@@ -28,13 +28,7 @@ pub proof fn meeting_is_what_both_have(a: Segment, b: Segment, spot: Spot) {
 pub proof fn order_is_ignored(a: Segment, b: Segment) {
   claim meet(b, a) == meet(a, b) by { swapping_is_ignored(a, b) }
   claim meet(a.reversed(), b) == meet(a, b) by { reversing_is_ignored(a, b) }
-
-  // To reverse the second, swap them, reverse the first and swap them back.
-  claim meet(a, b.reversed()) == meet(a, b) by {
-    swapping_is_ignored(a, b)
-    reversing_is_ignored(b, a)
-    swapping_is_ignored(a, b.reversed())
-  }
+  claim meet(a, b.reversed()) == meet(a, b) by { reversing_the_second_is_ignored(a, b) }
 }
 
 // If three segments pass through one point, then two pairs that cross do so at equal points.
@@ -60,7 +54,7 @@ pub proof fn ties_round_to_even(point: ExactPoint) {
 // A segment's path has a point exactly when that's one of its ends, or `meet` says that another
 // segment touches it, crosses it, or starts or stops overlapping it there.
 pub proof fn cuts_are_where_segments_meet(segments: [Segment], index: Size, point: ExactPoint) {
-  require index < segments.size
+  require index < segments.size <= Size.max_items()
 
   spec (cuts, segment, spot) = (cut(segments), segments[index], point.spot())
   claim (any at in cuts.path(index) { cuts.points[at] == point })
@@ -73,7 +67,7 @@ pub proof fn cuts_are_where_segments_meet(segments: [Segment], index: Size, poin
 // If two paths pass through one place, they name it by the same index. So however many segments
 // pass through a point, it's one shared point.
 pub proof fn paths_share_their_points(segments: [Segment], a: Size, b: Size) {
-  require a < segments.size, b < segments.size
+  require a < segments.size, b < segments.size, segments.size <= Size.max_items()
 
   spec cuts = cut(segments)
   claim every first in cuts.path(a) {

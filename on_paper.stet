@@ -140,6 +140,7 @@ pub spec fn is_path(path: [Size], points: [ExactPoint], segment: Segment) -> Boo
   claim if result { path.size > 0 }
 
   path.size > 0
+    and points.size <= Size.max_items()
     and (every index in path { index < points.size })
     and (every index, point in points { path.has(index) == point.spot().is_on(segment) })
     and points[path[0]].spot().is_same(segment.from.spot())

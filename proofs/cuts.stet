@@ -70,6 +70,7 @@ proof fn rows_make_a_path(points: [ExactPoint], rows: Rows, segments: [Segment],
 }
 
 proof fn ascending_path(path: [Size], points: [ExactPoint], segment: Segment) {
+  require points.size <= Size.max_items()
   require segment.from <= segment.to, is_rising(path), every index in path { index < points.size }
   require every at in 0..points.size { path.has(at) == points[at].spot().is_on(segment) }
   require every j in 0..points.size {

@@ -44,6 +44,19 @@ proof fn reversing_is_ignored(a: Segment, b: Segment) {
   if straddles(a, b) { reversing_keeps_crossing(a, b) }
 }
 
+// This would follow from the two above, but only where their other calls of `meet` are taken to
+// return, and a user's release doesn't take that.
+proof fn reversing_the_second_is_ignored(a: Segment, b: Segment) {
+  claim meet(a, b.reversed()) == meet(a, b)
+
+  cross_product_from_ends(a, b)
+  cross_product_from_ends(a, b.reversed())
+  prove a.from.side_of(b.reversed()).sign() == -a.from.side_of(b).sign()
+  prove a.to.side_of(b.reversed()).sign() == -a.to.side_of(b).sign()
+  prove b.reversed().ascending() == b.ascending()
+  if straddles(a, b) { prove lines_meet(a, b.reversed()) == lines_meet(a, b) }
+}
+
 proof fn reversing_keeps_crossing(a: Segment, b: Segment) {
   require cross_product(a, b) != 0, cross_product(a.reversed(), b) != 0
   claim lines_meet(a.reversed(), b) == lines_meet(a, b)

@@ -383,9 +383,8 @@ proof fn nothing_is_passed(
   passed: Spot,
   next: Spot,
 ) {
-  require can_move(strands, segments, spot, next),
-    passed.has_rank(),
-    spot.rank() < passed.rank() < next.rank()
+  require segments.size <= Size.max_items(), can_move(strands, segments, spot, next)
+  require passed.has_rank(), spot.rank() < passed.rank() < next.rank()
   claim not passed.is_end_or_crossing(segments)
 
   prove every i in 0..segments.size { not passed.is_end_of(segments[i]) } by {
@@ -446,6 +445,7 @@ proof fn ends_by_rank(segments: [Segment], index: Size, spot: Spot) {
 }
 
 proof fn neither_end_nor_crossing(segments: [Segment], spot: Spot) {
+  require segments.size <= Size.max_items()
   require every i in 0..segments.size { not spot.is_end_of(segments[i]) }
   require every i in 0..segments.size {
     every j in 0..segments.size { not is_crossing(segments, i, j, spot) }
@@ -466,7 +466,7 @@ proof fn neither_end_nor_crossing(segments: [Segment], spot: Spot) {
 
 // Nor is there any before the first end, or after the last.
 proof fn nothing_is_beyond(segments: [Segment], spot: Spot) {
-  require spot.has_rank()
+  require segments.size <= Size.max_items(), spot.has_rank()
   require every index in 0..segments.size {
     spot.rank() < course(segments, index).from.rank()
       or course(segments, index).to.rank() < spot.rank()

@@ -18,7 +18,7 @@ spec fn Rows.start_of(self, item: Int) -> Int {
 // Whether each new row is right, from its bound to its end.
 spec fn Rows.is_filled(self, items: [Size], bounds: [Size]) -> Bool {
   opaque
-  every item in 0..bounds.size - 1 {
+  bounds.size <= Size.max_items() and every item in 0..bounds.size - 1 {
     column = @rows_with(item, @count())
     every at in Int(bounds[item])..@start_of(item + 1) {
       at < items.size and column.get(at - @start_of(item)) == items[at]

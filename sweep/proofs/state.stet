@@ -116,6 +116,7 @@ proof fn record_grows(
   point: ExactPoint,
   row: [Size],
 ) {
+  require segments.size <= Size.max_items()
   require is_record(points, rows, segments), is_complete(points, segments)
   require can_move(strands, segments, last_spot(points), point.spot()),
     point.spot().is_end_or_crossing(segments)
