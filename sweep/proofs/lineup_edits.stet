@@ -258,17 +258,31 @@ proof fn removing_keeps_the_tree<T: Plain>(was: Lineup<T>, now: Lineup<T>, slot:
     cases other == gone.parent, other == gone.left, other == gone.right
   }
 
+  // No height has changed, and only the parent has a new child.
+  prove every other: Slot { now.links(other).height == was.links(other).height }
   prove every other: Slot {
     not now.has(other) or other == gone.parent or now.heights(other) == was.heights(other)
   } by {
-    unfold was.is_in_tree(other)
-    unfold was.heights(other)
-    unfold now.heights(other)
+    if other != gone.parent { same_children_same_heights(was, now, other) }
   }
 
   prove gone.parent == edge or now.heights(gone.parent).is_nearly_balanced() by {
     unfold now.heights(gone.parent)
   }
+
+  prove now.is_child(now.links(edge).right, edge, 0, now.size())
+  prove now.is_tree()
+  prove now.is_balanced_except(gone.parent)
+}
+
+proof fn same_children_same_heights<T: Plain>(was: Lineup<T>, now: Lineup<T>, slot: Slot) {
+  require every other: Slot { now.links(other).height == was.links(other).height }
+  require now.links(slot).left == was.links(slot).left
+  require now.links(slot).right == was.links(slot).right
+  claim now.heights(slot) == was.heights(slot)
+
+  unfold was.heights(slot)
+  unfold now.heights(slot)
 }
 
 // The heir is the lowest slot in the right subtree of one that has two children.
