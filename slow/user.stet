@@ -31,6 +31,17 @@ pub proof fn x_rounds_to_the_nearest(point: ExactPoint) {
   crossings.ties_round_to_even(point)
 }
 
+pub proof fn a_meeting_is_a_stop(segments: [Segment], index: Size, point: ExactPoint) {
+  require index < segments.size <= Size.max_items()
+  require every other in segments { meet(segments[index], other) returns _ }
+
+  spec (cuts, segment, spot) = (cut(segments), segments[index], point.spot())
+  claim (any at in cuts.path(index) { cuts.points[at].spot().is_same(spot) })
+    == (spot.is_end_of(segment) or any other in segments { meet(segment, other).cuts_at(spot) })
+
+  crossings.cuts_are_where_segments_meet(segments, index, point)
+}
+
 pub proof fn an_index_names_a_place(segments: [Segment], a: Size, b: Size) {
   require a < segments.size, b < segments.size, segments.size <= Size.max_items()
 
@@ -59,6 +70,7 @@ fn network(segments: [Segment]) -> Cuts {
     crossings.are_segments_at(result.segments_at(index), point.spot(), segments)
   }
 
+  claim never panics
   claim terminates
 
   cut(segments)
