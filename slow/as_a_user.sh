@@ -6,6 +6,11 @@
 # project's top, after any change to a claim or a proof. It takes a few minutes.
 set -eu
 
+# A law is only proved again if it's used, so the user's program has to use them all.
+for law in $(sed -n 's/^pub proof fn \([a-z_]*\).*/\1/p' laws.stet); do
+  grep -q "crossings.$law(" slow/user.stet || { echo "slow/user.stet doesn't use $law"; exit 1; }
+done
+
 package=$PWD
 work=$(mktemp -d)
 trap 'rm -rf "$work"' EXIT
@@ -39,4 +44,5 @@ sed 's|^import crossings|import geometry/crossings|' "$package/slow/user.stet" >
 expect_release_to_print <<'END'
 true [0, 1]
 3/2 1/2 (2, 0) (1.5, 0.5)
+true true (1, 0)
 END

@@ -2,7 +2,7 @@
 // as_a_user.sh releases it from a project of its own.
 
 import big
-import crossings { Cuts, ExactPoint, Segment, Spot, cut, meet }
+import crossings { Cuts, ExactPoint, Fraction, Meeting, Piece, Point, Segment, Spot, cut, meet }
 
 pub proof fn a_miss_shares_no_point(a: Segment, b: Segment, spot: Spot) {
   claim if meet(a, b) is :miss { not (spot.is_on(a) and spot.is_on(b)) }
@@ -76,10 +76,65 @@ fn network(segments: [Segment]) -> Cuts {
   cut(segments)
 }
 
+fn edges(cuts: Cuts, segment: Size) -> List<Piece> {
+  require segment < cuts.segment_count()
+  claim result.size == cuts.path(segment).size - 1
+  claim every i, piece in result {
+    piece.from == cuts.path(segment)[i] and piece.to == cuts.path(segment)[i + 1]
+  }
+
+  claim never panics
+
+  cuts.pieces(segment)
+}
+
+fn is_junction(cuts: Cuts, point: Size) -> Bool {
+  require point < cuts.points.size
+  claim never panics
+
+  cuts.segments_at(point).size > 1
+}
+
+fn contact(a: Segment, b: Segment) -> Meeting {
+  claim if result is :touch(point) { [a.from, a.to, b.from, b.to].has(point) }
+  claim if result is :cross(point) { not point.spot().is_same(a.from.spot()) }
+  claim if result is :overlap(stretch) { stretch.from < stretch.to }
+  claim never panics
+  claim terminates
+  claim never allocates
+
+  meet(a, b)
+}
+
+fn pixel(point: ExactPoint) -> Point {
+  claim big.is_rounded_quotient(result.y, point.spot().y, point.spot().scale, :floor)
+  claim never panics except ["deep recursion"]
+
+  point.round(:floor)
+}
+
+fn height(point: ExactPoint) -> Fraction {
+  claim result.is_ratio(point.spot().y, point.spot().scale)
+
+  point.y()
+}
+
+// Whether a point is on a segment, and after another both along it and from left to right.
+fn is_ahead(point: ExactPoint, other: ExactPoint, segment: Segment) -> Bool {
+  spec spot = point.spot()
+  spec behind = other.spot()
+
+  claim result
+    == (spot.is_on(segment) and behind.is_before(spot) and behind.is_passed_before(spot, segment))
+
+  proof unfold behind.is_passed_before(spot, segment)
+  point.is_on(segment) and other.compare(point) == -1 and segment.compare_along(other, point) < 0
+}
+
 fn cross_inside(a: Segment, b: Segment) -> Bool {
   claim never panics
 
-  :cross(point) = meet(a, b) else return false
+  :cross(point) = contact(a, b) else return false
   start = a.from.exact()
   point.is_on(b)
     and point.side_of(a) == a.to.side_of(a)
@@ -90,8 +145,9 @@ fn cross_inside(a: Segment, b: Segment) -> Bool {
 fn main() {
   (a, b) = (Segment(0, 0, 3, 1), Segment(0, 1, 3, 0))
   cuts = network([a, b])
-  middle = cuts.pieces(0)[0].to
+  middle = edges(cuts, 0)[0].to
   point = cuts.points[middle]
   Console.print("{cross_inside(a, b)} {cuts.segments_at(middle)}")
-  Console.print("{point.x()} {point.y()} {point.round()} {point.to_floats()}")
+  Console.print("{point.x()} {height(point)} {point.round()} {point.to_floats()}")
+  Console.print("{is_junction(cuts, middle)} {is_ahead(point, a.from.exact(), a)} {pixel(point)}")
 }
