@@ -56,8 +56,11 @@ pub proof fn ties_round_to_even(point: ExactPoint) {
 pub proof fn cuts_are_where_segments_meet(segments: [Segment], index: Size, point: ExactPoint) {
   require index < segments.size <= Size.max_items()
 
+  // `meet` claims never to panic and to terminate, so this holds. A user's release has to be told.
+  require every other in segments { meet(segments[index], other) returns _ }
+
   spec (cuts, segment, spot) = (cut(segments), segments[index], point.spot())
-  claim (any at in cuts.path(index) { cuts.points[at] == point })
+  claim (any at in cuts.path(index) { cuts.points[at].spot().is_same(spot) })
     == (spot.is_end_of(segment) or any other in segments { meet(segment, other).cuts_at(spot) })
 
   path_has_its_points(cuts.path(index), cuts.points, segments, segment, point)

@@ -19,6 +19,7 @@ pub fn meet(a: Segment, b: Segment) -> Meeting {
 
   claim if result is :overlap(stretch) { stretch.from < stretch.to }
   claim never panics
+  claim terminates
   claim never allocates
 
   (b_from, b_to) = (b.from.side_of(a), b.to.side_of(a))

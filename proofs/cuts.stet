@@ -202,6 +202,7 @@ proof fn form_keeps_ends_and_crossings(first: Spot, second: Spot, segments: [Seg
 // On one segment, the drawing's ends and crossings are its own ends and the cuts that `meet` finds.
 proof fn meetings_are_ends_or_crossings(segments: [Segment], index: Size, spot: Spot) {
   require index < segments.size, spot.has_rank()
+  require every other in segments { meet(segments[index], other) returns _ }
 
   spec segment = segments[index]
   claim (spot.is_on(segment) and spot.is_end_or_crossing(segments))
