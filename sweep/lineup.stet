@@ -311,7 +311,11 @@ fn Lineup.rotate_up(edit self, slot: Slot) {
   proof rotating_keeps_the_tree(was, self, slot)
 }
 
+// The helpers from here on say what they need. A user's proof that `cut` can't panic checks each
+// by itself, and doesn't see what its callers know.
 fn Lineup.replace_subtree(edit self, slot: Slot, replacement: Slot) {
+  proved require slot < @nodes.size, @nodes[slot].parent < @nodes.size, replacement < @nodes.size
+
   parent = @nodes[slot].parent
   if @nodes[parent].left == slot {
     @set_left(parent, replacement)
@@ -322,24 +326,46 @@ fn Lineup.replace_subtree(edit self, slot: Slot, replacement: Slot) {
 
 // These may set the edge's parent, which nothing reads.
 fn Lineup.set_left(edit self, parent: Slot, child: Slot) {
+  proved require parent < @nodes.size, child < @nodes.size
+
   @nodes[parent].left = child
   @nodes[child].parent = parent
 }
 
 fn Lineup.set_right(edit self, parent: Slot, child: Slot) {
+  proved require parent < @nodes.size, child < @nodes.size
+
   @nodes[parent].right = child
   @nodes[child].parent = parent
 }
 
-fn Lineup.height(self, slot: Slot) -> Size { @nodes[slot].height }
+fn Lineup.height(self, slot: Slot) -> Size {
+  proved require slot < @nodes.size
+
+  @nodes[slot].height
+}
 
 fn Lineup.update_height(edit self, slot: Slot) {
-  @nodes[slot].height = 1 + max(@height(@nodes[slot].left), @height(@nodes[slot].right))
+  proved require @has_nodes_around(slot)
+  proved require max(@height(@nodes[slot].left), @height(@nodes[slot].right)) < 1 << 56
+  claim never panics
+
+  tallest = max(@height(@nodes[slot].left), @height(@nodes[slot].right))
+
+  // Only a user's proof needs this step, to see that the new height is a Size.
+  prove tallest < 1 << 56
+  @nodes[slot].height = 1 + tallest
 }
 
 // Returns how much taller a slot's right subtree is than its left.
-fn Lineup.lean(self, slot: Slot) -> Int { @height(@nodes[slot].right) - @height(@nodes[slot].left) }
+fn Lineup.lean(self, slot: Slot) -> Int {
+  proved require @has_nodes_around(slot)
+
+  @height(@nodes[slot].right) - @height(@nodes[slot].left)
+}
 
 fn Lineup.taller_child(self, slot: Slot) -> Slot {
+  proved require @has_nodes_around(slot)
+
   if @lean(slot) > 0 { @nodes[slot].right } else { @nodes[slot].left }
 }

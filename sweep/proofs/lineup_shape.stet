@@ -115,6 +115,11 @@ spec fn Lineup.links(self, slot: Slot) -> Links {
   Links { parent, left: node.left, right: node.right, height: node.height }
 }
 
+// Whether a slot and both its children have nodes to read.
+spec fn Lineup.has_nodes_around(self, slot: Slot) -> Bool {
+  slot < @nodes.size and @nodes[slot].left < @nodes.size and @nodes[slot].right < @nodes.size
+}
+
 // Each subtree has a stretch of the sequence, and the root has all of it.
 pub spec fn Lineup.is_tree(self) -> Bool {
   @size() < @nodes.size
