@@ -5,6 +5,8 @@
 - **Are 64-bit coordinates signed?** Taken as yes: any Int, from -2^63 to 2^63 - 1.
 - **Is a segment whose ends are the same point allowed?** Taken as yes, since real drawings have them. It's that one point, so it touches or misses, and it cuts a segment that it lies on.
 - **Does "cut at all its crossings" include touches and overlaps?** Taken as yes. Otherwise a T junction would be a shared point of only one of its two segments.
+- **Should a caller be able to print a Meeting whole?** Taken as no: another project's `"{meet(a, b)}"` doesn't compile, though it does in this package's tests. A line for `Shown` would allow it, and would fix its wording.
+- **Should `cut` be usable under `must not panic`?** Taken as not needed, since a caller can claim `never panics` of it. Allowing it would mean proving about 50 guards again, one by one.
 
 ## Rules that must always hold
 
@@ -15,6 +17,7 @@
 5. Three or more lines through one point yield exactly one shared point, and two different points are never merged.
 6. Each segment is cut wherever it meets another and nowhere else, and its cuts come in order from its first end to its second.
 7. Nothing is rounded until the caller asks, and then only once.
+8. A program that adds this package can be released, whichever calls and laws it uses.
 
 ## Other rules that a user would notice
 

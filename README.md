@@ -48,7 +48,7 @@ demo/main.stet is a longer example. To run it, use `stet build demo/main.stet -o
 | `cuts.pieces(segment)` | The same, as a Piece for each neighboring pair. |
 | `cuts.segments_at(point)` | The segments that share a point. |
 
-An ExactPoint can't be the key of a Map, since its fractions aren't reduced. Use its index in `cuts.points`.
+An ExactPoint can't be the key of a Map, since its fractions aren't reduced. Use its index in `cuts.points`. To print what `meet` returns, match on it and print the point or segment that it holds.
 
 ## How it works
 
@@ -67,7 +67,7 @@ These hold for all coordinates, and for drawings of any size. on_paper.stet defi
 - If three segments pass through one point, the crossings that `meet` finds between them are equal.
 - `side_of`, `is_on`, `==`, `compare` and `compare_along` give the answers that unlimited precision would.
 - `round` rounds each exact coordinate as asked, and the result fits an Int. By default it goes to the nearest, and a tie to the even one.
-- None of those calls can overflow or panic. `meet` never allocates.
+- None of those calls can overflow or panic. `meet` always finishes, and never allocates.
 
 **Cutting a drawing**
 
@@ -84,6 +84,13 @@ These hold for all coordinates, and for drawings of any size. on_paper.stet defi
 - They assume the claims of Stet's own sorts and big integers.
 - Of `to_floats`, they show only that its quick division starts from floats that are exact.
 
+**In your own program**
+
+Your release proves again whichever of these it needs, which takes a minute or two the first time that it uses `cut`. slow/user.stet shows how to build claims of your own on them. There are two limits:
+
+- You can write `claim never panics` on a function that calls `cut`, but a file that says `must not panic` can't call it. `must only panic explicitly` works.
+- Your proofs aren't told that `meet` always returns. So a lemma that uses `cuts_are_where_segments_meet` has to repeat its `require` about that.
+
 ## What's checked as it runs
 
 - `x()` and `y()` have exactly the point's value, and a positive denominator. That's checked on every call: they'd panic if the big integers' `gcd`, which isn't proved, didn't divide both numbers.
@@ -93,6 +100,8 @@ These hold for all coordinates, and for drawings of any size. on_paper.stet defi
 
 - That `to_floats()` gives the nearest floats. They're compared with their neighbors in exact fractions, for random crossings and on both sides of each limit of the quick division.
 - That `x()` and `y()` are in lowest terms, that neither they nor `to_floats()` panic, and how points are printed.
+- That `Segment(x1, y1, x2, y2)` puts its four numbers in the right places. The claims start from the segment that it builds.
 - That `cut` is fast. test/large.stet cuts drawings of up to a million segments, and several would never finish in quadratic time.
+- That a program which adds this package can be released. slow/as_a_user.sh tries that. The gate doesn't run it, so run it after any change to a claim or a proof.
 
 The tests also compare `meet`, the exact points and `cut` with a plain version in big fractions, on drawings full of shared points, overlaps and near misses. It shares nothing with on_paper.stet, so it's a check on the claims too.
