@@ -1,5 +1,6 @@
 // A user's program, which makes every public call and builds its own claims on the package's.
-// as_a_user.sh releases it from a project of its own.
+// as_a_user.sh releases it from a project of its own. Each law is used even where the prover could
+// do without it, since that's what makes the release prove the law again.
 
 import big
 import crossings { Cuts, ExactPoint, Fraction, Meeting, Piece, Point, Segment, Spot, cut, meet }
@@ -127,7 +128,6 @@ fn is_ahead(point: ExactPoint, other: ExactPoint, segment: Segment) -> Bool {
   claim result
     == (spot.is_on(segment) and behind.is_before(spot) and behind.is_passed_before(spot, segment))
 
-  proof unfold behind.is_passed_before(spot, segment)
   point.is_on(segment) and other.compare(point) == -1 and segment.compare_along(other, point) < 0
 }
 

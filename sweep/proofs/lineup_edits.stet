@@ -251,6 +251,8 @@ proof fn removing_keeps_the_tree<T: Plain>(was: Lineup<T>, now: Lineup<T>, slot:
   family_of(was, slot)
   list_around(was, slot)
   if gone.parent != edge { family_of(was, gone.parent) }
+
+  // The cases are spelled out to keep the search short, since each user's release repeats it.
   prove every other: Slot { not now.has(other) or now.is_in_tree(other) } by {
     if now.has(other) { list_around(was, other) }
     unfold was.is_in_tree(other)
