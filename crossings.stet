@@ -6,6 +6,8 @@ part exact_point
 part meeting
 part rounding
 part cuts
+part grid
+part snapping
 part on_paper
 part laws
 part proofs/cuts

@@ -52,6 +52,19 @@ pub fn segments(edit rng: Rng, style: Style, count: Size) -> List<Segment> {
   List.filled_by(count, _ => segment(edit rng, style))
 }
 
+// Returns a spacing for a grid. It's often one whose borders and corners the drawing lands on.
+pub fn spacing(edit rng: Rng, style: Style) -> Int {
+  small = 1 + rng.below(4)
+  if rng.chance(0.25) { return small }
+  match style {
+    :small_grid | :far_grid => small
+    :huge_grid | :nudged_grid => huge_step * min(small, 3)
+    :extremes => extremes[5 + rng.below(4)]
+    :any_size => max(1, Int(rng.next() >> 1) >> rng.below(63))
+    :anywhere => max(1, Int(rng.next() >> 1) >> rng.below(5))
+  }
+}
+
 pub fn crossing(a: Segment, b: Segment) -> ExactPoint {
   :cross(point) = meet(a, b) else panic("they should cross")
   point

@@ -126,3 +126,22 @@ pub fn path(segment: Segment, all: [Segment]) -> List<Vector> {
   points.dedup()
   points
 }
+
+// Returns the column or row that holds a coordinate. A border belongs to the greater.
+fn grid_line(coordinate: Ratio, spacing: Int) -> Int {
+  shifted = coordinate.over(whole(spacing)).plus(whole(1).over(whole(2)))
+  floor = shifted.top.div_rem_floor(shifted.bottom) else panic("a denominator is 0")
+  floor.quotient.to_int() else panic("a column or a row doesn't fit in an Int")
+}
+
+// Returns the grid points whose cells hold an end or a crossing, in order.
+pub fn nodes(segments: [Segment], spacing: Int) -> List<Point> {
+  var found = Set<Point>()
+  for segment in segments {
+    for at in path(segment, segments) {
+      found.add(Point { x: grid_line(at.x, spacing), y: grid_line(at.y, spacing) })
+    }
+  }
+
+  found.keys().sorted_by(node => (node.x, node.y))
+}
