@@ -6,6 +6,21 @@ part of crossings
 // spacing, in the middle of its cell. A cell has its left and bottom borders, but not the others.
 internal data Grid { spacing: Int } where spacing >= 1
 
+// A cell's borders. They're given in halves, which makes them whole numbers.
+internal data Cell { left: i128, right: i128, bottom: i128, top: i128 }
+
+internal fn Grid.cell(self, point: Point) -> Cell {
+  Cell {
+    left: @border_before(point.x),
+    right: @border_after(point.x),
+    bottom: @border_before(point.y),
+    top: @border_after(point.y),
+  }
+}
+
+internal fn Grid.border_before(self, line: Int) -> i128 { (in_halves(line) - 1) * @spacing }
+internal fn Grid.border_after(self, line: Int) -> i128 { (in_halves(line) + 1) * @spacing }
+
 // Returns the grid point whose cell holds a point.
 internal fn Grid.nearest(self, point: ExactPoint) -> Point {
   Point {
@@ -16,7 +31,7 @@ internal fn Grid.nearest(self, point: ExactPoint) -> Point {
 
 // Returns the column or row that holds a coordinate, which is given in halves.
 fn Grid.line_near(self, halves: i128) -> Int {
-  Int((halves + @spacing).floor_div(2 * i128(@spacing)))
+  Int((halves + @spacing).floor_div(in_halves(@spacing)))
 }
 
 // Rounds a coordinate down to a whole number of halves. Every border is at one of those, so this
@@ -24,5 +39,45 @@ fn Grid.line_near(self, halves: i128) -> Int {
 fn floor_in_halves(scaled: Wide<194>, scale: Wide<129>) -> i128 {
   floor = rounded(scaled, scale, :floor)
   rest = scaled.minus(wide.of(floor).times(scale))
-  2 * i128(floor) + Int(not rest.plus(rest).minus(scale).is_negative())
+  in_halves(floor) + Int(not rest.plus(rest).minus(scale).is_negative())
+}
+
+internal fn in_halves(coordinate: Int) -> i128 { 2 * i128(coordinate) }
+
+// Whether an ascending segment passes under this cell, given that it reaches the cell's column. It
+// may touch the bottom right corner, which belongs to the next column.
+internal fn Cell.is_above(self, segment: Segment) -> Bool {
+  in_halves(max(segment.from.y, segment.to.y)) < @bottom
+    or (segment.from.x < segment.to.x
+      and segment.compare_height(@left, @bottom) < 0
+      and segment.compare_height(@right, @bottom) <= 0)
+}
+
+// Whether it passes over this cell, or along the top, which belongs to the next row.
+internal fn Cell.is_below(self, segment: Segment) -> Bool {
+  in_halves(min(segment.from.y, segment.to.y)) >= @top
+    or (segment.from.x < segment.to.x
+      and segment.compare_height(@left, @top) >= 0
+      and segment.compare_height(@right, @top) >= 0)
+}
+
+// Returns -1, 0 or 1, as the line through this segment passes under (x, y), through it or over it.
+// The segment has to run from left to right, and the point is given in halves.
+fn Segment.compare_height(self, x: i128, y: i128) -> Int {
+  @scaled_height(x).compare(@dx().times(wide.of_i128(y)).widened())
+}
+
+// Returns the y of this segment's line at an x, both in halves, times the segment's width.
+inline fn Segment.scaled_height(self, x: i128) -> Wide<193> {
+  run = wide.of_i128(x).minus(wide.of_i128(in_halves(@from.x)))
+  @dx().times(wide.of_i128(in_halves(@from.y))).plus(@dy().times(run))
+}
+
+// Returns a key that puts the grid points that this segment reaches in the order that it does. It
+// never turns back in x or in y, and flipping a number's bits reverses its order.
+fn Segment.order_of(self, point: Point) -> Point {
+  Point {
+    x: if @to.x < @from.x { ~point.x } else { point.x },
+    y: if @to.y < @from.y { ~point.y } else { point.y },
+  }
 }

@@ -30,6 +30,13 @@ pub inline fn of(n: Int) -> Wide<63> {
   Wide { limbs: [n & limb_mask, n >> limb_bits] }
 }
 
+pub inline fn of_i128(n: i128) -> Wide<127> {
+  claim result.value() == n
+
+  upper = n >> limb_bits
+  Wide { limbs: [Int(n & limb_mask), Int(upper & limb_mask), Int(upper >> limb_bits)] }
+}
+
 // Returns a - b, which may not fit in an Int.
 pub inline fn difference(a: Int, b: Int) -> Wide<64> {
   claim result.value() == a - b

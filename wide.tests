@@ -17,6 +17,7 @@ fn expect_exact_arithmetic(a: Int, b: Int, c: Int, d: Int) {
   expect volume.negated().to_big() == volume.to_big().neg()
   expect volume.is_negative() == volume.to_big().negative
   expect volume.is_positive() == (volume.to_big().sign() == 1)
+  expect of_i128(i128(a) * b + c).to_big() == Integer.from_int(a).mul_int(b).add_int(c)
   expect area.to_i128() == area.to_big().to_i128()
   expect volume.to_i128() == volume.to_big().to_i128()
 

@@ -77,6 +77,12 @@ pub fn Rows.reverse_row(edit self, index: Size) {
   @items[@bounds[index]..@bounds[index + 1]].reverse()
 }
 
+pub fn Rows.sort_row_by<Key: Ordered>(edit self, index: Size, key: fn(Size) -> Key) {
+  require index < @count()
+
+  @items[@bounds[index]..@bounds[index + 1]].sort_with((a, b) => key(a) < key(b))
+}
+
 // Returns a row for each item in `0..item_count`, which lists the rows that have it, in order.
 pub fn Rows.transposed(self, item_count: Size) -> Rows {
   proved require item_count <= Size.max_items(), @open_row() == []

@@ -138,10 +138,47 @@ fn grid_line(coordinate: Ratio, spacing: Int) -> Int {
 pub fn nodes(segments: [Segment], spacing: Int) -> List<Point> {
   var found = Set<Point>()
   for segment in segments {
-    for at in path(segment, segments) {
-      found.add(Point { x: grid_line(at.x, spacing), y: grid_line(at.y, spacing) })
-    }
+    for at in path(segment, segments) { found.add(at.cell(spacing)) }
   }
 
   found.keys().sorted_by(node => (node.x, node.y))
+}
+
+fn Vector.cell(self, spacing: Int) -> Point {
+  Point { x: grid_line(@x, spacing), y: grid_line(@y, spacing) }
+}
+
+fn point_along(segment: Segment, share: Ratio) -> Vector {
+  (start, step) = (vector(segment.from), direction(segment))
+  Vector { x: start.x.plus(step.x.times(share)), y: start.y.plus(step.y.times(share)) }
+}
+
+// Returns the shares of the way from one coordinate to another at which a column or a row's
+// borders are passed.
+fn border_shares(from: Int, to: Int, line: Int, spacing: Int) -> List<Ratio> {
+  if from == to { return [] }
+  [-1, 1]
+    .map(side => whole(line).plus(whole(side).over(whole(2))).times(whole(spacing)))
+    .map(border => border.minus(whole(from)).over(whole(to).minus(whole(from))))
+    .filter(share => share.top.sign() > 0 and share.compare(whole(1)) < 0)
+}
+
+// Walks along a segment, and returns the nodes whose cells it finds itself in. It looks at each
+// place where it passes the line of a node's border, and halfway from each of those to the next.
+pub fn snapped_path(segment: Segment, all_nodes: [Point], spacing: Int) -> List<Point> {
+  var shares: List<Ratio> = [whole(0), whole(1)]
+  for node in all_nodes {
+    shares.append(border_shares(segment.from.x, segment.to.x, node.x, spacing))
+    shares.append(border_shares(segment.from.y, segment.to.y, node.y, spacing))
+  }
+
+  shares.sort_with((a, b) => a.compare(b) < 0)
+  shares.dedup()
+  halfway = List.filled_by(shares.size - 1, i => shares[i].plus(shares[i + 1]).over(whole(2)))
+  shares.append(halfway)
+  shares.sort_with((a, b) => a.compare(b) < 0)
+
+  var cells = shares.map(share => point_along(segment, share).cell(spacing))
+  cells.dedup()
+  cells.filter(cell => all_nodes.has(cell))
 }

@@ -8,9 +8,17 @@ const high = Int.max_value()
 
 fn nodes(snapped: Snapped) -> Text { snapped.nodes.map(node => "{node}").join(" ") }
 
+fn paths(snapped: Snapped) -> List<Text> {
+  List.filled_by(snapped.segment_count(), segment => {
+    snapped.path(segment).map(node => "{snapped.nodes[node]}").join(" ")
+  })
+}
+
 test "a near miss bends" {
   snapped = snap([Segment(1, 1, 8, 5), Segment(3, 0, 3, 2), Segment(6, 0, 3, 3)], 1)
   expect nodes(snapped) == "(1, 1) (3, 0) (3, 2) (3, 3) (4, 2) (6, 0) (8, 5)"
+  expect paths(snapped) == ["(1, 1) (3, 2) (4, 2) (8, 5)", "(3, 0) (3, 2)", "(6, 0) (4, 2) (3, 3)"]
+  expect snapped.segments_at(2) == [0, 1]
 }
 
 test "segments merge and collapse" {
@@ -19,16 +27,28 @@ test "segments merge and collapse" {
     10,
   )
   expect nodes(snapped) == "(0, 0) (4, 0) (4, 6) (7, 0) (10, 0)"
+  expect paths(snapped)
+    == ["(0, 0) (4, 0) (7, 0) (10, 0)", "(10, 0) (7, 0) (4, 0)", "(4, 0) (4, 6)", "(7, 0)"]
+  expect snapped.segments_at(3) == [0, 1, 3]
 }
 
 test "a border belongs to the greater column or row" {
   snapped = snap([Segment(-15, -5, 25, 5)], 10)
-  expect nodes(snapped) == "(-1, 0) (3, 1)"
+  expect paths(snapped) == ["(-1, 0) (3, 1)"]
 }
 
 test "a crossing is rounded once" {
   snapped = snap([Segment(0, 0, 23, 50), Segment(-20, 10, 30, 10)], 10)
   expect nodes(snapped) == "(-2, 1) (0, 0) (0, 1) (2, 5) (3, 1)"
+  expect paths(snapped) == ["(0, 0) (0, 1) (2, 5)", "(-2, 1) (0, 1) (3, 1)"]
+}
+
+test "a corner belongs to one cell" {
+  falling = snap([Segment(0, 10, 10, 0), Segment(0, 0, 0, 0), Segment(10, 10, 10, 10)], 10)
+  expect paths(falling) == ["(0, 1) (1, 1) (1, 0)", "(0, 0)", "(1, 1)"]
+
+  rising = snap([Segment(0, 0, 10, 10), Segment(0, 10, 0, 10), Segment(10, 0, 10, 0)], 10)
+  expect paths(rising) == ["(0, 0) (1, 1)", "(0, 1)", "(1, 0)"]
 }
 
 test "the limits of an Int can be snapped" {
@@ -36,11 +56,14 @@ test "the limits of an Int can be snapped" {
   expect nodes(snap(diagonals, 1))
     == "({low}, {low}) ({low}, {high}) (0, 0) ({high}, {low}) ({high}, {high})"
   expect nodes(snap(diagonals, high)) == "(-1, -1) (-1, 1) (0, 0) (1, -1) (1, 1)"
+  expect paths(snap(diagonals, 1))
+    == ["({low}, {low}) (0, 0) ({high}, {high})", "({low}, {high}) (0, 0) ({high}, {low})"]
+  expect paths(snap(diagonals, high)) == ["(-1, -1) (0, 0) (1, 1)", "(-1, 1) (0, 0) (1, -1)"]
 }
 
 test "an empty drawing snaps to nothing" {
   snapped = snap([], 10)
-  expect snapped.nodes.is_empty()
+  expect snapped.nodes.is_empty() and snapped.segment_count() == 0
 }
 
 test "a spacing of zero or less is refused" {
@@ -53,10 +76,33 @@ test "a spacing of zero or less is refused" {
 fn expect_as_model(segments: [Segment], spacing: Int) {
   snapped = snap(segments, spacing)
   expect snapped.nodes == model.nodes(segments, spacing)
+  expect snapped.segment_count() == segments.size
+
+  var through = List.filled(snapped.nodes.size, List<Size>())
+  for index, segment in segments {
+    expect snapped.path(index).map(node => snapped.nodes[node])
+      == model.snapped_path(segment, snapped.nodes, spacing)
+    for node in snapped.path(index) { through[node].push(index) }
+  }
+
+  for node, expected in through { expect snapped.segments_at(node) == expected }
 }
 
 test "drawings are snapped as the model says" (seed: Int, style: Style) {
   var rng = random.new(seed)
   segments = drawings.segments(edit rng, style, rng.below(9))
   expect_as_model(segments, drawings.spacing(edit rng, style))
+}
+
+test "every short segment is snapped as the model says, when each cell is a node" {
+  spacing = each(1, 2, 3)
+  dots = List.filled_by(25, i => Point { x: i / 5 - 2, y: i % 5 - 2 })
+  for from in dots {
+    for to in dots {
+      segment = Segment { from, to }
+      snapped = snap([segment] + dots.map(dot => Segment { from: dot, to: dot }), spacing)
+      expect snapped.path(0).map(node => snapped.nodes[node])
+        == model.snapped_path(segment, snapped.nodes, spacing)
+    }
+  }
 }
