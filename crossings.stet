@@ -19,6 +19,7 @@ part proofs/symmetry
 
 import big
 import ./estimates
+import ./sweep/columns
 import ./sweep/rows { Rows, is_rising }
 import ./sweep/sweep
 import ./wide { Wide }

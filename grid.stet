@@ -61,6 +61,12 @@ internal fn Cell.is_below(self, segment: Segment) -> Bool {
       and segment.compare_height(@right, @top) >= 0)
 }
 
+// Whether this segment's line is under the other's at an x, which is given in halves. Both have to
+// run from left to right.
+internal fn Segment.is_under(self, other: Segment, x: i128) -> Bool {
+  @scaled_height(x).times(other.dx()).compare(other.scaled_height(x).times(@dx())) < 0
+}
+
 // Returns -1, 0 or 1, as the line through this segment passes under (x, y), through it or over it.
 // The segment has to run from left to right, and the point is given in halves.
 fn Segment.compare_height(self, x: i128, y: i128) -> Int {

@@ -25,22 +25,12 @@ pub fn snap(segments: [Segment], spacing: Int) -> Snapped fails BadSpacing {
   if spacing < 1 { fail BadSpacing { spacing } }
 
   grid = Grid { spacing }
-  var nodes = sweep.visit_all(segments).points.map(point => grid.nearest(point))
-  nodes.sort()
+  sweep.Visits { points, segments_at } = sweep.visit_all(segments)
+  cells = points.map(point => grid.nearest(point))
+  var nodes = cells.sorted()
   nodes.dedup()
 
-  var segments_by_node = Rows.new()
-  for node in nodes {
-    cell = grid.cell(node)
-    for index, segment in segments {
-      ends = segment.ascending()
-      if in_halves(ends.from.x) >= cell.right or in_halves(ends.to.x) < cell.left { continue }
-      if not cell.is_above(ends) and not cell.is_below(ends) { segments_by_node.push(index) }
-    }
-
-    segments_by_node.close_row()
-  }
-
+  segments_by_node = columns.segments_by_node(segments, grid, nodes, cells, segments_at)
   var paths = segments_by_node.transposed(segments.size)
   for index, segment in segments {
     paths.sort_row_by(index, node => segment.order_of(nodes[node]))

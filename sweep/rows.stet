@@ -9,6 +9,11 @@ pub type Rows { items: List<Size>, bounds: List<Size> }
     @bounds[j] <= @items.size and every i in 0..j { @bounds[i] <= @bounds[j] }
   }
 
+// An item, and the row that it belongs in.
+pub data Entry { row: Size, item: Size }
+
+Entry is Ordered
+
 pub spec fn Rows.open_row(self) -> [Size] { @items[@bounds[@bounds.size - 1]..] }
 
 pub spec fn Rows.closed_rows(self) -> [[Size]] {
@@ -30,6 +35,16 @@ pub fn Rows.new() -> Rows {
   claim result.count() == 0 and result.open_row() == []
 
   Rows { items: [], bounds: [0] }
+}
+
+// Returns `count` rows, each of which has its entries' items, in order and once each.
+pub fn Rows.of_entries(count: Size, take entries: List<Entry>) -> Rows {
+  entries.sort()
+  entries.dedup()
+  Rows {
+    items: entries.map(entry => entry.item),
+    bounds: List.filled_by(count + 1, row => entries.partition_point(entry => entry.row < row)),
+  }
 }
 
 pub fn Rows.count(self) -> Size { @bounds.size - 1 }

@@ -106,3 +106,22 @@ test "every short segment is snapped as the model says, when each cell is a node
     }
   }
 }
+
+// The model is too slow for a crowd. But a segment's path depends only on the nodes, so it's the
+// same when the other segments are replaced by a dot in each node's cell. Nothing crosses then.
+test "a crowded drawing has the paths that its segments would have alone" (seed: Int) {
+  var rng = random.new(seed)
+  (spacing, reach) = (1 + rng.below(6), 5 + rng.below(200))
+  segments = List.filled_by(rng.below(40), _ => {
+    Segment(rng.below(reach), rng.below(reach), rng.below(reach), rng.below(reach))
+  })
+
+  snapped = snap(segments, spacing)
+  dots = snapped.nodes.map(node => {
+    Segment(node.x * spacing, node.y * spacing, node.x * spacing, node.y * spacing)
+  })
+
+  for index, segment in segments {
+    expect snap([segment] + dots, spacing).path(0) == snapped.path(index)
+  }
+}
