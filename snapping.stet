@@ -3,14 +3,27 @@
 part of crossings
 
 // A drawing that's been snapped to a grid. Segments are known by their indexes in the list that was
-// snapped, and nodes by their indexes in `nodes`.
+// snapped, and nodes and edges by their indexes in `nodes` and `edges`.
 pub type Snapped {
   // The grid points whose cells hold an end or a crossing, each just once and in order. A node's x
   // is its column, and its y is its row.
   pub readonly nodes: List<Point>,
+  // Each pair of nodes that are neighbors on some path, just once and in order.
+  pub readonly edges: List<Edge>,
   segments_by_node: Rows,
   nodes_by_segment: Rows,
+  runs: List<Run>,  // In order of edge, and then of segment.
 }
+
+// An edge goes from its lesser node to its greater, which are indexes in `Snapped.nodes`.
+pub data Edge { from: Size, to: Size }
+
+Edge is Ordered
+
+// A segment runs along an edge, either with it or against it.
+pub data Run { edge: Size, segment: Size, direction: Direction }
+
+pub type Direction = with_edge | against_edge
 
 // A grid's spacing was zero or less.
 pub data BadSpacing { spacing: Int }
@@ -36,7 +49,8 @@ pub fn snap(segments: [Segment], spacing: Int) -> Snapped fails BadSpacing {
     paths.sort_row_by(index, node => segment.order_of(nodes[node]))
   }
 
-  Snapped { nodes, segments_by_node, nodes_by_segment: paths }
+  edges = edges_on(paths)
+  Snapped { nodes, edges, segments_by_node, nodes_by_segment: paths, runs: all_runs(paths, edges) }
 }
 
 pub fn Snapped.segment_count(self) -> Size { @nodes_by_segment.count() }
@@ -54,4 +68,48 @@ pub fn Snapped.segments_at(self, node: Size) -> [Size] {
   require node < @nodes.size
 
   @segments_by_node.row(node)
+}
+
+// Returns the edges that a segment runs along, in the order of its path.
+pub fn Snapped.edges_of(self, segment: Size) -> List<Run> {
+  require segment < @segment_count()
+
+  runs_on(@path(segment), segment, @edges)
+}
+
+// Returns the segments that run along an edge, in order of index.
+pub fn Snapped.segments_along(self, edge: Size) -> [Run] {
+  require edge < @edges.size
+
+  first = @runs.partition_point(run => run.edge < edge)
+  @runs[first..@runs.partition_point(run => run.edge <= edge)]
+}
+
+fn edge_between(a: Size, b: Size) -> Edge { Edge { from: min(a, b), to: max(a, b) } }
+
+fn edges_on(paths: Rows) -> List<Edge> {
+  var edges = List<Edge>()
+  for segment in 0..paths.count() {
+    path = paths.row(segment)
+    for i in 1..path.size { edges.push(edge_between(path[i - 1], path[i])) }
+  }
+
+  edges.sort()
+  edges.dedup()
+  edges
+}
+
+fn runs_on(path: [Size], segment: Size, edges: [Edge]) -> List<Run> {
+  List.filled_by(path.size - 1, i => Run {
+    edge: edges.partition_point(edge => edge < edge_between(path[i], path[i + 1])),
+    segment,
+    direction: if path[i] < path[i + 1] { :with_edge } else { :against_edge },
+  })
+}
+
+fn all_runs(paths: Rows, edges: [Edge]) -> List<Run> {
+  var runs = List<Run>()
+  for segment in 0..paths.count() { runs.append(runs_on(paths.row(segment), segment, edges)) }
+  runs.sort_by_int(run => run.edge)
+  runs
 }

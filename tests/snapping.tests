@@ -1,4 +1,4 @@
-import crossings { BadSpacing, Point, Segment, Snapped, snap }
+import crossings { BadSpacing, Edge, Point, Run, Segment, Snapped, snap }
 import random
 import ./drawings { Style }
 import ./model
@@ -14,11 +14,20 @@ fn paths(snapped: Snapped) -> List<Text> {
   })
 }
 
+// Describes each edge, and the segments along it.
+fn edges(snapped: Snapped) -> List<Text> {
+  List.filled_by(snapped.edges.size, index => {
+    edge = snapped.edges[index]
+    runs = snapped.segments_along(index).map(run => "{run.segment} {run.direction}")
+    "{snapped.nodes[edge.from]} to {snapped.nodes[edge.to]}: {runs.join(", ")}"
+  })
+}
+
 test "a near miss bends" {
   snapped = snap([Segment(1, 1, 8, 5), Segment(3, 0, 3, 2), Segment(6, 0, 3, 3)], 1)
   expect nodes(snapped) == "(1, 1) (3, 0) (3, 2) (3, 3) (4, 2) (6, 0) (8, 5)"
   expect paths(snapped) == ["(1, 1) (3, 2) (4, 2) (8, 5)", "(3, 0) (3, 2)", "(6, 0) (4, 2) (3, 3)"]
-  expect snapped.segments_at(2) == [0, 1]
+  expect snapped.edges.size == 6 and snapped.segments_at(2) == [0, 1]
 }
 
 test "segments merge and collapse" {
@@ -30,11 +39,21 @@ test "segments merge and collapse" {
   expect paths(snapped)
     == ["(0, 0) (4, 0) (7, 0) (10, 0)", "(10, 0) (7, 0) (4, 0)", "(4, 0) (4, 6)", "(7, 0)"]
   expect snapped.segments_at(3) == [0, 1, 3]
+  expect edges(snapped) == [
+    "(0, 0) to (4, 0): 0 with_edge",
+    "(4, 0) to (4, 6): 2 with_edge",
+    "(4, 0) to (7, 0): 0 with_edge, 1 against_edge",
+    "(7, 0) to (10, 0): 0 with_edge, 1 against_edge",
+  ]
+  expect snapped.edges_of(1).map(run => "{run.edge} {run.direction}")
+    == ["3 against_edge", "2 against_edge"]
+  expect snapped.edges_of(3).is_empty()
 }
 
 test "a border belongs to the greater column or row" {
   snapped = snap([Segment(-15, -5, 25, 5)], 10)
   expect paths(snapped) == ["(-1, 0) (3, 1)"]
+  expect edges(snapped) == ["(-1, 0) to (3, 1): 0 with_edge"]
 }
 
 test "a crossing is rounded once" {
@@ -46,6 +65,7 @@ test "a crossing is rounded once" {
 test "a corner belongs to one cell" {
   falling = snap([Segment(0, 10, 10, 0), Segment(0, 0, 0, 0), Segment(10, 10, 10, 10)], 10)
   expect paths(falling) == ["(0, 1) (1, 1) (1, 0)", "(0, 0)", "(1, 1)"]
+  expect edges(falling) == ["(0, 1) to (1, 1): 0 with_edge", "(1, 0) to (1, 1): 0 against_edge"]
 
   rising = snap([Segment(0, 0, 10, 10), Segment(0, 10, 0, 10), Segment(10, 0, 10, 0)], 10)
   expect paths(rising) == ["(0, 0) (1, 1)", "(0, 1)", "(1, 0)"]
@@ -63,7 +83,7 @@ test "the limits of an Int can be snapped" {
 
 test "an empty drawing snaps to nothing" {
   snapped = snap([], 10)
-  expect snapped.nodes.is_empty() and snapped.segment_count() == 0
+  expect snapped.nodes.is_empty() and snapped.edges.is_empty() and snapped.segment_count() == 0
 }
 
 test "a spacing of zero or less is refused" {
@@ -71,6 +91,29 @@ test "a spacing of zero or less is refused" {
   expect snap([], spacing) fails BadSpacing { spacing }
   expect snap([Segment(0, 0, 1, 1)], spacing) fails BadSpacing { spacing }
   expect "{BadSpacing { spacing }}" == "a grid's spacing has to be at least 1, not {spacing}"
+}
+
+// Checks the edges and their runs against the paths.
+fn expect_edges_follow_paths(snapped: Snapped) {
+  var along = List.filled(snapped.edges.size, List<Run>())
+  for segment in 0..snapped.segment_count() {
+    (path, runs) = (snapped.path(segment), snapped.edges_of(segment))
+    expect runs.size == path.size - 1
+    for i, run in runs {
+      Edge { from, to } = snapped.edges[run.edge]
+      expect run.segment == segment and from < to
+      expect (path[i], path[i + 1])
+        == if run.direction == :with_edge { (from, to) } else { (to, from) }
+      along[run.edge].push(run)
+    }
+  }
+
+  for edge, runs in along {
+    expect runs.size > 0 and snapped.segments_along(edge) == runs
+  }
+
+  ends = snapped.edges.map(edge => (edge.from, edge.to))
+  for i in 1..ends.size { expect ends[i - 1] < ends[i] }
 }
 
 fn expect_as_model(segments: [Segment], spacing: Int) {
@@ -86,6 +129,7 @@ fn expect_as_model(segments: [Segment], spacing: Int) {
   }
 
   for node, expected in through { expect snapped.segments_at(node) == expected }
+  expect_edges_follow_paths(snapped)
 }
 
 test "drawings are snapped as the model says" (seed: Int, style: Style) {
@@ -124,4 +168,6 @@ test "a crowded drawing has the paths that its segments would have alone" (seed:
   for index, segment in segments {
     expect snap([segment] + dots, spacing).path(0) == snapped.path(index)
   }
+
+  expect_edges_follow_paths(snapped)
 }
