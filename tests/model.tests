@@ -182,3 +182,21 @@ pub fn snapped_path(segment: Segment, all_nodes: [Point], spacing: Int) -> List<
   cells.dedup()
   cells.filter(cell => all_nodes.has(cell))
 }
+
+fn Ratio.abs(self) -> Ratio {
+  if @top.negative { whole(0).minus(self) } else { self }
+}
+
+// Whether the square around a grid point, with all its borders, meets a segment. If it doesn't,
+// there's a gap between them across x, across y or across the segment.
+pub fn is_within_half_a_spacing(node: Point, segment: Segment, spacing: Int) -> Bool {
+  (zero, one, half) = (whole(0), whole(1), whole(spacing).over(whole(2)))
+  center = Vector { x: whole(node.x).times(whole(spacing)), y: whole(node.y).times(whole(spacing)) }
+  across = Vector { x: direction(segment).y, y: zero.minus(direction(segment).x) }
+  [Vector { x: one, y: zero }, Vector { x: zero, y: one }, across].all(axis => {
+    reach = half.times(axis.x.abs().plus(axis.y.abs()))
+    offsets = [segment.from, segment.to].map(end => vector(end).minus(center).dot(axis))
+    offsets.any(offset => offset.compare(reach) <= 0)
+      and offsets.any(offset => offset.compare(zero.minus(reach)) >= 0)
+  })
+}
