@@ -1,6 +1,6 @@
 # crossings
 
-A Stet package that says whether line segments cross, touch, overlap or miss, and cuts a drawing wherever they meet. A coordinate can be any Int. Crossing points are kept as exact fractions, so nothing is rounded until you ask.
+A Stet package that says whether line segments cross, touch, overlap or miss, cuts a drawing wherever they meet, and snaps it to a grid. A coordinate can be any Int. Crossing points are kept as exact fractions, so nothing is rounded until you ask.
 
 Add it to a program with `stet add DIR geometry/crossings`, where DIR is this folder.
 
@@ -49,6 +49,49 @@ demo/main.stet is a longer example. To run it, use `stet build demo/main.stet -o
 | `cuts.segments_at(point)` | The segments that share a point. |
 
 An ExactPoint can't be the key of a Map, since its fractions aren't reduced. Use its index in `cuts.points`. To print what `meet` returns, match on it and print the point or segment that it holds.
+
+## Snapping to a grid
+
+Rounding each point by itself can make pieces cross again. `snap` rounds a whole drawing, and bends each segment through the nodes that it passes near. So edges meet only at their ends, segments that met still share a node, and no point of a snapped segment is more than half a spacing, in x or in y, from the given one.
+
+```stet
+import geometry/crossings { Segment }
+
+fn main() {
+  names = ["High Street", "bus route", "Mill Lane"]
+  roads = [Segment(0, 0, 100, 0), Segment(98, 3, 41, 2), Segment(40, 4, 40, 60)]
+  snapped = crossings.snap(roads, 10) catch bad {
+    Console.print("{bad}")
+    return
+  }
+
+  Console.print("{snapped.path(0).map(node => snapped.nodes[node])}")  // [(0, 0), (4, 0), (10, 0)]
+
+  // (0, 0) to (4, 0): [High Street with_edge]
+  // (4, 0) to (4, 6): [Mill Lane with_edge]
+  // (4, 0) to (10, 0): [High Street with_edge, bus route against_edge]
+  for index, edge in snapped.edges {
+    runs = snapped.segments_along(index).map(run => "{names[run.segment]} {run.direction}")
+    Console.print("{snapped.nodes[edge.from]} to {snapped.nodes[edge.to]}: [{runs.join(", ")}]")
+  }
+}
+```
+
+The grid point (column, row) stands at x = column × spacing and y = row × spacing, which can be up to half a spacing beyond the range of an Int. Its cell is the square around it, one spacing wide. A point on a border belongs to the greater column or row.
+
+| Call | What it returns |
+|-|-|
+| `snap(segments, spacing)` | The snapped drawing. It fails with `BadSpacing` if the spacing is less than 1. |
+| `snapped.nodes` | Each grid point whose cell holds an end or a crossing, once and in order. It's a Point whose x is the column and whose y is the row. |
+| `snapped.path(segment)` | The nodes whose cells hold any point of the given segment, in order from its `from` to its `to`. |
+| `snapped.segments_at(node)` | The segments whose paths have a node, in order of index. |
+| `snapped.edges` | Each pair of nodes that are neighbors on some path, once and in order. An Edge goes `from` its lesser node `to` its greater. |
+| `snapped.segments_along(edge)` | A Run for each segment that runs along an edge, in order of index. A Run has an `edge`, a `segment` and a `direction`, which is `:with_edge` or `:against_edge`. |
+| `snapped.edges_of(segment)` | A Run for each of a segment's edges, in the order of its path. |
+
+Nodes, edges and segments are all named by their indexes.
+
+**Snapping a snapped drawing again may bend it further,** since a bent segment can reach a cell that the given one missed. So keep the original, and snap that to each grid that you need.
 
 ## How it works
 

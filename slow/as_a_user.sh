@@ -27,8 +27,14 @@ expect_release_to_print() {
   diff - "$work/printed"
 }
 
-echo "Releasing README.md's example"
-sed -n '/^```stet$/,/^```$/{/^```/!p;}' "$package/README.md" >src/main.stet
+# Prints README.md's first example, or its second.
+readme_example() {
+  awk -v wanted="$1" '/^```/ { inside = ($0 == "```stet" && ++seen == wanted); next } inside' \
+    "$package/README.md"
+}
+
+echo "Releasing README.md's example of cutting"
+readme_example 1 >src/main.stet
 expect_release_to_print <<'END'
 (10/3, 10/3)
 on
@@ -37,6 +43,15 @@ right
 (0, 0) to (10/3, 10/3)
 (10/3, 10/3) to (10, 10)
 [0, 1, 2]
+END
+
+echo "Releasing README.md's example of snapping"
+readme_example 2 >src/main.stet
+expect_release_to_print <<'END'
+[(0, 0), (4, 0), (10, 0)]
+(0, 0) to (4, 0): [High Street with_edge]
+(4, 0) to (4, 6): [Mill Lane with_edge]
+(4, 0) to (10, 0): [High Street with_edge, bus route against_edge]
 END
 
 echo "Releasing slow/user.stet"
