@@ -12,6 +12,7 @@ part on_paper
 part laws
 part proofs/cuts
 part proofs/geometry
+part proofs/grid
 part proofs/meeting
 part proofs/neighbors
 part proofs/ranks

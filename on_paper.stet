@@ -162,3 +162,20 @@ pub spec fn are_segments_at(indexes: [Size], spot: Spot, segments: [Segment]) ->
       every i in 0..j { indexes[i] < indexes[j] }
     }
 }
+
+// Whether this is in the cell of the grid point whose column and row are `node.x` and `node.y`.
+pub spec fn Spot.is_in_cell(self, node: Point, spacing: Int) -> Bool {
+  is_in_band(@x, @scale, node.x, spacing) and is_in_band(@y, @scale, node.y, spacing)
+}
+
+// Whether `scaled / scale` is from half a spacing before a column or a row, up to but not including
+// half a spacing after it.
+pub spec fn is_in_band(scaled: Int, scale: Int, line: Int, spacing: Int) -> Bool {
+  (2 * line - 1) * spacing * scale <= 2 * scaled < (2 * line + 1) * spacing * scale
+}
+
+// Whether a grid point's cell holds any point of this segment.
+pub spec fn Segment.reaches(self, node: Point, spacing: Int) -> Bool {
+  opaque
+  any spot: Spot { spot.is_on(self) and spot.is_in_cell(node, spacing) }
+}
