@@ -5,21 +5,18 @@
 // they wait on a line, from bottom to top, and each node is looked up among them. Nothing is done
 // for an empty column or cell, or for a segment that passes between a column's nodes.
 
-import ../crossings { Grid, Point, Segment, in_halves }
+import ../crossings { Cell, Grid, Point, Segment, in_halves }
 import ./lineup { Lineup, Slot, edge }
 import ./rows { Entry, Rows }
+import ./sweep { Strand }
 
-type Stop { column: Int, segment: Size }
-
-Stop is Ordered
-
-type Sweep {
-  grid: Grid,
-  segments: List<Segment>,  // They've been turned to ascend.
-  lineup: Lineup<Size>,     // The segments that go on from the last column, from bottom to top.
-  slots: List<Slot>,        // Where each segment is on the line, or else the edge.
-  found: List<Entry>,       // Each has a node, and a segment that reaches its cell.
+type Line {
+  lineup: Lineup<Strand>,  // The strands that go on from the last column, from bottom to top.
+  slots: List<Slot>,       // Where each segment is in the lineup, or else the edge.
 }
+
+// The nodes `first..end`, which are all that a column has.
+type Column { first: Size, end: Size }
 
 // Returns a row of segments for each node. `cells` has the cell of each end and crossing, with its
 // segments in that row of `segments_at`, and `nodes` has the same cells, in order and once each.
@@ -30,78 +27,71 @@ pub fn segments_by_node(
   cells: [Point],
   segments_at: Rows,
 ) -> Rows {
-  stops = sorted_stops(cells, segments_at)
-  var sweep = Sweep {
-    grid,
-    segments: segments.map(segment => segment.ascending()),
-    lineup: Lineup.new(0),
+  stops = stops_by_column(nodes, cells, segments_at)
+  var line = Line {
+    lineup: Lineup.new(Strand { segment: Segment(0, 0, 0, 0), index: 0 }),
     slots: List.filled(segments.size, edge),
-    found: [],
   }
 
-  var first = 0
+  var found = List<Entry>(), first = 0
   while first < nodes.size {
-    column = nodes[first].x
-    end = nodes.partition_point(node => node.x <= column)
-    stopping = stops_in(stops, column)
-    for stop in stopping { sweep.leave_line(stop.segment) }
-    for node in first..end { sweep.find_segments(nodes, node) }
-    for stop in stopping { sweep.find_nodes(nodes, first, end, stop.segment) }
-    for stop in stopping { sweep.join_line(stop.segment, column) }
-    first = end
+    column = Column { first, end: nodes.partition_point(node => node.x <= nodes[first].x) }
+    stopping = stops.row(first)
+    for index in stopping { line.remove(index) }
+    for node in first..column.end { line.find_segments(grid.cell(nodes[node]), node, edit found) }
+    for index in stopping {
+      strand = Strand { segment: segments[index].ascending(), index }
+      column.find_nodes(strand, grid, nodes, edit found)
+      line.add(strand, grid.border_after(nodes[first].x))
+    }
+
+    first = column.end
   }
 
-  Rows.of_entries(nodes.size, take sweep.found)
+  Rows.of_entries(nodes.size, found)
 }
 
-// A segment that stops many times in a column is listed once, so that it's only looked up once.
-fn sorted_stops(cells: [Point], segments_at: Rows) -> List<Stop> {
-  var stops = List<Stop>()
-  for index, cell in cells {
-    for segment in segments_at.row(index) { stops.push(Stop { column: cell.x, segment }) }
+// Returns the segments that stop in each column, in the row of that column's first node. One that
+// stops there many times is listed once, so that it's only looked up once.
+fn stops_by_column(nodes: [Point], cells: [Point], segments_at: Rows) -> Rows {
+  var stops = List<Entry>()
+  for at, cell in cells {
+    first = nodes.partition_point(node => node.x < cell.x)
+    for index in segments_at.row(at) { stops.push(Entry { row: first, item: index }) }
   }
 
-  stops.sort()
-  stops.dedup()
-  stops
+  Rows.of_entries(nodes.size, stops)
 }
 
-fn stops_in(stops: [Stop], column: Int) -> [Stop] {
-  first = stops.partition_point(stop => stop.column < column)
-  stops[first..stops.partition_point(stop => stop.column <= column)]
-}
-
-fn Sweep.leave_line(edit self, index: Size) {
+fn Line.remove(edit self, index: Size) {
   slot = replace(edit @slots[index], edge)
   if slot != edge { @lineup.remove(slot) }
 }
 
-// Puts a segment on the line if it goes on past this column, in the order that it has as it leaves.
-// Two that tie there either overlap, or meet on the border and so stop in the next column.
-fn Sweep.join_line(edit self, index: Size, column: Int) {
-  (segment, border) = (@segments[index], @grid.border_after(column))
-  if not (in_halves(segment.from.x) < border <= in_halves(segment.to.x)) { return }
+// Adds a strand if it goes on across a border, in the order that it has there. Two that tie either
+// overlap, or meet on the border and so stop in the next column.
+fn Line.add(edit self, strand: Strand, x: i128) {
+  segment = strand.segment
+  if not (in_halves(segment.from.x) < x <= in_halves(segment.to.x)) { return }
 
-  below = @lineup.highest_where(other => @segments[other].is_under(segment, border))
-  @slots[index] = @lineup.insert_above(below, index)
+  below = @lineup.highest_where(other => other.segment.is_under(segment, x))
+  @slots[strand.index] = @lineup.insert_above(below, strand)
 }
 
 // Finds the segments on the line that reach a node's cell.
-fn Sweep.find_segments(edit self, nodes: [Point], node: Size) {
-  cell = @grid.cell(nodes[node])
-  var slot = @lineup.above(@lineup.highest_where(index => cell.is_above(@segments[index])))
-  while slot != edge and not cell.is_below(@segments[@lineup.item(slot)]) {
-    @found.push(Entry { row: node, item: @lineup.item(slot) })
+fn Line.find_segments(self, cell: Cell, node: Size, edit found: List<Entry>) {
+  var slot = @lineup.above(@lineup.highest_where(strand => cell.is_above(strand.segment)))
+  while slot != edge and not cell.is_below(@lineup.item(slot).segment) {
+    found.push(Entry { row: node, item: @lineup.item(slot).index })
     slot = @lineup.above(slot)
   }
 }
 
-// Finds the nodes whose cells a segment reaches, in a column that has the nodes `first..end`.
-fn Sweep.find_nodes(edit self, nodes: [Point], first: Size, end: Size, index: Size) {
-  segment = @segments[index]
-  var node = first + nodes[first..end].partition_point(point => @grid.cell(point).is_below(segment))
-  while node < end and not @grid.cell(nodes[node]).is_above(segment) {
-    @found.push(Entry { row: node, item: index })
-    node += 1
+// Finds the nodes whose cells a strand reaches, given that it stops in this column.
+fn Column.find_nodes(self, strand: Strand, grid: Grid, nodes: [Point], edit found: List<Entry>) {
+  under = nodes[@first..@end].partition_point(node => grid.cell(node).is_below(strand.segment))
+  for node in @first + under..@end {
+    if grid.cell(nodes[node]).is_above(strand.segment) { break }
+    found.push(Entry { row: node, item: strand.index })
   }
 }

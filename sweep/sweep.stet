@@ -20,7 +20,7 @@ import ./rows { Rows, is_rising }
 pub data Visits { points: List<ExactPoint>, segments_at: Rows }
 
 // A segment that's been turned to ascend, and its index in the input.
-type Strand { segment: Segment, index: Size }
+pub data Strand { segment: Segment, index: Size }
 
 // An end of a segment. If it's the lesser end, `starts` is the segment's index.
 type End { point: Point, starts: Size? }
