@@ -13,6 +13,7 @@ part laws
 part proofs/cuts
 part proofs/geometry
 part proofs/grid
+part proofs/levels
 part proofs/meeting
 part proofs/neighbors
 part proofs/ranks

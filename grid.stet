@@ -96,7 +96,7 @@ internal fn Cell.is_below(self, segment: Segment) -> Bool {
 // Whether this segment's line is under the other's at an x, which is given in halves. Both have to
 // run from left to right.
 internal fn Segment.is_under(self, other: Segment, x: i128) -> Bool {
-  claim result == (@height(x) * other.width() < other.height(x) * @width())
+  claim result == @is_under_at(other, x)
   claim never panics
 
   @scaled_height(x).times(other.dx()).compare(other.scaled_height(x).times(@dx())) < 0

@@ -5,14 +5,17 @@
 // they wait on a line, from bottom to top, and each node is looked up among them. Nothing is done
 // for an empty column or cell, or for a segment that passes between a column's nodes.
 
-import ../crossings { Cell, Grid, Point, Segment, in_halves }
-import ./lineup { Lineup, Slot, edge }
+part proofs/column_line
+
+import ../crossings { Cell, Grid, Point, Segment, Square, in_halves }
+import ./lineup { Lineup, Slot, edge, list_around, list_at }
 import ./rows { Entry, Rows }
-import ./sweep { Strand }
+import ./sweep { Strand, course }
 
 type Line {
   lineup: Lineup<Strand>,  // The strands that go on from the last column, from bottom to top.
   slots: List<Slot>,       // Where each segment is in the lineup, or else the edge.
+  segments: ProofOnly<List<Segment>>,
 }
 
 // The nodes `first..end`, which are all that a column has.
@@ -31,6 +34,7 @@ pub fn segments_by_node(
   var line = Line {
     lineup: Lineup.new(Strand { segment: Segment(0, 0, 0, 0), index: 0 }),
     slots: List.filled(segments.size, edge),
+    segments: proof_only(segments),
   }
 
   var found = List<Entry>(), first = 0
@@ -64,27 +68,106 @@ fn stops_by_column(nodes: [Point], cells: [Point], segments_at: Rows) -> Rows {
 }
 
 fn Line.remove(edit self, index: Size) {
-  slot = replace(edit @slots[index], edge)
-  if slot != edge { @lineup.remove(slot) }
+  spec was = old self
+
+  proved require @is_wired(), index < @slots.size
+  claim @is_wired() and @segments == was.segments
+  claim every other: Size { @has(other) == (other != index and was.has(other)) }
+  claim every x: i128 {
+    if was.is_ordered(x) { @is_ordered(x) }
+  }
+
+  claim never panics
+
+  slot = @slots[index]
+  if slot == edge { return }
+
+  proof place_of(self, index)
+  @lineup.remove(slot)
+  @slots[index] = edge
+  proof removing_keeps_the_line(was, self, was.lineup.index_of(slot))
 }
 
 // Adds a strand if it goes on across a border, in the order that it has there. Two that tie either
 // overlap, or meet on the border and so stop in the next column.
 fn Line.add(edit self, strand: Strand, x: i128) {
+  spec was = old self
+
+  proved require @is_wired(), @is_ordered(x), strand.is_from(@segments), not @has(strand.index)
+  claim @is_wired() and @is_ordered(x) and @segments == was.segments
+  claim every other: Size {
+    @has(other) == if other == strand.index { spans(strand.segment, x) } else { was.has(other) }
+  }
+
+  claim never panics
+
   segment = strand.segment
   if not (in_halves(segment.from.x) < x <= in_halves(segment.to.x)) { return }
 
   below = @lineup.highest_where(other => other.segment.is_under(segment, x))
+  spec at = @lineup.index_of(below) + 1
+  proof list_around(@lineup, below)
+  proof list_at(@lineup, at)
   @slots[strand.index] = @lineup.insert_above(below, strand)
+  proof adding_keeps_the_wiring(was, self, at, strand)
+  proof adding_keeps_the_order(was, self, at, strand, x)
 }
 
 // Finds the segments on the line that reach a node's cell.
 fn Line.find_segments(self, cell: Cell, node: Size, edit found: List<Entry>) {
-  var slot = @lineup.above(@lineup.highest_where(strand => cell.is_above(strand.segment)))
+  proved require @is_wired(),
+    @is_ordered(cell.left),
+    @is_ordered(cell.right),
+    cell.left < cell.right
+  claim every entry: Entry {
+    found.has(entry)
+      == ((old found).has(entry)
+        or (entry.row == node
+          and @has(entry.item)
+          and course(@segments, entry.item).passes_through(cell.square())))
+  }
+
+  claim never panics
+
+  below = @lineup.highest_where(strand => cell.is_above(strand.segment))
+  spec low = @lineup.index_of(below) + 1
+  proof list_around(@lineup, below)
+  proof list_at(@lineup, low)
+  var slot = @lineup.above(below)
+  spec var high = low
   while slot != edge and not cell.is_below(@lineup.item(slot).segment) {
+    invariant low <= high <= @lineup.size()
+      and slot == @lineup.slot_at(high)
+      and slot < @lineup.slot_count()
+    invariant every at in low..high { not @lineup.item_at(at).segment.passes_over(cell.square()) }
+    invariant every entry: Entry {
+      found.has(entry)
+        == ((old found).has(entry)
+          or (entry.row == node
+            and @has(entry.item)
+            and low <= @lineup.index_of(@slots[entry.item]) < high))
+    }
+
+    decreases @lineup.size() - high
+
+    proof list_at(@lineup, high)
+    proof strand_at(self, high)
+    prove every index: Size {
+      if @has(index) and @lineup.index_of(@slots[index]) == high {
+        index == @lineup.item(slot).index
+      }
+    } by {
+      place_of(self, index)
+    }
+
     found.push(Entry { row: node, item: @lineup.item(slot).index })
     slot = @lineup.above(slot)
+    spec high += 1
+    proof list_at(@lineup, high)
   }
+
+  proof list_at(@lineup, high)
+  proof strands_through(self, cell.square(), low, high)
 }
 
 // Finds the nodes whose cells a strand reaches, given that it stops in this column.

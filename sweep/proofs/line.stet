@@ -9,7 +9,7 @@ spec fn is_on_segment(segments: [Segment], index: Size, spot: Spot) -> Bool {
 }
 
 // The segment with this index, turned to ascend.
-spec fn course(segments: [Segment], index: Size) -> Segment {
+pub spec fn course(segments: [Segment], index: Size) -> Segment {
   opaque
   if index < segments.size { segments[index].ascending() } else { Segment(0, 0, 0, 0) }
 }
@@ -22,7 +22,7 @@ spec fn copies(strands: [Strand], index: Size) -> Int {
   strands.count(strand => strand.index == index)
 }
 
-spec fn Strand.is_from(self, segments: [Segment]) -> Bool {
+pub spec fn Strand.is_from(self, segments: [Segment]) -> Bool {
   @index < segments.size and @segment == course(segments, @index)
 }
 
