@@ -179,3 +179,11 @@ pub spec fn Segment.reaches(self, node: Point, spacing: Int) -> Bool {
   opaque
   any spot: Spot { spot.is_on(self) and spot.is_in_cell(node, spacing) }
 }
+
+// Whether each point comes after those before it, by x and then y. So none is there twice.
+pub spec fn are_rising(points: [Point]) -> Bool {
+  opaque
+  every j in 0..points.size {
+    every i in 0..j { points[i] < points[j] }
+  }
+}

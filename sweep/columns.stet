@@ -6,10 +6,11 @@
 // for an empty column or cell, or for a segment that passes between a column's nodes.
 
 part proofs/column_line
+part proofs/columns
 
-import ../crossings { Cell, Grid, Point, Segment, Square, in_halves }
+import ../crossings { Cell, Grid, Point, Segment, Spot, Square, are_rising, border, in_halves }
 import ./lineup { Lineup, Slot, edge, list_around, list_at }
-import ./rows { Entry, Rows }
+import ./rows { Entry, Rows, is_rising }
 import ./sweep { Strand, course }
 
 type Line {
@@ -17,9 +18,10 @@ type Line {
   slots: List<Slot>,       // Where each segment is in the lineup, or else the edge.
   segments: ProofOnly<List<Segment>>,
 }
+  claim @segments.size <= Size.max_items()
 
-// The nodes `first..end`, which are all that a column has.
-type Column { first: Size, end: Size }
+// A column, and the indexes `first..end` of its nodes.
+type Column { x: Int, first: Size, end: Size }
 
 // Returns a row of segments for each node. `cells` has the cell of each end and crossing, with its
 // segments in that row of `segments_at`, and `nodes` has the same cells, in order and once each.
@@ -30,6 +32,19 @@ pub fn segments_by_node(
   cells: [Point],
   segments_at: Rows,
 ) -> Rows {
+  proved require are_stops(cells, segments_at, segments, grid.spacing)
+  proved require are_rising(nodes), every cell in cells { nodes.has(cell) }
+  claim result.count() == nodes.size and result.open_row() == []
+  claim every node in 0..nodes.size {
+    is_rising(result.row(node)) and every item: Size {
+      result.row(node).has(item)
+        == is_found(Entry { row: node, item }, nodes, segments, grid.spacing)
+    }
+  }
+
+  claim never panics
+  claim terminates
+
   stops = stops_by_column(nodes, cells, segments_at)
   var line = Line {
     lineup: Lineup.new(Strand { segment: Segment(0, 0, 0, 0), index: 0 }),
@@ -38,18 +53,25 @@ pub fn segments_by_node(
   }
 
   var found = List<Entry>(), first = 0
+  spec var reached = Int.min_value()
+  proof line_starts(line, grid.spacing)
   while first < nodes.size {
-    column = Column { first, end: nodes.partition_point(node => node.x <= nodes[first].x) }
-    stopping = stops.row(first)
-    for index in stopping { line.remove(index) }
-    for node in first..column.end { line.find_segments(grid.cell(nodes[node]), node, edit found) }
-    for index in stopping {
-      strand = Strand { segment: segments[index].ascending(), index }
-      column.find_nodes(strand, grid, nodes, edit found)
-      line.add(strand, grid.border_after(nodes[first].x))
+    invariant line.segments == segments and line.is_at(border(reached, grid.spacing))
+    invariant is_split_at(nodes, first, reached)
+    invariant every entry: Entry {
+      found.has(entry) == (entry.row < first and is_found(entry, nodes, segments, grid.spacing))
     }
 
+    decreases nodes.size - first
+
+    x = nodes[first].x
+    column = Column { x, first, end: nodes.partition_point(node => node.x <= x) }
+    proof next_column(nodes, cells, column, reached)
+    proof skipping_columns(line, cells, segments_at, grid.spacing, reached, column.x)
+    proof stops_are_stopping(stops.row(first), cells, segments_at, segments, column.x, grid.spacing)
+    line.cross(column, stops.row(first), segments, grid, nodes, edit found)
     first = column.end
+    spec reached = column.x + 1
   }
 
   Rows.of_entries(nodes.size, found)
@@ -58,13 +80,128 @@ pub fn segments_by_node(
 // Returns the segments that stop in each column, in the row of that column's first node. One that
 // stops there many times is listed once, so that it's only looked up once.
 fn stops_by_column(nodes: [Point], cells: [Point], segments_at: Rows) -> Rows {
+  proved require segments_at.count() == cells.size
+  proved require are_rising(nodes), every cell in cells { nodes.has(cell) }
+  claim result.count() == nodes.size
+  claim every first, node in nodes {
+    if is_split_at(nodes, first, node.x) {
+      is_rising(result.row(first)) and every index: Size {
+        result.row(first).has(index) == stops_in(cells, segments_at, cells.size, node.x, index)
+      }
+    }
+  }
+
+  claim never panics
+
   var stops = List<Entry>()
   for at, cell in cells {
+    invariant every stop: Entry {
+      stops.has(stop) == is_stop(stop, nodes, cells, segments_at, at)
+    }
+
     first = nodes.partition_point(node => node.x < cell.x)
-    for index in segments_at.row(at) { stops.push(Entry { row: first, item: index }) }
+    proof first_of_column(nodes, first, cell)
+    spec earlier = stops
+    row = segments_at.row(at)
+    for done, index in row {
+      invariant every stop: Entry {
+        stops.has(stop) == (earlier.has(stop) or (stop.row == first and row[..done].has(stop.item)))
+      }
+
+      stops.push(Entry { row: first, item: index })
+    }
+
+    proof one_more_stop(nodes, cells, segments_at, at, first)
   }
 
   Rows.of_entries(nodes.size, stops)
+}
+
+// Moves the line from a column's left border to its right, and finds the segments at its nodes.
+fn Line.cross(
+  edit self,
+  column: Column,
+  stopping: [Size],
+  segments: [Segment],
+  grid: Grid,
+  nodes: [Point],
+  edit found: List<Entry>,
+) {
+  spec was = old self
+  spec spacing = grid.spacing
+
+  proved require @segments == segments, @is_at(border(column.x, spacing))
+  proved require are_rising(nodes), column.is_of(nodes)
+  proved require are_stopping(stopping, segments, column.x, spacing)
+  claim @segments == segments and @is_at(border(column.x + 1, spacing))
+  claim every entry: Entry {
+    found.has(entry)
+      == ((old found).has(entry)
+        or (column.first <= entry.row < column.end and is_found(entry, nodes, segments, spacing)))
+  }
+
+  claim never panics
+
+  proof border_fits(column.x, spacing)
+  for done, index in stopping {
+    invariant @segments == segments and @is_wired() and @is_ordered(border(column.x, spacing))
+    invariant every other: Size {
+      @has(other) == (was.has(other) and not stopping[..done].has(other))
+    }
+
+    @remove(index)
+  }
+
+  proof others_go_across(was, self, stopping, column.x, spacing)
+  for node in column.first..column.end {
+    invariant every entry: Entry {
+      found.has(entry)
+        == ((old found).has(entry)
+          or (column.first <= entry.row < node
+            and is_found(entry, nodes, segments, spacing)
+            and not stopping.has(entry.item)))
+    }
+
+    proof node_in_column(nodes, segments, column, node, spacing)
+    @find_segments(grid.cell(nodes[node]), node, edit found)
+  }
+
+  spec passing = self
+  right = grid.border_after(column.x)
+  for done, index in stopping {
+    invariant @segments == segments and @is_wired() and @is_ordered(right)
+    invariant every other: Size {
+      @has(other)
+        == if stopping[..done].has(other) {
+          spans(course(segments, other), right)
+        } else {
+          passing.has(other)
+        }
+    }
+
+    invariant every entry: Entry {
+      found.has(entry)
+        == ((old found).has(entry)
+          or (column.first <= entry.row < column.end
+            and is_found(entry, nodes, segments, spacing)
+            and not stopping[done..].has(entry.item)))
+    }
+
+    strand = Strand { segment: segments[index].ascending(), index }
+    prove strand.is_from(segments)
+    prove stopping.has(index)
+      and not stopping[..done].has(index)
+      and not stopping[done + 1..].has(index)
+    column.find_nodes(strand, grid, nodes, edit found)
+    prove every node in column.first..column.end {
+      is_found(Entry { row: node, item: index }, nodes, segments, spacing)
+        == is_level_with(strand.segment, nodes[node], spacing)
+    } by {
+      node_in_column(nodes, segments, column, node, spacing)
+    }
+
+    @add(strand, right)
+  }
 }
 
 fn Line.remove(edit self, index: Size) {
@@ -172,8 +309,31 @@ fn Line.find_segments(self, cell: Cell, node: Size, edit found: List<Entry>) {
 
 // Finds the nodes whose cells a strand reaches, given that it stops in this column.
 fn Column.find_nodes(self, strand: Strand, grid: Grid, nodes: [Point], edit found: List<Entry>) {
+  proved require are_rising(nodes), @is_of(nodes)
+  claim every entry: Entry {
+    found.has(entry)
+      == ((old found).has(entry)
+        or (entry.item == strand.index
+          and @first <= entry.row < @end
+          and is_level_with(strand.segment, nodes[entry.row], grid.spacing)))
+  }
+
+  claim never panics
+
+  proof column_is_split(strand.segment, nodes, self, grid.spacing)
   under = nodes[@first..@end].partition_point(node => grid.cell(node).is_below(strand.segment))
+  prove under == 0 or strand.segment.passes_over(nodes[@first + under - 1].square(grid.spacing))
+  prove @first + under == @end
+    or not strand.segment.passes_over(nodes[@first + under].square(grid.spacing))
   for node in @first + under..@end {
+    invariant every entry: Entry {
+      found.has(entry)
+        == ((old found).has(entry)
+          or (entry.item == strand.index
+            and @first <= entry.row < node
+            and is_level_with(strand.segment, nodes[entry.row], grid.spacing)))
+    }
+
     if grid.cell(nodes[node]).is_above(strand.segment) { break }
     found.push(Entry { row: node, item: strand.index })
   }

@@ -39,12 +39,24 @@ pub fn Rows.new() -> Rows {
 
 // Returns `count` rows, each of which has its entries' items, in order and once each.
 pub fn Rows.of_entries(count: Size, take entries: List<Entry>) -> Rows {
+  proved require count <= Size.max_items(), every entry in entries { entry.row < count }
+  claim result.count() == count and result.open_row() == []
+  claim every row in 0..count {
+    is_rising(result.row(row)) and every item: Size {
+      result.row(row).has(item) == (old entries).has(Entry { row, item })
+    }
+  }
+
+  claim never panics
+
   entries.sort()
   entries.dedup()
-  Rows {
-    items: entries.map(entry => entry.item),
-    bounds: List.filled_by(count + 1, row => entries.partition_point(entry => entry.row < row)),
-  }
+  prove every entry: Entry { entries.has(entry) == (old entries).has(entry) }
+  items = entries.map(entry => entry.item)
+  bounds = List<Size>.filled_by(count + 1, row => entries.partition_point(entry => entry.row < row))
+  prove every row in 0..=count { is_start_of(entries, bounds[row], row) }
+  proof entries_make_rows(entries, items, bounds)
+  Rows { items, bounds }
 }
 
 pub fn Rows.count(self) -> Size { @bounds.size - 1 }

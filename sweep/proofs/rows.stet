@@ -121,3 +121,34 @@ proof fn filled_rows(rows: Rows, items: [Size], bounds: [Size]) {
     items[bounds[item]..bounds[item + 1]] == rows.rows_with(item, rows.count())
   }
 }
+
+// Whether a binary search for a row's first entry could end at an index.
+spec fn is_start_of(entries: [Entry], at: Int, row: Int) -> Bool {
+  0 <= at <= entries.size
+    and (at == 0 or entries[at - 1].row < row)
+    and (at == entries.size or entries[at].row >= row)
+}
+
+proof fn entries_make_rows(entries: [Entry], items: [Size], bounds: [Size]) {
+  require every j in 0..entries.size {
+    every i in 0..j { entries[i] < entries[j] }
+  }
+
+  require 0 < bounds.size <= Size.max_items() + 1,
+    every entry in entries { entry.row < bounds.size - 1 }
+  require every row, bound in bounds { is_start_of(entries, bound, row) }
+  require items.size == entries.size, every at, item in items { item == entries[at].item }
+  claim bounds[0] == 0 and bounds[bounds.size - 1] == items.size
+  claim every j in 0..bounds.size {
+    every i in 0..j { bounds[i] <= bounds[j] }
+  }
+
+  claim every row in 0..bounds.size - 1 {
+    found = items[bounds[row]..bounds[row + 1]]
+    is_rising(found) and every item: Size { found.has(item) == entries.has(Entry { row, item }) }
+  }
+
+  prove every row, bound in bounds {
+    every at in 0..entries.size { (entries[at].row < row) == (at < bound) }
+  }
+}
