@@ -17,12 +17,13 @@ part proofs/levels
 part proofs/meeting
 part proofs/neighbors
 part proofs/ranks
+part proofs/snapping
 part proofs/symmetry
 
 import big
 import ./estimates
 import ./sweep/columns
-import ./sweep/rows { Rows, is_rising }
+import ./sweep/rows { Entry, Rows, is_rising }
 import ./sweep/sweep
 import ./wide { Wide }
 

@@ -119,11 +119,11 @@ inline fn Segment.scaled_height(self, x: i128) -> Wide<193> {
   @dx().times(wide.of_i128(in_halves(@from.y))).plus(@dy().times(run))
 }
 
-// Returns a key that puts the grid points that this segment reaches in the order that it does. It
-// never turns back in x or in y, and flipping a number's bits reverses its order.
-fn Segment.order_of(self, point: Point) -> Point {
-  Point {
-    x: if @to.x < @from.x { ~point.x } else { point.x },
-    y: if @to.y < @from.y { ~point.y } else { point.y },
-  }
+// Whether this segment reaches one cell before another, given that it reaches both. It never turns
+// back, in x or in y.
+fn Segment.reaches_first(self, a: Point, b: Point) -> Bool {
+  claim result == @puts_first(a, b)
+
+  if a.x != b.x { return (a.x < b.x) == (@from.x <= @to.x) }
+  a.y != b.y and (a.y < b.y) == (@from.y <= @to.y)
 }

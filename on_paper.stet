@@ -187,3 +187,54 @@ pub spec fn are_rising(points: [Point]) -> Bool {
     every i in 0..j { points[i] < points[j] }
   }
 }
+
+// Whether this grid point's cell holds an end or a crossing.
+pub spec fn Point.is_node(self, segments: [Segment], spacing: Int) -> Bool {
+  opaque
+  any spot: Spot {
+    spot.is_end_or_crossing(segments) and spot.is_in_cell(self, spacing)
+  }
+}
+
+// Whether someone who walks along the segment is done with this cell before they're in the other.
+pub spec fn Point.is_left_before(self, other: Point, segment: Segment, spacing: Int) -> Bool {
+  opaque
+  every first: Spot {
+    every second: Spot {
+      if first.is_on(segment)
+          and first.is_in_cell(self, spacing)
+          and second.is_on(segment)
+          and second.is_in_cell(other, spacing) {
+        first.is_passed_before(second, segment)
+      }
+    }
+  }
+}
+
+// Whether a path has just the nodes whose cells a segment reaches, in the order that it does.
+pub spec fn is_snapped_path(path: [Size], nodes: [Point], segment: Segment, spacing: Int) -> Bool {
+  opaque
+
+  claim if result {
+    path.size > 0 and every index in path { index < nodes.size }
+  }
+
+  path.size > 0
+    and nodes.size <= Size.max_items()
+    and (every index in path { index < nodes.size })
+    and (every index, node in nodes { path.has(index) == segment.reaches(node, spacing) })
+    and every j in 0..path.size {
+      every i in 0..j {
+        nodes[path[i]].is_left_before(nodes[path[j]], segment, spacing)
+      }
+    }
+}
+
+// Whether these are a drawing's nodes, in order, and its segments' paths.
+pub spec fn Snapped.is_of(self, segments: [Segment], spacing: Int) -> Bool {
+  spacing >= 1
+    and are_rising(@nodes)
+    and (every point: Point { @nodes.has(point) == point.is_node(segments, spacing) })
+    and @segment_count() == segments.size
+    and every index, segment in segments { is_snapped_path(@path(index), @nodes, segment, spacing) }
+}

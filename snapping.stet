@@ -14,6 +14,7 @@ pub type Snapped {
   nodes_by_segment: Rows,
   runs: List<Run>,  // In order of edge, and then of segment.
 }
+  claim are_paths(@nodes_by_segment, @segments_by_node) and @segments_by_node.count() == @nodes.size
 
 // An edge goes from its lesser node to its greater, which are indexes in `Snapped.nodes`.
 pub data Edge { from: Size, to: Size }
@@ -35,20 +36,26 @@ BadSpacing is Shown {
 // Snaps a drawing to the grid whose point (column, row) is at (column * spacing, row * spacing).
 // Each segment is bent through every node whose cell it reaches.
 pub fn snap(segments: [Segment], spacing: Int) -> Snapped fails BadSpacing {
+  claim fails == (spacing < 1)
+  claim if succeeds { result.is_of(segments, spacing) }
+
+  // As in `round`, big integers divide by recursion, though only when they are far longer than
+  // these.
+  claim never panics except ["deep recursion"]
+  claim terminates
+
   if spacing < 1 { fail BadSpacing { spacing } }
 
   grid = Grid { spacing }
   sweep.Visits { points, segments_at } = sweep.visit_all(segments)
   cells = points.map(point => grid.nearest(point))
-  var nodes = cells.sorted()
-  nodes.dedup()
-
+  proof cells_are_nodes(cells, points, segments_at, segments, spacing)
+  proof cells_are_stops(cells, points, segments_at, segments, spacing)
+  nodes = distinct_points(cells)
   segments_by_node = columns.segments_by_node(segments, grid, nodes, cells, segments_at)
-  var paths = segments_by_node.transposed(segments.size)
-  for index, segment in segments {
-    paths.sort_row_by(index, node => segment.order_of(nodes[node]))
-  }
-
+  proof found_is_reaching(segments_by_node, nodes, segments, spacing)
+  paths = paths_through(nodes, segments_by_node, segments, proof_only(spacing))
+  proof paths_agree(paths, segments_by_node, nodes, segments, spacing)
   edges = edges_on(paths)
   Snapped { nodes, edges, segments_by_node, nodes_by_segment: paths, runs: all_runs(paths, edges) }
 }
@@ -59,6 +66,7 @@ pub fn Snapped.segment_count(self) -> Size { @nodes_by_segment.count() }
 // that stays within one cell has just one.
 pub fn Snapped.path(self, segment: Size) -> [Size] {
   require segment < @segment_count()
+  claim never panics
 
   @nodes_by_segment.row(segment)
 }
@@ -66,6 +74,12 @@ pub fn Snapped.path(self, segment: Size) -> [Size] {
 // Returns the segments whose paths have a node, in order of index.
 pub fn Snapped.segments_at(self, node: Size) -> [Size] {
   require node < @nodes.size
+  claim is_rising(result)
+  claim every segment: Size {
+    result.has(segment) == (segment < @segment_count() and @path(segment).has(node))
+  }
+
+  claim never panics
 
   @segments_by_node.row(node)
 }
@@ -83,6 +97,67 @@ pub fn Snapped.segments_along(self, edge: Size) -> [Run] {
 
   first = @runs.partition_point(run => run.edge < edge)
   @runs[first..@runs.partition_point(run => run.edge <= edge)]
+}
+
+fn distinct_points(points: [Point]) -> List<Point> {
+  claim are_rising(result) and every point: Point { result.has(point) == points.has(point) }
+  claim never panics
+
+  var sorted = points.sorted()
+  sorted.dedup()
+  sorted
+}
+
+fn paths_through(
+  nodes: [Point],
+  segments_by_node: Rows,
+  segments: [Segment],
+  spacing: ProofOnly<Int>,
+) -> Rows {
+  proved require spacing >= 1, are_rising(nodes), segments_by_node.open_row() == []
+  proved require are_reached_by(segments_by_node, nodes, segments, spacing)
+  proved require every segment in segments {
+    any node in nodes { segment.reaches(node, spacing) }
+  }
+
+  claim result.count() == segments.size
+  claim every index, segment in segments {
+    is_snapped_path(result.row(index), nodes, segment, spacing)
+  }
+
+  claim never panics
+  claim terminates
+
+  var paths = segments_by_node.transposed(segments.size)
+  for index, segment in segments {
+    invariant paths.count() == segments.size
+    invariant every other in 0..index {
+      is_snapped_path(paths.row(other), nodes, segments[other], spacing)
+    }
+
+    invariant every other in index..segments.size {
+      paths.row(other) == segments_by_node.rows_with(other, nodes.size)
+    }
+
+    spec unsorted = paths.row(index)
+    paths.set_row(index, in_order_of(segment, paths.row(index), nodes))
+    proof sorting_makes_a_path(paths.row(index), unsorted, nodes, segment, spacing)
+  }
+
+  paths
+}
+
+// Sorts the nodes that a segment reaches into the order that it does.
+fn in_order_of(segment: Segment, reached: [Size], nodes: [Point]) -> List<Size> {
+  proved require every node in reached { node < nodes.size }
+  claim result.size == reached.size and is_permutation(result, reached)
+  claim is_in_order_of(segment, result, nodes)
+  claim never panics
+
+  var path = copy reached
+  proof nodes_can_be_sorted(segment, path, nodes)
+  path.sort_with((a, b) => segment.reaches_first(nodes[a], nodes[b]))
+  path
 }
 
 fn edge_between(a: Size, b: Size) -> Edge { Edge { from: min(a, b), to: max(a, b) } }

@@ -104,10 +104,13 @@ pub fn Rows.reverse_row(edit self, index: Size) {
   @items[@bounds[index]..@bounds[index + 1]].reverse()
 }
 
-pub fn Rows.sort_row_by<Key: Ordered>(edit self, index: Size, key: fn(Size) -> Key) {
-  require index < @count()
+pub fn Rows.set_row(edit self, index: Size, items: [Size]) {
+  require index < @count(), items.size == @row(index).size
+  claim @count() == old @count() and @row(index) == items
+  claim every other in 0..@count() { other == index or @row(other) == (old self).row(other) }
+  claim never panics
 
-  @items[@bounds[index]..@bounds[index + 1]].sort_with((a, b) => key(a) < key(b))
+  @items[@bounds[index]..@bounds[index + 1]].copy_from(items)
 }
 
 // Returns a row for each item in `0..item_count`, which lists the rows that have it, in order.
