@@ -11,6 +11,7 @@ part snapping
 part on_paper
 part laws
 part proofs/cuts
+part proofs/edges
 part proofs/geometry
 part proofs/grid
 part proofs/levels

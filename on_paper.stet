@@ -230,11 +230,48 @@ pub spec fn is_snapped_path(path: [Size], nodes: [Point], segment: Segment, spac
     }
 }
 
-// Whether these are a drawing's nodes, in order, and its segments' paths.
+// Whether a path goes straight from one node to another.
+pub spec fn has_step(path: [Size], from: Size, to: Size) -> Bool {
+  opaque
+  any i in 0..path.size - 1 { path[i] == from and path[i + 1] == to }
+}
+
+// Whether this goes from the lesser to the greater of two nodes that are neighbors on a path.
+pub spec fn Edge.is_on(self, path: [Size]) -> Bool {
+  @from < @to and (has_step(path, @from, @to) or has_step(path, @to, @from))
+}
+
+pub spec fn are_edges_in_order(edges: [Edge]) -> Bool {
+  opaque
+  every j in 0..edges.size {
+    every i in 0..j { edges[i] < edges[j] }
+  }
+}
+
+// Whether this run's edge and direction lead from one node to another.
+pub spec fn Run.goes(self, from: Size, to: Size, edges: [Edge]) -> Bool {
+  @edge < edges.size and match @direction {
+    :with_edge => from < to and edges[@edge] == Edge { from, to }
+    :against_edge => to < from and edges[@edge] == Edge { from: to, to: from }
+  }
+}
+
+pub spec fn Run.is_on(self, path: [Size], edges: [Edge]) -> Bool {
+  opaque
+  any i in 0..path.size - 1 { @goes(path[i], path[i + 1], edges) }
+}
+
+// Whether these are a drawing's nodes, its segments' paths, and the edges on those.
 pub spec fn Snapped.is_of(self, segments: [Segment], spacing: Int) -> Bool {
   spacing >= 1
     and are_rising(@nodes)
     and (every point: Point { @nodes.has(point) == point.is_node(segments, spacing) })
     and @segment_count() == segments.size
-    and every index, segment in segments { is_snapped_path(@path(index), @nodes, segment, spacing) }
+    and (every index, segment in segments {
+      is_snapped_path(@path(index), @nodes, segment, spacing)
+    })
+    and are_edges_in_order(@edges)
+    and every edge: Edge {
+      @edges.has(edge) == any segment in 0..@segment_count() { edge.is_on(@path(segment)) }
+    }
 }

@@ -15,6 +15,7 @@ pub type Snapped {
   runs: List<Run>,  // In order of edge, and then of segment.
 }
   claim are_paths(@nodes_by_segment, @segments_by_node) and @segments_by_node.count() == @nodes.size
+  claim are_edges_of(@edges, @nodes_by_segment) and are_runs_of(@runs, @nodes_by_segment, @edges)
 
 // An edge goes from its lesser node to its greater, which are indexes in `Snapped.nodes`.
 pub data Edge { from: Size, to: Size }
@@ -87,16 +88,42 @@ pub fn Snapped.segments_at(self, node: Size) -> [Size] {
 // Returns the edges that a segment runs along, in the order of its path.
 pub fn Snapped.edges_of(self, segment: Size) -> List<Run> {
   require segment < @segment_count()
+  claim result.size == @path(segment).size - 1
+  claim every i, run in result {
+    run.segment == segment and run.goes(@path(segment)[i], @path(segment)[i + 1], @edges)
+  }
 
+  claim never panics
+
+  proof steps_are_edges(@edges, @nodes_by_segment, segment)
   runs_on(@path(segment), segment, @edges)
 }
 
 // Returns the segments that run along an edge, in order of index.
 pub fn Snapped.segments_along(self, edge: Size) -> [Run] {
   require edge < @edges.size
+  claim every run: Run {
+    result.has(run)
+      == (run.edge == edge
+        and run.segment < @segment_count()
+        and run.is_on(@path(run.segment), @edges))
+  }
+
+  claim every j in 0..result.size {
+    every i in 0..j { result[i].segment < result[j].segment }
+  }
+
+  claim never panics
 
   first = @runs.partition_point(run => run.edge < edge)
-  @runs[first..@runs.partition_point(run => run.edge <= edge)]
+  end = @runs.partition_point(run => run.edge <= edge)
+  prove every at, run in @runs { (run.edge == edge) == (first <= at < end) }
+  prove first <= end
+  prove every run: Run {
+    @runs[first..end].has(run) == (run.edge == edge and @runs.has(run))
+  }
+
+  @runs[first..end]
 }
 
 fn distinct_points(points: [Point]) -> List<Point> {
@@ -163,10 +190,25 @@ fn in_order_of(segment: Segment, reached: [Size], nodes: [Point]) -> List<Size> 
 fn edge_between(a: Size, b: Size) -> Edge { Edge { from: min(a, b), to: max(a, b) } }
 
 fn edges_on(paths: Rows) -> List<Edge> {
+  proved require every segment in 0..paths.count() { is_simple(paths.row(segment)) }
+  claim are_edges_of(result, paths)
+  claim never panics
+
   var edges = List<Edge>()
   for segment in 0..paths.count() {
+    invariant every edge: Edge { edges.has(edge) == is_on_paths(edge, paths, segment) }
+
     path = paths.row(segment)
-    for i in 1..path.size { edges.push(edge_between(path[i - 1], path[i])) }
+    for i in 1..path.size {
+      invariant every edge: Edge {
+        edges.has(edge) == (is_on_paths(edge, paths, segment) or edge.is_on(path[..i]))
+      }
+
+      proof one_more_step(path, i)
+      edges.push(edge_between(path[i - 1], path[i]))
+    }
+
+    proof one_more_path(paths, segment)
   }
 
   edges.sort()
@@ -175,16 +217,43 @@ fn edges_on(paths: Rows) -> List<Edge> {
 }
 
 fn runs_on(path: [Size], segment: Size, edges: [Edge]) -> List<Run> {
-  List.filled_by(path.size - 1, i => Run {
-    edge: edges.partition_point(edge => edge < edge_between(path[i], path[i + 1])),
-    segment,
-    direction: if path[i] < path[i + 1] { :with_edge } else { :against_edge },
-  })
+  proved require are_edges_in_order(edges), has_edges(path, edges)
+  claim are_runs_on(result, path, segment, edges)
+  claim never panics
+
+  List.filled_by(path.size - 1, i => run_between(path[i], path[i + 1], segment, edges))
+}
+
+fn run_between(from: Size, to: Size, segment: Size, edges: [Edge]) -> Run {
+  proved require are_edges_in_order(edges), from != to, edges.has(edge_between(from, to))
+  claim result.segment == segment and result.goes(from, to, edges)
+  claim never panics
+
+  edge = edges.partition_point(other => other < edge_between(from, to))
+  proof search_finds_the_edge(edges, edge, edge_between(from, to))
+  Run { edge, segment, direction: if from < to { :with_edge } else { :against_edge } }
 }
 
 fn all_runs(paths: Rows, edges: [Edge]) -> List<Run> {
+  proved require every segment in 0..paths.count() { is_simple(paths.row(segment)) }
+  proved require are_edges_of(edges, paths)
+  claim are_runs_of(result, paths, edges)
+  claim never panics
+
   var runs = List<Run>()
-  for segment in 0..paths.count() { runs.append(runs_on(paths.row(segment), segment, edges)) }
+  for segment in 0..paths.count() {
+    invariant every run: Run { runs.has(run) == is_run_of(run, paths, segment, edges) }
+    invariant are_by_segment(runs) and every run in runs { run.segment < segment }
+
+    proof steps_are_edges(edges, paths, segment)
+    more = runs_on(paths.row(segment), segment, edges)
+    proof runs_are_steps(more, paths, segment, edges)
+    proof joining_keeps_segments_in_order(runs, more, segment)
+    runs.append(more)
+  }
+
+  spec unsorted = runs
   runs.sort_by_int(run => run.edge)
+  proof sorting_keeps_segments_in_order(runs, unsorted)
   runs
 }

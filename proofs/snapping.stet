@@ -322,20 +322,20 @@ proof fn sorting_makes_a_path(
   }
 }
 
-// Whether a path has some of the first `count` nodes, and none of them twice.
-spec fn is_simple(path: [Size], count: Int) -> Bool {
+// Whether a path has some nodes, and none of them twice.
+spec fn is_simple(path: [Size]) -> Bool {
   opaque
 
   claim if result { path.size > 0 }
 
   path.size > 0 and every j in 0..path.size {
-    path[j] < count and every i in 0..j { path[i] != path[j] }
+    every i in 0..j { path[i] != path[j] }
   }
 }
 
 // Whether each node's row has just the paths that have it, in order.
 spec fn are_paths(paths: Rows, by_node: Rows) -> Bool {
-  (every segment in 0..paths.count() { is_simple(paths.row(segment), by_node.count()) })
+  (every segment in 0..paths.count() { is_simple(paths.row(segment)) })
     and every node in 0..by_node.count() {
       is_rising(by_node.row(node)) and every segment: Size {
         by_node.row(node).has(segment) == (segment < paths.count() and paths.row(segment).has(node))
@@ -359,7 +359,7 @@ proof fn leaving_goes_one_way(segment: Segment, a: Point, b: Point, spacing: Int
 
 proof fn path_is_simple(path: [Size], nodes: [Point], segment: Segment, spacing: Int) {
   require is_snapped_path(path, nodes, segment, spacing)
-  claim is_simple(path, nodes.size)
+  claim is_simple(path)
 
   unfold is_snapped_path(path, nodes, segment, spacing)
   prove every j in 0..path.size {
@@ -385,7 +385,7 @@ proof fn paths_agree(
   claim are_paths(paths, by_node)
 
   prove every index, segment in segments {
-    is_simple(paths.row(index), nodes.size)
+    is_simple(paths.row(index))
       and every at, node in nodes { paths.row(index).has(at) == segment.reaches(node, spacing) }
   } by {
     path_is_simple(paths.row(index), nodes, segment, spacing)
