@@ -17,8 +17,10 @@ part proofs/grid
 part proofs/levels
 part proofs/meeting
 part proofs/neighbors
+part proofs/nodes
 part proofs/ranks
 part proofs/snapping
+part proofs/stretches
 part proofs/symmetry
 
 import big

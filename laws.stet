@@ -83,3 +83,56 @@ pub proof fn paths_share_their_points(segments: [Segment], a: Size, b: Size) {
   unfold is_path(cuts.path(b), cuts.points, segments[b])
   unfold are_in_order(cuts.points)
 }
+
+// Two segments that have a point in common share a node once they're snapped.
+pub proof fn snapping_keeps_meetings(
+  snapped: Snapped,
+  segments: [Segment],
+  spacing: Int,
+  a: Size,
+  b: Size,
+  spot: Spot,
+) {
+  require snapped.is_of(segments, spacing), a < segments.size, b < segments.size
+  require spot.is_on(segments[a]), spot.is_on(segments[b])
+  claim any node in snapped.path(a) { snapped.path(b).has(node) }
+
+  // If they don't cross, then one has an end on the other.
+  (first, second) = (segments[a], segments[b])
+  shared = if cross_product(first, second) != 0 { spot } else { later_start(first, second).spot() }
+  if cross_product(first, second) == 0 { parallels_share_ends(first, second, spot) }
+  prove shared.is_on(first) and shared.is_on(second) and shared.is_end_or_crossing(segments)
+  shared_point_is_a_shared_node(snapped, segments, spacing, a, b, shared)
+}
+
+// Each point of a snapped segment is at most half a spacing from some point of the given one. The
+// point is between a node of the path and the next, or is the last node.
+pub proof fn snapping_stays_near(
+  snapped: Snapped,
+  segments: [Segment],
+  spacing: Int,
+  index: Size,
+  step: Size,
+  spot: Spot,
+) {
+  require snapped.is_of(segments, spacing), index < segments.size
+
+  spec path = snapped.path(index)
+
+  require step < path.size
+  require spot.is_on(snapped.course(path[step], path[min(step + 1, path.size - 1)]))
+
+  claim any given: Spot {
+    given.is_on(segments[index]) and spot.stands_near(given, spacing)
+  }
+
+  (from, to) = (path[step], path[min(step + 1, path.size - 1)])
+  unfold is_snapped_path(path, snapped.nodes, segments[index], spacing)
+  prove path.has(from) and path.has(to)
+  stretch = Stretch.of(segments[index], snapped.nodes[from], snapped.nodes[to], spacing)
+  stretch_is_valid(segments[index], snapped.nodes[from], snapped.nodes[to], spacing)
+  twin_is_around(stretch, spot)
+  given = stretch.twin(spot)
+  reversing_swaps_sides(given, segments[index])
+  prove given.is_on(segments[index]) and spot.stands_near(given, spacing)
+}

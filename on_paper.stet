@@ -275,3 +275,18 @@ pub spec fn Snapped.is_of(self, segments: [Segment], spacing: Int) -> Bool {
       @edges.has(edge) == any segment in 0..@segment_count() { edge.is_on(@path(segment)) }
     }
 }
+
+// Returns the segment between two nodes, whose coordinates are columns and rows.
+pub spec fn Snapped.course(self, from: Size, to: Size) -> Segment {
+  require from < @nodes.size, to < @nodes.size
+
+  Segment { from: @nodes[from], to: @nodes[to] }
+}
+
+// Whether this point, whose coordinates are a column and a row, stands at most half a spacing from
+// another, both in x and in y.
+pub spec fn Spot.stands_near(self, other: Spot, spacing: Int) -> Bool {
+  limit = spacing * @scale * other.scale
+  -limit <= 2 * (other.x * @scale - @x * spacing * other.scale) <= limit
+    and -limit <= 2 * (other.y * @scale - @y * spacing * other.scale) <= limit
+}
