@@ -20,6 +20,7 @@ part proofs/neighbors
 part proofs/nodes
 part proofs/ranks
 part proofs/snapping
+part proofs/steps
 part proofs/stretches
 part proofs/symmetry
 

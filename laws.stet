@@ -136,3 +136,48 @@ pub proof fn snapping_stays_near(
   reversing_swaps_sides(given, segments[index])
   prove given.is_on(segments[index]) and spot.stands_near(given, spacing)
 }
+
+// The only nodes on an edge are its own two ends.
+pub proof fn no_node_is_inside_an_edge(
+  snapped: Snapped,
+  segments: [Segment],
+  spacing: Int,
+  edge: Edge,
+  node: Size,
+) {
+  require snapped.is_of(segments, spacing), snapped.edges.has(edge), node < snapped.nodes.size
+  claim edge.from < edge.to < snapped.nodes.size
+  claim snapped.nodes[node].spot().is_on(snapped.course(edge.from, edge.to))
+    == (node == edge.from or node == edge.to)
+
+  edge_has_a_stretch(snapped, segments, spacing, edge)
+  point = snapped.nodes[node]
+  prove snapped.nodes.has(point)
+  if point.spot().is_on(snapped.course(edge.from, edge.to)) {
+    node_on_edge_is_an_end(snapped.stretch_of(edge, segments, spacing), segments, point)
+  }
+
+  unfold are_rising(snapped.nodes)
+}
+
+// Two drawings have the same nodes and edges if they have the same segments, in any order and
+// either way round.
+pub proof fn snapping_ignores_order(
+  first: Snapped,
+  first_segments: [Segment],
+  second: Snapped,
+  second_segments: [Segment],
+  spacing: Int,
+) {
+  require first.is_of(first_segments, spacing), second.is_of(second_segments, spacing)
+  require every segment in first_segments { segment.is_among(second_segments) }
+  require every segment in second_segments { segment.is_among(first_segments) }
+  claim first.nodes == second.nodes and first.edges == second.edges
+
+  same_segments_keep_nodes(first_segments, second_segments, spacing)
+  same_segments_keep_nodes(second_segments, first_segments, spacing)
+  same_points_in_order(first.nodes, second.nodes)
+  same_segments_keep_edges(first, first_segments, second, second_segments, spacing)
+  same_segments_keep_edges(second, second_segments, first, first_segments, spacing)
+  same_edges_in_order(first.edges, second.edges)
+}

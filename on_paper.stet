@@ -290,3 +290,9 @@ pub spec fn Spot.stands_near(self, other: Spot, spacing: Int) -> Bool {
   -limit <= 2 * (other.x * @scale - @x * spacing * other.scale) <= limit
     and -limit <= 2 * (other.y * @scale - @y * spacing * other.scale) <= limit
 }
+
+// Whether a drawing has this segment, either way round.
+pub spec fn Segment.is_among(self, segments: [Segment]) -> Bool {
+  opaque
+  any other in segments { other == self or other == Segment { from: @to, to: @from } }
+}
