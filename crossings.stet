@@ -18,6 +18,7 @@ part proofs/levels
 part proofs/meeting
 part proofs/neighbors
 part proofs/nodes
+part proofs/planarity
 part proofs/ranks
 part proofs/snapping
 part proofs/steps

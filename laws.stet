@@ -181,3 +181,30 @@ pub proof fn snapping_ignores_order(
   same_segments_keep_edges(second, second_segments, first, first_segments, spacing)
   same_edges_in_order(first.edges, second.edges)
 }
+
+// If two edges have a point in common, it's a node that's an end of both.
+pub proof fn edges_meet_only_at_their_ends(
+  snapped: Snapped,
+  segments: [Segment],
+  spacing: Int,
+  a: Edge,
+  b: Edge,
+  spot: Spot,
+) {
+  require snapped.is_of(segments, spacing), snapped.edges.has(a), snapped.edges.has(b), a != b
+  claim a.from < a.to < snapped.nodes.size and b.from < b.to < snapped.nodes.size
+  claim if spot.is_on(snapped.course(a.from, a.to)) and spot.is_on(snapped.course(b.from, b.to)) {
+    any node in [a.from, a.to] {
+      (node == b.from or node == b.to) and spot.is_same(snapped.nodes[node].spot())
+    }
+  }
+
+  edge_has_a_stretch(snapped, segments, spacing, a)
+  edge_has_a_stretch(snapped, segments, spacing, b)
+  unfold are_rising(snapped.nodes)
+  (first, second) =
+    (snapped.stretch_of(a, segments, spacing), snapped.stretch_of(b, segments, spacing))
+  if spot.is_on(first.edge()) and spot.is_on(second.edge()) {
+    steps_meet_at_an_end(first, second, segments, spot)
+  }
+}
