@@ -172,8 +172,10 @@ proof fn same_point_is_recorded(
 
   one_cell_each(listed, spot, cell, cell, spacing)
   cell_is_square(spot, cell, spacing)
-  prove every index in 0..segments.size {
-    row.has(index) or not spot.is_on(sweep.course(segments, index))
+  prove every index: Size {
+    if index < segments.size {
+      row.has(index) or not spot.is_on(sweep.course(segments, index))
+    }
   } by {
     reversing_swaps_sides(spot, segments[index])
     form_is_ignored(spot, listed, segments[index])

@@ -6,9 +6,9 @@
 # project's top, after any change to a claim or a proof. It takes a few minutes.
 set -eu
 
-# A law is only proved again if it's used, so the user's program has to use them all.
+# A law is only proved again if it's used, so the users' programs have to use them all.
 for law in $(sed -n 's/^pub proof fn \([a-z_]*\).*/\1/p' laws.stet); do
-  grep -q "crossings.$law(" slow/user.stet || { echo "slow/user.stet doesn't use $law"; exit 1; }
+  grep -q "crossings.$law(" slow/*.stet || { echo "nothing in slow/ uses $law"; exit 1; }
 done
 
 package=$PWD
@@ -60,4 +60,12 @@ expect_release_to_print <<'END'
 true [0, 1]
 3/2 1/2 (2, 0) (1.5, 0.5)
 true true (1, 0)
+END
+
+echo "Releasing slow/snapping_user.stet"
+sed 's|^import crossings|import geometry/crossings|' "$package/slow/snapping_user.stet" >src/main.stet
+expect_release_to_print <<'END'
+[(0, 0), (4, 0), (10, 0)] [2, 1] [0, 1]
+[Run { edge: 1, segment: 1, direction: against_edge }] [with_edge, against_edge] [Edge { from: 0, to: 1 }, Edge { from: 1, to: 2 }]
+a grid's spacing has to be at least 1, not 0
 END

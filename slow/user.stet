@@ -1,4 +1,4 @@
-// A user's program, which makes every public call and builds its own claims on the package's.
+// A user's program, which makes every call but `snap`, and builds its own claims on the package's.
 // as_a_user.sh releases it from a project of its own. Each law is used even where the prover could
 // do without it, since that's what makes the release prove the law again.
 

@@ -4,6 +4,10 @@
 // among that column's nodes. The others go right across the column without changing their order, so
 // they wait on a line, from bottom to top, and each node is looked up among them. Nothing is done
 // for an empty column or cell, or for a segment that passes between a column's nodes.
+//
+// Each search here is followed by its own test, on the first item that failed it, with the answer
+// thrown away. A user's release can only use the failure once it has seen that call return. This
+// package's own proofs pass without those lines, but slow/as_a_user.sh doesn't.
 
 part proofs/column_line
 part proofs/columns
@@ -245,6 +249,7 @@ fn Line.add(edit self, strand: Strand, x: i128) {
   spec at = @lineup.index_of(below) + 1
   proof list_around(@lineup, below)
   proof list_at(@lineup, at)
+  _ = @lineup.item(@lineup.above(below)).segment.is_under(segment, x)  // See the top of this file.
   @slots[strand.index] = @lineup.insert_above(below, strand)
   proof adding_keeps_the_wiring(was, self, at, strand)
   proof adding_keeps_the_order(was, self, at, strand, x)
@@ -271,6 +276,7 @@ fn Line.find_segments(self, cell: Cell, node: Size, edit found: List<Entry>) {
   proof list_around(@lineup, below)
   proof list_at(@lineup, low)
   var slot = @lineup.above(below)
+  _ = cell.is_above(@lineup.item(slot).segment)  // See the top of this file.
   spec var high = low
   while slot != edge and not cell.is_below(@lineup.item(slot).segment) {
     invariant low <= high <= @lineup.size()
@@ -322,6 +328,9 @@ fn Column.find_nodes(self, strand: Strand, grid: Grid, nodes: [Point], edit foun
 
   proof column_is_split(strand.segment, nodes, self, grid.spacing)
   under = nodes[@first..@end].partition_point(node => grid.cell(node).is_below(strand.segment))
+  if @first + under == @end { return }
+
+  _ = grid.cell(nodes[@first + under]).is_below(strand.segment)  // See the top of this file.
   prove under == 0 or strand.segment.passes_over(nodes[@first + under - 1].square(grid.spacing))
   prove @first + under == @end
     or not strand.segment.passes_over(nodes[@first + under].square(grid.spacing))

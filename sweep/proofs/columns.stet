@@ -7,7 +7,7 @@ pub spec fn is_in_column(segment: Segment, x: Int, spacing: Int) -> Bool {
   border(x, spacing) <= 2 * segment.to.x and 2 * segment.from.x < border(x + 1, spacing)
 }
 
-// Whether a point is in the column of the cell at an index, and that row has all its segments.
+// Whether a point is in a column, and a row has all the segments that it's on.
 pub spec fn is_recorded_at(
   spot: Spot,
   x: Int,
@@ -16,8 +16,8 @@ pub spec fn is_recorded_at(
   spacing: Int,
 ) -> Bool {
   opaque
-  spot.is_within(border(x, spacing), border(x + 1, spacing)) and every index in 0..segments.size {
-    row.has(index) or not spot.is_on(course(segments, index))
+  spot.is_within(border(x, spacing), border(x + 1, spacing)) and every index: Size {
+    index >= segments.size or row.has(index) or not spot.is_on(course(segments, index))
   }
 }
 
