@@ -51,7 +51,6 @@ fn Grid.line_near(self, scaled: Wide<194>, scale: Wide<129>) -> Int {
 
   halves = floor_in_halves(scaled, scale)
   line = (halves + @spacing).floor_div(in_halves(@spacing))
-  proof halves_keep_their_band(scaled.value(), scale.value(), halves, line, @spacing)
   Int(line)
 }
 

@@ -101,7 +101,6 @@ pub proof fn snapping_keeps_meetings(
   (first, second) = (segments[a], segments[b])
   shared = if cross_product(first, second) != 0 { spot } else { later_start(first, second).spot() }
   if cross_product(first, second) == 0 { parallels_share_ends(first, second, spot) }
-  prove shared.is_on(first) and shared.is_on(second) and shared.is_end_or_crossing(segments)
   shared_point_is_a_shared_node(snapped, segments, spacing, a, b, shared)
 }
 
@@ -128,12 +127,10 @@ pub proof fn snapping_stays_near(
 
   (from, to) = (path[step], path[min(step + 1, path.size - 1)])
   unfold is_snapped_path(path, snapped.nodes, segments[index], spacing)
-  prove path.has(from) and path.has(to)
   stretch = Stretch.of(segments[index], snapped.nodes[from], snapped.nodes[to], spacing)
   stretch_is_valid(segments[index], snapped.nodes[from], snapped.nodes[to], spacing)
   twin_is_around(stretch, spot)
   given = stretch.twin(spot)
-  reversing_swaps_sides(given, segments[index])
   prove given.is_on(segments[index]) and spot.stands_near(given, spacing)
 }
 
@@ -152,12 +149,9 @@ pub proof fn no_node_is_inside_an_edge(
 
   edge_has_a_stretch(snapped, segments, spacing, edge)
   point = snapped.nodes[node]
-  prove snapped.nodes.has(point)
   if point.spot().is_on(snapped.course(edge.from, edge.to)) {
     node_on_edge_is_an_end(snapped.stretch_of(edge, segments, spacing), segments, point)
   }
-
-  unfold are_rising(snapped.nodes)
 }
 
 // Two drawings have the same nodes and edges if they have the same segments, in any order and

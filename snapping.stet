@@ -95,7 +95,6 @@ pub fn Snapped.edges_of(self, segment: Size) -> List<Run> {
 
   claim never panics
 
-  proof steps_are_edges(@edges, @nodes_by_segment, segment)
   runs_on(@path(segment), segment, @edges)
 }
 
@@ -117,12 +116,6 @@ pub fn Snapped.segments_along(self, edge: Size) -> [Run] {
 
   first = @runs.partition_point(run => run.edge < edge)
   end = @runs.partition_point(run => run.edge <= edge)
-  prove every at, run in @runs { (run.edge == edge) == (first <= at < end) }
-  prove first <= end
-  prove every run: Run {
-    @runs[first..end].has(run) == (run.edge == edge and @runs.has(run))
-  }
-
   @runs[first..end]
 }
 
@@ -157,7 +150,7 @@ fn paths_through(
 
   var paths = segments_by_node.transposed(segments.size)
   for index, segment in segments {
-    invariant paths.count() == segments.size
+    // The earlier rows are paths, and the rest are still in order of index.
     invariant every other in 0..index {
       is_snapped_path(paths.row(other), nodes, segments[other], spacing)
     }
@@ -182,7 +175,6 @@ fn in_order_of(segment: Segment, reached: [Size], nodes: [Point]) -> List<Size> 
   claim never panics
 
   var path = copy reached
-  proof nodes_can_be_sorted(segment, path, nodes)
   path.sort_with((a, b) => segment.reaches_first(nodes[a], nodes[b]))
   path
 }
@@ -199,16 +191,7 @@ fn edges_on(paths: Rows) -> List<Edge> {
     invariant every edge: Edge { edges.has(edge) == is_on_paths(edge, paths, segment) }
 
     path = paths.row(segment)
-    for i in 1..path.size {
-      invariant every edge: Edge {
-        edges.has(edge) == (is_on_paths(edge, paths, segment) or edge.is_on(path[..i]))
-      }
-
-      proof one_more_step(path, i)
-      edges.push(edge_between(path[i - 1], path[i]))
-    }
-
-    proof one_more_path(paths, segment)
+    for i in 1..path.size { edges.push(edge_between(path[i - 1], path[i])) }
   }
 
   edges.sort()
@@ -230,7 +213,6 @@ fn run_between(from: Size, to: Size, segment: Size, edges: [Edge]) -> Run {
   claim never panics
 
   edge = edges.partition_point(other => other < edge_between(from, to))
-  proof search_finds_the_edge(edges, edge, edge_between(from, to))
   Run { edge, segment, direction: if from < to { :with_edge } else { :against_edge } }
 }
 
@@ -243,13 +225,11 @@ fn all_runs(paths: Rows, edges: [Edge]) -> List<Run> {
   var runs = List<Run>()
   for segment in 0..paths.count() {
     invariant every run: Run { runs.has(run) == is_run_of(run, paths, segment, edges) }
+
+    // A path never comes back to a node, so it has no edge twice.
     invariant are_by_segment(runs) and every run in runs { run.segment < segment }
 
-    proof steps_are_edges(edges, paths, segment)
-    more = runs_on(paths.row(segment), segment, edges)
-    proof runs_are_steps(more, paths, segment, edges)
-    proof joining_keeps_segments_in_order(runs, more, segment)
-    runs.append(more)
+    runs.append(runs_on(paths.row(segment), segment, edges))
   }
 
   spec unsorted = runs

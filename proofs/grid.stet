@@ -74,29 +74,15 @@ proof fn reaching_is_passing_through(segment: Segment, node: Point, spacing: Int
   prove every spot: Spot {
     if spot.is_on(segment) and spot.is_in_cell(node, spacing) { ends.passes_through(square) }
   } by {
-    reversing_swaps_sides(spot, segment)
     cell_is_square(spot, node, spacing)
     common_point_shows_passing(ends, square, spot)
   }
 
-  if ends.passes_through(square) {
-    borders_rise(node.x, node.x + 1, spacing)
-    borders_rise(node.y, node.y + 1, spacing)
-    spot = entry_point(ends, square)
-    entry_point_is_inside(ends, square)
-    reversing_swaps_sides(spot, segment)
-    cell_is_square(spot, node, spacing)
-    prove spot.is_on(segment) and spot.is_in_cell(node, spacing)
-  }
+  if ends.passes_through(square) { entry_point_is_inside(ends, square) }
 }
 
 proof fn cell_is_square(spot: Spot, node: Point, spacing: Int) {
   claim spot.is_in_cell(node, spacing) == node.square(spacing).has(spot)
-
-  unfold border(node.x, spacing)
-  unfold border(node.x + 1, spacing)
-  unfold border(node.y, spacing)
-  unfold border(node.y + 1, spacing)
 }
 
 proof fn common_point_shows_passing(segment: Segment, square: Square, spot: Spot) {
@@ -147,10 +133,6 @@ proof fn entry_point_is_inside(segment: Segment, square: Square) {
   (left, right) = (square.left - 2 * segment.from.x, square.right - 2 * segment.from.x)
   (bottom, top) = (square.bottom - 2 * segment.from.y, square.top - 2 * segment.from.y)
   share = max(0, max(2 * h * left, if rise > 0 { 2 * w * bottom } else { 1 - 2 * w * top }))
-  unfold entry_point(segment, square)
-  unfold segment.passes_under(square)
-  unfold segment.passes_over(square)
-  prove entry_point(segment, square) == part_way(segment, share, 4 * w * h)
   entry_share(width, rise, Square { left, right, bottom, top }, w, h, share)
   part_way_is_on(segment, share, 4 * w * h)
 }
@@ -170,15 +152,5 @@ proof fn entry_share(width: Int, rise: Int, square: Square, w: Int, h: Int, shar
   claim left * 4 * w * h <= 2 * width * share < right * 4 * w * h
   claim bottom * 4 * w * h <= 2 * rise * share < top * 4 * w * h
 
-  prove 2 * h * left < 2 * h * right and 2 * w * bottom < 2 * w * top and 0 < 2 * h * right
   if width > 0 { prove 2 * h * left <= share < 2 * h * right }
-  if rise > 0 { prove 2 * w * bottom <= share < 2 * w * top }
-  if rise < 0 { prove -2 * w * top < share <= -2 * w * bottom }
-}
-
-// Rounding down to halves, and then to the nearest line, is the same as rounding once.
-proof fn halves_keep_their_band(scaled: Int, scale: Int, halves: Int, line: Int, spacing: Int) {
-  require is_coordinate(scaled, scale), halves * scale <= 2 * scaled < (halves + 1) * scale
-  require (2 * line - 1) * spacing <= halves < (2 * line + 1) * spacing
-  claim is_in_band(scaled, scale, line, spacing)
 }

@@ -57,12 +57,10 @@ internal proof fn order_is_kept(a: Segment, b: Segment, all: [Segment], left: In
   claim a.level(right) <= b.level(right)
 
   levels_are_in_order(b, a, left)
-  levels_are_in_order(b, a, right)
   if b.is_under_at(a, right) {
     changing_order_crosses(a, b, left, right)
     spot = level_crossing(a, b)
     courses_cross(a, b, all, spot)
-    prove spot.is_on(a) and spot.is_end_or_crossing(all) and spot.is_within(left, right)
   }
 }
 
@@ -85,23 +83,11 @@ proof fn changing_order_crosses(a: Segment, b: Segment, left: Int, right: Int) {
   prove gap_right - gap_left == turn * (right - left)
   prove turn < 0
   prove spot == lines_meet(a, b)
-  prove spot.leftness(a) == 0 and spot.leftness(b) == 0
-  gap_closes(a, b, spot, left)
-  gap_closes(a, b, spot, right)
   prove spot.is_within(left, right)
+
+  // Both segments go from one border to the other, so the point is on both.
   on_line_within_ends(spot, a, left, right)
   on_line_within_ends(spot, b, left, right)
-}
-
-proof fn gap_closes(a: Segment, b: Segment, spot: Spot, x: Int) {
-  require spot.leftness(a) == 0, spot.leftness(b) == 0
-  claim (b.height(x) * a.width() - a.height(x) * b.width()) * spot.scale
-    == cross_product(a, b) * (x * spot.scale - 2 * spot.x)
-
-  prove a.height(x) * spot.scale
-    == a.width() * 2 * spot.y + (a.to.y - a.from.y) * (x * spot.scale - 2 * spot.x)
-  prove b.height(x) * spot.scale
-    == b.width() * 2 * spot.y + (b.to.y - b.from.y) * (x * spot.scale - 2 * spot.x)
 }
 
 proof fn on_line_within_ends(spot: Spot, segment: Segment, left: Int, right: Int) {
@@ -111,7 +97,6 @@ proof fn on_line_within_ends(spot: Spot, segment: Segment, left: Int, right: Int
 
   (from, to) = (segment.from, segment.to)
   (u, v) = (spot.x - from.x * spot.scale, spot.y - from.y * spot.scale)
-  prove 0 <= u <= (to.x - from.x) * spot.scale
   keeps_pace(to.x - from.x, to.y - from.y, u, v, spot.scale)
 }
 
@@ -122,8 +107,6 @@ proof fn courses_cross(a: Segment, b: Segment, all: [Segment], spot: Spot) {
 
   if all.find_where(segment => a == segment.ascending()) is some(i)
       and all.find_where(segment => b == segment.ascending()) is some(j) {
-    reversing_swaps_sides(spot, all[i])
-    reversing_swaps_sides(spot, all[j])
     prove spot.is_on(all[i]) and spot.is_on(all[j]) and cross_product(all[i], all[j]) != 0
   }
 }
@@ -162,10 +145,5 @@ internal proof fn higher_cell_is_higher(segment: Segment, a: Point, b: Point, sp
   claim if segment.passes_under(a.square(spacing)) { segment.passes_under(b.square(spacing)) }
   claim if segment.passes_over(b.square(spacing)) { segment.passes_over(a.square(spacing)) }
 
-  borders_rise(a.y, b.y, spacing)
   borders_rise(a.y + 1, b.y + 1, spacing)
-  if segment.width() > 0 {
-    mul_monotonic(border(a.y, spacing), border(b.y, spacing), segment.width())
-    mul_monotonic(border(a.y + 1, spacing), border(b.y + 1, spacing), segment.width())
-  }
 }

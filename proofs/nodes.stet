@@ -39,14 +39,7 @@ proof fn parallels_share_ends(a: Segment, b: Segment, spot: Spot) {
   claim not spot.is_before(start) and not end.is_before(spot)
 
   (first, second) = (a.ascending(), b.ascending())
-  reversing_swaps_sides(spot, a)
-  reversing_swaps_sides(spot, b)
-  prove cross_product(first, second) == 0
   ascending_parallels_share_ends(first, second, spot)
-  reversing_swaps_sides(start, a)
-  reversing_swaps_sides(start, b)
-  reversing_swaps_sides(end, a)
-  reversing_swaps_sides(end, b)
 }
 
 proof fn ascending_parallels_share_ends(a: Segment, b: Segment, spot: Spot) {
@@ -56,15 +49,10 @@ proof fn ascending_parallels_share_ends(a: Segment, b: Segment, spot: Spot) {
   claim start.is_on(a) and start.is_on(b) and end.is_on(a) and end.is_on(b)
   claim not spot.is_before(start) and not end.is_before(spot)
 
-  cross_product_from_ends(a, b)
-  ends_are_in_line(a)
-  ends_are_in_line(b)
   same_side_as_ends(spot, a, b)
   same_side_as_ends(spot, b, a)
-  prove is_along(a, b) and is_along(b, a)
   on_segment_by_order(spot, a)
   on_segment_by_order(spot, b)
-  prove not spot.is_before(start) and not end.is_before(spot)
   order_is_transitive(spot, min(max(a.from, b.from), min(a.to, b.to)), max(a.from, b.from))
   prove max(a.from, b.from) <= min(a.to, b.to)
   on_segment_by_order(start, a)
@@ -90,7 +78,6 @@ proof fn shared_point_is_a_shared_node(
   prove cell.is_node(segments, spacing)
   prove segments[a].reaches(cell, spacing) and segments[b].reaches(cell, spacing)
   unfold is_snapped_path(snapped.path(a), snapped.nodes, segments[a], spacing)
-  unfold is_snapped_path(snapped.path(b), snapped.nodes, segments[b], spacing)
   if snapped.nodes.find(cell) is some(node) {
     prove snapped.path(a).has(node) and snapped.path(b).has(node)
   }

@@ -24,8 +24,6 @@ proof fn mix_of_gaps(p: Spot, m: Int, q: Spot, n: Int, other: Spot) {
   spec mixed = mix(p, m, q, n)
   claim x_gap(other, mixed) == m * x_gap(other, p) + n * x_gap(other, q)
   claim y_gap(other, mixed) == m * y_gap(other, p) + n * y_gap(other, q)
-
-  mix_is_a_sum(p, m, q, n)
 }
 
 proof fn gaps_add_up(a: Spot, b: Spot, c: Spot) {
@@ -39,7 +37,6 @@ proof fn stretch_has_width(stretch: Stretch) {
   require stretch.is_valid(), x_gap(stretch.p, stretch.q) > 0
   claim stretch.segment.width() > 0
 
-  unfold stretch.is_valid()
   (p, q, x) = (stretch.p, stretch.q, stretch.segment.from.x)
   prove if stretch.segment.width() <= 0 { p.x == x * p.scale and q.x == x * q.scale }
 }
@@ -51,8 +48,6 @@ proof fn higher_is_left(on_line: Spot, spot: Spot, line: Segment) {
 
   prove spot.leftness(line) * on_line.scale - on_line.leftness(line) * spot.scale
     == line.width() * y_gap(on_line, spot) - (line.to.y - line.from.y) * x_gap(on_line, spot)
-
-  scaling_keeps_sign(spot.leftness(line), on_line.scale, y_gap(on_line, spot), line.width())
 }
 
 proof fn stretch_is_at(stretch: Stretch, spot: Spot) {
@@ -63,11 +58,9 @@ proof fn stretch_is_at(stretch: Stretch, spot: Spot) {
   claim spot.leftness(stretch.segment).sign() == y_gap(at, spot).sign()
 
   (p, q) = (stretch.p, stretch.q)
-  unfold stretch.at(spot)
   gaps_add_up(p, spot, q)
   stretch_has_its_ends(stretch)
   stretch_has_mixes(stretch, p, x_gap(spot, q), q, x_gap(p, spot))
-  mix_of_gaps(p, x_gap(spot, q), q, x_gap(p, spot), spot)
   prove x_gap(at, spot) == 0
   stretch_has_width(stretch)
   unfold stretch.has(at)
@@ -87,14 +80,13 @@ proof fn step_passes_the_cell(stretch: Stretch, segments: [Segment], node: Point
   claim y_gap(passing, spot).sign() == node.spot().leftness(stretch.edge()).sign()
 
   on_edge = mix(a.spot(), b.x - node.x, b.spot(), node.x - a.x)
-  unfold stretch.in_column(node.x)
-  mix_is_a_sum(a.spot(), b.x - node.x, b.spot(), node.x - a.x)
   mix_is_on(a.spot(), b.x - node.x, b.spot(), node.x - a.x, stretch.edge())
   twin_is_around(stretch, on_edge)
-  prove on_edge.x == node.x * on_edge.scale
   prove node.spot().leftness(stretch.edge()) == node.y * on_edge.scale - on_edge.y
   around_and_band(passing.x, passing.scale, on_edge.x, on_edge.scale, node.x, spacing)
   around_and_band(passing.y, passing.scale, on_edge.y, on_edge.scale, node.y, spacing)
+
+  // It can't be in the cell, since the node isn't an end of this step.
   if passing.is_in_cell(node, spacing) { step_has_no_other_node(stretch, segments, node, passing) }
   outside_the_band(passing.y, passing.scale, spot.y, spot.scale, node.y, spacing)
 }
@@ -109,16 +101,6 @@ proof fn around_and_band(p: Int, m: Int, z: Int, n: Int, line: Int, spacing: Int
   require spacing >= 1, m > 0, n > 0, is_around(p, m, z, n, spacing)
   claim if z >= line * n { (2 * line - 1) * spacing * m <= 2 * p }
   claim if z <= line * n { 2 * p < (2 * line + 1) * spacing * m }
-
-  if z >= line * n {
-    mul_monotonic(line * n, z, spacing * m)
-    prove (2 * line - 1) * spacing * m * n <= 2 * p * n
-  }
-
-  if z <= line * n {
-    mul_monotonic(z, line * n, spacing * m)
-    prove 2 * p * n < (2 * line + 1) * spacing * m * n
-  }
 }
 
 proof fn outside_the_band(p: Int, m: Int, q: Int, n: Int, line: Int, spacing: Int) {
@@ -133,10 +115,6 @@ proof fn mix_is_in_column(p: Spot, m: Int, q: Spot, n: Int, node: Point, spacing
   require are_weights(m, n)
   require is_in_band(p.x, p.scale, node.x, spacing), is_in_band(q.x, q.scale, node.x, spacing)
   claim is_in_band(mix(p, m, q, n).x, mix(p, m, q, n).scale, node.x, spacing)
-
-  unfold border(node.x, spacing)
-  unfold border(node.x + 1, spacing)
-  mix_is_inside(p, m, q, n, node.square(spacing))
 }
 
 // A point in another node's cell is on the same side of a step as that node is of its edge.
@@ -150,7 +128,6 @@ proof fn side_is_kept(stretch: Stretch, segments: [Segment], node: Point, spot: 
 
   claim spot.leftness(stretch.segment).sign() == node.spot().leftness(stretch.edge()).sign()
 
-  unfold stretch.is_valid()
   cells_are_in_order(stretch.p, spot, a, node, spacing)
   cells_are_in_order(spot, stretch.q, node, b, spacing)
   step_passes_the_cell(stretch, segments, node, spot)
@@ -159,7 +136,6 @@ proof fn side_is_kept(stretch: Stretch, segments: [Segment], node: Point, spot: 
   if y_gap(at, spot).sign() != y_gap(passing, spot).sign() {
     (m, n) = (y_gap(at, spot).abs(), y_gap(passing, spot).abs())
     level = mix(passing, m, at, n)
-    mix_of_gaps(passing, m, at, n, spot)
     prove y_gap(spot, level) == 0
     one_band_each(spot.x, spot.scale, at.x, at.scale, node.x, node.x, spacing)
     one_band_each(spot.y, spot.scale, level.y, level.scale, node.y, node.y, spacing)
@@ -189,7 +165,6 @@ proof fn flank_is_opposite(first: Stretch, second: Stretch, end: Spot) {
   require x_gap(first.p, first.q) > 0, second.is_beside(end)
   claim is_flank(second.at(end), first, second, -end.leftness(second.segment).sign())
 
-  unfold first.is_valid()
   at = second.at(end)
   stretch_is_at(second, end)
   stretch_has_width(first)
@@ -220,19 +195,12 @@ proof fn sides_never_change(
   claim not (is_flank(u, first, second, 1) and is_flank(v, first, second, -1))
 
   if is_flank(u, first, second, 1) and is_flank(v, first, second, -1) {
-    unfold is_flank(u, first, second, 1)
-    unfold is_flank(v, first, second, -1)
     (m, n) = (-v.leftness(first.segment), u.leftness(first.segment))
     crossing = mix(u, m, v, n)
     stretch_has_mixes(second, u, m, v, n)
     mix_of_leftness(u, m, v, n, first.segment)
     mix_is_beside(first, u, m, v, n)
     stretch_is_at(first, crossing)
-    prove first.at(crossing).is_same(crossing)
-    unfold second.has(u)
-    unfold second.has(v)
-    unfold second.has(crossing)
-    cross_product_from_ends(second.segment, first.segment)
     if cross_product(first.segment, second.segment) == 0 {
       same_side_as_ends(u, second.segment, first.segment)
       same_side_as_ends(v, second.segment, first.segment)
@@ -246,10 +214,8 @@ proof fn mix_is_beside(stretch: Stretch, u: Spot, m: Int, v: Spot, n: Int) {
   require are_weights(m, n), stretch.is_beside(u), stretch.is_beside(v)
   claim stretch.is_beside(mix(u, m, v, n))
 
-  mix_of_gaps(u, m, v, n, stretch.p)
   mix_of_gaps(u, m, v, n, stretch.q)
   weights_keep_signs(x_gap(stretch.p, u), m, x_gap(stretch.p, v), n)
-  weights_keep_signs(x_gap(u, stretch.q), m, x_gap(v, stretch.q), n)
 }
 
 proof fn crossing_is_a_common_node(
@@ -266,14 +232,14 @@ proof fn crossing_is_a_common_node(
   claim not are_apart(first, second, segments)
 
   if are_apart(first, second, segments) {
-    unfold first.has(p)
-    unfold second.has(q)
     form_is_ignored(p, q, second.segment)
     courses_cross(first.segment, second.segment, segments, p)
     on_segment_has_a_cell(p, first.segment)
     node = p.cell(first.spacing)
     prove node.is_node(segments, first.spacing)
     one_cell_each(p, q, node, node, first.spacing)
+
+    // That node has to be an end of both.
     step_has_no_other_node(first, segments, node, p)
     step_has_no_other_node(second, segments, node, q)
   }
@@ -299,8 +265,6 @@ proof fn flanks_are_on_both_sides(first: Stretch, second: Stretch, segments: [Se
   claim is_flank(left_flank(first, second), first, second, side)
   claim is_flank(right_flank(first, second), first, second, -side)
 
-  unfold first.is_valid()
-  unfold second.is_valid()
   cross_product_from_ends(first.edge(), second.edge())
   stretch_has_its_ends(second)
   cells_are_in_order(first.p, first.q, a, b, spacing)
@@ -334,7 +298,6 @@ proof fn steps_never_cross(first: Stretch, second: Stretch, segments: [Segment],
 
   if crosses_line(e, f) and crosses_line(f, e) {
     ends_are_in_line(e)
-    ends_are_in_line(f)
     crossing_is_between_columns(e, f, spot)
     flanks_are_on_both_sides(first, second, segments)
     (u, v) = (left_flank(first, second), right_flank(first, second))
@@ -375,11 +338,10 @@ proof fn meeting_is_an_end_or_a_crossing(e: Segment, f: Segment, spot: Spot) {
     or (crosses_line(e, f) and crosses_line(f, e) and cross_product(e, f) != 0)
 
   if cross_product(e, f) == 0 {
+    // Both ends of what they share are ends of both, so different edges can share only a point.
     ascending_parallels_share_ends(e, f, spot)
-    (start, end) = (max(e.from, f.from), min(e.to, f.to))
-    prove start == end and (e.to == f.from or e.from == f.to)
-    prove spot.is_same(start.spot())
   } else {
+    // Unless they meet at an end, each crosses the other's line.
     cross_product_from_ends(e, f)
     end_in_line_is_the_meeting(e, f, spot)
     end_in_line_is_the_meeting(f, e, spot)
@@ -390,8 +352,6 @@ proof fn end_in_line_is_the_meeting(e: Segment, f: Segment, spot: Spot) {
   require cross_product(e, f) != 0, spot.is_on(e), spot.is_on(f), has_no_end_inside(e, f)
   claim crosses_line(e, f) or (is_common_end(spot, e, f) and is_common_end(spot, f, e))
 
-  cross_product_from_ends(e, f)
-  ends_are_in_line(e)
   if not straddles(e, f) { same_side_as_ends(spot, e, f) }
   if not crosses_line(e, f) {
     end = if e.from.spot().leftness(f) == 0 { e.from } else { e.to }

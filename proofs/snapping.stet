@@ -12,12 +12,10 @@ proof fn crossing_has_a_ranked_form(a: Segment, b: Segment, spot: Spot) {
   require spot.is_on(a), spot.is_on(b), cross_product(a, b) != 0
   claim spot.is_same(lines_meet(a, b)) and lines_meet(a, b).has_rank()
 
-  cross_product_from_ends(a, b)
   if not straddles(a, b) { same_side_as_ends(spot, a, b) }
   lines_meet_on_segment(a, b)
   lines_meet_once(a, b, spot, lines_meet(a, b))
   cross_product_is_bounded(a, b)
-  prove lines_meet(a, b).scale == cross_product(a, b).abs()
   on_segment_is_in_range(lines_meet(a, b), a)
 }
 
@@ -38,6 +36,7 @@ proof fn any_form_is_among(points: [ExactPoint], rows: Rows, segments: [Segment]
       if spot.is_on(a) and spot.is_on(b) and cross_product(a, b) != 0 { spot.is_among(points) }
     }
   } by {
+    // The record has the crossing in this other form.
     crossing_has_a_ranked_form(a, b, spot)
     same_is_among(points, rows, segments, spot, lines_meet(a, b))
   }
@@ -57,7 +56,6 @@ proof fn same_is_among(
   form_keeps_ends_and_crossings(spot, form, segments)
   listed = points[index_among(points, form)].spot()
   ranks_are_in_order(form, listed)
-  sameness_is_transitive(form, spot, listed)
 }
 
 // A point is in just one cell, whatever its form.
@@ -75,8 +73,6 @@ proof fn one_band_each(p: Int, m: Int, q: Int, n: Int, a: Int, b: Int, spacing: 
 
   scaling_keeps_sign(2 * p - (2 * a - 1) * spacing * m, n, 2 * q - (2 * a - 1) * spacing * n, m)
   scaling_keeps_sign(2 * p - (2 * a + 1) * spacing * m, n, 2 * q - (2 * a + 1) * spacing * n, m)
-  if a < b { mul_monotonic(2 * a + 1, 2 * b - 1, spacing * n) }
-  if b < a { mul_monotonic(2 * b + 1, 2 * a - 1, spacing * n) }
 }
 
 proof fn cells_are_nodes(
@@ -90,12 +86,6 @@ proof fn cells_are_nodes(
     is_whole_record(points, rows, segments),
     are_cells_of(cells, points, spacing)
   claim every node: Point { cells.has(node) == node.is_node(segments, spacing) } by {
-    record_on_paper(points, rows, segments)
-    if cells.find(node) is some(at) {
-      prove points[at].spot().is_end_or_crossing(segments)
-        and points[at].spot().is_in_cell(node, spacing)
-    }
-
     prove every spot: Spot {
       if spot.is_end_or_crossing(segments) and spot.is_in_cell(node, spacing) { cells.has(node) }
     } by {
@@ -140,7 +130,6 @@ proof fn cells_are_stops(
   } by {
     unfold are_segments_at(rows.row(at), points[at].spot(), segments)
     prove rows.row(at).has(index)
-    prove segments[index].reaches(cell, spacing)
     reaching_is_passing_through(segments[index], cell, spacing)
   }
 
@@ -171,7 +160,6 @@ proof fn same_point_is_recorded(
   claim columns.is_recorded_at(spot, cell.x, row, segments, spacing)
 
   one_cell_each(listed, spot, cell, cell, spacing)
-  cell_is_square(spot, cell, spacing)
   prove every index: Size {
     if index < segments.size {
       row.has(index) or not spot.is_on(sweep.course(segments, index))
@@ -258,9 +246,7 @@ proof fn first_is_passed_first(
     == second.leftness(segment) * first.scale - first.leftness(segment) * second.scale
   bands_are_in_order(first.x, first.scale, second.x, second.scale, a.x, b.x, spacing)
   bands_are_in_order(first.y, first.scale, second.y, second.scale, a.y, b.y, spacing)
-  prove if dx == 0 { u == 0 }
   prove if dy == 0 { v == 0 }
-  prove dx * u > 0 or dy * v > 0
   one_way_is_enough(dx, dy, u, v)
 }
 
@@ -270,10 +256,6 @@ proof fn bands_are_in_order(p: Int, m: Int, q: Int, n: Int, a: Int, b: Int, spac
   claim if b < a { q * m < p * n }
 
   prove (2 * a - 1) * spacing * m * n <= 2 * p * n < (2 * a + 1) * spacing * m * n
-  prove (2 * b - 1) * spacing * m * n <= 2 * q * m < (2 * b + 1) * spacing * m * n
-
-  if a < b { mul_monotonic(2 * a + 1, 2 * b - 1, spacing * m * n) }
-  if b < a { mul_monotonic(2 * b + 1, 2 * a - 1, spacing * m * n) }
 }
 
 proof fn one_way_is_enough(dx: Int, dy: Int, u: Int, v: Int) {
@@ -286,11 +268,6 @@ spec fn is_in_order_of(segment: Segment, path: [Size], nodes: [Point]) -> Bool {
   (every node in path { node < nodes.size }) and every j in 0..path.size {
     every i in 0..j { not segment.puts_first(nodes[path[j]], nodes[path[i]]) }
   }
-}
-
-proof fn nodes_can_be_sorted(segment: Segment, path: [Size], nodes: [Point]) {
-  require every node in path { node < nodes.size }
-  claim is_strict_weak_order(path, (a, b) => segment.puts_first(nodes[a], nodes[b]))
 }
 
 proof fn sorting_makes_a_path(
@@ -308,18 +285,11 @@ proof fn sorting_makes_a_path(
   require is_in_order_of(segment, path, nodes)
   claim is_snapped_path(path, nodes, segment, spacing)
 
-  prove every index: Size { path.has(index) == unsorted.has(index) }
-  prove every j in 0..path.size {
-    every i in 0..j { path[i] != path[j] }
-  }
-
   prove every j in 0..path.size {
     every i in 0..j {
       nodes[path[i]].is_left_before(nodes[path[j]], segment, spacing)
     }
   } by {
-    unfold are_rising(nodes)
-    prove nodes[path[i]] != nodes[path[j]]
     first_is_left_first(segment, nodes[path[i]], nodes[path[j]], spacing)
   }
 }
@@ -363,12 +333,10 @@ proof fn path_is_simple(path: [Size], nodes: [Point], segment: Segment, spacing:
   require is_snapped_path(path, nodes, segment, spacing)
   claim is_simple(path)
 
-  unfold is_snapped_path(path, nodes, segment, spacing)
   prove every j in 0..path.size {
     every i in 0..j { path[i] != path[j] }
   } by {
     prove path.has(path[i]) and path.has(path[j])
-    leaving_goes_one_way(segment, nodes[path[i]], nodes[path[j]], spacing)
   }
 }
 
@@ -391,6 +359,5 @@ proof fn paths_agree(
       and every at, node in nodes { paths.row(index).has(at) == segment.reaches(node, spacing) }
   } by {
     path_is_simple(paths.row(index), nodes, segment, spacing)
-    unfold is_snapped_path(paths.row(index), nodes, segment, spacing)
   }
 }

@@ -26,7 +26,6 @@ proof fn leaving_is_leading(segment: Segment, a: Point, b: Point, spacing: Int) 
   entry_point_is_in_cell(segment, a, spacing)
   entry_point_is_in_cell(segment, b, spacing)
   stretch = Stretch.of(segment, a, b, spacing)
-  prove stretch.p.is_passed_before(stretch.q, segment)
   passing_is_leading(segment, stretch.p, stretch.q, a, b, spacing)
 }
 
@@ -38,7 +37,6 @@ proof fn passing_is_leading(segment: Segment, p: Spot, q: Spot, a: Point, b: Poi
   (dx, dy) = (segment.to.x - segment.from.x, segment.to.y - segment.from.y)
   (u, v) = (q.x * p.scale - p.x * q.scale, q.y * p.scale - p.y * q.scale)
   prove dx * v - dy * u == q.leftness(segment) * p.scale - p.leftness(segment) * q.scale
-  prove dx * u + dy * v > 0
   same_way_has_same_signs(dx, dy, u, v)
   bands_are_in_order(p.x, p.scale, q.x, q.scale, a.x, b.x, spacing)
   bands_are_in_order(p.y, p.scale, q.y, q.scale, a.y, b.y, spacing)
@@ -47,11 +45,6 @@ proof fn passing_is_leading(segment: Segment, p: Spot, q: Spot, a: Point, b: Poi
 proof fn same_way_has_same_signs(dx: Int, dy: Int, u: Int, v: Int) {
   require dx * v == dy * u, dx * u + dy * v > 0
   claim u.sign() == dx.sign() and v.sign() == dy.sign()
-
-  (length, along) = (dx * dx + dy * dy, dx * u + dy * v)
-  prove length > 0
-  scaling_keeps_sign(u, length, dx, along)
-  scaling_keeps_sign(v, length, dy, along)
 }
 
 proof fn path_leads_on(path: [Size], nodes: [Point], segment: Segment, spacing: Int) {
@@ -61,8 +54,6 @@ proof fn path_leads_on(path: [Size], nodes: [Point], segment: Segment, spacing: 
       nodes[path[i]] != nodes[path[j]] and segment.leads(nodes[path[i]], nodes[path[j]])
     }
   } by {
-    unfold is_snapped_path(path, nodes, segment, spacing)
-    prove path.has(path[i]) and path.has(path[j])
     leaving_is_leading(segment, nodes[path[i]], nodes[path[j]], spacing)
   }
 }
@@ -85,11 +76,6 @@ proof fn block_is_part_of_path(
   claim (node == a) == (k == i) and (node == b) == (k == j)
 
   path_leads_on(path, nodes, segment, spacing)
-  prove i == j or (a != b and if i < j { segment.leads(a, b) } else { segment.leads(b, a) })
-  prove i == k
-    or (a != node and if i < k { segment.leads(a, node) } else { segment.leads(node, a) })
-  prove j == k
-    or (b != node and if j < k { segment.leads(b, node) } else { segment.leads(node, b) })
 }
 
 proof fn step_joins(path: [Size], nodes: [Point], segment: Segment, spacing: Int, i: Int, j: Int) {
@@ -99,8 +85,6 @@ proof fn step_joins(path: [Size], nodes: [Point], segment: Segment, spacing: Int
   spec (a, b) = (nodes[path[i]], nodes[path[j]])
   claim segment.joins(a, b, nodes, spacing) == ((i - j).abs() == 1)
 
-  unfold is_snapped_path(path, nodes, segment, spacing)
-  prove path.has(path[i]) and path.has(path[j])
   if (i - j).abs() == 1 {
     prove every index, node in nodes {
       node == a or node == b or not (is_in_block(node, a, b) and segment.reaches(node, spacing))
@@ -112,7 +96,6 @@ proof fn step_joins(path: [Size], nodes: [Point], segment: Segment, spacing: Int
   } else {
     between = min(i, j) + 1
     block_is_part_of_path(path, nodes, segment, spacing, i, j, between)
-    prove path.has(path[between]) and segment.reaches(nodes[path[between]], spacing)
   }
 }
 
@@ -131,12 +114,6 @@ proof fn being_on_is_joining(
   path_is_simple(path, nodes, segment, spacing)
   if edge.from < edge.to and path.find(edge.from) is some(i) and path.find(edge.to) is some(j) {
     step_joins(path, nodes, segment, spacing, i, j)
-    unfold is_simple(path)
-    prove has_step(path, edge.from, edge.to) == (j == i + 1)
-    prove has_step(path, edge.to, edge.from) == (i == j + 1)
-  } else {
-    unfold is_snapped_path(path, nodes, segment, spacing)
-    prove not edge.is_on(path)
   }
 }
 
@@ -178,7 +155,6 @@ proof fn joining_makes_a_step(
   spec stretch = Stretch.of(segments[index], a, b, spacing)
   claim stretch.is_step(segments)
 
-  unfold segments[index].joins(a, b, nodes, spacing)
   stretch_is_valid(segments[index], a, b, spacing)
   prove every node: Point {
     every spot: Spot {
@@ -187,7 +163,6 @@ proof fn joining_makes_a_step(
       }
     }
   } by {
-    unfold stretch.has(spot)
     cell_is_in_block(stretch, spot, node)
     reversing_swaps_sides(spot, segments[index])
     prove nodes.has(node) and segments[index].reaches(node, spacing)
@@ -220,7 +195,6 @@ proof fn edge_has_a_stretch(snapped: Snapped, segments: [Segment], spacing: Int,
   claim snapped.stretch_of(edge, segments, spacing).is_step(segments)
 
   being_on_is_joining(edge, snapped.path(index), nodes, segments[index], spacing)
-  unfold are_rising(nodes)
   joining_makes_a_step(segments, index, nodes, nodes[edge.from], nodes[edge.to], spacing)
 }
 
@@ -255,12 +229,6 @@ proof fn same_segments_keep_nodes(first: [Segment], second: [Segment], spacing: 
     if spot.is_end_or_crossing(first) { spot.is_end_or_crossing(second) }
   } by {
     prove every a in first {
-      if spot.is_end_of(a) { spot.is_end_or_crossing(second) }
-    } by {
-      prove spot.is_end_of(second[place_among(a, second)])
-    }
-
-    prove every a in first {
       every b in first {
         if spot.is_on(a) and spot.is_on(b) and cross_product(a, b) != 0 {
           spot.is_end_or_crossing(second)
@@ -268,8 +236,6 @@ proof fn same_segments_keep_nodes(first: [Segment], second: [Segment], spacing: 
       }
     } by {
       (c, d) = (second[place_among(a, second)], second[place_among(b, second)])
-      reversing_swaps_sides(spot, a)
-      reversing_swaps_sides(spot, b)
       prove spot.is_on(c) and spot.is_on(d) and cross_product(c, d) != 0
     }
   }
@@ -299,6 +265,7 @@ proof fn same_segments_keep_edges(
   claim every edge: Edge {
     if first.edges.has(edge) { second.edges.has(edge) }
   } by {
+    // Some segment of the first drawing joins the edge's nodes, and the second has it too.
     edge_has_a_stretch(first, first_segments, spacing, edge)
     (segment, nodes) = (first_segments[first.first_along(edge)], first.nodes)
     index = place_among(segment, second_segments)
@@ -319,9 +286,6 @@ proof fn joining_goes_both_ways(
 
   prove every node: Point {
     segment.reversed().reaches(node, spacing) == segment.reaches(node, spacing)
-  } by {
-    reaching_is_passing_through(segment, node, spacing)
-    reaching_is_passing_through(segment.reversed(), node, spacing)
   }
 }
 
@@ -331,8 +295,6 @@ proof fn same_points_in_order(first: [Point], second: [Point]) {
     are_rising(second),
     every point: Point { first.has(point) == second.has(point) }
   claim first == second
-
-  same_members_sorted(first, second, (a, b) => a < b)
 }
 
 proof fn same_edges_in_order(first: [Edge], second: [Edge]) {

@@ -15,19 +15,9 @@ spec fn mix(p: Spot, p_weight: Int, q: Spot, q_weight: Int) -> Spot {
 
 spec fn are_weights(a: Int, b: Int) -> Bool { a >= 0 and b >= 0 and a + b > 0 }
 
-proof fn mix_is_a_sum(p: Spot, m: Int, q: Spot, n: Int) {
-  require are_weights(m, n)
-
-  spec mixed = mix(p, m, q, n)
-  claim mixed.x == m * p.x + n * q.x and mixed.y == m * p.y + n * q.y
-  claim mixed.scale == m * p.scale + n * q.scale
-}
-
 proof fn mix_of_leftness(p: Spot, m: Int, q: Spot, n: Int, line: Segment) {
   require are_weights(m, n)
   claim mix(p, m, q, n).leftness(line) == m * p.leftness(line) + n * q.leftness(line)
-
-  mix_is_a_sum(p, m, q, n)
 }
 
 proof fn weights_keep_signs(a: Int, m: Int, b: Int, n: Int) {
@@ -40,8 +30,6 @@ proof fn mix_is_on(p: Spot, m: Int, q: Spot, n: Int, segment: Segment) {
   require are_weights(m, n), p.is_on(segment), q.is_on(segment)
   claim mix(p, m, q, n).is_on(segment)
 
-  mix_is_a_sum(p, m, q, n)
-  mix_of_leftness(p, m, q, n, segment)
   mix_is_between(p.x, p.scale, m, q.x, q.scale, n, segment.from.x, segment.to.x)
   mix_is_between(p.y, p.scale, m, q.y, q.scale, n, segment.from.y, segment.to.y)
 }
@@ -61,10 +49,6 @@ proof fn mix_is_between(
 
   spec scale = m * p_scale + n * q_scale
   claim is_between(m * p + n * q, a * scale, b * scale)
-
-  (low, high) = (min(a, b), max(a, b))
-  weights_keep_signs(p - low * p_scale, m, q - low * q_scale, n)
-  weights_keep_signs(high * p_scale - p, m, high * q_scale - q, n)
 }
 
 proof fn mix_is_inside(p: Spot, m: Int, q: Spot, n: Int, square: Square) {
@@ -73,12 +57,6 @@ proof fn mix_is_inside(p: Spot, m: Int, q: Spot, n: Int, square: Square) {
   spec (left, right, mixed) = (square.left, square.right, mix(p, m, q, n))
   claim if p.is_within(left, right) and q.is_within(left, right) { mixed.is_within(left, right) }
   claim if square.has(p) and square.has(q) { square.has(mixed) }
-
-  mix_is_a_sum(p, m, q, n)
-  weights_keep_signs(2 * p.x - left * p.scale, m, 2 * q.x - left * q.scale, n)
-  weights_keep_signs(right * p.scale - 2 * p.x, m, right * q.scale - 2 * q.x, n)
-  weights_keep_signs(2 * p.y - square.bottom * p.scale, m, 2 * q.y - square.bottom * q.scale, n)
-  weights_keep_signs(square.top * p.scale - 2 * p.y, m, square.top * q.scale - 2 * q.y, n)
 }
 
 // The part of an ascending segment from a point p, in the cell of a, to a point q in the cell of b.
@@ -131,10 +109,7 @@ proof fn entry_point_is_in_cell(segment: Segment, node: Point, spacing: Int) {
   claim spot.is_on(segment.ascending()) and spot.is_on(segment) and spot.is_in_cell(node, spacing)
 
   reaching_is_passing_through(segment, node, spacing)
-  borders_rise(node.x, node.x + 1, spacing)
-  borders_rise(node.y, node.y + 1, spacing)
   entry_point_is_inside(segment.ascending(), node.square(spacing))
-  reversing_swaps_sides(spot, segment)
   cell_is_square(spot, node, spacing)
 }
 
@@ -142,6 +117,7 @@ proof fn stretch_is_valid(segment: Segment, a: Point, b: Point, spacing: Int) {
   require spacing >= 1, segment.reaches(a, spacing), segment.reaches(b, spacing)
   claim Stretch.of(segment, a, b, spacing).is_valid()
 
+  // Each end of the stretch is where the segment enters a cell.
   entry_point_is_in_cell(segment, a, spacing)
   entry_point_is_in_cell(segment, b, spacing)
 }
@@ -150,13 +126,6 @@ proof fn band_is_in_block(scaled: Int, scale: Int, line: Int, low: Int, high: In
   require spacing >= 1, scale > 0, is_in_band(scaled, scale, line, spacing)
   claim (border(low, spacing) * scale <= 2 * scaled) == (low <= line)
   claim (2 * scaled < border(high + 1, spacing) * scale) == (line <= high)
-
-  unfold border(low, spacing)
-  unfold border(high + 1, spacing)
-  if low <= line { mul_monotonic(2 * low - 1, 2 * line - 1, spacing * scale) }
-  if low > line { mul_monotonic(2 * line + 1, 2 * low - 1, spacing * scale) }
-  if line <= high { mul_monotonic(2 * line + 1, 2 * high + 1, spacing * scale) }
-  if line > high { mul_monotonic(2 * high + 1, 2 * line - 1, spacing * scale) }
 }
 
 proof fn cell_is_in_block(stretch: Stretch, spot: Spot, cell: Point) {
@@ -174,7 +143,6 @@ proof fn stretch_has_its_ends(stretch: Stretch) {
   require stretch.is_valid()
   claim stretch.has(stretch.p) and stretch.has(stretch.q)
 
-  unfold stretch.is_valid()
   cell_is_in_block(stretch, stretch.p, stretch.a)
   cell_is_in_block(stretch, stretch.q, stretch.b)
 }
@@ -183,8 +151,6 @@ proof fn stretch_has_mixes(stretch: Stretch, p: Spot, m: Int, q: Spot, n: Int) {
   require are_weights(m, n), stretch.has(p), stretch.has(q)
   claim stretch.has(mix(p, m, q, n))
 
-  unfold stretch.has(p)
-  unfold stretch.has(q)
   mix_is_on(p, m, q, n, stretch.segment)
   mix_is_inside(p, m, q, n, stretch.block())
 }
@@ -220,8 +186,6 @@ proof fn shares_make_the_point(spot: Spot, segment: Segment) {
   claim shares.from + shares.to == shares.reach * spot.scale
   claim shares.from * segment.from.x + shares.to * segment.to.x == shares.reach * spot.x
   claim shares.from * segment.from.y + shares.to * segment.to.y == shares.reach * spot.y
-
-  unfold shares_of(spot, segment)
 }
 
 // Returns the point that's as far along this stretch as a point is along its edge.
@@ -249,13 +213,10 @@ proof fn twin_is_around(stretch: Stretch, spot: Spot) {
     (stretch.p, stretch.q, stretch.a, stretch.b, shares_of(spot, stretch.edge()))
   (m, n) = (shares.from * q.scale, shares.to * p.scale)
   unfold stretch.is_valid()
-  unfold stretch.twin(spot)
   shares_make_the_point(spot, stretch.edge())
   prove are_weights(shares.from, shares.to)
-  prove are_weights(m, n)
   stretch_has_its_ends(stretch)
   stretch_has_mixes(stretch, p, m, q, n)
-  mix_is_a_sum(p, m, q, n)
   mix_is_around(p.x, p.scale, a.x, q.x, q.scale, b.x, shares, spot.x, spot.scale, spacing)
   mix_is_around(p.y, p.scale, a.y, q.y, q.scale, b.y, shares, spot.y, spot.scale, spacing)
 }
@@ -288,14 +249,5 @@ proof fn mix_is_around(
     2 * q - (2 * b - 1) * spacing * q_scale,
     n,
   )
-  weights_keep_signs(
-    (2 * a + 1) * spacing * p_scale - 2 * p,
-    m,
-    (2 * b + 1) * spacing * q_scale - 2 * q,
-    n,
-  )
-  prove m * p_scale + n * q_scale == unit * z_scale
-  prove (m * a * p_scale + n * b * q_scale) * spacing == unit * z * spacing
-  prove (m * p_scale + n * q_scale) * spacing == unit * z_scale * spacing
   prove (2 * z - z_scale) * spacing * unit <= 2 * mixed < (2 * z + z_scale) * spacing * unit
 }

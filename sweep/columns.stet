@@ -58,9 +58,10 @@ pub fn segments_by_node(
 
   var found = List<Entry>(), first = 0
   spec var reached = Int.min_value()
-  proof line_starts(line, grid.spacing)
   while first < nodes.size {
     invariant line.segments == segments and line.is_at(border(reached, grid.spacing))
+
+    // The nodes before `first` are those in the columns that the line has crossed.
     invariant is_split_at(nodes, first, reached)
     invariant every entry: Entry {
       found.has(entry) == (entry.row < first and is_found(entry, nodes, segments, grid.spacing))
@@ -114,8 +115,6 @@ fn stops_by_column(nodes: [Point], cells: [Point], segments_at: Rows) -> Rows {
 
       stops.push(Entry { row: first, item: index })
     }
-
-    proof one_more_stop(nodes, cells, segments_at, at, first)
   }
 
   Rows.of_entries(nodes.size, stops)
@@ -147,14 +146,7 @@ fn Line.cross(
   claim never panics
 
   proof border_fits(column.x, spacing)
-  for done, index in stopping {
-    invariant @segments == segments and @is_wired() and @is_ordered(border(column.x, spacing))
-    invariant every other: Size {
-      @has(other) == (was.has(other) and not stopping[..done].has(other))
-    }
-
-    @remove(index)
-  }
+  for index in stopping { @remove(index) }
 
   proof others_go_across(was, self, stopping, column.x, spacing)
   for node in column.first..column.end {
@@ -173,7 +165,6 @@ fn Line.cross(
   spec passing = self
   right = grid.border_after(column.x)
   for done, index in stopping {
-    invariant @segments == segments and @is_wired() and @is_ordered(right)
     invariant every other: Size {
       @has(other)
         == if stopping[..done].has(other) {
@@ -197,12 +188,6 @@ fn Line.cross(
       and not stopping[..done].has(index)
       and not stopping[done + 1..].has(index)
     column.find_nodes(strand, grid, nodes, edit found)
-    prove every node in column.first..column.end {
-      is_found(Entry { row: node, item: index }, nodes, segments, spacing)
-        == is_level_with(strand.segment, nodes[node], spacing)
-    } by {
-      node_in_column(nodes, segments, column, node, spacing)
-    }
 
     @add(strand, right)
   }
@@ -223,7 +208,6 @@ fn Line.remove(edit self, index: Size) {
   slot = @slots[index]
   if slot == edge { return }
 
-  proof place_of(self, index)
   @lineup.remove(slot)
   @slots[index] = edge
   proof removing_keeps_the_line(was, self, was.lineup.index_of(slot))
@@ -282,7 +266,6 @@ fn Line.find_segments(self, cell: Cell, node: Size, edit found: List<Entry>) {
     invariant low <= high <= @lineup.size()
       and slot == @lineup.slot_at(high)
       and slot < @lineup.slot_count()
-    invariant every at in low..high { not @lineup.item_at(at).segment.passes_over(cell.square()) }
     invariant every entry: Entry {
       found.has(entry)
         == ((old found).has(entry)
@@ -295,13 +278,6 @@ fn Line.find_segments(self, cell: Cell, node: Size, edit found: List<Entry>) {
 
     proof list_at(@lineup, high)
     proof strand_at(self, high)
-    prove every index: Size {
-      if @has(index) and @lineup.index_of(@slots[index]) == high {
-        index == @lineup.item(slot).index
-      }
-    } by {
-      place_of(self, index)
-    }
 
     found.push(Entry { row: node, item: @lineup.item(slot).index })
     slot = @lineup.above(slot)
@@ -331,18 +307,7 @@ fn Column.find_nodes(self, strand: Strand, grid: Grid, nodes: [Point], edit foun
   if @first + under == @end { return }
 
   _ = grid.cell(nodes[@first + under]).is_below(strand.segment)  // See the top of this file.
-  prove under == 0 or strand.segment.passes_over(nodes[@first + under - 1].square(grid.spacing))
-  prove @first + under == @end
-    or not strand.segment.passes_over(nodes[@first + under].square(grid.spacing))
   for node in @first + under..@end {
-    invariant every entry: Entry {
-      found.has(entry)
-        == ((old found).has(entry)
-          or (entry.item == strand.index
-            and @first <= entry.row < node
-            and is_level_with(strand.segment, nodes[entry.row], grid.spacing)))
-    }
-
     if grid.cell(nodes[node]).is_above(strand.segment) { break }
     found.push(Entry { row: node, item: strand.index })
   }

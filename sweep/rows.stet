@@ -54,7 +54,6 @@ pub fn Rows.of_entries(count: Size, take entries: List<Entry>) -> Rows {
   prove every entry: Entry { entries.has(entry) == (old entries).has(entry) }
   items = entries.map(entry => entry.item)
   bounds = List<Size>.filled_by(count + 1, row => entries.partition_point(entry => entry.row < row))
-  prove every row in 0..=count { is_start_of(entries, bounds[row], row) }
   proof entries_make_rows(entries, items, bounds)
   Rows { items, bounds }
 }

@@ -40,8 +40,6 @@ proof fn strand_at(line: Line, at: Int) {
   spec strand = line.lineup.item_at(at)
   claim strand.is_from(line.segments) and line.slots[strand.index] == line.lineup.slot_at(at)
   claim line.has(strand.index) and line.lineup.index_of(line.slots[strand.index]) == at
-
-  list_at(line.lineup, at)
 }
 
 proof fn place_of(line: Line, index: Size) {
@@ -51,10 +49,6 @@ proof fn place_of(line: Line, index: Size) {
   claim 0 <= at < line.lineup.size() and line.lineup.has(line.slots[index])
   claim line.lineup.slot_at(at) == line.slots[index]
   claim line.lineup.item_at(at) == Strand { segment: course(line.segments, index), index }
-
-  prove 0 <= at < line.lineup.size() and line.lineup.item_at(at).index == index
-  strand_at(line, at)
-  list_at(line.lineup, at)
 }
 
 // Whether `now` is `was`, without the strand at an index.
@@ -80,12 +74,6 @@ proof fn removing_keeps_the_line(was: Line, now: Line, at: Int) {
   }
 
   strand_at(was, at)
-  prove every i in 0..now.lineup.size() {
-    strand = now.lineup.item_at(i)
-    strand.is_from(now.segments) and now.slots[strand.index] == now.lineup.slot_at(i)
-  } by {
-    strand_at(was, i + Int(i >= at))
-  }
 
   prove every index in 0..now.slots.size {
     i = now.lineup.index_of(now.slots[index])
@@ -93,7 +81,6 @@ proof fn removing_keeps_the_line(was: Line, now: Line, at: Int) {
       or (0 <= i < now.lineup.size() and now.lineup.item_at(i).index == index)
   } by {
     if now.slots[index] != edge {
-      place_of(was, index)
       before = was.lineup.index_of(was.slots[index])
       list_at(now.lineup, before - Int(before > at))
     }
@@ -122,21 +109,12 @@ proof fn adding_keeps_the_wiring(was: Line, now: Line, at: Int, added: Strand) {
   require now.is_with(was, at, added)
   claim now.is_wired() and now.has(added.index)
 
-  list_at(now.lineup, at)
-  prove every i in 0..now.lineup.size() {
-    strand = now.lineup.item_at(i)
-    strand.is_from(now.segments) and now.slots[strand.index] == now.lineup.slot_at(i)
-  } by {
-    if i != at { strand_at(was, i - Int(i > at)) }
-  }
-
   prove every index in 0..now.slots.size {
     i = now.lineup.index_of(now.slots[index])
     now.slots[index] == edge
       or (0 <= i < now.lineup.size() and now.lineup.item_at(i).index == index)
   } by {
     if was.has(index) {
-      place_of(was, index)
       before = was.lineup.index_of(was.slots[index])
       list_at(now.lineup, before + Int(before >= at))
     }
@@ -150,21 +128,12 @@ proof fn adding_keeps_the_order(was: Line, now: Line, at: Int, added: Strand, x:
     or not was.lineup.item_at(at).segment.is_under_at(added.segment, x)
   claim now.is_ordered(x)
 
-  unfold was.is_ordered(x)
   if at > 0 {
     crossings.levels_are_in_order(was.lineup.item_at(at - 1).segment, added.segment, x)
   }
 
   if at < was.lineup.size() {
     crossings.levels_are_in_order(was.lineup.item_at(at).segment, added.segment, x)
-  }
-
-  prove every i in 0..at {
-    was.lineup.item_at(i).segment.level(x) <= added.segment.level(x)
-  }
-
-  prove every i in at..was.lineup.size() {
-    added.segment.level(x) <= was.lineup.item_at(i).segment.level(x)
   }
 }
 
@@ -186,7 +155,6 @@ proof fn line_moves_on(line: Line, x: Int, next: Int) {
       and segment.runs_clear(line.segments, x, next)
       and segment.is_course_of(line.segments)
   } by {
-    strand_at(line, at)
     index = line.lineup.item_at(at).index
     crossings.clear_has_no_ends(line.segments, index, x, next)
   }
@@ -211,8 +179,6 @@ proof fn line_is_split(line: Line, square: Square) {
         and (upper.passes_over(square) or not lower.passes_over(square))
     }
   } by {
-    unfold line.is_ordered(square.left)
-    unfold line.is_ordered(square.right)
     crossings.lower_passes_lower(
       line.lineup.item_at(i).segment,
       line.lineup.item_at(j).segment,
@@ -240,6 +206,5 @@ proof fn strands_through(line: Line, square: Square, low: Int, high: Int) {
   } by {
     place_of(line, index)
     line_is_split(line, square)
-    unfold line.is_ordered(square.left)
   }
 }

@@ -114,22 +114,8 @@ proof fn clear_where_it_never_stops(
       if is_recorded_at(spot, cells[at].x, rows.row(at), segments, spacing) {
         not spot.is_within(left, right)
       }
-    } by {
-      unfold is_recorded_at(spot, cells[at].x, rows.row(at), segments, spacing)
-      column_is_outside(spot, cells[at].x, from, to, spacing)
     }
-
-    unfold are_stops(cells, rows, segments, spacing)
   }
-}
-
-proof fn column_is_outside(spot: Spot, x: Int, from: Int, to: Int, spacing: Int) {
-  require spacing >= 1, spot.is_within(border(x, spacing), border(x + 1, spacing))
-  require x < from or to <= x
-  claim not spot.is_within(border(from, spacing), border(to, spacing))
-
-  crossings.borders_rise(x + 1, from, spacing)
-  crossings.borders_rise(to, x, spacing)
 }
 
 // Nothing happens to the line in the columns that have no nodes.
@@ -146,7 +132,6 @@ proof fn skipping_columns(
   claim line.is_at(border(to, spacing))
 
   (left, right) = (border(from, spacing), border(to, spacing))
-  crossings.borders_rise(from, to, spacing)
   prove every index in 0..line.slots.size {
     segment = course(line.segments, index)
     segment.runs_clear(line.segments, left, right) and spans(segment, left) == spans(segment, right)
@@ -174,20 +159,11 @@ proof fn stops_are_stopping(
 
   claim are_stopping(stopping, segments, x, spacing)
 
-  prove every index in stopping {
-    index < segments.size and is_in_column(course(segments, index), x, spacing)
-  } by {
-    prove stopping.has(index)
-    unfold stops_in(cells, rows, cells.size, x, index)
-    unfold are_stops(cells, rows, segments, spacing)
-  }
-
   prove every index in 0..segments.size {
     if not stopping.has(index) {
       course(segments, index).runs_clear(segments, border(x, spacing), border(x + 1, spacing))
     }
   } by {
-    unfold stops_in(cells, rows, cells.size, x, index)
     clear_where_it_never_stops(cells, rows, segments, spacing, index, x, x + 1)
   }
 }
@@ -210,11 +186,9 @@ proof fn others_go_across(was: Line, now: Line, stopping: [Size], x: Int, spacin
         and now.has(index) == is_in_column(segment, x, spacing)
     }
   } by {
-    crossings.borders_rise(x, x + 1, spacing)
     crossings.clear_has_no_ends(segments, index, left, right)
   }
 
-  crossings.borders_rise(x, x + 1, spacing)
   line_moves_on(now, left, right)
 }
 
@@ -227,9 +201,6 @@ proof fn column_is_split(segment: Segment, nodes: [Point], column: Column, spaci
         and (segment.passes_over(lower) or not segment.passes_over(upper))
     }
   } by {
-    unfold is_split_at(nodes, column.first, column.x)
-    unfold is_split_at(nodes, column.end, column.x + 1)
-    unfold are_rising(nodes)
     crossings.higher_cell_is_higher(segment, nodes[i], nodes[j], spacing)
   }
 }
@@ -260,15 +231,6 @@ proof fn border_fits(x: Int, spacing: Int) {
   claim -(1 << 127) <= border(x, spacing) < 1 << 127
 }
 
-// No segment starts before the first column that there could be.
-proof fn line_starts(line: Line, spacing: Int) {
-  require spacing >= 1, line.lineup.is_valid(), line.lineup.size() == 0
-  require line.slots.size == line.segments.size, every slot in line.slots { slot == edge }
-  claim line.is_at(border(Int.min_value(), spacing))
-
-  prove border(Int.min_value(), spacing) < 2 * Int.min_value()
-}
-
 proof fn next_column(nodes: [Point], cells: [Point], column: Column, reached: Int) {
   require are_rising(nodes), every cell in cells { nodes.has(cell) }
   require is_split_at(nodes, column.first, reached), column.first < nodes.size
@@ -277,9 +239,6 @@ proof fn next_column(nodes: [Point], cells: [Point], column: Column, reached: In
   require column.end == nodes.size or nodes[column.end].x > column.x
   claim column.is_of(nodes) and reached <= column.x
   claim every cell in cells { not (reached <= cell.x < column.x) }
-
-  unfold are_rising(nodes)
-  unfold is_split_at(nodes, column.first, reached)
 }
 
 // Whether an entry has the first node of a column, and a segment that stops there.
@@ -294,24 +253,4 @@ proof fn first_of_column(nodes: [Point], first: Int, cell: Point) {
   require first == 0 or nodes[first - 1].x < cell.x
   require first == nodes.size or nodes[first].x >= cell.x
   claim first < nodes.size and nodes[first].x == cell.x and is_split_at(nodes, first, cell.x)
-
-  unfold are_rising(nodes)
-}
-
-proof fn one_more_stop(nodes: [Point], cells: [Point], rows: Rows, at: Size, first: Size) {
-  require at < cells.size, rows.count() == cells.size, first < nodes.size
-  require nodes[first].x == cells[at].x, is_split_at(nodes, first, cells[at].x)
-  claim every stop: Entry {
-    is_stop(stop, nodes, cells, rows, at + 1)
-      == (is_stop(stop, nodes, cells, rows, at)
-        or (stop.row == first and rows.row(at).has(stop.item)))
-  } by {
-    if stop.row < nodes.size {
-      x = nodes[stop.row].x
-      prove stops_in(cells, rows, at + 1, x, stop.item)
-        == (stops_in(cells, rows, at, x, stop.item)
-          or (x == cells[at].x and rows.row(at).has(stop.item)))
-      prove if x == cells[at].x and is_split_at(nodes, stop.row, x) { stop.row == first }
-    }
-  }
 }

@@ -147,8 +147,4 @@ proof fn entries_make_rows(entries: [Entry], items: [Size], bounds: [Size]) {
     found = items[bounds[row]..bounds[row + 1]]
     is_rising(found) and every item: Size { found.has(item) == entries.has(Entry { row, item }) }
   }
-
-  prove every row, bound in bounds {
-    every at in 0..entries.size { (entries[at].row < row) == (at < bound) }
-  }
 }
