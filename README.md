@@ -99,6 +99,8 @@ Each formula is worked in fixed-size integers whose types give their widths: 64 
 
 On one core of a Xeon, `meet` takes 35 to 60 ns for random segments. Cutting 2,000 segments at a million crossings takes 0.2 to 0.5 s, and cutting a million segments takes 0.4 to 2 s. The result takes about 130 bytes for each crossing. test/large.stet prints the times for `cut`.
 
+`snap` runs the same sweep, and then another across just the columns that have nodes (sweep/columns.stet). It takes O(m log m) time, where m counts the points on both the cut paths and the snapped ones, so empty cells cost nothing. A million road segments take 1 to 3 s as a street map, and up to 8 s and about 600 MB if they're scattered and cross each other. 100,000 long parallel segments take under 1 s. test/large_snaps.stet prints the times for `snap`.
+
 ## What's proved
 
 These hold for all coordinates, and for drawings of any size. on_paper.stet defines their terms, and laws.stet has those that are about several calls.
@@ -121,23 +123,35 @@ These hold for all coordinates, and for drawings of any size. on_paper.stet defi
 - The float estimates never put two points in the wrong order (estimates.stet), and the sweep's tree stays balanced.
 - `cut` always finishes, and can't overflow or panic. Nor can `path`, `pieces` or `segments_at`, given an index that's in range.
 
+**Snapping a drawing**
+
+- `snap` fails just if the spacing is less than 1.
+- The nodes are just the grid points whose cells hold an end or a crossing, each once and in order.
+- A path has just the nodes whose cells the given segment reaches, in the order that it does, and is never empty.
+- The edges are just the pairs of neighbors on the paths, each once and in order. `segments_at`, `segments_along` and `edges_of` agree with the paths, directions included, and are in the orders given above.
+- Two edges meet only at a node that's an end of both, and no node is inside an edge.
+- Segments that met still share a node.
+- Each point of a snapped segment is at most half a spacing, in x and in y, from some point of the given one.
+- Reordering or reversing the segments changes neither the nodes nor the edges.
+- `snap` always finishes, and can't overflow or panic, with any spacing. Nor can the calls on its result, given an index that's in range.
+
 **Where the proofs stop**
 
-- They say nothing of how long `cut` takes or how much memory it needs, and any call that allocates can run out of memory. The proof for `round` also leaves out running out of stack.
+- They say nothing of how long `cut` or `snap` takes or how much memory it needs, and any call that allocates can run out of memory. The proofs for `round` and `snap` also leave out running out of stack.
 - They assume the claims of Stet's own sorts and big integers.
 - Of `to_floats`, they show only that its quick division starts from floats that are exact.
 
 **In your own program**
 
-Your release proves again whichever of these it needs, which takes a minute or two the first time that it uses `cut`. slow/user.stet shows how to build claims of your own on them. There are two limits:
+Your release proves again whichever of these it needs, which takes a minute or two the first time that it uses `cut`, and two or three for `snap`. slow/user.stet and slow/snapping_user.stet show how to build claims of your own on them. There are two limits:
 
-- You can write `claim never panics` on a function that calls `cut`, but a file that says `must not panic` can't call it. `must only panic explicitly` works.
+- You can write `claim never panics` on a function that calls `cut`, but a file that says `must not panic` can't call it. `must only panic explicitly` works. The same goes for `snap`, with `claim never panics except ["deep recursion"]`.
 - Your proofs aren't told that `meet` always returns. So a lemma that uses `cuts_are_where_segments_meet` has to repeat its `require` about that.
 
 ## What's checked as it runs
 
 - `x()` and `y()` have exactly the point's value, and a positive denominator. That's checked on every call: they'd panic if the big integers' `gcd`, which isn't proved, didn't divide both numbers.
-- `path`, `pieces` and `segments_at` panic if their index is out of range.
+- `path`, `pieces`, `segments_at`, `segments_along` and `edges_of` panic if their index is out of range.
 
 ## What's only tested
 
@@ -145,6 +159,7 @@ Your release proves again whichever of these it needs, which takes a minute or t
 - That `x()` and `y()` are in lowest terms, that neither they nor `to_floats()` panic, and how points are printed.
 - That `Segment(x1, y1, x2, y2)` puts its four numbers in the right places. The claims start from the segment that it builds.
 - That `cut` is fast. test/large.stet cuts drawings of up to a million segments, and several would never finish in quadratic time.
+- That `snap` is fast. test/large_snaps.stet snaps a million road segments on four grids, and parallel segments that pass through up to 10^17 empty cells each.
 - That a program which adds this package can be released. slow/as_a_user.sh tries that. The gate doesn't run it, so run it after any change to a claim or a proof.
 
-The tests also compare `meet`, the exact points and `cut` with a plain version in big fractions, on drawings full of shared points, overlaps and near misses. It shares nothing with on_paper.stet, so it's a check on the claims too.
+The tests also compare `meet`, the exact points, `cut` and `snap` with a plain version in big fractions, on drawings full of shared points, overlaps and near misses. It shares nothing with on_paper.stet, so it's a check on the claims too.

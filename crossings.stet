@@ -1,4 +1,4 @@
-// Decides exactly how line segments with 64-bit coordinates meet.
+// Decides exactly how line segments with 64-bit coordinates meet, and snaps them to a grid.
 
 pub module
 
