@@ -152,5 +152,9 @@ proof fn entry_share(width: Int, rise: Int, square: Square, w: Int, h: Int, shar
   claim left * 4 * w * h <= 2 * width * share < right * 4 * w * h
   claim bottom * 4 * w * h <= 2 * rise * share < top * 4 * w * h
 
+  // The share is within the cell's column, and within its row. These steps shorten the search.
+  prove 2 * h * left < 2 * h * right and 2 * w * bottom < 2 * w * top and 0 < 2 * h * right
   if width > 0 { prove 2 * h * left <= share < 2 * h * right }
+  if rise > 0 { prove 2 * w * bottom <= share < 2 * w * top }
+  if rise < 0 { prove -2 * w * top < share <= -2 * w * bottom }
 }
