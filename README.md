@@ -99,7 +99,7 @@ Each formula is worked in fixed-size integers whose types give their widths: 64 
 
 On one core of a Xeon, `meet` takes 35 to 60 ns for random segments. Cutting 2,000 segments at a million crossings takes 0.2 to 0.5 s, and cutting a million segments takes 0.4 to 2 s. The result takes about 130 bytes for each crossing. test/large.stet prints the times for `cut`.
 
-`snap` runs the same sweep, and then another across just the columns that have nodes (sweep/columns.stet). It takes O(m log m) time, where m counts the points on both the cut paths and the snapped ones, so empty cells cost nothing. A million road segments take 1 to 3 s as a street map, and up to 8 s and about 600 MB if they're scattered and cross each other. 100,000 long parallel segments take under 1 s. test/large_snaps.stet prints the times for `snap`.
+`snap` runs the same sweep, and then another across just the columns that have nodes (sweep/columns.stet). It takes O(m log m) time, where m counts the points on both the cut paths and the snapped ones, so empty cells cost nothing. A million road segments take 1 to 3 s as a street map, and up to 8 s and about 600 MB if they're scattered and cross each other. 100,000 long parallel segments take under 1 s. test/large_roads.stet and test/large_snaps.stet print the times for `snap`.
 
 ## What's proved
 
@@ -159,7 +159,7 @@ Your release proves again whichever of these it needs, which takes a minute or t
 - That `x()` and `y()` are in lowest terms, that neither they nor `to_floats()` panic, and how points are printed.
 - That `Segment(x1, y1, x2, y2)` puts its four numbers in the right places. The claims start from the segment that it builds.
 - That `cut` is fast. test/large.stet cuts drawings of up to a million segments, and several would never finish in quadratic time.
-- That `snap` is fast. test/large_snaps.stet snaps a million road segments on four grids, and parallel segments that pass through up to 10^17 empty cells each.
+- That `snap` is fast. test/large_roads.stet snaps a million road segments on four grids, and test/large_snaps.stet has parallel segments that pass through up to 10^17 empty cells each.
 - That a program which adds this package can be released. slow/as_a_user.sh tries that. The gate doesn't run it, so run it after any change to a claim or a proof.
 
 The tests also compare `meet`, the exact points, `cut` and `snap` with a plain version in big fractions, on drawings full of shared points, overlaps and near misses. It shares nothing with on_paper.stet, so it's a check on the claims too.
