@@ -8,6 +8,7 @@ part rounding
 part cuts
 part grid
 part snapping
+part positions
 part on_paper
 part laws
 part proofs/cuts

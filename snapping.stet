@@ -10,6 +10,7 @@ pub type Snapped {
   pub readonly nodes: List<Point>,
   // Each pair of nodes that are neighbors on some path, just once and in order.
   pub readonly edges: List<Edge>,
+  grid: Grid,
   segments_by_node: Rows,
   nodes_by_segment: Rows,
   runs: List<Run>,  // In order of edge, and then of segment.
@@ -58,7 +59,8 @@ pub fn snap(segments: [Segment], spacing: Int) -> Snapped fails BadSpacing {
   paths = paths_through(nodes, segments_by_node, segments, proof_only(spacing))
   proof paths_agree(paths, segments_by_node, nodes, segments, spacing)
   edges = edges_on(paths)
-  Snapped { nodes, edges, segments_by_node, nodes_by_segment: paths, runs: all_runs(paths, edges) }
+  runs = all_runs(paths, edges)
+  Snapped { nodes, edges, grid, segments_by_node, nodes_by_segment: paths, runs }
 }
 
 pub fn Snapped.segment_count(self) -> Size { @nodes_by_segment.count() }

@@ -200,3 +200,9 @@ pub fn is_within_half_a_spacing(node: Point, segment: Segment, spacing: Int) -> 
       and offsets.any(offset => offset.compare(zero.minus(reach)) >= 0)
   })
 }
+
+// Returns where a grid point stands, or none if a Point can't hold that.
+pub fn position(node: Point, spacing: Int) -> Point? {
+  (x, y) = (whole(node.x).times(whole(spacing)), whole(node.y).times(whole(spacing)))
+  Point { x: try x.top.to_int(), y: try y.top.to_int() }
+}

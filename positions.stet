@@ -1,0 +1,20 @@
+// A snapped drawing in the coordinates of the drawing that was given.
+
+part of crossings
+
+// A node's grid point is beyond the range of an Int, so no Point can hold its position. That takes
+// a drawing that comes within half a spacing of the least or the greatest Int.
+pub data PositionOverflow { node: Size }
+
+PositionOverflow is Shown {
+  fn text(self) -> Text { "the position of node {@node} is beyond the range of an Int" }
+}
+
+// Returns a node's grid point, which is its column and its row times the spacing.
+pub fn Snapped.position(self, node: Size) -> Point fails PositionOverflow {
+  require node < @nodes.size
+
+  x = @nodes[node].x.checked_mul(@grid.spacing) else fail PositionOverflow { node }
+  y = @nodes[node].y.checked_mul(@grid.spacing) else fail PositionOverflow { node }
+  Point { x, y }
+}
