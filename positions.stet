@@ -18,3 +18,17 @@ pub fn Snapped.position(self, node: Size) -> Point fails PositionOverflow {
   y = @nodes[node].y.checked_mul(@grid.spacing) else fail PositionOverflow { node }
   Point { x, y }
 }
+
+// Returns an edge as a segment, from the position of its lesser node to that of its greater.
+pub fn Snapped.edge_segment(self, edge: Size) -> Segment fails PositionOverflow {
+  require edge < @edges.size
+
+  Segment { from: @position(@edges[edge].from), to: @position(@edges[edge].to) }
+}
+
+// Returns the positions of the nodes on a segment's path, in the path's order.
+pub fn Snapped.line(self, segment: Size) -> List<Point> fails PositionOverflow {
+  require segment < @segment_count()
+
+  @path(segment).map(node => @position(node))
+}

@@ -1,6 +1,6 @@
 // What must hold of every snapped drawing. These don't look at how paths are defined.
 
-import crossings { Edge, Point, Segment, Snapped, meet, snap }
+import crossings { Edge, Point, Segment, Snapped, cut, meet, snap }
 import random { Rng }
 import ./drawings { Style }
 import ./model
@@ -34,6 +34,17 @@ fn expect_meetings_kept(snapped: Snapped, segments: [Segment]) {
   }
 }
 
+// An edge that's beyond the range of an Int can't be cut, but all the others can.
+fn expect_edges_stay_whole(snapped: Snapped) {
+  var edges = List<Segment>()
+  for edge in 0..snapped.edges.size {
+    edges.push(snapped.edge_segment(edge) catch _ { continue })
+  }
+
+  cuts = cut(edges)
+  for edge in 0..edges.size { expect cuts.pieces(edge).size == 1 }
+}
+
 // Roads that wander about a small town. Most are surveyed twice, with slightly different results.
 fn roads(edit rng: Rng) -> List<Segment> {
   var segments = List<Segment>()
@@ -53,6 +64,7 @@ test "snapping makes no new crossing, and loses no meeting" (seed: Int, style: S
   segments = drawings.segments(edit rng, style, rng.below(14))
   snapped = snap(segments, drawings.spacing(edit rng, style))
   expect_edges_meet_only_at_ends(snapped)
+  expect_edges_stay_whole(snapped)
   expect_meetings_kept(snapped, segments)
 }
 
@@ -61,6 +73,7 @@ test "roads that were surveyed twice snap to edges that meet only at their ends"
   segments = roads(edit rng)
   snapped = snap(segments, 1 + rng.below(12))
   expect_edges_meet_only_at_ends(snapped)
+  expect_edges_stay_whole(snapped)
   expect_meetings_kept(snapped, segments)
 }
 
