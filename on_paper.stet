@@ -60,6 +60,8 @@ spec fn is_coordinate(scaled: Int, scale: Int) -> Bool {
   scale > 0 and Int.min_value() * scale <= scaled <= Int.max_value() * scale
 }
 
+spec fn Spot.is_in_range(self) -> Bool { is_coordinate(@x, @scale) and is_coordinate(@y, @scale) }
+
 spec fn is_between(n: Int, a: Int, b: Int) -> Bool { a <= n <= b or b <= n <= a }
 
 pub spec fn Side.sign(self) -> Int {
@@ -261,9 +263,10 @@ pub spec fn Run.is_on(self, path: [Size], edges: [Edge]) -> Bool {
   any i in 0..path.size - 1 { @goes(path[i], path[i + 1], edges) }
 }
 
-// Whether these are a drawing's nodes, its segments' paths, and the edges on those.
+// Whether these are a drawing's grid, its nodes, its segments' paths, and the edges on those.
 pub spec fn Snapped.is_of(self, segments: [Segment], spacing: Int) -> Bool {
   spacing >= 1
+    and @grid.spacing == spacing
     and are_rising(@nodes)
     and (every point: Point { @nodes.has(point) == point.is_node(segments, spacing) })
     and @segment_count() == segments.size
@@ -281,6 +284,23 @@ pub spec fn Snapped.course(self, from: Size, to: Size) -> Segment {
   require from < @nodes.size, to < @nodes.size
 
   Segment { from: @nodes[from], to: @nodes[to] }
+}
+
+// Returns where a node stands, in the coordinates of the drawing that was given.
+pub spec fn Snapped.grid_point(self, node: Size) -> Spot {
+  require node < @nodes.size
+
+  Spot { x: @nodes[node].x * @grid.spacing, y: @nodes[node].y * @grid.spacing, scale: 1 }
+}
+
+// Whether there's such a node, and a Point can hold its grid point.
+pub spec fn Snapped.has_position(self, node: Size) -> Bool {
+  node < @nodes.size and @grid_point(node).is_in_range()
+}
+
+// Whether there's such a node, and this point is exactly its grid point.
+pub spec fn Snapped.is_at(self, node: Size, point: Point) -> Bool {
+  node < @nodes.size and point.spot() == @grid_point(node)
 }
 
 // Whether this point, whose coordinates are a column and a row, stands at most half a spacing from

@@ -13,6 +13,9 @@ PositionOverflow is Shown {
 // Returns a node's grid point, which is its column and its row times the spacing.
 pub fn Snapped.position(self, node: Size) -> Point fails PositionOverflow {
   require node < @nodes.size
+  claim succeeds == @has_position(node)
+  claim if succeeds { @is_at(node, result) }
+  claim never panics
 
   x = @nodes[node].x.checked_mul(@grid.spacing) else fail PositionOverflow { node }
   y = @nodes[node].y.checked_mul(@grid.spacing) else fail PositionOverflow { node }
@@ -23,12 +26,28 @@ pub fn Snapped.position(self, node: Size) -> Point fails PositionOverflow {
 pub fn Snapped.edge_segment(self, edge: Size) -> Segment fails PositionOverflow {
   require edge < @edges.size
 
+  spec ends = @edges[edge]
+  claim succeeds == (@has_position(ends.from) and @has_position(ends.to))
+  claim if succeeds {
+    @is_at(ends.from, result.from) and @is_at(ends.to, result.to)
+  }
+
+  claim never panics
+
   Segment { from: @position(@edges[edge].from), to: @position(@edges[edge].to) }
 }
 
 // Returns the positions of the nodes on a segment's path, in the path's order.
 pub fn Snapped.line(self, segment: Size) -> List<Point> fails PositionOverflow {
   require segment < @segment_count()
+
+  spec path = @path(segment)
+  claim succeeds == every node in path { @has_position(node) }
+  claim if succeeds {
+    result.size == path.size and every i, node in path { @is_at(node, result[i]) }
+  }
+
+  claim never panics
 
   @path(segment).map(node => @position(node))
 }

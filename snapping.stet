@@ -17,6 +17,7 @@ pub type Snapped {
 }
   claim are_paths(@nodes_by_segment, @segments_by_node) and @segments_by_node.count() == @nodes.size
   claim are_edges_of(@edges, @nodes_by_segment) and are_runs_of(@runs, @nodes_by_segment, @edges)
+  claim are_nodes_below(@nodes.size, @nodes_by_segment, @edges)
 
 // An edge goes from its lesser node to its greater, which are indexes in `Snapped.nodes`.
 pub data Edge { from: Size, to: Size }
@@ -59,6 +60,7 @@ pub fn snap(segments: [Segment], spacing: Int) -> Snapped fails BadSpacing {
   paths = paths_through(nodes, segments_by_node, segments, proof_only(spacing))
   proof paths_agree(paths, segments_by_node, nodes, segments, spacing)
   edges = edges_on(paths)
+  proof only_nodes_are_named(paths, edges, nodes, segments, spacing)
   runs = all_runs(paths, edges)
   Snapped { nodes, edges, grid, segments_by_node, nodes_by_segment: paths, runs }
 }

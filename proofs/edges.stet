@@ -13,6 +13,34 @@ spec fn are_edges_of(edges: [Edge], paths: Rows) -> Bool {
     and every edge: Edge { edges.has(edge) == is_on_paths(edge, paths, paths.count()) }
 }
 
+// Whether the paths and the edges name only the first `count` nodes.
+spec fn are_nodes_below(count: Int, paths: Rows, edges: [Edge]) -> Bool {
+  opaque
+  (every segment in 0..paths.count() {
+    every node in paths.row(segment) { node < count }
+  }) and every edge in edges { edge.from < edge.to < count }
+}
+
+proof fn only_nodes_are_named(
+  paths: Rows,
+  edges: [Edge],
+  nodes: [Point],
+  segments: [Segment],
+  spacing: Int,
+) {
+  require paths.count() == segments.size, are_edges_of(edges, paths)
+  require every index, segment in segments {
+    is_snapped_path(paths.row(index), nodes, segment, spacing)
+  }
+
+  claim are_nodes_below(nodes.size, paths, edges)
+
+  prove every edge in edges { edge.from < edge.to < nodes.size } by {
+    prove edges.has(edge)
+    unfold is_on_paths(edge, paths, paths.count())
+  }
+}
+
 // Whether there's a run for each step of a path, in order.
 spec fn are_runs_on(runs: [Run], path: [Size], segment: Size, edges: [Edge]) -> Bool {
   runs.size == path.size - 1 and every i, run in runs {

@@ -11,8 +11,6 @@ spec fn band_of(scaled: Int, scale: Int, spacing: Int) -> Int {
   (2 * scaled + spacing * scale).floor_div(2 * spacing * scale)
 }
 
-spec fn Spot.is_in_range(self) -> Bool { is_coordinate(@x, @scale) and is_coordinate(@y, @scale) }
-
 spec fn Spot.cell(self, spacing: Int) -> Point {
   opaque
 
