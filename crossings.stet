@@ -20,6 +20,7 @@ part proofs/meeting
 part proofs/neighbors
 part proofs/nodes
 part proofs/planarity
+part proofs/positions
 part proofs/ranks
 part proofs/snapping
 part proofs/steps

@@ -202,3 +202,29 @@ pub proof fn edges_meet_only_at_their_ends(
     steps_meet_at_an_end(first, second, segments, spot)
   }
 }
+
+// Cutting a snapped drawing's edges, as `edge_segment` gives them, leaves each in one piece. That
+// goes for all of them or just some, in any order.
+pub proof fn cutting_leaves_edges_whole(
+  snapped: Snapped,
+  segments: [Segment],
+  spacing: Int,
+  edges: [Segment],
+  index: Size,
+) {
+  require snapped.is_of(segments, spacing), every edge in edges { snapped.has_edge_segment(edge) }
+  require index < edges.size <= Size.max_items()
+
+  spec cuts = cut(edges)
+  claim cuts.path(index).size == 2 and cuts.pieces(index).size == 1
+
+  edge = edges[index]
+  prove every point in cuts.points {
+    if point.spot().is_on(edge) { point.spot().is_end_of(edge) }
+  } by {
+    edge_is_cut_only_at_its_ends(snapped, segments, spacing, edges, edge, point.spot())
+  }
+
+  edge_segment_has_length(snapped, segments, spacing, edge)
+  path_of_ends_has_two_points(cuts.path(index), cuts.points, edge)
+}

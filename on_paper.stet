@@ -303,6 +303,13 @@ pub spec fn Snapped.is_at(self, node: Size, point: Point) -> Bool {
   node < @nodes.size and point.spot() == @grid_point(node)
 }
 
+// Whether a segment goes from the position of some edge's lesser node to that of its greater.
+pub spec fn Snapped.has_edge_segment(self, segment: Segment) -> Bool {
+  any edge in @edges {
+    @is_at(edge.from, segment.from) and @is_at(edge.to, segment.to)
+  }
+}
+
 // Whether this point, whose coordinates are a column and a row, stands at most half a spacing from
 // another, both in x and in y.
 pub spec fn Spot.stands_near(self, other: Spot, spacing: Int) -> Bool {

@@ -32,6 +32,7 @@ pub fn Snapped.edge_segment(self, edge: Size) -> Segment fails PositionOverflow 
     @is_at(ends.from, result.from) and @is_at(ends.to, result.to)
   }
 
+  claim if succeeds { @has_edge_segment(result) }
   claim never panics
 
   Segment { from: @position(@edges[edge].from), to: @position(@edges[edge].to) }
