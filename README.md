@@ -93,13 +93,45 @@ Nodes, edges and segments are all named by their indexes.
 
 **Snapping a snapped drawing again may bend it further,** since a bent segment can reach a cell that the given one missed. So keep the original, and snap that to each grid that you need.
 
+### Back in your own coordinates
+
+A snapped drawing remembers its spacing, so it can give ordinary Points and Segments to store, to draw over the original, or to pass to the other calls.
+
+```stet
+import geometry/crossings { Segment }
+
+fn main() {
+  snapped = crossings.snap([Segment(0, 0, 100, 0), Segment(98, 3, 41, 2)], 10)
+  Console.print("{snapped.nodes[1]} is at {snapped.position(1)}")  // (4, 0) is at (40, 0)
+  Console.print("{snapped.line(1)}")                               // [(100, 0), (40, 0)]
+
+  edges = List.filled_by(snapped.edges.size, edge => snapped.edge_segment(edge))
+  Console.print("{edges}")                                // [(0, 0) to (40, 0), (40, 0) to (100, 0)]
+  Console.print("{crossings.cut(edges).pieces(0).size}")  // 1
+
+  // The greatest Int ends in 7, so its grid point is 3 beyond it.
+  far = crossings.snap([Segment(0, 0, Int.max_value(), 0)], 10)
+  _ = far.line(0) catch overflow {
+    Console.print("{overflow}")  // the position of node 1 is beyond the range of an Int
+  }
+}
+```
+
+| Call | What it returns |
+|-|-|
+| `snapped.position(node)` | The node's grid point, as a Point: its column and its row, each times the spacing. |
+| `snapped.edge_segment(edge)` | A Segment from the position of the edge's lesser node to that of its greater. |
+| `snapped.line(segment)` | The positions of the nodes on the segment's path, in the path's order. |
+
+Each fails with `PositionOverflow`, which names the `node`, if its answer needs a position that doesn't fit in an Int. That can only happen if the drawing comes within half a spacing of the least or the greatest Int. The rest of such a drawing still has its positions, and `nodes` has every column and row.
+
 ## How it works
 
 Each formula is worked in fixed-size integers whose types give their widths: 64 bits and a sign for a difference, 129 for a cross product, 194 for a crossing's numerator, and up to 388 to compare two points (wide.stet). `cut` is a Bentley-Ottmann sweep (sweep/), and takes O(m log n) time for n segments whose paths have m points in all. It orders two points by float estimates only if they're too far apart for the estimates' errors to matter.
 
 On one core of a Xeon, `meet` takes 35 to 60 ns for random segments. Cutting 2,000 segments at a million crossings takes 0.2 to 0.5 s, and cutting a million segments takes 0.4 to 2 s. The result takes about 130 bytes for each crossing. test/large.stet prints the times for `cut`.
 
-`snap` runs the same sweep, and then another across just the columns that have nodes (sweep/columns.stet). It takes O(m log m) time, where m counts the points on both the cut paths and the snapped ones, so empty cells cost nothing. A million road segments take 1 to 3 s as a street map, and up to 8 s and about 600 MB if they're scattered and cross each other. 100,000 long parallel segments take under 1 s. test/large_roads.stet and test/large_snaps.stet print the times for `snap`.
+`snap` runs the same sweep, and then another across just the columns that have nodes (sweep/columns.stet). It takes O(m log m) time, where m counts the points on both the cut paths and the snapped ones, so empty cells cost nothing. A million road segments take 1 to 3 s as a street map, and up to 8 s and about 600 MB if they're scattered and cross each other. 100,000 long parallel segments take under 1 s. test/large_roads.stet and test/large_snaps.stet print the times for `snap`, and for getting all the edges and lines as positions, which takes under 50 ms for a million segments.
 
 ## What's proved
 
@@ -135,6 +167,12 @@ These hold for all coordinates, and for drawings of any size. on_paper.stet defi
 - Reordering or reversing the segments changes neither the nodes nor the edges.
 - `snap` always finishes, and can't overflow or panic, with any spacing. Nor can the calls on its result, given an index that's in range.
 
+**Positions**
+
+- `position`, `edge_segment` and `line` give exactly their nodes' grid points, for the spacing that `snap` was given, and in the orders given above. So a node has the same position in all three.
+- Each fails just if one of its own nodes has a grid point that doesn't fit in a Point.
+- Cutting the segments that `edge_segment` gives for one drawing, all of them or just some, leaves each in one piece.
+
 **Where the proofs stop**
 
 - They say nothing of how long `cut` or `snap` takes or how much memory it needs, and any call that allocates can run out of memory. The proofs for `round` and `snap` also leave out running out of stack.
@@ -151,15 +189,16 @@ Your release proves again whichever of these it needs, which takes a minute or t
 ## What's checked as it runs
 
 - `x()` and `y()` have exactly the point's value, and a positive denominator. That's checked on every call: they'd panic if the big integers' `gcd`, which isn't proved, didn't divide both numbers.
-- `path`, `pieces`, `segments_at`, `segments_along` and `edges_of` panic if their index is out of range.
+- `path`, `pieces`, `segments_at`, `segments_along`, `edges_of`, `position`, `edge_segment` and `line` panic if their index is out of range.
 
 ## What's only tested
 
 - That `to_floats()` gives the nearest floats. They're compared with their neighbors in exact fractions, for random crossings and on both sides of each limit of the quick division.
 - That `x()` and `y()` are in lowest terms, that neither they nor `to_floats()` panic, and how points are printed.
 - That `Segment(x1, y1, x2, y2)` puts its four numbers in the right places. The claims start from the segment that it builds.
+- Which node a `PositionOverflow` names.
 - That `cut` is fast. test/large.stet cuts drawings of up to a million segments, and several would never finish in quadratic time.
 - That `snap` is fast. test/large_roads.stet snaps a million road segments on four grids, and test/large_snaps.stet has parallel segments that pass through up to 10^17 empty cells each.
 - That a program which adds this package can be released. slow/as_a_user.sh tries that. The gate doesn't run it, so run it after any change to a claim or a proof.
 
-The tests also compare `meet`, the exact points, `cut` and `snap` with a plain version in big fractions, on drawings full of shared points, overlaps and near misses. It shares nothing with on_paper.stet, so it's a check on the claims too.
+The tests also compare `meet`, the exact points, `cut`, `snap` and the positions with a plain version in big fractions, on drawings full of shared points, overlaps and near misses. It shares nothing with on_paper.stet, so it's a check on the claims too.

@@ -3,7 +3,7 @@
 #
 # A user's release proves the package's claims again. It takes less for granted than `stet prove`
 # does here, and doesn't get proofs/found/, so only this shows that they can ship. Run it from the
-# project's top, after any change to a claim or a proof. It takes about seven minutes.
+# project's top, after any change to a claim or a proof. It takes about nine minutes.
 set -eu
 
 # A law is only proved again if it's used, so the users' programs have to use them all.
@@ -27,7 +27,7 @@ expect_release_to_print() {
   diff - "$work/printed"
 }
 
-# Prints README.md's first example, or its second.
+# Prints one of README.md's examples, counting from 1.
 readme_example() {
   awk -v wanted="$1" '/^```/ { inside = ($0 == "```stet" && ++seen == wanted); next } inside' \
     "$package/README.md"
@@ -54,6 +54,16 @@ expect_release_to_print <<'END'
 (4, 0) to (10, 0): [High Street with_edge, bus route against_edge]
 END
 
+echo "Releasing README.md's example of positions"
+readme_example 3 >src/main.stet
+expect_release_to_print <<'END'
+(4, 0) is at (40, 0)
+[(100, 0), (40, 0)]
+[(0, 0) to (40, 0), (40, 0) to (100, 0)]
+1
+the position of node 1 is beyond the range of an Int
+END
+
 echo "Releasing slow/user.stet"
 sed 's|^import crossings|import geometry/crossings|' "$package/slow/user.stet" >src/main.stet
 expect_release_to_print <<'END'
@@ -67,5 +77,6 @@ sed 's|^import crossings|import geometry/crossings|' "$package/slow/snapping_use
 expect_release_to_print <<'END'
 [(0, 0), (4, 0), (10, 0)] [2, 1] [0, 1]
 [Run { edge: 1, segment: 1, direction: against_edge }] [with_edge, against_edge] [Edge { from: 0, to: 1 }, Edge { from: 1, to: 2 }]
+(40, 0) (0, 0) to (40, 0) [(100, 0), (40, 0)]
 a grid's spacing has to be at least 1, not 0
 END

@@ -1,6 +1,6 @@
 // Another user's program, which does the same as user.stet for snapping and its laws.
 
-import crossings { BadSpacing, Edge, Run, Segment, Snapped, Spot, snap }
+import crossings { BadSpacing, Edge, Point, PositionOverflow, Run, Segment, Snapped, Spot, snap }
 
 pub proof fn roads_stay_joined(
   map: Snapped,
@@ -68,6 +68,25 @@ pub proof fn reversing_keeps_the_edges(
   crossings.snapping_ignores_order(map, roads, other, roads.reversed(), spacing)
 }
 
+pub proof fn a_clean_layer_stays_whole(
+  map: Snapped,
+  roads: [Segment],
+  spacing: Int,
+  layer: [Segment],
+  index: Size,
+) {
+  require map.is_of(roads, spacing), every edge in layer { map.has_edge_segment(edge) }
+  require index < layer.size <= Size.max_items()
+  claim crossings.cut(layer).pieces(index).size == 1
+
+  crossings.cutting_leaves_edges_whole(map, roads, spacing, layer, index)
+}
+
+pub proof fn positions_use_my_spacing(map: Snapped, roads: [Segment], spacing: Int, node: Size) {
+  require map.is_of(roads, spacing), node < map.nodes.size
+  claim map.grid_point(node).x == map.nodes[node].x * spacing
+}
+
 fn tile(roads: [Segment], spacing: Int) -> Snapped fails BadSpacing {
   claim fails == (spacing < 1)
   claim if succeeds { result.is_of(roads, spacing) }
@@ -116,10 +135,48 @@ fn junction(map: Snapped, node: Size) -> [Size] {
   map.segments_at(node)
 }
 
+fn marker(map: Snapped, node: Size) -> Point fails PositionOverflow {
+  require node < map.nodes.size
+  claim succeeds == map.has_position(node)
+  claim if succeeds { map.is_at(node, result) }
+  claim never panics
+
+  map.position(node)
+}
+
+fn stroke(map: Snapped, edge: Size) -> Segment fails PositionOverflow {
+  require edge < map.edges.size
+
+  spec ends = map.edges[edge]
+  claim succeeds == (map.has_position(ends.from) and map.has_position(ends.to))
+  claim if succeeds {
+    map.is_at(ends.from, result.from) and map.has_edge_segment(result)
+  }
+
+  claim never panics
+
+  map.edge_segment(edge)
+}
+
+fn outline(map: Snapped, road: Size) -> List<Point> fails PositionOverflow {
+  require road < map.segment_count()
+
+  spec path = map.path(road)
+  claim succeeds == every node in path { map.has_position(node) }
+  claim if succeeds {
+    result.size == path.size and every i, node in path { map.is_at(node, result[i]) }
+  }
+
+  claim never panics
+
+  map.line(road)
+}
+
 fn main() {
   roads = [Segment(0, 0, 100, 0), Segment(98, 3, 41, 2)]
   map = tile(roads, 10)
   Console.print("{map.nodes} {map.path(1)} {junction(map, 1)}")
   Console.print("{route(map, 1)} {traffic(map, 1).map(run => run.direction)} {map.edges}")
+  Console.print("{marker(map, 1)} {stroke(map, 0)} {outline(map, 1)}")
   _ = tile(roads, 0) catch bad { Console.print("{bad}") }
 }
