@@ -34,11 +34,6 @@ proof fn only_nodes_are_named(
   }
 
   claim are_nodes_below(nodes.size, paths, edges)
-
-  prove every edge in edges { edge.from < edge.to < nodes.size } by {
-    prove edges.has(edge)
-    unfold is_on_paths(edge, paths, paths.count())
-  }
 }
 
 // Whether there's a run for each step of a path, in order.

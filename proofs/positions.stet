@@ -32,9 +32,6 @@ proof fn edge_segment_has_length(
 ) {
   require snapped.is_of(segments, spacing), snapped.has_edge_segment(segment)
   claim segment.from != segment.to
-
-  unfold are_nodes_below(snapped.nodes.size, snapped.nodes_by_segment, snapped.edges)
-  unfold are_rising(snapped.nodes)
 }
 
 proof fn edge_segments_meet_at_ends(
@@ -103,7 +100,6 @@ proof fn path_of_ends_has_two_points(path: [Size], points: [ExactPoint], segment
 
   claim path.size == 2
 
-  unfold is_path(path, points, segment)
   (first, last) = (points[path[0]].spot(), points[path[path.size - 1]].spot())
   if path.size == 1 {
     sameness_is_transitive(first, segment.from.spot(), segment.to.spot())
