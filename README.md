@@ -152,15 +152,16 @@ These hold for all coordinates, and for drawings of any size. on_paper.stet defi
 - A segment's path has just the points that are on it, in order from its `from` to its `to`. Its pieces join each point of the path to the next.
 - A segment is cut wherever `meet` says that another touches it, crosses it, or starts or stops overlapping it, and nowhere else.
 - `segments_at` lists just the segments that a point is on, in order of index.
-- The float estimates never put two points in the wrong order (estimates.stet), and the sweep's tree stays balanced.
+- The floats that `cut` uses as a shortcut never put two points in the wrong order (estimates.stet), and its search tree stays balanced.
 - `cut` always finishes, and can't overflow or panic. Nor can `path`, `pieces` or `segments_at`, given an index that's in range.
 
 **Snapping a drawing**
 
-- `snap` fails just if the spacing is less than 1.
-- The nodes are just the grid points whose cells hold an end or a crossing, each once and in order.
-- A path has just the nodes whose cells the given segment reaches, in the order that it does, and is never empty.
-- The edges are just the pairs of neighbors on the paths, each once and in order. `segments_at`, `segments_along` and `edges_of` agree with the paths, directions included, and are in the orders given above.
+- `snap` fails if the spacing is less than 1, and never otherwise.
+- The nodes are just the grid points whose cells hold an end or a crossing, each once, in order of column and then row.
+- A path has just the nodes whose cells the given segment reaches, in the order that it reaches them, and is never empty.
+- The edges are just the pairs of neighbors on the paths, each once, from its lesser node to its greater. The list is sorted, but that it's sorted by `from` and then `to` is only tested.
+- `segments_at`, `segments_along` and `edges_of` agree with the paths, directions included, and are in the orders given above.
 - Two edges meet only at a node that's an end of both, and no node is inside an edge.
 - Segments that met still share a node.
 - Each point of a snapped segment is at most half a spacing, in x and in y, from some point of the given one.
@@ -170,21 +171,21 @@ These hold for all coordinates, and for drawings of any size. on_paper.stet defi
 **Positions**
 
 - `position`, `edge_segment` and `line` give exactly their nodes' grid points, for the spacing that `snap` was given, and in the orders given above. So a node has the same position in all three.
-- Each fails just if one of its own nodes has a grid point that doesn't fit in a Point.
-- Cutting the segments that `edge_segment` gives for one drawing, all of them or just some, leaves each in one piece.
+- Each fails if its answer needs a position that doesn't fit in a Point, and never otherwise.
+- If you take some or all of a drawing's edges from `edge_segment` and `cut` them, each stays in one piece.
 
 **Where the proofs stop**
 
 - They say nothing of how long `cut` or `snap` takes or how much memory it needs, and any call that allocates can run out of memory. The proofs for `round` and `snap` also leave out running out of stack.
 - They assume the claims of Stet's own sorts and big integers.
-- Of `to_floats`, they show only that its quick division starts from floats that are exact.
+- They don't show that `to_floats` is right, only that its shortcut for small numbers rounds nothing before it divides.
 
 **In your own program**
 
 Your release proves again whichever of these it needs, which takes a minute or two the first time that it uses `cut`, and two or three for `snap`. slow/user.stet and slow/snapping_user.stet show how to build claims of your own on them. There are two limits:
 
-- You can write `claim never panics` on a function that calls `cut`, but a file that says `must not panic` can't call it. `must only panic explicitly` works. The same goes for `snap`, with `claim never panics except ["deep recursion"]`.
-- Your proofs aren't told that `meet` always returns. So a lemma that uses `cuts_are_where_segments_meet` has to repeat its `require` about that.
+- A file that says `must not panic` can't call `cut`, `snap`, `round`, `to_floats`, `x()` or `y()`. One that says `must only panic explicitly` can. You can also write `claim never panics` on a function that calls `cut`. If it calls `snap` or `round`, write `claim never panics except ["deep recursion"]`.
+- Your proofs aren't told that `meet` always returns. So if one uses the law `cuts_are_where_segments_meet`, copy that law's `require` about `meet` into it, as slow/user.stet does.
 
 ## What's checked as it runs
 
