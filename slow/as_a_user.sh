@@ -11,21 +11,7 @@ for law in $(sed -n 's/^pub proof fn \([a-z_]*\).*/\1/p' laws.stet); do
   grep -q "crossings.$law(" slow/*.stet || { echo "nothing in slow/ uses $law"; exit 1; }
 done
 
-package=$PWD
-work=$(mktemp -d)
-trap 'rm -rf "$work"' EXIT
-cd "$work"
-stet new user tool empty >/dev/null
-cd user
-stet add "$package" geometry/crossings >/dev/null
-
-# Releases src/main.stet with no help from this machine's cache, and checks what it prints.
-expect_release_to_print() {
-  rm -rf proofs
-  stet release --fresh </dev/null
-  out/main </dev/null >"$work/printed"
-  diff - "$work/printed"
-}
+. slow/new_user.sh
 
 # Prints one of README.md's examples, counting from 1.
 readme_example() {
@@ -65,7 +51,7 @@ the position of node 1 is beyond the range of an Int
 END
 
 echo "Releasing slow/user.stet"
-sed 's|^import crossings|import geometry/crossings|' "$package/slow/user.stet" >src/main.stet
+users_copy user.stet >src/main.stet
 expect_release_to_print <<'END'
 true [0, 1]
 3/2 1/2 (2, 0) (1.5, 0.5)
@@ -73,7 +59,7 @@ true true (1, 0)
 END
 
 echo "Releasing slow/snapping_user.stet"
-sed 's|^import crossings|import geometry/crossings|' "$package/slow/snapping_user.stet" >src/main.stet
+users_copy snapping_user.stet >src/main.stet
 expect_release_to_print <<'END'
 [(0, 0), (4, 0), (10, 0)] [2, 1] [0, 1]
 [Run { edge: 1, segment: 1, direction: against_edge }] [with_edge, against_edge] [Edge { from: 0, to: 1 }, Edge { from: 1, to: 2 }]
