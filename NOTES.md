@@ -13,7 +13,7 @@
 5. Three or more lines through one point yield exactly one shared point, and two different points are never merged, unless the caller snaps them.
 6. Each segment is cut wherever it meets another and nowhere else, and its cuts come in order from its first end to its second.
 7. Nothing is rounded until the caller asks, and then only once.
-8. A program that adds this package can be released, whichever calls and laws it uses.
+8. A program that uses this package as README.md says can be released, whichever calls and laws it uses, and wherever it keeps its proofs.
 9. In a snapped drawing, two edges meet only at a node that's an end of both, and no node lies inside an edge.
 10. Segments that met before snapping still share a node.
 11. No point of a snapped segment is more than half a spacing, in x or in y, from some point of the given one.

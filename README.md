@@ -182,7 +182,7 @@ These hold for all coordinates, and for drawings of any size. on_paper.stet defi
 
 **In your own program**
 
-Your release proves again whichever of these it needs, which takes a minute or two the first time that it uses `cut`, and two or three for `snap`. slow/user.stet and slow/snapping_user.stet show how to build claims of your own on them. There are two limits:
+Your release proves again whichever of these it needs, which takes a minute or two the first time that it uses `cut`, and two or three for `snap`. slow/user.stet and slow/snapping_user.stet show how to build claims of your own on them. Your proofs can be in any file, and can be about calls that your code never makes. There are two limits:
 
 - A file that says `must not panic` can't call `cut`, `snap`, `round`, `to_floats`, `x()` or `y()`. One that says `must only panic explicitly` can. You can also write `claim never panics` on a function that calls `cut`. If it calls `snap` or `round`, write `claim never panics except ["deep recursion"]`.
 - Your proofs aren't told that `meet` always returns. So if one uses the law `cuts_are_where_segments_meet`, copy that law's `require` about `meet` into it, as slow/user.stet does.
@@ -200,6 +200,6 @@ Your release proves again whichever of these it needs, which takes a minute or t
 - Which node a `PositionOverflow` names.
 - That `cut` is fast. test/large.stet cuts drawings of up to a million segments, and several would never finish in quadratic time.
 - That `snap` is fast. test/large_roads.stet snaps a million road segments on four grids, and test/large_snaps.stet has parallel segments that pass through up to 10^17 empty cells each.
-- That a program which adds this package can be released. slow/as_a_user.sh tries that. The gate doesn't run it, so run it after any change to a claim or a proof.
+- That a program which adds this package can be released. slow/as_a_user.sh tries that, and slow/proofs_apart.sh tries each law and each call in a proof that's away from the code. The gate doesn't run them, so run them after any change to a claim or a proof.
 
 The tests also compare `meet`, the exact points, `cut`, `snap` and the positions with a plain version in big fractions, on drawings full of shared points, overlaps and near misses. It shares nothing with on_paper.stet, so it's a check on the claims too.

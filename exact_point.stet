@@ -53,13 +53,13 @@ internal fn crossing_of(a: Segment, b: Segment) -> ExactPoint {
   prove share.value() == a.from.spot().leftness(b)
   prove scale.value() == a.from.spot().leftness(b) - a.to.spot().leftness(b)
   if scale.is_negative() { (share, scale) = (share.negated(), scale.negated()) }
-  if not (share.is_positive() and share.compare(scale) < 0) { panic("the segments don't cross") }
   a.point_along(share, scale)
 }
 
 // Returns the point that's `share / scale` of the way along this segment.
 fn Segment.point_along(self, share: Wide<129>, scale: Wide<129>) -> ExactPoint {
-  proved require 0 < share.value() < scale.value()
+  // This can't be a `proved require`. See AGENTS.md.
+  require share.is_positive(), share.compare(scale) < 0
   claim result.spot() == part_way(self, share.value(), scale.value())
 
   proof part_way_stays_in_range(@from.x, @to.x, share.value(), scale.value())

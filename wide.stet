@@ -50,7 +50,7 @@ pub inline fn Wide.plus<bits, other_bits>(
 ) -> Wide<max(bits, other_bits) + 1> {
   claim result.value() == @value() + other.value()
 
-  carried(i => @limb(i) + other.limb(i))
+  Wide { limbs: carried(i => @limb(i) + other.limb(i)) }
 }
 
 pub inline fn Wide.minus<bits, other_bits>(
@@ -59,13 +59,13 @@ pub inline fn Wide.minus<bits, other_bits>(
 ) -> Wide<max(bits, other_bits) + 1> {
   claim result.value() == @value() - other.value()
 
-  carried(i => @limb(i) - other.limb(i))
+  Wide { limbs: carried(i => @limb(i) - other.limb(i)) }
 }
 
 pub inline fn Wide.negated(self) -> Wide<bits> {
   claim result.value() == -@value()
 
-  carried(i => -@limb(i))
+  Wide { limbs: carried(i => -@limb(i)) }
 }
 
 // Returns the same number in a type that's at least as wide.
@@ -73,7 +73,7 @@ pub inline fn Wide.widened<bits, wider>(self) -> Wide<wider> {
   require bits <= wider
   claim result.value() == @value()
 
-  carried(i => @limb(i))
+  Wide { limbs: carried(i => @limb(i)) }
 }
 
 pub inline fn Wide.times<bits, other_bits>(
@@ -193,9 +193,10 @@ inline fn Wide.products_in<bits, other_bits>(self, other: Wide<other_bits>, colu
   sum
 }
 
-// Builds a number from the sum in each of its columns, carrying what doesn't fit to the next.
-inline fn carried<bits>(column_sum: fn(Size) -> Int) -> Wide<bits> {
-  var limbs = [0; bits / limb_bits + 1], carry = 0
+// Makes a number's limbs from the sum in each column, carrying what doesn't fit to the next. If it
+// built the Wide too, so would each function that it's inlined in. See AGENTS.md.
+inline fn carried<count>(column_sum: fn(Size) -> Int) -> [Int; count] {
+  var limbs = [0; count], carry = 0
   top = limbs.size - 1
   for column in 0..top {
     sum = carry + column_sum(column)
@@ -204,5 +205,5 @@ inline fn carried<bits>(column_sum: fn(Size) -> Int) -> Wide<bits> {
   }
 
   limbs[top] = carry + column_sum(top)
-  Wide { limbs }
+  limbs
 }

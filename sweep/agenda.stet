@@ -134,10 +134,10 @@ fn Agenda.settle(edit self, start: Size, entry: Entry) {
     hole = child
   }
 
-  spec before = self
+  spec before = @heap
   @place(hole, entry)
   prove every at in 0..@heap.size {
-    @rank_at(at) == if at == hole { rank } else { before.rank_at(at) }
+    @rank_at(at) == if at == hole { rank } else { @rank_of(before[at]) }
   }
 }
 

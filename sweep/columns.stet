@@ -22,7 +22,6 @@ type Line {
   slots: List<Slot>,       // Where each segment is in the lineup, or else the edge.
   segments: ProofOnly<List<Segment>>,
 }
-  claim @segments.size <= Size.max_items()
 
 // A column, and the indexes `first..end` of its nodes.
 type Column { x: Int, first: Size, end: Size }

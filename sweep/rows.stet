@@ -31,10 +31,23 @@ pub spec fn is_rising(numbers: [Size]) -> Bool {
   }
 }
 
+pub spec fn has_no_repeats(numbers: [Size]) -> Bool {
+  every number: Size { numbers.count_of(number) <= 1 }
+}
+
 pub fn Rows.new() -> Rows {
   claim result.count() == 0 and result.open_row() == []
 
   Rows { items: [], bounds: [0] }
+}
+
+// A function with a `proved require` can't build the record itself. See AGENTS.md.
+fn Rows.of(take items: List<Size>, take bounds: List<Size>) -> Rows {
+  require bounds.first() == 0, bounds.is_sorted(), bounds[bounds.size - 1] <= items.size
+  claim result.items == old items and result.bounds == old bounds
+  claim never panics
+
+  Rows { items, bounds }
 }
 
 // Returns `count` rows, each of which has its entries' items, in order and once each.
@@ -55,7 +68,7 @@ pub fn Rows.of_entries(count: Size, take entries: List<Entry>) -> Rows {
   items = entries.map(entry => entry.item)
   bounds = List<Size>.filled_by(count + 1, row => entries.partition_point(entry => entry.row < row))
   proof entries_make_rows(entries, items, bounds)
-  Rows { items, bounds }
+  Rows.of(items, bounds)
 }
 
 pub fn Rows.count(self) -> Size { @bounds.size - 1 }
@@ -77,10 +90,9 @@ pub fn Rows.push(edit self, item: Size) {
 
 // Sorts the open row and closes it, so that the next item begins another.
 pub fn Rows.close_row(edit self) {
-  proved require every item: Size { @open_row().count_of(item) <= 1 }
   claim @count() == old @count() + 1 and @open_row() == []
   claim @closed_rows() == (old self).closed_rows() + [@row(old @count())]
-  claim is_rising(@row(old @count()))
+  claim if has_no_repeats((old self).open_row()) { is_rising(@row(old @count())) }
   claim every item: Size {
     @row(old @count()).has(item) == (old self).open_row().has(item)
   }
@@ -169,7 +181,7 @@ pub fn Rows.transposed(self, item_count: Size) -> Rows {
   }
 
   proof filled_rows(self, items, bounds)
-  Rows { items, bounds }
+  Rows.of(items, bounds)
 }
 
 // Returns the indexes of the rows that have an item, among the first `count`.

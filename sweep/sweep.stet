@@ -32,7 +32,6 @@ type Sweep {
   leaving: List<Strand>,   // The strands that go on from the point that's being visited.
   segments: ProofOnly<List<Segment>>,
 }
-  claim @segments.size <= Size.max_items()
 
 pub fn visit_all(segments: [Segment]) -> Visits {
   claim result.segments_at.open_row() == []
@@ -292,14 +291,12 @@ fn Sweep.finish_visit(edit self, point: ExactPoint, below: Slot, above: Slot) {
     @visits.segments_at.row(was.visits.points.size),
   )
 
-  spec recorded = self
   top = @replace_between(below, above)
-  spec spliced = self
+  proof only_seams_are_stale(was, self, spot, low, high)
   proof look_at(@lineup, low - 1, spot)
   proof look_at(@lineup, low + was.leaving.size - 1, spot)
   if top != below { @schedule(top) }
   @schedule(below)
-  proof agenda_is_up_to_date(recorded, spliced, self, spot, low, high)
 }
 
 // Moves the leaving strands to the line, and returns the highest one's slot, or else `below`. The

@@ -4,8 +4,7 @@ part of rows
 
 proof fn sorting_makes_it_rise(sorted: [Size], unsorted: [Size]) {
   require is_permutation(sorted, unsorted), sorted.sorted((a, b) => a < b)
-  require every item: Size { unsorted.count_of(item) <= 1 }
-  claim is_rising(sorted)
+  claim if has_no_repeats(unsorted) { is_rising(sorted) }
   claim every item: Size { sorted.has(item) == unsorted.has(item) }
 }
 

@@ -47,7 +47,8 @@ spec fn Sweep.has_record(self) -> Bool {
 
 // The agenda only has crossings for slots that are on the line.
 spec fn Sweep.is_wired(self) -> Bool {
-  @lineup.is_valid()
+  @segments.size <= Size.max_items()
+    and @lineup.is_valid()
     and @agenda.is_valid()
     and every slot: Slot { @lineup.has(slot) or @agenda.get(slot) is none }
 }
@@ -86,7 +87,7 @@ proof fn starting(sweep: Sweep, ends: [End]) {
 proof fn finishing(sweep: Sweep, ends: [End], at: Int) {
   spec (points, segments) = (sweep.visits.points, sweep.segments)
 
-  require is_complete(points, segments), are_ends(ends, segments)
+  require segments.size <= Size.max_items(), is_complete(points, segments), are_ends(ends, segments)
   require is_split_at(ends, at, sweep.reached().rank()), at == ends.size
 
   claim every spot: Spot {
@@ -457,32 +458,19 @@ proof fn spliced_items(was: Sweep, now: Sweep, low: Int, high: Int) {
   claim now.lineup.items() == was.lineup.items()[..low] + was.leaving + was.lineup.items()[high..]
 }
 
-// Once the two seams have been scheduled, every slot has its crossing again.
-proof fn agenda_is_up_to_date(
-  was: Sweep,
-  spliced: Sweep,
-  now: Sweep,
-  spot: Spot,
-  low: Int,
-  high: Int,
-) {
-  require was.lineup.is_list(), spliced.lineup.is_list(), spot.has_rank()
+// After a splice, every slot has its crossing, apart from the two at the seams.
+proof fn only_seams_are_stale(was: Sweep, now: Sweep, spot: Spot, low: Int, high: Int) {
+  require was.lineup.is_list(), now.lineup.is_list(), spot.has_rank()
 
-  spec (strands, line, top) = (was.lineup.items(), spliced.lineup.items(), low + was.leaving.size)
+  spec (strands, line, top) = (was.lineup.items(), now.lineup.items(), low + was.leaving.size)
 
-  require spliced.has_spliced(was, low, high, was.leaving.size, top)
+  require now.has_spliced(was, low, high, was.leaving.size, top)
   require are_leaving(was.leaving, was.segments, spot), is_fanned_out(was.leaving)
   require every at in 0..strands.size { was.crossing_at(at) == crossing_above(strands, at) }
-  require every at in 0..line.size {
-    now.crossing_at(at)
-      == if at == low - 1 or at == top - 1 {
-        crossing_above(line, at)
-      } else {
-        spliced.crossing_at(at)
-      }
-  }
 
-  claim every at in 0..line.size { now.crossing_at(at) == crossing_above(line, at) }
+  claim every at in 0..line.size {
+    at == low - 1 or at == top - 1 or now.crossing_at(at) == crossing_above(line, at)
+  }
 
   crossings_move_on(strands, was.segments, spot, low, high, was.leaving)
 }
