@@ -138,7 +138,7 @@ fn paths_through(
   segments: [Segment],
   spacing: ProofOnly<Int>,
 ) -> Rows {
-  proved require spacing >= 1, are_rising(nodes), segments_by_node.open_row() == []
+  proved require spacing >= 1, are_rising(nodes)
   proved require are_reached_by(segments_by_node, nodes, segments, spacing)
   proved require every segment in segments {
     any node in nodes { segment.reaches(node, spacing) }

@@ -4,7 +4,7 @@ part of crossings
 
 // Whether the points and their rows are all that the sweep promises.
 spec fn is_whole_record(points: [ExactPoint], rows: Rows, segments: [Segment]) -> Bool {
-  sweep.is_record(points, rows.closed_rows(), segments) and every spot: Spot {
+  sweep.is_record(points, rows.all(), segments) and every spot: Spot {
     if spot.has_rank() and spot.is_end_or_crossing(segments) { sweep.is_listed(points, spot) }
   }
 }

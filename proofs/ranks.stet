@@ -29,6 +29,8 @@ internal proof fn ranks_are_in_order(a: Spot, b: Spot) {
   floor_is_in_range(b.y, b.scale)
 }
 
+internal proof fn rank_is_bounded(point: Point) { claim point.rank() < 1 << 654 }
+
 proof fn floors_are_in_order(a: Int, a_scale: Int, b: Int, b_scale: Int) {
   require 0 < a_scale <= 1 << 129, 0 < b_scale <= 1 << 129
 

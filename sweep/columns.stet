@@ -37,7 +37,7 @@ pub fn segments_by_node(
 ) -> Rows {
   proved require are_stops(cells, segments_at, segments, grid.spacing)
   proved require are_rising(nodes), every cell in cells { nodes.has(cell) }
-  claim result.count() == nodes.size and result.open_row() == []
+  claim result.count() == nodes.size
   claim every node in 0..nodes.size {
     is_rising(result.row(node)) and every item: Size {
       result.row(node).has(item)

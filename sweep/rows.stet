@@ -2,9 +2,9 @@
 
 part proofs/rows
 
-// Row i is `items[bounds[i]..bounds[i + 1]]`. Any items after the last bound are the open row.
+// Row i is `items[bounds[i]..bounds[i + 1]]`.
 pub type Rows { items: List<Size>, bounds: List<Size> }
-  claim @bounds.size > 0 and @bounds[0] == 0
+  claim @bounds.size > 0 and @bounds[0] == 0 and @bounds[@bounds.size - 1] == @items.size
   claim every j in 0..@bounds.size {
     @bounds[j] <= @items.size and every i in 0..j { @bounds[i] <= @bounds[j] }
   }
@@ -14,9 +14,7 @@ pub data Entry { row: Size, item: Size }
 
 Entry is Ordered
 
-pub spec fn Rows.open_row(self) -> [Size] { @items[@bounds[@bounds.size - 1]..] }
-
-pub spec fn Rows.closed_rows(self) -> [[Size]] {
+pub spec fn Rows.all(self) -> [[Size]] {
   opaque
 
   claim result.size == @count() and every index in 0..@count() { result[index] == @row(index) }
@@ -36,14 +34,14 @@ pub spec fn has_no_repeats(numbers: [Size]) -> Bool {
 }
 
 pub fn Rows.new() -> Rows {
-  claim result.count() == 0 and result.open_row() == []
+  claim result.count() == 0
 
   Rows { items: [], bounds: [0] }
 }
 
 // A function with a `proved require` can't build the record itself. See AGENTS.md.
 fn Rows.of(take items: List<Size>, take bounds: List<Size>) -> Rows {
-  require bounds.first() == 0, bounds.is_sorted(), bounds[bounds.size - 1] <= items.size
+  require bounds.first() == 0, bounds.is_sorted(), bounds.last() == items.size
   claim result.items == old items and result.bounds == old bounds
   claim never panics
 
@@ -53,7 +51,7 @@ fn Rows.of(take items: List<Size>, take bounds: List<Size>) -> Rows {
 // Returns `count` rows, each of which has its entries' items, in order and once each.
 pub fn Rows.of_entries(count: Size, take entries: List<Entry>) -> Rows {
   proved require count <= Size.max_items(), every entry in entries { entry.row < count }
-  claim result.count() == count and result.open_row() == []
+  claim result.count() == count
   claim every row in 0..count {
     is_rising(result.row(row)) and every item: Size {
       result.row(row).has(item) == (old entries).has(Entry { row, item })
@@ -79,30 +77,17 @@ pub fn Rows.row(self, index: Size) -> [Size] {
   @items[@bounds[index]..@bounds[index + 1]]
 }
 
-// Adds an item to the open row.
-pub fn Rows.push(edit self, item: Size) {
-  claim @open_row() == (old self).open_row() + [item]
-  claim @closed_rows() == (old self).closed_rows()
+// Adds a row that has these items, in order.
+pub fn Rows.add_sorted(edit self, items: [Size]) {
+  claim @count() == old @count() + 1 and @all() == (old self).all() + [@row(old @count())]
+  claim if has_no_repeats(items) { is_rising(@row(old @count())) }
+  claim every item: Size { @row(old @count()).has(item) == items.has(item) }
   claim never panics
 
-  @items.push(item)
-}
-
-// Sorts the open row and closes it, so that the next item begins another.
-pub fn Rows.close_row(edit self) {
-  claim @count() == old @count() + 1 and @open_row() == []
-  claim @closed_rows() == (old self).closed_rows() + [@row(old @count())]
-  claim if has_no_repeats((old self).open_row()) { is_rising(@row(old @count())) }
-  claim every item: Size {
-    @row(old @count()).has(item) == (old self).open_row().has(item)
-  }
-
-  claim never panics
-
-  start = @bounds[@count()]
-  spec unsorted = @open_row()
+  start = @items.size
+  @items.extend(items)
   @items[start..].sort()
-  proof sorting_makes_it_rise(@items[start..], unsorted)
+  proof sorting_makes_it_rise(@items[start..], items)
   @bounds.push(@items.size)
 }
 
@@ -126,7 +111,7 @@ pub fn Rows.set_row(edit self, index: Size, items: [Size]) {
 
 // Returns a row for each item in `0..item_count`, which lists the rows that have it, in order.
 pub fn Rows.transposed(self, item_count: Size) -> Rows {
-  proved require item_count <= Size.max_items(), @open_row() == []
+  proved require item_count <= Size.max_items()
   proved require every index in 0..@count() {
     is_rising(@row(index)) and every item in @row(index) { item < item_count }
   }

@@ -8,13 +8,14 @@
 part proofs/ends
 part proofs/line
 part proofs/state
+part proofs/tour
 
 import ../crossings {
   ExactPoint, Point, Segment, Spot, are_segments_at, is_below, next_crossing, turn,
 }
 import ./agenda { Agenda }
 import ./lineup { Lineup, Slot, edge, list_around, list_at }
-import ./rows { Rows, is_rising }
+import ./rows { Rows, has_no_repeats, is_rising }
 
 // The points in order, and for each of them, a row of the segments that it's on.
 pub data Visits { points: List<ExactPoint>, segments_at: Rows }
@@ -26,16 +27,20 @@ pub data Strand { segment: Segment, index: Size }
 type End { point: Point, starts: Size? }
 
 type Sweep {
-  visits: Visits,
   lineup: Lineup<Strand>,  // The strands on the line, from bottom to top.
   agenda: Agenda,          // Where the strand in each slot will cross the one above it.
+  arrived: List<Size>,     // The segments that the latest point is on.
   leaving: List<Strand>,   // The strands that go on from the point that's being visited.
   segments: ProofOnly<List<Segment>>,
+  reached: ProofOnly<Spot>,  // The latest point. At first it's to the left of every point.
 }
 
+// A sweep that gives its points one at a time. It keeps none of them, so its memory goes by the
+// number of segments.
+pub type Tour { sweep: Sweep, segments: [Segment], ends: List<End>, ends_visited: Size }
+
 pub fn visit_all(segments: [Segment]) -> Visits {
-  claim result.segments_at.open_row() == []
-  claim is_record(result.points, result.segments_at.closed_rows(), segments)
+  claim is_record(result.points, result.segments_at.all(), segments)
   claim every spot: Spot {
     if spot.has_rank() and spot.is_end_or_crossing(segments) { is_listed(result.points, spot) }
   }
@@ -43,41 +48,83 @@ pub fn visit_all(segments: [Segment]) -> Visits {
   claim never panics
   claim terminates
 
-  var sweep = Sweep {
-    visits: Visits { points: [], segments_at: Rows.new() },
+  var tour = Tour.new(segments), points = List<ExactPoint>(), rows = Rows.new()
+  loop {
+    invariant tour.is_of(segments)
+    invariant is_record_to(tour.reached(), points, rows.all(), segments)
+    decreases tour.distance_left()
+
+    spec (last, earlier) = (tour.reached(), rows.all())
+    point = tour.next() else return Visits { points, segments_at: rows }
+    proof reading_a_row(tour.segments_here(), segments, point.spot())
+    rows.add_sorted(tour.segments_here())
+    proof record_grows(last, points, earlier, segments, point, rows.row(points.size))
+    points.push(point)
+  }
+}
+
+pub fn Tour.new(segments: [Segment]) -> Tour {
+  claim result.is_of(segments) and has_none_to(result.reached(), segments)
+  claim never panics
+
+  sweep = Sweep {
     lineup: Lineup.new(Strand { segment: Segment(0, 0, 0, 0), index: 0 }),
     agenda: Agenda.new(),
+    arrived: [],
     leaving: [],
     segments: proof_only(segments),
+    reached: proof_only(start()),
   }
+
+  ends = sorted_ends(segments)
+  proof starting(sweep, ends)
+  Tour { sweep, segments, ends, ends_visited: 0 }
+}
+
+// Visits the next end or crossing, if there's one left.
+pub fn Tour.next(edit self) -> ExactPoint? {
+  spec was = old self
+
+  proved require @is_valid()
+  claim @is_of(was.drawing())
+  claim if result is some(point) {
+    @reached() == point.spot()
+      and is_next(was.reached(), point.spot(), was.drawing())
+      and has_each_once(@segments_here(), was.drawing(), point.spot())
+      and 0 <= @distance_left() < was.distance_left()
+  }
+
+  claim if result is none { has_none_after(was.reached(), was.drawing()) }
+  claim never panics
+  claim terminates
 
   // Each crossing comes before its segments' greater ends, so none is left after the last end.
-  ends = sorted_ends(segments)
-  groups = ends.chunks_by(end => end.point)
-  spec var at = 0
-  proof starting(sweep, ends)
-  for done, together in groups {
-    // The sweep has visited the first `at` ends, and every crossing before them.
-    invariant sweep.is_ready() and is_split_at(ends, at, sweep.reached().rank())
-    invariant groups[done..] == grouped(ends[at..])
-
-    proof next_group(segments, ends, at, sweep.reached().rank(), groups[done..])
-    point = together[0].point
-    while sweep.agenda.first_before(point) is some(slot) {
-      invariant sweep.reached().rank() < point.rank()
-        and has_no_ends(segments, sweep.reached().rank(), point.rank())
-      decreases point.rank() - sweep.reached().rank()
-
-      sweep.visit_crossing(slot)
-    }
-
-    sweep.visit_ends(point, together, segments)
-    spec at += together.size
+  first = @ends_visited
+  if first == @ends.size {
+    proof finishing(@segments, @ends, @reached())
+    return none
   }
 
-  proof finishing(sweep, ends, at)
-  take sweep.visits
+  point = @ends[first].point
+  proof next_end(@segments, @ends, first, @reached().rank())
+  proof crossings.rank_is_bounded(point)
+  if @sweep.agenda.first_before(point) is some(slot) { return @sweep.visit_crossing(slot) }
+
+  var end = first + 1
+  while end < @ends.size and @ends[end].point == point {
+    invariant first < end <= @ends.size and every at in first..end { @ends[at].point == point }
+
+    end += 1
+  }
+
+  proof ends_together(@segments, @ends, first, end, @reached().rank())
+  @sweep.visit_ends(point, @ends[first..end], @segments)
+  @ends_visited = end
+  point.exact()
 }
+
+// Returns the segments that the latest point is on, in no particular order.
+pub fn Tour.segments_here(self) -> [Size] { @sweep.arrived }
 
 fn sorted_ends(segments: [Segment]) -> List<End> {
   claim are_ends(result, segments) and are_sorted(result)
@@ -101,12 +148,11 @@ fn sorted_ends(segments: [Segment]) -> List<End> {
 }
 
 // Visits the point where a slot's strand crosses the one above it. No segment ends there.
-fn Sweep.visit_crossing(edit self, slot: Slot) {
+fn Sweep.visit_crossing(edit self, slot: Slot) -> ExactPoint {
   spec was = old self
 
   proved require @is_ready(), @can_cross_at(slot)
-  claim @is_ready() and was.agenda.get(slot) == @reached()
-  claim @reached().rank() > was.reached().rank()
+  claim @has_visited(result.spot(), was.reached) and was.agenda.get(slot) == result.spot()
   claim never panics
 
   spec (strands, at) = (@lineup.items(), @lineup.index_of(slot))
@@ -146,20 +192,21 @@ fn Sweep.visit_crossing(edit self, slot: Slot) {
 
   proof look_at(@lineup, low - 1, point.spot())
   proof look_at(@lineup, high, point.spot())
-  proof bundle_is_whole(strands, @segments, @reached(), point.spot(), low, high)
+  proof bundle_is_whole(strands, @segments, @reached, point.spot(), low, high)
 
   // They all pass through, so they leave in the opposite order.
+  @arrived.clear()
   var passing = @lineup.below(above)
   spec var left = high
   while passing != below {
     invariant low <= left <= high and passing == @lineup.slot_at(left - 1)
     invariant @leaving == strands[left..high].reversed()
-    invariant @visits.segments_at.open_row() == @leaving.map(strand => strand.index)
+    invariant @arrived == @leaving.map(strand => strand.index)
     decreases left
 
     proof list_at(@lineup, left - 1)
     strand = @lineup.item(passing)
-    @visits.segments_at.push(strand.index)
+    @arrived.push(strand.index)
     @leaving.push(strand)
     passing = @lineup.below(passing)
     spec left -= 1
@@ -170,14 +217,15 @@ fn Sweep.visit_crossing(edit self, slot: Slot) {
   proof crossing_is_gathered(
     strands,
     @segments,
-    @reached(),
+    @reached,
     point.spot(),
     low,
     high,
     @leaving,
-    @visits.segments_at.open_row(),
+    @arrived,
   )
-  @finish_visit(point, below, above)
+  @finish_visit(proof_only(point.spot()), below, above)
+  point
 }
 
 // Visits a point where some segments end or start. Others may pass through it.
@@ -185,14 +233,15 @@ fn Sweep.visit_ends(edit self, point: Point, ends: [End], segments: [Segment]) {
   spec was = old self
 
   proved require @is_ready(), @segments == segments, are_ends_at(ends, segments, point)
-  proved require @reached().rank() < point.rank(),
-    has_no_ends(segments, @reached().rank(), point.rank())
+  proved require @reached.rank() < point.rank(),
+    has_no_ends(segments, @reached.rank(), point.rank())
   proved require @agenda.has_none_before(point.rank())
-  claim @is_ready() and @reached() == point.spot()
+  claim @has_visited(point.spot(), was.reached)
   claim never panics
 
   spec (strands, spot) = (@lineup.items(), point.spot())
   proof point_is_next(self, spot)
+  @arrived.clear()
   below = @lineup.highest_where(strand => point.side_of(strand.segment) == :left)
   spec low = @lineup.index_of(below) + 1
   proof list_around(@lineup, below)
@@ -210,7 +259,7 @@ fn Sweep.visit_ends(edit self, point: Point, ends: [End], segments: [Segment]) {
     decreases strands.size - high
 
     proof look_at(@lineup, high, spot)
-    proof strand_arrives(strands, segments, @reached(), spot, low, high)
+    proof strand_arrives(strands, segments, @reached, spot, low, high)
     @arrive(@lineup.item(above), point)
     above = @lineup.above(above)
     spec high += 1
@@ -218,10 +267,9 @@ fn Sweep.visit_ends(edit self, point: Point, ends: [End], segments: [Segment]) {
   }
 
   proof look_at(@lineup, high, spot)
-  proof bundle_is_whole(strands, segments, @reached(), spot, low, high)
+  proof bundle_is_whole(strands, segments, @reached, spot, low, high)
   for done, end in ends {
     invariant @is_gathering(spot)
-      and @visits.segments_at.closed_rows() == was.visits.segments_at.closed_rows()
     invariant every index: Size {
       @arrivals(index) == copies(strands[low..high], index) + starts_in(ends[..done], index)
     }
@@ -231,21 +279,12 @@ fn Sweep.visit_ends(edit self, point: Point, ends: [End], segments: [Segment]) {
     @arrive(Strand { segment: segments[index].ascending(), index }, point)
   }
 
-  proof ends_are_gathered(
-    strands,
-    segments,
-    @reached(),
-    point,
-    low,
-    high,
-    ends,
-    @visits.segments_at.open_row(),
-  )
+  proof ends_are_gathered(strands, segments, @reached, point, low, high, ends, @arrived)
   spec unsorted = @leaving
   proof turns_can_be_sorted(@leaving, segments, spot)
   @leaving.sort_with((a, b) => a.segment.turn_to(b.segment) == :left)
-  proof sorting_fans_out(@leaving, unsorted, @visits.segments_at.open_row(), segments, spot)
-  @finish_visit(point.exact(), below, above)
+  proof sorting_fans_out(@leaving, unsorted, @arrived, segments, spot)
+  @finish_visit(proof_only(spot), below, above)
 }
 
 fn Sweep.arrive(edit self, strand: Strand, point: Point) {
@@ -255,42 +294,32 @@ fn Sweep.arrive(edit self, strand: Strand, point: Point) {
     @arrivals(index) == (old self).arrivals(index) + Int(index == strand.index)
   }
 
-  claim @visits.segments_at.closed_rows() == (old self).visits.segments_at.closed_rows()
-
   proof crossings.points_are_in_order(strand.segment.to, point)
-  @visits.segments_at.push(strand.index)
+  @arrived.push(strand.index)
   if strand.segment.to != point { @leaving.push(strand) }
 }
 
-// Records the point, and puts the leaving strands in place of those between `below` and `above`.
-fn Sweep.finish_visit(edit self, point: ExactPoint, below: Slot, above: Slot) {
+// Moves the line to a point, putting the leaving strands in place of those between `below` and
+// `above`.
+fn Sweep.finish_visit(edit self, spot: ProofOnly<Spot>, below: Slot, above: Slot) {
   spec was = old self
   spec low = was.lineup.index_of(below) + 1
   spec high = was.index_of_upper(above)
 
-  proved require @has_line(), @has_record(), @has_slots(below, above)
-  proved require can_move(@lineup.items(), @segments, @reached(), point.spot())
-  proved require is_bundle(@lineup.items(), low, high, point.spot())
-  proved require is_gathered(@leaving, @visits.segments_at.open_row(), @segments, point.spot())
-  proved require point.spot().is_end_or_crossing(@segments)
-  claim @is_ready() and @reached() == point.spot()
+  proved require @has_line(), @has_slots(below, above)
+  proved require can_move(@lineup.items(), @segments, @reached, spot)
+  proved require is_bundle(@lineup.items(), low, high, spot)
+  proved require is_gathered(@leaving, @arrived, @segments, spot)
+  proved require spot.is_end_or_crossing(@segments)
+  claim @has_visited(spot, was.reached)
   claim never panics
 
-  spec (strands, spot) = (@lineup.items(), point.spot())
-  proof gathered_strands_leave(@leaving, @visits.segments_at.open_row(), @segments, spot)
-  proof line_moves_on(strands, @segments, @reached(), spot, low, high, @leaving)
+  spec strands = @lineup.items()
+  proof gathered_strands_leave(@leaving, @arrived, @segments, spot)
+  proof line_moves_on(strands, @segments, @reached, spot, low, high, @leaving)
+  proof move_is_to_the_next(strands, @segments, @reached, spot)
 
-  @visits.points.push(point)
-  @visits.segments_at.close_row()
-  proof record_grows(
-    strands,
-    @segments,
-    was.visits.points,
-    was.visits.segments_at.closed_rows(),
-    point,
-    @visits.segments_at.row(was.visits.points.size),
-  )
-
+  @reached = spot
   top = @replace_between(below, above)
   proof only_seams_are_stale(was, self, spot, low, high)
   proof look_at(@lineup, low - 1, spot)
@@ -371,7 +400,7 @@ fn Sweep.schedule(edit self, slot: Slot) {
 
   proved require @is_wired(),
     slot == edge or @lineup.has(slot),
-    is_line(@lineup.items(), @segments, @reached())
+    is_line(@lineup.items(), @segments, @reached)
   claim @is_wired()
   claim every index in 0..@lineup.size() {
     @crossing_at(index)
@@ -387,7 +416,7 @@ fn Sweep.schedule(edit self, slot: Slot) {
   proof list_around(@lineup, slot)
   proof slots_are_apart(@lineup)
   proof if 0 <= at < @lineup.size() - 1 {
-    crossing_is_sound(@lineup.items(), @segments, @reached(), at)
+    crossing_is_sound(@lineup.items(), @segments, @reached, at)
   }
 
   above = @lineup.above(slot)

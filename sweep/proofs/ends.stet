@@ -61,14 +61,6 @@ spec fn are_ends_at(ends: [End], segments: [Segment], point: Point) -> Bool {
     }
 }
 
-spec fn grouped(ends: [End]) -> [[End]] {
-  opaque
-
-  claim (result.size == 0) == (ends.size == 0)
-
-  ends.chunks_by(end => end.point)
-}
-
 proof fn joined_starts(first: [End], second: [End], index: Size) {
   claim starts_in(first + second, index) == starts_in(first, index) + starts_in(second, index)
 }
@@ -108,35 +100,33 @@ proof fn two_sorts_order_ends(ends: [End], by_y: [End]) {
   }
 }
 
-proof fn first_group(ends: [End]) {
-  require ends.size > 0
+proof fn next_end(segments: [Segment], ends: [End], at: Int, rank: Int) {
+  require are_ends(ends, segments), are_sorted(ends), is_split_at(ends, at, rank), at < ends.size
 
-  spec size = grouped(ends)[0].size
-  claim 0 < size <= ends.size
-    and grouped(ends)[0] == ends[..size]
-    and grouped(ends)[1..] == grouped(ends[size..])
-  claim every i in 0..size { ends[i].point == ends[0].point }
-  claim size == ends.size or ends[size].point != ends[0].point
-}
+  spec point = ends[at].point
+  claim rank < point.rank() and has_no_ends(segments, rank, point.rank())
+  claim every passed: Spot {
+    if rank < passed.rank() < point.rank() { is_split_at(ends, at, passed.rank()) }
+  }
 
-proof fn next_group(segments: [Segment], ends: [End], at: Int, rank: Int, groups: [[End]]) {
-  require are_ends(ends, segments), are_sorted(ends), is_split_at(ends, at, rank)
-  require groups == grouped(ends[at..]), groups.size > 0
-
-  spec together = groups[0]
-  claim together.size > 0
-  claim rank < together[0].point.rank() and has_no_ends(segments, rank, together[0].point.rank())
-  claim is_split_at(ends, at + together.size, together[0].point.rank())
-  claim groups[1..] == grouped(ends[at + together.size..])
-  claim are_ends_at(together, segments, together[0].point)
-
-  first_group(ends[at..])
-  (point, end) = (ends[at].point, at + together.size)
-  if end < ends.size { crossings.points_are_in_order(point, ends[end].point) }
-  group_has_its_starts(segments, ends, at, end, point)
   prove every other: Point {
     if has_point(ends, other) { not (rank < other.rank() < point.rank()) }
   }
+}
+
+proof fn ends_together(segments: [Segment], ends: [End], first: Int, end: Int, rank: Int) {
+  require are_ends(ends, segments), are_sorted(ends), is_split_at(ends, first, rank)
+  require first < end <= ends.size
+
+  spec point = ends[first].point
+
+  require every at in first..end { ends[at].point == point }
+  require end == ends.size or ends[end].point != point
+
+  claim is_split_at(ends, end, point.rank()) and are_ends_at(ends[first..end], segments, point)
+
+  if end < ends.size { crossings.points_are_in_order(point, ends[end].point) }
+  group_has_its_starts(segments, ends, first, end, point)
 }
 
 proof fn group_has_its_starts(segments: [Segment], ends: [End], low: Int, high: Int, point: Point) {

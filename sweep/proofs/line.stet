@@ -3,7 +3,7 @@
 part of sweep
 
 // Whether there's a segment with this index, and the point is on it.
-spec fn is_on_segment(segments: [Segment], index: Size, spot: Spot) -> Bool {
+pub spec fn is_on_segment(segments: [Segment], index: Size, spot: Spot) -> Bool {
   opaque
   index < segments.size and spot.is_on(segments[index])
 }

@@ -57,7 +57,7 @@ proof fn counting_one_more(items: [Size], item: Size) {
 }
 
 proof fn columns_fit(rows: Rows, item_count: Size) {
-  require rows.open_row() == [], every item in rows.items { item < item_count }
+  require every item in rows.items { item < item_count }
   require every index in 0..rows.count() { is_rising(rows.row(index)) }
   claim rows.start_of(0) == 0 and rows.start_of(item_count) == rows.items.size
   claim rows.start_of(item_count + 1) == rows.items.size

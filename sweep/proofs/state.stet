@@ -2,49 +2,6 @@
 
 part of sweep
 
-// The last point that was visited. At first it's to the left of every point.
-spec fn last_spot(points: [ExactPoint]) -> Spot {
-  if points.last() is some(point) {
-    point.spot()
-  } else {
-    Spot { x: Int.min_value() - 1, y: 0, scale: 1 }
-  }
-}
-
-spec fn Sweep.reached(self) -> Spot { last_spot(@visits.points) }
-
-pub spec fn is_listed(points: [ExactPoint], spot: Spot) -> Bool {
-  opaque
-  any point in points { point.rank() == spot.rank() }
-}
-
-// Whether the points are ends and crossings, in order, each with its row.
-pub spec fn is_record(points: [ExactPoint], rows: [[Size]], segments: [Segment]) -> Bool {
-  opaque
-  rows.size == points.size and every j in 0..points.size {
-    points[j].spot().is_end_or_crossing(segments)
-      and are_segments_at(rows[j], points[j].spot(), segments)
-      and every i in 0..j { points[i].rank() < points[j].rank() }
-  }
-}
-
-spec fn is_complete(points: [ExactPoint], segments: [Segment]) -> Bool {
-  opaque
-  every spot: Spot {
-    if spot.has_rank()
-        and spot.rank() <= last_spot(points).rank()
-        and spot.is_end_or_crossing(segments) {
-      is_listed(points, spot)
-    }
-  }
-}
-
-spec fn Sweep.has_record(self) -> Bool {
-  @visits.segments_at.count() == @visits.points.size
-    and is_record(@visits.points, @visits.segments_at.closed_rows(), @segments)
-    and is_complete(@visits.points, @segments)
-}
-
 // The agenda only has crossings for slots that are on the line.
 spec fn Sweep.is_wired(self) -> Bool {
   @segments.size <= Size.max_items()
@@ -58,104 +15,18 @@ spec fn Sweep.crossing_at(self, index: Int) -> Spot? { @agenda.get(@lineup.slot_
 // The line is right, and the agenda has each crossing of two neighbors.
 spec fn Sweep.has_line(self) -> Bool {
   @is_wired()
-    and is_line(@lineup.items(), @segments, @reached())
+    and is_line(@lineup.items(), @segments, @reached)
     and every at in 0..@lineup.size() { @crossing_at(at) == crossing_above(@lineup.items(), at) }
 }
 
 // This holds between visits.
-spec fn Sweep.is_ready(self) -> Bool {
-  @has_line() and @has_record() and @leaving == [] and @visits.segments_at.open_row() == []
-}
+spec fn Sweep.is_ready(self) -> Bool { @has_line() and @leaving == [] }
 
-proof fn starting(sweep: Sweep, ends: [End]) {
-  require sweep.is_wired(),
-    sweep.lineup.size() == 0,
-    sweep.visits.points.size == 0,
-    sweep.visits.segments_at.count() == 0
-  claim sweep.has_line() and sweep.has_record() and is_split_at(ends, 0, sweep.reached().rank())
-
-  (start, segments) = (sweep.reached(), sweep.segments)
-  prove every point: Point { start.rank() < point.rank() }
-
-  prove every spot: Spot {
-    if spot.has_rank() and spot.rank() <= start.rank() { not spot.is_end_or_crossing(segments) }
-  } by {
-    nothing_is_beyond(segments, spot)
-  }
-}
-
-proof fn finishing(sweep: Sweep, ends: [End], at: Int) {
-  spec (points, segments) = (sweep.visits.points, sweep.segments)
-
-  require segments.size <= Size.max_items(), is_complete(points, segments), are_ends(ends, segments)
-  require is_split_at(ends, at, sweep.reached().rank()), at == ends.size
-
-  claim every spot: Spot {
-    if spot.has_rank() and spot.is_end_or_crossing(segments) { is_listed(points, spot) }
-  }
-
-  prove every index in 0..segments.size {
-    course(segments, index).to.rank() <= sweep.reached().rank()
-  } by {
-    prove has_point(ends, course(segments, index).to)
-  }
-
-  prove every spot: Spot {
-    if spot.has_rank() and spot.rank() > sweep.reached().rank() {
-      not spot.is_end_or_crossing(segments)
-    }
-  } by {
-    nothing_is_beyond(segments, spot)
-  }
-}
-
-proof fn record_grows(
-  strands: [Strand],
-  segments: [Segment],
-  points: [ExactPoint],
-  rows: [[Size]],
-  point: ExactPoint,
-  row: [Size],
-) {
-  require segments.size <= Size.max_items()
-  require is_record(points, rows, segments), is_complete(points, segments)
-  require can_move(strands, segments, last_spot(points), point.spot()),
-    point.spot().is_end_or_crossing(segments)
-  require is_rising(row),
-    every index: Size {
-      row.has(index) == is_on_segment(segments, index, point.spot())
-    }
-
-  claim is_record(points + [point], rows + [row], segments)
-    and is_complete(points + [point], segments)
-
-  prove are_segments_at(row, point.spot(), segments) by {
-    prove every index: Size {
-      row.has(index) == (index < segments.size and point.spot().is_on(segments[index]))
-    }
-  }
-
-  prove is_record(points + [point], rows + [row], segments) by {
-    unfold is_record(points, rows, segments)
-    prove every i in 0..points.size { points[i].rank() < point.rank() }
-  }
-
-  prove every spot: Spot {
-    if spot.has_rank() and spot.rank() <= point.rank() and spot.is_end_or_crossing(segments) {
-      is_listed(points + [point], spot)
-    }
-  } by {
-    // It was listed already, or it can't be an end or a crossing, or it's the new point.
-    unfold is_listed(points + [point], spot)
-    if spot.rank() <= last_spot(points).rank() {
-      unfold is_complete(points, segments)
-      unfold is_listed(points, spot)
-    } else if spot.has_rank() and spot.rank() < point.rank() {
-      nothing_is_passed(strands, segments, last_spot(points), spot, point.spot())
-    } else if spot.rank() == point.rank() {
-      prove (points + [point])[points.size].rank() == spot.rank()
-    }
-  }
+spec fn Sweep.has_visited(self, spot: Spot, last: Spot) -> Bool {
+  @is_ready()
+    and @reached == spot
+    and is_next(last, spot, @segments)
+    and has_each_once(@arrived, @segments, spot)
 }
 
 // Reading the line.
@@ -189,17 +60,17 @@ proof fn look_at(lineup: Lineup<Strand>, at: Int, spot: Spot) {
 // Choosing the next point.
 
 proof fn point_is_next(sweep: Sweep, spot: Spot) {
-  require sweep.has_line(), spot.has_rank(), sweep.reached().rank() < spot.rank()
-  require has_no_ends(sweep.segments, sweep.reached().rank(), spot.rank()),
+  require sweep.has_line(), spot.has_rank(), sweep.reached.rank() < spot.rank()
+  require has_no_ends(sweep.segments, sweep.reached.rank(), spot.rank()),
     sweep.agenda.has_none_before(spot.rank())
-  claim can_move(sweep.lineup.items(), sweep.segments, sweep.reached(), spot)
+  claim can_move(sweep.lineup.items(), sweep.segments, sweep.reached, spot)
 }
 
 // Whether a slot's crossing is the agenda's least, and comes before any more ends.
 spec fn Sweep.can_cross_at(self, slot: Slot) -> Bool {
   @agenda.get(slot) is some(spot)
     and @agenda.has_none_before(spot.rank())
-    and has_no_ends(@segments, @reached().rank(), spot.rank() + 1)
+    and has_no_ends(@segments, @reached.rank(), spot.rank() + 1)
 }
 
 proof fn crossing_is_next(sweep: Sweep, slot: Slot, spot: Spot) {
@@ -207,13 +78,13 @@ proof fn crossing_is_next(sweep: Sweep, slot: Slot, spot: Spot) {
 
   spec (strands, at) = (sweep.lineup.items(), sweep.lineup.index_of(slot))
   claim 0 <= at < strands.size - 1 and sweep.lineup.slot_at(at) == slot
-  claim can_move(strands, sweep.segments, sweep.reached(), spot)
+  claim can_move(strands, sweep.segments, sweep.reached, spot)
   claim spot.side(strands[at].segment) == 0 and spot.side(strands[at + 1].segment) == 0
   claim spot.is_end_or_crossing(sweep.segments)
 
   list_around(sweep.lineup, slot)
-  crossing_is_sound(strands, sweep.segments, sweep.reached(), at)
-  a_crossing_counts(strands, sweep.segments, sweep.reached(), at, spot)
+  crossing_is_sound(strands, sweep.segments, sweep.reached, at)
+  a_crossing_counts(strands, sweep.segments, sweep.reached, at, spot)
 }
 
 proof fn a_crossing_counts(
@@ -241,7 +112,7 @@ proof fn a_crossing_counts(
 
 // Gathering the strands at a point.
 
-spec fn Sweep.arrivals(self, index: Size) -> Int { @visits.segments_at.open_row().count_of(index) }
+spec fn Sweep.arrivals(self, index: Size) -> Int { @arrived.count_of(index) }
 
 spec fn Strand.reaches(self, segments: [Segment], spot: Spot) -> Bool {
   @is_from(segments)
@@ -258,10 +129,10 @@ spec fn follows_row(leaving: [Strand], row: [Size], segments: [Segment], spot: S
 }
 
 spec fn Sweep.is_gathering(self, spot: Spot) -> Bool {
-  follows_row(@leaving, @visits.segments_at.open_row(), @segments, spot)
+  follows_row(@leaving, @arrived, @segments, spot)
 }
 
-spec fn has_each_once(row: [Size], segments: [Segment], spot: Spot) -> Bool {
+pub spec fn has_each_once(row: [Size], segments: [Segment], spot: Spot) -> Bool {
   every index: Size {
     row.count_of(index) == Int(is_on_segment(segments, index, spot))
   }
@@ -277,9 +148,7 @@ spec fn is_gathered(leaving: [Strand], row: [Size], segments: [Segment], spot: S
 proof fn gathered_strands_leave(leaving: [Strand], row: [Size], segments: [Segment], spot: Spot) {
   require spot.has_rank(), is_gathered(leaving, row, segments, spot)
   claim are_leaving(leaving, segments, spot) and is_fanned_out(leaving)
-  claim every index: Size {
-    row.count_of(index) <= 1 and row.has(index) == is_on_segment(segments, index, spot)
-  }
+  claim has_each_once(row, segments, spot)
 
   prove every index: Size {
     copies(leaving, index)

@@ -1,0 +1,175 @@
+// Why a Tour comes to each end and crossing once and in order, and `visit_all` records them.
+
+part of sweep
+
+spec fn start() -> Spot { Spot { x: Int.min_value() - 1, y: 0, scale: 1 } }
+
+pub spec fn Tour.drawing(self) -> [Segment] { @segments }
+pub spec fn Tour.reached(self) -> Spot { @sweep.reached }
+
+// No point within the range of an Int has a rank as high as this.
+pub spec fn Tour.distance_left(self) -> Int { (1 << 654) - @reached().rank() }
+
+// The sweep has visited the first ends, and none of the rest.
+pub spec fn Tour.is_valid(self) -> Bool {
+  opaque
+  @sweep.is_ready()
+    and @sweep.segments == @segments
+    and are_ends(@ends, @segments)
+    and are_sorted(@ends)
+    and is_split_at(@ends, @ends_visited, @reached().rank())
+}
+
+pub spec fn Tour.is_of(self, segments: [Segment]) -> Bool { @is_valid() and @drawing() == segments }
+
+// Whether a point is the first end or crossing after another.
+pub spec fn is_next(last: Spot, next: Spot, segments: [Segment]) -> Bool {
+  last.rank() < next.rank() and next.is_end_or_crossing(segments) and every spot: Spot {
+    if spot.has_rank() and spot.is_end_or_crossing(segments) {
+      not (last.rank() < spot.rank() < next.rank())
+    }
+  }
+}
+
+// Whether there's no end or crossing up to and including a point.
+pub spec fn has_none_to(last: Spot, segments: [Segment]) -> Bool {
+  every spot: Spot {
+    if spot.has_rank() and spot.is_end_or_crossing(segments) { spot.rank() > last.rank() }
+  }
+}
+
+pub spec fn has_none_after(last: Spot, segments: [Segment]) -> Bool {
+  every spot: Spot {
+    if spot.has_rank() and spot.is_end_or_crossing(segments) { spot.rank() <= last.rank() }
+  }
+}
+
+proof fn starting(sweep: Sweep, ends: [End]) {
+  require sweep.is_wired(), sweep.lineup.size() == 0, sweep.reached == start()
+  claim sweep.has_line() and is_split_at(ends, 0, start().rank())
+  claim has_none_to(start(), sweep.segments)
+
+  prove every point: Point { start().rank() < point.rank() }
+
+  prove every spot: Spot {
+    if spot.has_rank() and spot.rank() <= start().rank() {
+      not spot.is_end_or_crossing(sweep.segments)
+    }
+  } by {
+    nothing_is_beyond(sweep.segments, spot)
+  }
+}
+
+proof fn finishing(segments: [Segment], ends: [End], last: Spot) {
+  require segments.size <= Size.max_items(), are_ends(ends, segments)
+  require is_split_at(ends, ends.size, last.rank())
+  claim has_none_after(last, segments)
+
+  prove every index in 0..segments.size { course(segments, index).to.rank() <= last.rank() } by {
+    prove has_point(ends, course(segments, index).to)
+  }
+
+  prove every spot: Spot {
+    if spot.has_rank() and spot.rank() > last.rank() { not spot.is_end_or_crossing(segments) }
+  } by {
+    nothing_is_beyond(segments, spot)
+  }
+}
+
+proof fn move_is_to_the_next(strands: [Strand], segments: [Segment], last: Spot, next: Spot) {
+  require segments.size <= Size.max_items(), can_move(strands, segments, last, next)
+  require next.is_end_or_crossing(segments)
+  claim is_next(last, next, segments)
+
+  prove every spot: Spot {
+    if spot.has_rank() and last.rank() < spot.rank() < next.rank() {
+      not spot.is_end_or_crossing(segments)
+    }
+  } by {
+    nothing_is_passed(strands, segments, last, spot, next)
+  }
+}
+
+pub proof fn reading_a_row(row: [Size], segments: [Segment], spot: Spot) {
+  require has_each_once(row, segments, spot)
+  claim has_no_repeats(row)
+  claim every index: Size { row.has(index) == is_on_segment(segments, index, spot) }
+}
+
+pub spec fn is_listed(points: [ExactPoint], spot: Spot) -> Bool {
+  opaque
+  any point in points { point.rank() == spot.rank() }
+}
+
+// Whether the points are ends and crossings, in order, each with its row.
+pub spec fn is_record(points: [ExactPoint], rows: [[Size]], segments: [Segment]) -> Bool {
+  opaque
+  rows.size == points.size and every j in 0..points.size {
+    points[j].spot().is_end_or_crossing(segments)
+      and are_segments_at(rows[j], points[j].spot(), segments)
+      and every i in 0..j { points[i].rank() < points[j].rank() }
+  }
+}
+
+// Whether it's the record of just the ends and crossings up to and including a point.
+spec fn is_record_to(
+  last: Spot,
+  points: [ExactPoint],
+  rows: [[Size]],
+  segments: [Segment],
+) -> Bool {
+  opaque
+
+  claim if result { rows.size == points.size }
+
+  rows.size == points.size
+    and is_record(points, rows, segments)
+    and (every point in points { point.rank() <= last.rank() })
+    and every spot: Spot {
+      if spot.has_rank() and spot.rank() <= last.rank() and spot.is_end_or_crossing(segments) {
+        is_listed(points, spot)
+      }
+    }
+}
+
+proof fn record_grows(
+  last: Spot,
+  points: [ExactPoint],
+  rows: [[Size]],
+  segments: [Segment],
+  point: ExactPoint,
+  row: [Size],
+) {
+  require is_record_to(last, points, rows, segments), is_next(last, point.spot(), segments)
+  require is_rising(row),
+    every index: Size {
+      row.has(index) == is_on_segment(segments, index, point.spot())
+    }
+
+  claim is_record_to(point.spot(), points + [point], rows + [row], segments)
+
+  prove are_segments_at(row, point.spot(), segments) by {
+    prove every index: Size {
+      row.has(index) == (index < segments.size and point.spot().is_on(segments[index]))
+    }
+  }
+
+  prove is_record(points + [point], rows + [row], segments) by {
+    unfold is_record(points, rows, segments)
+    prove every i in 0..points.size { points[i].rank() < point.rank() }
+  }
+
+  prove every spot: Spot {
+    if spot.has_rank() and spot.rank() <= point.rank() and spot.is_end_or_crossing(segments) {
+      is_listed(points + [point], spot)
+    }
+  } by {
+    // It was listed already, or it's the new point.
+    unfold is_listed(points + [point], spot)
+    if spot.rank() <= last.rank() {
+      unfold is_listed(points, spot)
+    } else if spot.rank() == point.rank() {
+      prove (points + [point])[points.size].rank() == spot.rank()
+    }
+  }
+}
