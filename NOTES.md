@@ -21,6 +21,7 @@
 13. The time to snap doesn't grow with the number of empty cells that a segment passes through.
 14. A position is exactly its node's grid point, and a node has the same position by itself, as an end of an edge and on a segment's line.
 15. Cutting a snapped drawing's edges, taken as segments between their nodes' positions, leaves each in one piece.
+16. The memory that snapping needs grows with the segments given and the answer returned, and not with the number of crossings that share a cell.
 
 ## Other rules that a user would notice
 

@@ -131,7 +131,11 @@ Each formula is worked in fixed-size integers whose types give their widths: 64 
 
 On one core of a Xeon, `meet` takes 35 to 60 ns for random segments. Cutting 2,000 segments at a million crossings takes 0.2 to 0.5 s, and cutting a million segments takes 0.4 to 2 s. The result takes about 130 bytes for each crossing. test/large.stet prints the times for `cut`.
 
-`snap` runs the same sweep, and then another across just the columns that have nodes (sweep/columns.stet). It takes O(m log m) time, where m counts the points on both the cut paths and the snapped ones, so empty cells cost nothing. A million road segments take 1 to 3 s as a street map, and up to 8 s and about 600 MB if they're scattered and cross each other. 100,000 long parallel segments take under 1 s. test/large_roads.stet and test/large_snaps.stet print the times for `snap`, and for getting all the edges and lines as positions, which takes under 50 ms for a million segments.
+`snap` runs the same sweep, and then another across just the columns that have nodes (sweep/columns.stet). It takes O(m log m) time, where m counts the points on both the cut paths and the snapped ones, so empty cells cost nothing. A million road segments take 1 to 3 s as a street map, and up to 10 s and about 600 MB if they're scattered and cross each other. 100,000 long parallel segments take under 1 s. test/large_roads.stet and test/large_snaps.stet print the times for `snap`, and for getting all the edges and lines as positions, which takes under 50 ms for a million segments.
+
+**The memory that `snap` needs grows with the segments and the answer, and not with the number of crossings that share a cell. Its time does grow with those crossings,** since it visits each one. 10,000 segments that cross 25 million times in one cell take under 10 MB, but about 13 s, and twice as many would take four times as long.
+
+**The answer itself can be huge if many long segments share a row of cells,** since each is bent through every node that it passes there. 10,000 level segments with no crossings, whose ends were scattered along one row, had 63 million nodes on their paths, and took 4 GB.
 
 ## What's proved
 
@@ -200,6 +204,7 @@ Your release proves again whichever of these it needs, which takes a minute or t
 - Which node a `PositionOverflow` names.
 - That `cut` is fast. test/large.stet cuts drawings of up to a million segments, and several would never finish in quadratic time.
 - That `snap` is fast. test/large_roads.stet snaps a million road segments on four grids, and test/large_snaps.stet has parallel segments that pass through up to 10^17 empty cells each.
+- That `snap`'s memory goes by the segments and the answer. tests/snapping_memory.tests snaps crowds of many shapes under such a limit, and test/crowded_cell.stet and test/crowded_row.stet each snap 25 million crossings.
 - That a program which adds this package can be released. slow/as_a_user.sh tries that, and slow/proofs_apart.sh tries each law and each call in a proof that's away from the code. The gate doesn't run them, so run them after any change to a claim or a proof.
 
 The tests also compare `meet`, the exact points, `cut`, `snap` and the positions with a plain version in big fractions, on drawings full of shared points, overlaps and near misses. It shares nothing with on_paper.stet, so it's a check on the claims too.

@@ -24,6 +24,7 @@ part proofs/positions
 part proofs/ranks
 part proofs/snapping
 part proofs/steps
+part proofs/stops
 part proofs/stretches
 part proofs/symmetry
 
@@ -31,7 +32,7 @@ import big
 import ./estimates
 import ./sweep/columns
 import ./sweep/rows { Entry, Rows, is_rising }
-import ./sweep/sweep
+import ./sweep/sweep { Tour }
 import ./wide { Wide }
 
 // Any two Ints make a point. Points are ordered by x, and then by y.

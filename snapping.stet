@@ -29,6 +29,9 @@ pub data Run { edge: Size, segment: Size, direction: Direction }
 
 pub type Direction = with_edge | against_edge
 
+// A cell in which the segment with this index has an end or a crossing.
+internal data Stop { cell: Point, index: Size }
+
 // A grid's spacing was zero or less.
 pub data BadSpacing { spacing: Int }
 
@@ -50,12 +53,11 @@ pub fn snap(segments: [Segment], spacing: Int) -> Snapped fails BadSpacing {
   if spacing < 1 { fail BadSpacing { spacing } }
 
   grid = Grid { spacing }
-  sweep.Visits { points, segments_at } = sweep.visit_all(segments)
-  cells = points.map(point => grid.nearest(point))
-  proof cells_are_nodes(cells, points, segments_at, segments, spacing)
-  proof cells_are_stops(cells, points, segments_at, segments, spacing)
-  nodes = distinct_points(cells)
-  segments_by_node = columns.segments_by_node(segments, grid, nodes, cells, segments_at)
+  stops = find_stops(segments, grid)
+  nodes = distinct_cells(stops)
+  proof cells_are_nodes(stops, nodes, segments, spacing)
+  proof stops_suit_columns(stops, segments, spacing)
+  segments_by_node = columns.segments_by_node(segments, grid, nodes, stops)
   proof found_is_reaching(segments_by_node, nodes, segments, spacing)
   paths = paths_through(nodes, segments_by_node, segments, proof_only(spacing))
   proof paths_agree(paths, segments_by_node, nodes, segments, spacing)
@@ -123,13 +125,59 @@ pub fn Snapped.segments_along(self, edge: Size) -> [Run] {
   @runs[first..end]
 }
 
-fn distinct_points(points: [Point]) -> List<Point> {
-  claim are_rising(result) and every point: Point { result.has(point) == points.has(point) }
+// Returns a stop for each segment and each cell in which it has an end or a crossing. Each is a
+// node on that segment's path, so there are no more than the answer has, however many crossings
+// there are.
+fn find_stops(segments: [Segment], grid: Grid) -> List<Stop> {
+  claim are_all_stops(result, segments, grid.spacing)
+  claim never panics except ["deep recursion"]
+  claim terminates
+
+  // A segment never comes back to a cell, so it's enough to remember where each last stopped.
+  var last_cells = List<Point?>.filled(segments.size, none)
+  var tour = Tour.new(segments), stops = List<Stop>()
+  loop {
+    invariant tour.is_of(segments) and last_cells.size == segments.size
+    invariant are_last_cells(last_cells, stops)
+    invariant are_stops_to(tour.reached(), stops, segments, grid.spacing)
+    decreases tour.distance_left()
+
+    spec (last, earlier) = (tour.reached(), stops)
+    point = tour.next() else break
+    cell = grid.nearest(point)
+    here = tour.segments_here()
+    proof sweep.reading_a_row(here, segments, point.spot())
+    for done, index in here {
+      invariant last_cells.size == segments.size and are_last_cells(last_cells, stops)
+      invariant every stop: Stop {
+        stops.has(stop)
+          == (earlier.has(stop) or (stop.cell == cell and here[..done].has(stop.index)))
+      }
+
+      if last_cells[index] == cell { continue }
+      last_cells[index] = cell
+      stops.push(Stop { cell, index })
+    }
+
+    proof stops_grow(last, earlier, stops, point.spot(), cell, here, segments, grid.spacing)
+  }
+
+  stops
+}
+
+fn distinct_cells(stops: [Stop]) -> List<Point> {
+  claim are_rising(result) and are_cells_of(result, stops)
   claim never panics
 
-  var sorted = points.sorted()
-  sorted.dedup()
-  sorted
+  // The stops at one point come together, so most repeats can go before the sort.
+  var cells = stops.map(stop => stop.cell)
+  spec all = cells
+  cells.dedup()
+  cells.sort()
+  cells.dedup()
+  prove every cell: Point { cells.has(cell) == all.has(cell) }
+  prove are_cells_of(all, stops)
+  cells
 }
 
 fn paths_through(

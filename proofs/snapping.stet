@@ -1,174 +1,6 @@
-// Why the two sweeps find the nodes and paths that `snap` claims.
+// Why the sweep across the columns gives the paths that `snap` claims.
 
 part of crossings
-
-// Whether each point is in the cell that has its index.
-spec fn are_cells_of(cells: [Point], points: [ExactPoint], spacing: Int) -> Bool {
-  cells.size == points.size
-    and every at, point in points { point.spot().is_in_cell(cells[at], spacing) }
-}
-
-proof fn crossing_has_a_ranked_form(a: Segment, b: Segment, spot: Spot) {
-  require spot.is_on(a), spot.is_on(b), cross_product(a, b) != 0
-  claim spot.is_same(lines_meet(a, b)) and lines_meet(a, b).has_rank()
-
-  if not straddles(a, b) { same_side_as_ends(spot, a, b) }
-  lines_meet_on_segment(a, b)
-  lines_meet_once(a, b, spot, lines_meet(a, b))
-  cross_product_is_bounded(a, b)
-  on_segment_is_in_range(lines_meet(a, b), a)
-}
-
-// The sweep's record has every end and crossing, however large the numbers that it's written with.
-proof fn any_form_is_among(points: [ExactPoint], rows: Rows, segments: [Segment], spot: Spot) {
-  require is_whole_record(points, rows, segments), spot.is_end_or_crossing(segments)
-  claim spot.is_among(points)
-
-  prove every a in segments {
-    if spot.is_end_of(a) { spot.is_among(points) }
-  } by {
-    end = if spot.is_same(a.from.spot()) { a.from } else { a.to }
-    same_is_among(points, rows, segments, spot, end.spot())
-  }
-
-  prove every a in segments {
-    every b in segments {
-      if spot.is_on(a) and spot.is_on(b) and cross_product(a, b) != 0 { spot.is_among(points) }
-    }
-  } by {
-    // The record has the crossing in this other form.
-    crossing_has_a_ranked_form(a, b, spot)
-    same_is_among(points, rows, segments, spot, lines_meet(a, b))
-  }
-}
-
-proof fn same_is_among(
-  points: [ExactPoint],
-  rows: Rows,
-  segments: [Segment],
-  spot: Spot,
-  form: Spot,
-) {
-  require is_whole_record(points, rows, segments), spot.is_end_or_crossing(segments)
-  require spot.is_same(form), form.has_rank()
-  claim spot.is_among(points)
-
-  form_keeps_ends_and_crossings(spot, form, segments)
-  listed = points[index_among(points, form)].spot()
-  ranks_are_in_order(form, listed)
-}
-
-// A point is in just one cell, whatever its form.
-proof fn one_cell_each(first: Spot, second: Spot, a: Point, b: Point, spacing: Int) {
-  require spacing >= 1, first.is_same(second), first.is_in_cell(a, spacing)
-  claim second.is_in_cell(b, spacing) == (a == b)
-
-  one_band_each(first.x, first.scale, second.x, second.scale, a.x, b.x, spacing)
-  one_band_each(first.y, first.scale, second.y, second.scale, a.y, b.y, spacing)
-}
-
-proof fn one_band_each(p: Int, m: Int, q: Int, n: Int, a: Int, b: Int, spacing: Int) {
-  require spacing >= 1, m > 0, n > 0, p * n == q * m, is_in_band(p, m, a, spacing)
-  claim is_in_band(q, n, b, spacing) == (a == b)
-
-  scaling_keeps_sign(2 * p - (2 * a - 1) * spacing * m, n, 2 * q - (2 * a - 1) * spacing * n, m)
-  scaling_keeps_sign(2 * p - (2 * a + 1) * spacing * m, n, 2 * q - (2 * a + 1) * spacing * n, m)
-}
-
-proof fn cells_are_nodes(
-  cells: [Point],
-  points: [ExactPoint],
-  rows: Rows,
-  segments: [Segment],
-  spacing: Int,
-) {
-  require spacing >= 1,
-    is_whole_record(points, rows, segments),
-    are_cells_of(cells, points, spacing)
-  claim every node: Point { cells.has(node) == node.is_node(segments, spacing) } by {
-    prove every spot: Spot {
-      if spot.is_end_or_crossing(segments) and spot.is_in_cell(node, spacing) { cells.has(node) }
-    } by {
-      any_form_is_among(points, rows, segments, spot)
-      if points.find_where(point => spot.is_same(point.spot())) is some(at) {
-        one_cell_each(spot, points[at].spot(), node, cells[at], spacing)
-      }
-    }
-  }
-
-  claim every segment in segments {
-    any cell in cells { segment.reaches(cell, spacing) }
-  } by {
-    start = segment.from.spot()
-    prove start.is_on(segment) and start.is_end_or_crossing(segments)
-    any_form_is_among(points, rows, segments, start)
-    if points.find_where(point => start.is_same(point.spot())) is some(at) {
-      form_is_ignored(start, points[at].spot(), segment)
-      prove segment.reaches(cells[at], spacing)
-    }
-  }
-}
-
-proof fn cells_are_stops(
-  cells: [Point],
-  points: [ExactPoint],
-  rows: Rows,
-  segments: [Segment],
-  spacing: Int,
-) {
-  require spacing >= 1,
-    is_whole_record(points, rows, segments),
-    are_cells_of(cells, points, spacing)
-  require segments.size <= Size.max_items(), points.size <= Size.max_items()
-  claim columns.are_stops(cells, rows, segments, spacing)
-
-  record_on_paper(points, rows, segments)
-  prove every at, cell in cells {
-    every index in rows.row(at) {
-      index < segments.size and columns.is_in_column(sweep.course(segments, index), cell.x, spacing)
-    }
-  } by {
-    unfold are_segments_at(rows.row(at), points[at].spot(), segments)
-    prove rows.row(at).has(index)
-    reaching_is_passing_through(segments[index], cell, spacing)
-  }
-
-  prove every spot: Spot {
-    if spot.is_end_or_crossing(segments) {
-      any at in 0..cells.size {
-        columns.is_recorded_at(spot, cells[at].x, rows.row(at), segments, spacing)
-      }
-    }
-  } by {
-    any_form_is_among(points, rows, segments, spot)
-    if points.find_where(point => spot.is_same(point.spot())) is some(at) {
-      same_point_is_recorded(spot, points[at].spot(), cells[at], rows.row(at), segments, spacing)
-    }
-  }
-}
-
-proof fn same_point_is_recorded(
-  spot: Spot,
-  listed: Spot,
-  cell: Point,
-  row: [Size],
-  segments: [Segment],
-  spacing: Int,
-) {
-  require spacing >= 1, segments.size <= Size.max_items(), spot.is_same(listed)
-  require listed.is_in_cell(cell, spacing), are_segments_at(row, listed, segments)
-  claim columns.is_recorded_at(spot, cell.x, row, segments, spacing)
-
-  one_cell_each(listed, spot, cell, cell, spacing)
-  prove every index: Size {
-    if index < segments.size {
-      row.has(index) or not spot.is_on(sweep.course(segments, index))
-    }
-  } by {
-    reversing_swaps_sides(spot, segments[index])
-    form_is_ignored(spot, listed, segments[index])
-  }
-}
 
 // Whether each node's row has just the segments that reach its cell, in order.
 spec fn are_reached_by(rows: Rows, nodes: [Point], segments: [Segment], spacing: Int) -> Bool {

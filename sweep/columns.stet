@@ -12,7 +12,9 @@
 part proofs/column_line
 part proofs/columns
 
-import ../crossings { Cell, Grid, Point, Segment, Spot, Square, are_rising, border, in_halves }
+import ../crossings {
+  Cell, Grid, Point, Segment, Spot, Square, Stop, are_rising, border, in_halves,
+}
 import ./lineup { Lineup, Slot, edge, list_around, list_at }
 import ./rows { Entry, Rows, is_rising }
 import ./sweep { Strand, course }
@@ -26,17 +28,10 @@ type Line {
 // A column, and the indexes `first..end` of its nodes.
 type Column { x: Int, first: Size, end: Size }
 
-// Returns a row of segments for each node. `cells` has the cell of each end and crossing, with its
-// segments in that row of `segments_at`, and `nodes` has the same cells, in order and once each.
-pub fn segments_by_node(
-  segments: [Segment],
-  grid: Grid,
-  nodes: [Point],
-  cells: [Point],
-  segments_at: Rows,
-) -> Rows {
-  proved require are_stops(cells, segments_at, segments, grid.spacing)
-  proved require are_rising(nodes), every cell in cells { nodes.has(cell) }
+// Returns a row of segments for each node. `nodes` has the stops' cells, in order and once each.
+pub fn segments_by_node(segments: [Segment], grid: Grid, nodes: [Point], stops: [Stop]) -> Rows {
+  proved require are_stops(stops, segments, grid.spacing)
+  proved require are_rising(nodes), every stop in stops { nodes.has(stop.cell) }
   claim result.count() == nodes.size
   claim every node in 0..nodes.size {
     is_rising(result.row(node)) and every item: Size {
@@ -48,7 +43,7 @@ pub fn segments_by_node(
   claim never panics
   claim terminates
 
-  stops = stops_by_column(nodes, cells, segments_at)
+  stopping = stops_by_column(nodes, stops)
   var line = Line {
     lineup: Lineup.new(Strand { segment: Segment(0, 0, 0, 0), index: 0 }),
     slots: List.filled(segments.size, edge),
@@ -70,10 +65,10 @@ pub fn segments_by_node(
 
     x = nodes[first].x
     column = Column { x, first, end: nodes.partition_point(node => node.x <= x) }
-    proof next_column(nodes, cells, column, reached)
-    proof skipping_columns(line, cells, segments_at, grid.spacing, reached, column.x)
-    proof stops_are_stopping(stops.row(first), cells, segments_at, segments, column.x, grid.spacing)
-    line.cross(column, stops.row(first), segments, grid, nodes, edit found)
+    proof next_column(nodes, stops, column, reached)
+    proof skipping_columns(line, stops, grid.spacing, reached, column.x)
+    proof stops_are_stopping(stopping.row(first), stops, segments, column.x, grid.spacing)
+    line.cross(column, stopping.row(first), segments, grid, nodes, edit found)
     first = column.end
     spec reached = column.x + 1
   }
@@ -83,40 +78,33 @@ pub fn segments_by_node(
 
 // Returns the segments that stop in each column, in the row of that column's first node. One that
 // stops there many times is listed once, so that it's only looked up once.
-fn stops_by_column(nodes: [Point], cells: [Point], segments_at: Rows) -> Rows {
-  proved require segments_at.count() == cells.size
-  proved require are_rising(nodes), every cell in cells { nodes.has(cell) }
+fn stops_by_column(nodes: [Point], stops: [Stop]) -> Rows {
+  proved require are_rising(nodes), every stop in stops { nodes.has(stop.cell) }
   claim result.count() == nodes.size
   claim every first, node in nodes {
     if is_split_at(nodes, first, node.x) {
       is_rising(result.row(first)) and every index: Size {
-        result.row(first).has(index) == stops_in(cells, segments_at, cells.size, node.x, index)
+        result.row(first).has(index) == stops_in(stops, stops.size, node.x, index)
       }
     }
   }
 
   claim never panics
 
-  var stops = List<Entry>()
-  for at, cell in cells {
-    invariant every stop: Entry {
-      stops.has(stop) == is_stop(stop, nodes, cells, segments_at, at)
+  var entries = List<Entry>(), first = 0
+  for at, stop in stops {
+    invariant at == 0 or (0 <= first < nodes.size and is_split_at(nodes, first, nodes[first].x))
+    invariant every entry: Entry { entries.has(entry) == is_stop(entry, nodes, stops, at) }
+
+    if at == 0 or nodes[first].x != stop.cell.x {
+      first = nodes.partition_point(node => node.x < stop.cell.x)
+      proof first_of_column(nodes, first, stop.cell)
     }
 
-    first = nodes.partition_point(node => node.x < cell.x)
-    proof first_of_column(nodes, first, cell)
-    spec earlier = stops
-    row = segments_at.row(at)
-    for done, index in row {
-      invariant every stop: Entry {
-        stops.has(stop) == (earlier.has(stop) or (stop.row == first and row[..done].has(stop.item)))
-      }
-
-      stops.push(Entry { row: first, item: index })
-    }
+    entries.push(Entry { row: first, item: stop.index })
   }
 
-  Rows.of_entries(nodes.size, stops)
+  Rows.of_entries(nodes.size, entries)
 }
 
 // Moves the line from a column's left border to its right, and finds the segments at its nodes.

@@ -7,45 +7,36 @@ pub spec fn is_in_column(segment: Segment, x: Int, spacing: Int) -> Bool {
   border(x, spacing) <= 2 * segment.to.x and 2 * segment.from.x < border(x + 1, spacing)
 }
 
-// Whether a point is in a column, and a row has all the segments that it's on.
-pub spec fn is_recorded_at(
-  spot: Spot,
-  x: Int,
-  row: [Size],
-  segments: [Segment],
-  spacing: Int,
-) -> Bool {
+// Whether a segment stops in the column that holds a point.
+pub spec fn has_stop_for(stops: [Stop], index: Size, spot: Spot, spacing: Int) -> Bool {
   opaque
-  spot.is_within(border(x, spacing), border(x + 1, spacing)) and every index: Size {
-    index >= segments.size or row.has(index) or not spot.is_on(course(segments, index))
+  any stop in stops {
+    stop.index == index
+      and spot.is_within(border(stop.cell.x, spacing), border(stop.cell.x + 1, spacing))
   }
 }
 
-// Whether each end and crossing has a cell and a row, whose segments are all in that cell's column.
-pub spec fn are_stops(cells: [Point], rows: Rows, segments: [Segment], spacing: Int) -> Bool {
+// Whether each segment has a stop for each of its ends and crossings, and none outside its columns.
+pub spec fn are_stops(stops: [Stop], segments: [Segment], spacing: Int) -> Bool {
   opaque
-
-  claim if result { rows.count() == cells.size }
-
-  rows.count() == cells.size
-    and (every at, cell in cells {
-      every index in rows.row(at) {
-        index < segments.size and is_in_column(course(segments, index), cell.x, spacing)
-      }
-    })
+  (every stop in stops {
+    stop.index < segments.size and is_in_column(course(segments, stop.index), stop.cell.x, spacing)
+  })
     and every spot: Spot {
-      not spot.is_end_or_crossing(segments) or any at in 0..cells.size {
-        is_recorded_at(spot, cells[at].x, rows.row(at), segments, spacing)
+      every index: Size {
+        if index < segments.size
+            and spot.is_on(course(segments, index))
+            and spot.is_end_or_crossing(segments) {
+          has_stop_for(stops, index, spot, spacing)
+        }
       }
     }
 }
 
-// Whether a segment stops in a column, going by the first `count` cells.
-spec fn stops_in(cells: [Point], rows: Rows, count: Int, x: Int, index: Size) -> Bool {
+// Whether a segment stops in a column, going by the first `count` stops.
+spec fn stops_in(stops: [Stop], count: Int, x: Int, index: Size) -> Bool {
   opaque
-  any at in 0..min(count, min(cells.size, rows.count())) {
-    cells[at].x == x and rows.row(at).has(index)
-  }
+  any at in 0..min(count, stops.size) { stops[at].cell.x == x and stops[at].index == index }
 }
 
 // Whether the nodes before an index are just those in the columns before `x`.
@@ -92,16 +83,15 @@ pub spec fn is_found(entry: Entry, nodes: [Point], segments: [Segment], spacing:
 }
 
 proof fn clear_where_it_never_stops(
-  cells: [Point],
-  rows: Rows,
+  stops: [Stop],
   segments: [Segment],
   spacing: Int,
   index: Size,
   from: Int,
   to: Int,
 ) {
-  require spacing >= 1, are_stops(cells, rows, segments, spacing), index < segments.size
-  require every at, cell in cells { not (from <= cell.x < to and rows.row(at).has(index)) }
+  require spacing >= 1, are_stops(stops, segments, spacing), index < segments.size
+  require every stop in stops { not (from <= stop.cell.x < to and stop.index == index) }
 
   spec (segment, left, right) =
     (course(segments, index), border(from, spacing), border(to, spacing))
@@ -110,8 +100,10 @@ proof fn clear_where_it_never_stops(
   prove every spot: Spot {
     if spot.is_on(segment) and spot.is_end_or_crossing(segments) { not spot.is_within(left, right) }
   } by {
-    prove every at in 0..cells.size {
-      if is_recorded_at(spot, cells[at].x, rows.row(at), segments, spacing) {
+    unfold has_stop_for(stops, index, spot, spacing)
+    prove every stop in stops {
+      if stop.index == index
+          and spot.is_within(border(stop.cell.x, spacing), border(stop.cell.x + 1, spacing)) {
         not spot.is_within(left, right)
       }
     }
@@ -119,16 +111,9 @@ proof fn clear_where_it_never_stops(
 }
 
 // Nothing happens to the line in the columns that have no nodes.
-proof fn skipping_columns(
-  line: Line,
-  cells: [Point],
-  rows: Rows,
-  spacing: Int,
-  from: Int,
-  to: Int,
-) {
-  require spacing >= 1, from <= to, are_stops(cells, rows, line.segments, spacing)
-  require line.is_at(border(from, spacing)), every cell in cells { not (from <= cell.x < to) }
+proof fn skipping_columns(line: Line, stops: [Stop], spacing: Int, from: Int, to: Int) {
+  require spacing >= 1, from <= to, are_stops(stops, line.segments, spacing)
+  require line.is_at(border(from, spacing)), every stop in stops { not (from <= stop.cell.x < to) }
   claim line.is_at(border(to, spacing))
 
   (left, right) = (border(from, spacing), border(to, spacing))
@@ -136,7 +121,7 @@ proof fn skipping_columns(
     segment = course(line.segments, index)
     segment.runs_clear(line.segments, left, right) and spans(segment, left) == spans(segment, right)
   } by {
-    clear_where_it_never_stops(cells, rows, line.segments, spacing, index, from, to)
+    clear_where_it_never_stops(stops, line.segments, spacing, index, from, to)
     crossings.clear_has_no_ends(line.segments, index, left, right)
   }
 
@@ -145,17 +130,14 @@ proof fn skipping_columns(
 
 proof fn stops_are_stopping(
   stopping: [Size],
-  cells: [Point],
-  rows: Rows,
+  stops: [Stop],
   segments: [Segment],
   x: Int,
   spacing: Int,
 ) {
-  require spacing >= 1, are_stops(cells, rows, segments, spacing), is_rising(stopping)
+  require spacing >= 1, are_stops(stops, segments, spacing), is_rising(stopping)
   require segments.size <= Size.max_items()
-  require every index: Size {
-    stopping.has(index) == stops_in(cells, rows, cells.size, x, index)
-  }
+  require every index: Size { stopping.has(index) == stops_in(stops, stops.size, x, index) }
 
   claim are_stopping(stopping, segments, x, spacing)
 
@@ -164,7 +146,7 @@ proof fn stops_are_stopping(
       course(segments, index).runs_clear(segments, border(x, spacing), border(x + 1, spacing))
     }
   } by {
-    clear_where_it_never_stops(cells, rows, segments, spacing, index, x, x + 1)
+    clear_where_it_never_stops(stops, segments, spacing, index, x, x + 1)
   }
 }
 
@@ -231,21 +213,21 @@ proof fn border_fits(x: Int, spacing: Int) {
   claim -(1 << 127) <= border(x, spacing) < 1 << 127
 }
 
-proof fn next_column(nodes: [Point], cells: [Point], column: Column, reached: Int) {
-  require are_rising(nodes), every cell in cells { nodes.has(cell) }
+proof fn next_column(nodes: [Point], stops: [Stop], column: Column, reached: Int) {
+  require are_rising(nodes), every stop in stops { nodes.has(stop.cell) }
   require is_split_at(nodes, column.first, reached), column.first < nodes.size
   require column.x == nodes[column.first].x, column.end <= nodes.size
   require column.end == 0 or nodes[column.end - 1].x <= column.x
   require column.end == nodes.size or nodes[column.end].x > column.x
   claim column.is_of(nodes) and reached <= column.x
-  claim every cell in cells { not (reached <= cell.x < column.x) }
+  claim every stop in stops { not (reached <= stop.cell.x < column.x) }
 }
 
 // Whether an entry has the first node of a column, and a segment that stops there.
-spec fn is_stop(stop: Entry, nodes: [Point], cells: [Point], rows: Rows, count: Int) -> Bool {
-  stop.row < nodes.size
-    and is_split_at(nodes, stop.row, nodes[stop.row].x)
-    and stops_in(cells, rows, count, nodes[stop.row].x, stop.item)
+spec fn is_stop(entry: Entry, nodes: [Point], stops: [Stop], count: Int) -> Bool {
+  entry.row < nodes.size
+    and is_split_at(nodes, entry.row, nodes[entry.row].x)
+    and stops_in(stops, count, nodes[entry.row].x, entry.item)
 }
 
 proof fn first_of_column(nodes: [Point], first: Int, cell: Point) {
