@@ -170,6 +170,7 @@ These hold for all coordinates, and for drawings of any size. on_paper.stet defi
 - Segments that met still share a node.
 - Each point of a snapped segment is at most half a spacing, in x and in y, from some point of the given one.
 - Reordering or reversing the segments changes neither the nodes nor the edges.
+- However many times a segment ends or crosses in one cell, `snap`'s list of those places has just one entry for them. How much memory it takes in all is only tested.
 - `snap` always finishes, and can't overflow or panic, with any spacing. Nor can the calls on its result, given an index that's in range.
 
 **Positions**

@@ -129,7 +129,7 @@ pub fn Snapped.segments_along(self, edge: Size) -> [Run] {
 // node on that segment's path, so there are no more than the answer has, however many crossings
 // there are.
 fn find_stops(segments: [Segment], grid: Grid) -> List<Stop> {
-  claim are_all_stops(result, segments, grid.spacing)
+  claim are_all_stops(result, segments, grid.spacing) and are_distinct(result)
   claim never panics except ["deep recursion"]
   claim terminates
 
@@ -137,8 +137,8 @@ fn find_stops(segments: [Segment], grid: Grid) -> List<Stop> {
   var last_cells = List<Point?>.filled(segments.size, none)
   var tour = Tour.new(segments), stops = List<Stop>()
   loop {
-    invariant tour.is_of(segments) and last_cells.size == segments.size
-    invariant are_last_cells(last_cells, stops)
+    invariant tour.is_of(segments)
+    invariant are_last_cells(last_cells, stops, segments) and are_distinct(stops)
     invariant are_stops_to(tour.reached(), stops, segments, grid.spacing)
     decreases tour.distance_left()
 
@@ -147,14 +147,16 @@ fn find_stops(segments: [Segment], grid: Grid) -> List<Stop> {
     cell = grid.nearest(point)
     here = tour.segments_here()
     proof sweep.reading_a_row(here, segments, point.spot())
+    proof stops_are_behind(last, earlier, point.spot(), cell, segments, grid.spacing)
     for done, index in here {
-      invariant last_cells.size == segments.size and are_last_cells(last_cells, stops)
+      invariant are_last_cells(last_cells, stops, segments) and are_distinct(stops)
       invariant every stop: Stop {
         stops.has(stop)
           == (earlier.has(stop) or (stop.cell == cell and here[..done].has(stop.index)))
       }
 
       if last_cells[index] == cell { continue }
+      proof stop_is_new(Stop { cell, index }, last_cells, stops, segments)
       last_cells[index] = cell
       stops.push(Stop { cell, index })
     }

@@ -1,4 +1,5 @@
-// Why the stops give the nodes that `snap` claims, and are what the columns' sweep needs.
+// Why the stops give the nodes that `snap` claims, are what the columns' sweep needs, and
+// have no repeats.
 
 part of crossings
 
@@ -33,12 +34,35 @@ spec fn are_stops_to(last: Spot, stops: [Stop], segments: [Segment], spacing: In
   every stop: Stop { stops.has(stop) == stop.is_made_by(last, segments, spacing) }
 }
 
-spec fn are_last_cells(last_cells: [Point?], stops: [Stop]) -> Bool {
-  every index: Size {
-    if index < last_cells.size and last_cells[index] is some(cell) {
-      stops.has(Stop { cell, index })
-    }
+spec fn are_distinct(stops: [Stop]) -> Bool {
+  opaque
+  every j in 0..stops.size {
+    every i in 0..j { stops[i] != stops[j] }
   }
+}
+
+// Whether the sweep comes to this stop's cell no later than another, along the stop's segment.
+spec fn Stop.is_no_later(self, cell: Point, segments: [Segment]) -> Bool {
+  not sweep.course(segments, @index).puts_first(cell, @cell)
+}
+
+// Whether each segment has the cell of its latest stop, if it has stopped.
+spec fn are_last_cells(last_cells: [Point?], stops: [Stop], segments: [Segment]) -> Bool {
+  opaque
+
+  claim if result { last_cells.size == segments.size }
+
+  last_cells.size == segments.size
+    and (every index: Size {
+      if index < last_cells.size and last_cells[index] is some(cell) {
+        stops.has(Stop { cell, index })
+      }
+    })
+    and every stop in stops {
+      stop.index < last_cells.size
+        and last_cells[stop.index] is some(cell)
+        and stop.is_no_later(cell, segments)
+    }
 }
 
 // Whether these are just the cells that have a stop.
@@ -46,6 +70,69 @@ spec fn are_cells_of(cells: [Point], stops: [Stop]) -> Bool {
   every cell: Point {
     cells.has(cell) == any stop in stops { stop.cell == cell }
   }
+}
+
+// A segment never comes back to a cell that it has left.
+proof fn stops_are_behind(
+  last: Spot,
+  stops: [Stop],
+  next: Spot,
+  cell: Point,
+  segments: [Segment],
+  spacing: Int,
+) {
+  require spacing >= 1, are_stops_to(last, stops, segments, spacing)
+  require next.has_rank(), last.rank() < next.rank(), next.is_in_cell(cell, spacing)
+  claim every stop: Stop {
+    if stops.has(stop) and sweep.is_on_segment(segments, stop.index, next) {
+      stop.is_no_later(cell, segments)
+    }
+  } by {
+    prove every spot: Spot {
+      if spot.has_rank()
+          and spot.rank() <= last.rank()
+          and stop.is_made_at(spot, segments, spacing) {
+        stop.is_no_later(cell, segments)
+      }
+    } by {
+      cells_follow_ranks(segments[stop.index], spot, next, stop.cell, cell, spacing)
+    }
+  }
+}
+
+proof fn cells_follow_ranks(
+  segment: Segment,
+  first: Spot,
+  second: Spot,
+  a: Point,
+  b: Point,
+  spacing: Int,
+) {
+  require first.has_rank(), second.has_rank(), first.rank() < second.rank()
+  require first.is_on(segment), second.is_on(segment)
+  require spacing >= 1, first.is_in_cell(a, spacing), second.is_in_cell(b, spacing)
+
+  spec ends = segment.ascending()
+  claim not ends.puts_first(b, a)
+
+  reversing_swaps_sides(first, segment)
+  reversing_swaps_sides(second, segment)
+  passing_in_order(first, second, ends)
+  if ends.puts_first(b, a) { first_is_passed_first(ends, second, first, b, a, spacing) }
+}
+
+proof fn stop_is_new(next: Stop, last_cells: [Point?], stops: [Stop], segments: [Segment]) {
+  require are_last_cells(last_cells, stops, segments), are_distinct(stops)
+  require next.index < segments.size, last_cells[next.index] != next.cell
+  require every stop: Stop {
+    if stops.has(stop) and stop.index == next.index { stop.is_no_later(next.cell, segments) }
+  }
+
+  claim are_distinct(stops + [next])
+  claim are_last_cells(last_cells.with_item_at(next.index, next.cell), stops + [next], segments)
+
+  unfold are_last_cells(last_cells, stops, segments)
+  prove not stops.has(next)
 }
 
 proof fn stops_grow(
