@@ -9,11 +9,15 @@ stet new user tool empty >/dev/null
 cd user
 stet add "$package" geometry/crossings >/dev/null
 
-# Releases src/main.stet with no help from this machine's cache, and checks what it prints.
-expect_release_to_print() {
+# Releases src/main.stet with no help from this machine's cache, and runs it.
+release_and_run() {
   rm -rf proofs
   stet release --fresh </dev/null
   out/main </dev/null >"$work/printed"
+}
+
+expect_release_to_print() {
+  release_and_run
   diff - "$work/printed"
 }
 

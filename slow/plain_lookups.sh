@@ -62,3 +62,7 @@ expect_release_to_print <<'END'
 [(0, 0) to (100, 0), (98, 3) to (41, 2)]
 [(0, 0) to (100, 0), (98, 3) to (41, 2), (40, 4) to (40, 60)]
 END
+
+echo "Releasing slow/indexing_user.stet"
+{ echo "must only panic explicitly"; users_copy indexing_user.stet; } >src/main.stet
+release_and_run
