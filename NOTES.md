@@ -2,7 +2,7 @@
 
 ## Open questions about the spec
 
-1. What should a caller get for a node whose grid point is beyond the range of an Int? With spacing 10, an end at x = 9223372036854775807 snaps to 9223372036854775810. The ticket wants every position to be exact and an ordinary Point, and `snap` to accept what it did before, and here no Point is right. For now `snap` still succeeds, and just the calls whose answer needs that position fail, in a way that the caller can catch. Clamping would break rule 14, and could break rule 15. Wrapping or a panic would break rule 3.
+None.
 
 ## Rules that must always hold
 
@@ -22,6 +22,7 @@
 14. A position is exactly its node's grid point, and a node has the same position by itself, as an end of an edge and on a segment's line.
 15. Cutting a snapped drawing's edges, taken as segments between their nodes' positions, leaves each in one piece.
 16. The memory that snapping needs grows with the segments given and the answer returned, and not with the number of crossings that share a cell.
+17. Every index that a cut or snapped drawing gives is in range for that drawing, and so is the index of each given segment. A file that must only panic explicitly can use them with no proof or check of its own.
 
 ## Other rules that a user would notice
 
@@ -40,5 +41,5 @@
 - An edge joins two nodes that are neighbors on some path. Each is listed once, from its lesser node to its greater, in order of the lesser and then the greater.
 - An edge's segments come in order of index, and a segment's edges in the order of its path. Both say whether the segment runs with the edge or against it.
 - An edge as a segment runs from its lesser node's position to its greater's. A segment's line has the position of each node on its path, in the path's order.
-- If a position doesn't fit in a Point, the failure names its node. For an edge or a line, that's the first such node along it.
+- If a position doesn't fit in a Point, `snap` still succeeds. Just the calls that need that position fail, in a way that the caller can catch, and the failure names its node. For an edge or a line, that's the first such node along it.
 - Snapping takes seconds for a million road segments on any grid, or for 100,000 long, slanting, parallel ones that are several cells apart.

@@ -10,8 +10,11 @@ pub type Cuts {
   segments_by_point: Rows,
   points_by_segment: Rows,
 }
+  // These let a user's release look up the indexes, so they can't be claims. See AGENTS.md.
+  where points_by_segment.is_below(points.size),
+    every segment in 0..points_by_segment.count() { points_by_segment.row(segment).size > 0 },
+    segments_by_point.is_below(points_by_segment.count())
   claim @segments_by_point.count() == @points.size
-  claim every segment in 0..@points_by_segment.count() { @points_by_segment.row(segment).size > 0 }
 
 // The part of a segment between two neighboring points, which are indexes in `Cuts.points`.
 pub data Piece { from: Size, to: Size }
@@ -51,6 +54,8 @@ pub fn cut(segments: [Segment]) -> Cuts {
     if segment.to < segment.from { paths.reverse_row(index) }
   }
 
+  proof rows.are_below(paths, points.size)
+  proof rows.are_below(segments_at, segments.size)
   Cuts { points, segments_by_point: segments_at, points_by_segment: paths }
 }
 
@@ -60,6 +65,8 @@ pub fn Cuts.segment_count(self) -> Size { @points_by_segment.count() }
 // segment with no length has just one.
 pub fn Cuts.path(self, segment: Size) -> [Size] {
   require segment < @segment_count()
+  claim result.size > 0
+  claim result.all(point => point < @points.size)
   claim never panics
 
   @points_by_segment.row(segment)
@@ -74,6 +81,7 @@ pub fn Cuts.pieces(self, segment: Size) -> List<Piece> {
     piece.from == @path(segment)[i] and piece.to == @path(segment)[i + 1]
   }
 
+  claim result.all(piece => piece.from < @points.size and piece.to < @points.size)
   claim never panics
 
   path = @path(segment)
@@ -83,6 +91,7 @@ pub fn Cuts.pieces(self, segment: Size) -> List<Piece> {
 // Returns the segments that a point is on, in order of index. It's shared if there are several.
 pub fn Cuts.segments_at(self, point: Size) -> [Size] {
   require point < @points.size
+  claim result.all(segment => segment < @segment_count())
   claim never panics
 
   @segments_by_point.row(point)

@@ -15,6 +15,7 @@ pub fn Snapped.position(self, node: Size) -> Point fails PositionOverflow {
   require node < @nodes.size
   claim succeeds == @has_position(node)
   claim if succeeds { @is_at(node, result) }
+  claim if fails PositionOverflow(overflow) { overflow.node < @nodes.size }
   claim never panics
 
   x = @nodes[node].x.checked_mul(@grid.spacing) else fail PositionOverflow { node }
@@ -33,6 +34,7 @@ pub fn Snapped.edge_segment(self, edge: Size) -> Segment fails PositionOverflow 
   }
 
   claim if succeeds { @has_edge_segment(result) }
+  claim if fails PositionOverflow(overflow) { overflow.node < @nodes.size }
   claim never panics
 
   Segment { from: @position(@edges[edge].from), to: @position(@edges[edge].to) }
@@ -48,6 +50,7 @@ pub fn Snapped.line(self, segment: Size) -> List<Point> fails PositionOverflow {
     result.size == path.size and every i, node in path { @is_at(node, result[i]) }
   }
 
+  claim if fails PositionOverflow(overflow) { overflow.node < @nodes.size }
   claim never panics
 
   @path(segment).map(node => @position(node))

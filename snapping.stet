@@ -15,9 +15,14 @@ pub type Snapped {
   nodes_by_segment: Rows,
   runs: List<Run>,  // In order of edge, and then of segment.
 }
+  // These let a user's release look up the indexes, so they can't be claims. See AGENTS.md.
+  where nodes_by_segment.is_below(nodes.size),
+    every segment in 0..nodes_by_segment.count() { nodes_by_segment.row(segment).size > 0 },
+    segments_by_node.is_below(nodes_by_segment.count()),
+    edges.all(edge => edge.from < edge.to < nodes.size),
+    runs.all(run => run.edge < edges.size and run.segment < nodes_by_segment.count())
   claim are_paths(@nodes_by_segment, @segments_by_node) and @segments_by_node.count() == @nodes.size
   claim are_edges_of(@edges, @nodes_by_segment) and are_runs_of(@runs, @nodes_by_segment, @edges)
-  claim are_nodes_below(@nodes.size, @nodes_by_segment, @edges)
 
 // An edge goes from its lesser node to its greater, which are indexes in `Snapped.nodes`.
 pub data Edge { from: Size, to: Size }
@@ -44,6 +49,7 @@ BadSpacing is Shown {
 pub fn snap(segments: [Segment], spacing: Int) -> Snapped fails BadSpacing {
   claim fails == (spacing < 1)
   claim if succeeds { result.is_of(segments, spacing) }
+  claim if succeeds { result.segment_count() == segments.size }
 
   // As in `round`, big integers divide by recursion, though only when they are far longer than
   // these.
@@ -64,6 +70,9 @@ pub fn snap(segments: [Segment], spacing: Int) -> Snapped fails BadSpacing {
   edges = edges_on(paths)
   proof only_nodes_are_named(paths, edges, nodes, segments, spacing)
   runs = all_runs(paths, edges)
+  proof rows.are_below(paths, nodes.size)
+  proof rows.are_below(segments_by_node, segments.size)
+  proof runs_are_in_range(runs, paths, edges)
   Snapped { nodes, edges, grid, segments_by_node, nodes_by_segment: paths, runs }
 }
 
@@ -73,6 +82,8 @@ pub fn Snapped.segment_count(self) -> Size { @nodes_by_segment.count() }
 // that stays within one cell has just one.
 pub fn Snapped.path(self, segment: Size) -> [Size] {
   require segment < @segment_count()
+  claim result.size > 0
+  claim result.all(node => node < @nodes.size)
   claim never panics
 
   @nodes_by_segment.row(segment)
@@ -81,6 +92,7 @@ pub fn Snapped.path(self, segment: Size) -> [Size] {
 // Returns the segments whose paths have a node, in order of index.
 pub fn Snapped.segments_at(self, node: Size) -> [Size] {
   require node < @nodes.size
+  claim result.all(segment => segment < @segment_count())
   claim is_rising(result)
   claim every segment: Size {
     result.has(segment) == (segment < @segment_count() and @path(segment).has(node))
@@ -99,9 +111,17 @@ pub fn Snapped.edges_of(self, segment: Size) -> List<Run> {
     run.segment == segment and run.goes(@path(segment)[i], @path(segment)[i + 1], @edges)
   }
 
+  claim result.all(run => run.edge < @edges.size and run.segment < @segment_count())
   claim never panics
 
-  runs_on(@path(segment), segment, @edges)
+  runs = runs_on(@path(segment), segment, @edges)
+
+  // This never fails, but a user's release can't take that from `runs_on`. See AGENTS.md.
+  if not runs.all(run => run.edge < @edges.size and run.segment < @segment_count()) {
+    panic("each step of a path is an edge")
+  }
+
+  runs
 }
 
 // Returns the segments that run along an edge, in order of index.
@@ -118,6 +138,7 @@ pub fn Snapped.segments_along(self, edge: Size) -> [Run] {
     every i in 0..j { result[i].segment < result[j].segment }
   }
 
+  claim result.all(run => run.edge < @edges.size and run.segment < @segment_count())
   claim never panics
 
   first = @runs.partition_point(run => run.edge < edge)

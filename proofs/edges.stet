@@ -13,14 +13,6 @@ spec fn are_edges_of(edges: [Edge], paths: Rows) -> Bool {
     and every edge: Edge { edges.has(edge) == is_on_paths(edge, paths, paths.count()) }
 }
 
-// Whether the paths and the edges name only the first `count` nodes.
-spec fn are_nodes_below(count: Int, paths: Rows, edges: [Edge]) -> Bool {
-  opaque
-  (every segment in 0..paths.count() {
-    every node in paths.row(segment) { node < count }
-  }) and every edge in edges { edge.from < edge.to < count }
-}
-
 proof fn only_nodes_are_named(
   paths: Rows,
   edges: [Edge],
@@ -33,7 +25,7 @@ proof fn only_nodes_are_named(
     is_snapped_path(paths.row(index), nodes, segment, spacing)
   }
 
-  claim are_nodes_below(nodes.size, paths, edges)
+  claim every edge in edges { edge.from < edge.to < nodes.size }
 }
 
 // Whether there's a run for each step of a path, in order.
@@ -65,6 +57,13 @@ spec fn are_runs_of(runs: [Run], paths: Rows, edges: [Edge]) -> Bool {
     and every j in 0..runs.size {
       every i in 0..j { runs[i].edge <= runs[j].edge }
     }
+}
+
+proof fn runs_are_in_range(runs: [Run], paths: Rows, edges: [Edge]) {
+  require are_runs_of(runs, paths, edges)
+  claim every run in runs { run.edge < edges.size and run.segment < paths.count() } by {
+    prove runs.has(run)
+  }
 }
 
 // Whether each step of a path is among the edges.

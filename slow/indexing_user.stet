@@ -107,10 +107,23 @@ fn snap_and_walk(roads: [Segment], spacing: Int) {
   walk_snapped(map)
 }
 
+// README.md says that a wrapper has to be inline, and that a function which is handed both the
+// drawing and the list has to require that they match.
+
+inline fn tile(roads: [Segment]) -> Snapped { crossings.snap(roads, 10) }
+
+fn list_roads(map: Snapped, roads: [Segment]) {
+  require map.segment_count() == roads.size
+
+  for node in 0..map.nodes.size { show(map.segments_at(node).map(road => roads[road])) }
+  for index, _ in roads { show(map.path(index)) }
+}
+
 fn main() {
   var segments: List<Segment> = [Segment(0, 0, 30, 10)]
   for _ in 0..=Env.args().size { segments.push(Segment(0, 10, 30, 0)) }
   cut_and_walk(segments)
   snap_and_walk(segments, 10)
+  list_roads(tile(segments), segments)
   show_overflows(crossings.snap([Segment(0, 0, Int.max_value(), 0)], 10))
 }

@@ -77,6 +77,14 @@ pub fn Rows.row(self, index: Size) -> [Size] {
   @items[@bounds[index]..@bounds[index + 1]]
 }
 
+// Whether every row's items are less than a limit.
+pub fn Rows.is_below(self, limit: Size) -> Bool {
+  claim result == @items.all(item => item < limit)
+
+  // Counting has no early exit, so it's done in vectors.
+  @items.count(item => item >= limit) == 0
+}
+
 // Adds a row that has these items, in order.
 pub fn Rows.add_sorted(edit self, items: [Size]) {
   claim @count() == old @count() + 1 and @all() == (old self).all() + [@row(old @count())]

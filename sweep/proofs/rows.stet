@@ -36,6 +36,16 @@ proof fn items_are_in_rows(rows: Rows, item_count: Int, count: Int) {
   if count > 0 { items_are_in_rows(rows, item_count, count - 1) }
 }
 
+pub proof fn are_below(rows: Rows, limit: Size) {
+  require every index in 0..rows.count() {
+    every item in rows.row(index) { item < limit }
+  }
+
+  claim rows.is_below(limit)
+
+  items_are_in_rows(rows, limit, rows.count())
+}
+
 proof fn rising_has_one(numbers: [Size], number: Size) {
   require is_rising(numbers)
   claim numbers.count_of(number) == Int(numbers.has(number))
