@@ -80,7 +80,7 @@ pub fn Point.side_of(self, line: Segment) -> Side {
 }
 
 // Says which way the other segment heads, compared with this one. It's `:on` if they're parallel.
-internal fn Segment.turn_to(self, other: Segment) -> Side {
+internal inline fn Segment.turn_to(self, other: Segment) -> Side {
   claim result.sign() == cross_product(self, other).sign()
 
   // Unless a segment spans half of all the coordinates, the products fit in an i128.
