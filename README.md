@@ -125,6 +125,26 @@ fn main() {
 
 Each fails with `PositionOverflow`, which names the `node`, if its answer needs a position that doesn't fit in an Int. That can only happen if the drawing comes within half a spacing of the least or the greatest Int. The rest of such a drawing still has its positions, and `nodes` has every column and row.
 
+## Saving as JSON
+
+A Point is an object with the numbers "x" and "y", and a Segment is an object with the points "from" and "to". Every digit is kept, though JavaScript and some other readers round a number of over 15 digits.
+
+```stet
+import geometry/crossings { Segment }
+import json { Json }
+
+data Layer is Json { name: Text, segments: List<Segment> }
+
+fn main() {
+  layer = Layer { name: "a", segments: [Segment(0, 0, 3, 1)] }
+  text = json.encode(layer)
+  Console.print(text)  // {"name":"a","segments":[{"from":{"x":0,"y":0},"to":{"x":3,"y":1}}]}
+  Console.print("{json.decode<Layer>(text) == layer}")  // true
+}
+```
+
+Reading fails with a `json.Error` if a field is missing, or a coordinate isn't an Int. An ExactPoint has no JSON form, so save the segments that it came from, or round it.
+
 ## How it works
 
 Each formula is worked in fixed-size integers whose types give their widths: 64 bits and a sign for a difference, 129 for a cross product, 194 for a crossing's numerator, and up to 388 to compare two points (wide.stet). `cut` is a Bentley-Ottmann sweep (sweep/), and takes O(m log n) time for n segments whose paths have m points in all. It orders two points by float estimates only if they're too far apart for the estimates' errors to matter.
@@ -213,6 +233,7 @@ There are three limits:
 - That `x()` and `y()` are in lowest terms, that neither they nor `to_floats()` panic, and how points are printed.
 - That `Segment(x1, y1, x2, y2)` puts its four numbers in the right places. The claims start from the segment that it builds.
 - Which node a `PositionOverflow` names.
+- How points and segments are written and read as JSON.
 - That `cut` is fast. test/large.stet cuts drawings of up to a million segments, and several would never finish in quadratic time.
 - That `snap` is fast. test/large_roads.stet snaps a million road segments on four grids, and test/large_snaps.stet has parallel segments that pass through up to 10^17 empty cells each.
 - That `snap`'s memory goes by the segments and the answer. tests/snapping_memory.tests snaps crowds of many shapes under such a limit, and test/crowded_cell.stet and test/crowded_row.stet each snap 25 million crossings.

@@ -29,6 +29,7 @@ part proofs/stretches
 part proofs/symmetry
 
 import big
+import json { Json }
 import ./estimates
 import ./sweep/columns
 import ./sweep/rows { Entry, Rows, is_rising }
@@ -39,6 +40,7 @@ import ./wide { Wide }
 pub data Point { x: Int, y: Int }
 
 Point is Ordered
+Point is Json
 
 Point is Shown {
   fn text(self) -> Text { "({@x}, {@y})" }
@@ -46,6 +48,8 @@ Point is Shown {
 
 // A segment includes both its ends. They may be the same, and then it's just that point.
 pub data Segment { from: Point, to: Point }
+
+Segment is Json
 
 Segment is Shown {
   fn text(self) -> Text { "{@from} to {@to}" }

@@ -50,6 +50,13 @@ expect_release_to_print <<'END'
 the position of node 1 is beyond the range of an Int
 END
 
+echo "Releasing README.md's example of JSON"
+readme_example 4 >src/main.stet
+expect_release_to_print <<'END'
+{"name":"a","segments":[{"from":{"x":0,"y":0},"to":{"x":3,"y":1}}]}
+true
+END
+
 echo "Releasing slow/user.stet"
 users_copy user.stet >src/main.stet
 expect_release_to_print <<'END'
