@@ -26,6 +26,8 @@ pub proof fn a_point_keeps_its_value(point: ExactPoint) {
   claim if point.x() returns x { x.is_ratio(spot.x, spot.scale) }
   claim if point.y() returns y { y.is_ratio(spot.y, spot.scale) }
   claim big.is_rounded_quotient(point.round(:floor).x, spot.x, spot.scale, :floor)
+
+  // The package claims nothing of these floats, so this only names the call.
   claim if point.to_floats() returns floats { identical(floats, point.to_floats()) }
 }
 
