@@ -61,9 +61,7 @@ spec fn are_runs_of(runs: [Run], paths: Rows, edges: [Edge]) -> Bool {
 
 proof fn runs_are_in_range(runs: [Run], paths: Rows, edges: [Edge]) {
   require are_runs_of(runs, paths, edges)
-  claim every run in runs { run.edge < edges.size and run.segment < paths.count() } by {
-    prove runs.has(run)
-  }
+  claim every run in runs { run.edge < edges.size and run.segment < paths.count() }
 }
 
 // Whether each step of a path is among the edges.

@@ -115,8 +115,6 @@ proof fn cells_follow_ranks(
   spec ends = segment.ascending()
   claim not ends.puts_first(b, a)
 
-  reversing_swaps_sides(first, segment)
-  reversing_swaps_sides(second, segment)
   passing_in_order(first, second, ends)
   if ends.puts_first(b, a) { first_is_passed_first(ends, second, first, b, a, spacing) }
 }
@@ -131,7 +129,7 @@ proof fn stop_is_new(next: Stop, last_cells: [Point?], stops: [Stop], segments: 
   claim are_distinct(stops + [next])
   claim are_last_cells(last_cells.with_item_at(next.index, next.cell), stops + [next], segments)
 
-  unfold are_last_cells(last_cells, stops, segments)
+  // If it were there already, its cell would be both before the segment's last and after it.
   prove not stops.has(next)
 }
 
@@ -159,8 +157,6 @@ proof fn stops_grow(
 
   prove every stop: Stop {
     stop.is_made_at(next, segments, spacing) == (stop.cell == cell and here.has(stop.index))
-  } by {
-    one_cell_each(next, next, cell, stop.cell, spacing)
   }
 
   prove every stop: Stop {
@@ -198,7 +194,6 @@ proof fn form_keeps_stops(
   require spacing >= 1, first.is_same(second), stop.is_made_at(first, segments, spacing)
   claim stop.is_made_at(second, segments, spacing)
 
-  unfold stop.is_made_at(first, segments, spacing)
   form_keeps_ends_and_crossings(first, second, segments)
   form_is_ignored(first, second, segments[stop.index])
   one_cell_each(first, second, stop.cell, stop.cell, spacing)
@@ -236,6 +231,8 @@ proof fn any_form_makes_a_stop(stop: Stop, spot: Spot, segments: [Segment], spac
   } by {
     // The sweep finds the crossing in this other form.
     crossing_has_a_ranked_form(a, b, spot)
+
+    // So it makes the stop there.
     form_keeps_stops(stop, spot, lines_meet(a, b), segments, spacing)
   }
 }
@@ -264,7 +261,6 @@ proof fn cells_are_nodes(stops: [Stop], nodes: [Point], segments: [Segment], spa
     prove every spot: Spot {
       if spot.is_end_or_crossing(segments) and spot.is_in_cell(node, spacing) { nodes.has(node) }
     } by {
-      prove any segment in segments { spot.is_on(segment) }
       if segments.find_where(segment => spot.is_on(segment)) is some(index) {
         any_form_makes_a_stop(Stop { cell: node, index }, spot, segments, spacing)
         prove stops.has(Stop { cell: node, index })
@@ -276,10 +272,8 @@ proof fn cells_are_nodes(stops: [Stop], nodes: [Point], segments: [Segment], spa
     any node in nodes { segment.reaches(node, spacing) }
   } by {
     start = segment.from.spot()
-    prove start.is_on(segment) and start.is_end_or_crossing(segments)
     cell = start.cell(spacing)
     prove cell.is_node(segments, spacing) and segment.reaches(cell, spacing)
-    prove nodes.has(cell)
   }
 }
 
@@ -291,8 +285,6 @@ proof fn stops_suit_columns(stops: [Stop], segments: [Segment], spacing: Int) {
     stop.index < segments.size
       and columns.is_in_column(sweep.course(segments, stop.index), stop.cell.x, spacing)
   } by {
-    prove stops.has(stop)
-    prove stop.index < segments.size and segments[stop.index].reaches(stop.cell, spacing)
     reaching_is_passing_through(segments[stop.index], stop.cell, spacing)
   }
 
@@ -305,7 +297,6 @@ proof fn stops_suit_columns(stops: [Stop], segments: [Segment], spacing: Int) {
       }
     }
   } by {
-    reversing_swaps_sides(spot, segments[index])
     on_segment_has_a_cell(spot, segments[index])
     stop = Stop { cell: spot.cell(spacing), index }
     any_form_makes_a_stop(stop, spot, segments, spacing)

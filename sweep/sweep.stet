@@ -111,11 +111,7 @@ pub fn Tour.next(edit self) -> ExactPoint? {
   if @sweep.agenda.first_before(point) is some(slot) { return @sweep.visit_crossing(slot) }
 
   var end = first + 1
-  while end < @ends.size and @ends[end].point == point {
-    invariant first < end <= @ends.size and every at in first..end { @ends[at].point == point }
-
-    end += 1
-  }
+  while end < @ends.size and @ends[end].point == point { end += 1 }
 
   proof ends_together(@segments, @ends, first, end, @reached().rank())
   @sweep.visit_ends(point, @ends[first..end], @segments)

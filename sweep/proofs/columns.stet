@@ -100,7 +100,6 @@ proof fn clear_where_it_never_stops(
   prove every spot: Spot {
     if spot.is_on(segment) and spot.is_end_or_crossing(segments) { not spot.is_within(left, right) }
   } by {
-    unfold has_stop_for(stops, index, spot, spacing)
     prove every stop in stops {
       if stop.index == index
           and spot.is_within(border(stop.cell.x, spacing), border(stop.cell.x + 1, spacing)) {

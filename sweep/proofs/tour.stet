@@ -65,9 +65,7 @@ proof fn finishing(segments: [Segment], ends: [End], last: Spot) {
   require is_split_at(ends, ends.size, last.rank())
   claim has_none_after(last, segments)
 
-  prove every index in 0..segments.size { course(segments, index).to.rank() <= last.rank() } by {
-    prove has_point(ends, course(segments, index).to)
-  }
+  prove every index in 0..segments.size { course(segments, index).to.rank() <= last.rank() }
 
   prove every spot: Spot {
     if spot.has_rank() and spot.rank() > last.rank() { not spot.is_end_or_crossing(segments) }
@@ -148,16 +146,7 @@ proof fn record_grows(
 
   claim is_record_to(point.spot(), points + [point], rows + [row], segments)
 
-  prove are_segments_at(row, point.spot(), segments) by {
-    prove every index: Size {
-      row.has(index) == (index < segments.size and point.spot().is_on(segments[index]))
-    }
-  }
-
-  prove is_record(points + [point], rows + [row], segments) by {
-    unfold is_record(points, rows, segments)
-    prove every i in 0..points.size { points[i].rank() < point.rank() }
-  }
+  prove are_segments_at(row, point.spot(), segments)
 
   prove every spot: Spot {
     if spot.has_rank() and spot.rank() <= point.rank() and spot.is_end_or_crossing(segments) {
@@ -166,10 +155,6 @@ proof fn record_grows(
   } by {
     // It was listed already, or it's the new point.
     unfold is_listed(points + [point], spot)
-    if spot.rank() <= last.rank() {
-      unfold is_listed(points, spot)
-    } else if spot.rank() == point.rank() {
-      prove (points + [point])[points.size].rank() == spot.rank()
-    }
+    if spot.rank() <= last.rank() { unfold is_listed(points, spot) }
   }
 }
