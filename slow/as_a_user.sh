@@ -8,7 +8,8 @@ set -eu
 
 # A law is only proved again if it's used, so the users' programs have to use them all.
 for law in $(sed -n 's/^pub proof fn \([a-z_]*\).*/\1/p' laws.stet); do
-  grep -q "crossings.$law(" slow/*.stet || { echo "nothing in slow/ uses $law"; exit 1; }
+  grep -q "crossings.$law(" slow/user.stet slow/snapping_user.stet ||
+    { echo "no user's program uses $law"; exit 1; }
 done
 
 . slow/new_user.sh
