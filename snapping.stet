@@ -114,14 +114,7 @@ pub fn Snapped.edges_of(self, segment: Size) -> List<Run> {
   claim result.all(run => run.edge < @edges.size and run.segment < @segment_count())
   claim never panics
 
-  runs = runs_on(@path(segment), segment, @edges)
-
-  // This never fails, but a user's release can't take that from `runs_on`. See AGENTS.md.
-  if not runs.all(run => run.edge < @edges.size and run.segment < @segment_count()) {
-    panic("each step of a path is an edge")
-  }
-
-  runs
+  runs_on(@path(segment), segment, @edges)
 }
 
 // Returns the segments that run along an edge, in order of index.
@@ -277,6 +270,7 @@ fn edges_on(paths: Rows) -> List<Edge> {
 fn runs_on(path: [Size], segment: Size, edges: [Edge]) -> List<Run> {
   proved require are_edges_in_order(edges), has_edges(path, edges)
   claim are_runs_on(result, path, segment, edges)
+  claim result.all(run => run.edge < edges.size and run.segment == segment)
   claim never panics
 
   List.filled_by(path.size - 1, i => run_between(path[i], path[i + 1], segment, edges))
@@ -284,11 +278,18 @@ fn runs_on(path: [Size], segment: Size, edges: [Edge]) -> List<Run> {
 
 fn run_between(from: Size, to: Size, segment: Size, edges: [Edge]) -> Run {
   proved require are_edges_in_order(edges), from != to, edges.has(edge_between(from, to))
-  claim result.segment == segment and result.goes(from, to, edges)
+  claim result.edge < edges.size and result.segment == segment
+  claim result.goes(from, to, edges)
   claim never panics
 
   edge = edges.partition_point(other => other < edge_between(from, to))
-  Run { edge, segment, direction: if from < to { :with_edge } else { :against_edge } }
+
+  // Looking the edge up tests its index, which is how a user's release knows that it's in range.
+  Run {
+    edge,
+    segment,
+    direction: if edges[edge].from == from { :with_edge } else { :against_edge },
+  }
 }
 
 fn all_runs(paths: Rows, edges: [Edge]) -> List<Run> {

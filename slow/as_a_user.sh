@@ -3,7 +3,7 @@
 #
 # A user's release proves the package's claims again. It takes less for granted than `stet prove`
 # does here, and doesn't get proofs/found/, so only this shows that they can ship. Run it from the
-# project's top, after any change to a claim or a proof. It takes about nine minutes.
+# project's top, after any change to a claim or a proof. It takes about twelve minutes.
 set -eu
 
 # A law is only proved again if it's used, so the users' programs have to use them all.
