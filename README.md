@@ -236,7 +236,7 @@ There are three limits:
 - How points and segments are written and read as JSON.
 - That `cut` is fast. test/large.stet cuts drawings of up to a million segments, and several would never finish in quadratic time.
 - That `snap` is fast. test/large_roads.stet snaps a million road segments on four grids, and test/large_snaps.stet has parallel segments that pass through up to 10^17 empty cells each.
-- That `snap`'s memory goes by the segments and the answer. tests/snapping_memory.tests snaps crowds of many shapes under such a limit, and test/crowded_cell.stet and test/crowded_row.stet each snap 25 million crossings.
+- That `snap`'s memory goes by the segments and the answer. tests/snapping_memory.tests snaps crowds of many shapes under such a limit, test/crowds.stet snaps a million crossings, and slow/large_crowds.stet snaps 25 million.
 - That a program which adds this package can be released. slow/as_a_user.sh tries that, slow/proofs_apart.sh tries each law and each call in a proof that's away from the code, and slow/plain_lookups.sh tries each kind of index. The gate doesn't run them, so run them after any change to a claim or a proof.
 
 The tests also compare `meet`, the exact points, `cut`, `snap` and the positions with a plain version in big fractions, on drawings full of shared points, overlaps and near misses. It shares nothing with on_paper.stet, so it's a check on the claims too.

@@ -1,14 +1,12 @@
-// Snaps a crowd of segments that cross 25 million times, for the scripts beside this.
+// Snaps a crowd in which about half of all pairs of segments cross, under a limit on its memory.
 
 import crossings { Point, Run, Segment }
 import tasks
 
 pub data WrongAnswer { part: Text }
 
-const size = 10_000
-
 // Checks that the nodes are a row from (0, 0), and that every segment runs along all of it.
-fn check_answer(spacing: Int, node_count: Size) {
+fn check_answer(size: Size, spacing: Int, node_count: Size) {
   segments = List.filled_by(size, i => Segment(0, 10 * i, 100_000_000, 7919 * i * i % 100_003))
   snapped = crossings.snap(segments, spacing)
   if snapped.nodes != List.filled_by(node_count, x => Point { x, y: 0 }) {
@@ -28,9 +26,9 @@ fn check_answer(spacing: Int, node_count: Size) {
 }
 
 // Fails if the answer is wrong, or takes more than its memory. It prints how long that took.
-pub fn check(spacing: Int, node_count: Size, megabytes: Int) {
+pub fn check(size: Size, spacing: Int, node_count: Size, megabytes: Int) {
   start = Clock.monotonic()
   limits = tasks.Limits { memory: megabytes * 1_000_000 }
-  tasks.isolated(limits: limits, () => check_answer(spacing, node_count))
+  tasks.isolated(limits: limits, () => check_answer(size, spacing, node_count))
   Console.print("crowd: {size} segments, {node_count} nodes, {Clock.monotonic() - start}")
 }
