@@ -114,6 +114,8 @@ pub fn Snapped.edges_of(self, segment: Size) -> List<Run> {
   claim result.all(run => run.edge < @edges.size and run.segment < @segment_count())
   claim never panics
 
+  // A user's release needs this step, to show that the call can't panic.
+  proof path_has_its_edges(@nodes_by_segment, segment, @edges)
   runs_on(@path(segment), segment, @edges)
 }
 

@@ -71,6 +71,11 @@ spec fn has_edges(path: [Size], edges: [Edge]) -> Bool {
   }
 }
 
+proof fn path_has_its_edges(paths: Rows, segment: Size, edges: [Edge]) {
+  require segment < paths.count(), is_simple(paths.row(segment)), are_edges_of(edges, paths)
+  claim has_edges(paths.row(segment), edges)
+}
+
 // The sort is stable, so it leaves the runs along each edge in order.
 proof fn sorting_keeps_segments_in_order(runs: [Run], unsorted: [Run]) {
   require are_by_segment(unsorted), keeps_ties(runs, unsorted, (a, b) => a.edge < b.edge)
