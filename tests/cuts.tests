@@ -36,6 +36,24 @@ test "touches, overlaps and lone points cut a segment too" {
   expect cuts.pieces(3).is_empty()
 }
 
+test "repeated segments aren't merged" {
+  cuts = cut([Segment(0, 0, 4, 2), Segment(4, 2, 0, 0), Segment(0, 0, 4, 2), Segment(1, -1, 1, 3)])
+  expect "{cuts.points}" == "[(0, 0), (1, -1), (1, 1/2), (1, 3), (4, 2)]"
+  expect cuts.path(0) == [0, 2, 4] and cuts.path(1) == [4, 2, 0]
+  expect cuts.path(2) == [0, 2, 4] and cuts.path(3) == [1, 2, 3]
+  expect every segment in 0..4 { cuts.pieces(segment).size == 2 }
+  expect cuts.segments_at(2) == [0, 1, 2, 3] and cuts.segments_at(0) == [0, 1, 2]
+}
+
+test "two crossings stay apart, though they round to one point" {
+  cuts = cut([Segment(0, 0, 4, 0), Segment(1, -2, 2, 1), Segment(2, -1, 3, 2)])
+  expect paths(cuts)[0] == "(0, 0) (5/3, 0) (7/3, 0) (4, 0)"
+
+  (first, second) = (cuts.points[cuts.path(0)[1]], cuts.points[cuts.path(0)[2]])
+  expect first != second
+  expect first.round() == Point { x: 2, y: 0 } and second.round() == Point { x: 2, y: 0 }
+}
+
 // Checks that each point is listed once, in order, with just the segments whose paths have it.
 fn expect_points_identified(cuts: Cuts) {
   vectors = cuts.points.map(exact_vector)

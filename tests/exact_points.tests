@@ -13,6 +13,15 @@ test "crossings that are 2^-126 apart are told apart, and ordered along their se
   expect second.side_of(Segment(0, -1, 1, Int.max_value())) == :right
 }
 
+test "points that are off a segment are ordered by where they're beside it" {
+  segment = Segment(0, 0, 4, 2)
+  (left, right, behind) = (Point { x: 1, y: 3 }, Point { x: 3, y: -1 }, Point { x: 2, y: 0 })
+  expect segment.compare_along(left.exact(), right.exact()) == 0
+  expect segment.compare_along(behind.exact(), left.exact()) == -1
+  expect segment.reversed().compare_along(behind.exact(), left.exact()) == 1
+  expect Segment(2, 2, 2, 2).compare_along(behind.exact(), left.exact()) == 0
+}
+
 test "a point is on a segment only between its ends" {
   point = crossing(Segment(0, 0, 1, 1), Segment(0, 1, 1, 0))
   expect point.is_on(Segment(9, 9, -9, -9))

@@ -11,6 +11,12 @@ test "a layer of segments is written with every digit, and reads back" {
   expect json.decode<Layer>(text) == layer
 }
 
+test "a segment keeps its direction, whatever order its fields come in" {
+  segment = json.decode<Segment>(`{"to":{"y":2,"x":-1},"from":{"y":4,"x":3}}`)
+  expect segment == Segment(3, 4, -1, 2)
+  expect json.encode(segment) == `{"from":{"x":3,"y":4},"to":{"x":-1,"y":2}}`
+}
+
 test "a point needs two whole numbers that fit in an Int" {
   expect json.decode<Point>(`{"x":1}`) fails json.Error { path: "y", .. }
   x = each("1.5", "9223372036854775808", "-9223372036854775809", `"1"`, "null")

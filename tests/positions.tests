@@ -97,6 +97,14 @@ test "only the answers that need such a position are refused" {
   expect snapped.edge_segment(2) fails PositionOverflow { node: 3 }
 }
 
+test "if both ends of an edge are beyond an Int, the failure names the first" {
+  snapped = snap([Segment(high, 0, low, 0)], 10)
+  expect "{snapped.nodes}" == "[(-922337203685477581, 0), (922337203685477581, 0)]"
+  expect snapped.path(0) == [1, 0]
+  expect snapped.edge_segment(0) fails PositionOverflow { node: 0 }
+  expect snapped.line(0) fails PositionOverflow { node: 1 }
+}
+
 test "an index that's out of range panics, as it does in the other calls" {
   sim.allow_panics(4)
   snapped = snap(street_map, 10)

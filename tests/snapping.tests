@@ -71,6 +71,17 @@ test "a corner belongs to one cell" {
   expect paths(rising) == ["(0, 0) (1, 1)", "(0, 1)", "(1, 0)"]
 }
 
+test "crossings can take turns between two cells" {
+  level = [Segment(-20, 0, 20, 0), Segment(-20, 10, 20, 10)]
+  upright = [Segment(-2, -20, -2, 30), Segment(2, 30, 2, -20)]
+  snapped = snap(level[..] + upright, 10)
+  expect nodes(snapped) == "(-2, 0) (-2, 1) (0, -2) (0, 0) (0, 1) (0, 3) (2, 0) (2, 1)"
+  expect snapped.path(0) == [0, 3, 6] and snapped.path(1) == [1, 4, 7]
+  expect snapped.path(2) == [2, 3, 4, 5] and snapped.path(3) == [5, 4, 3, 2]
+  expect snapped.edges.size == 7 and snapped.edges[3] == Edge { from: 3, to: 4 }
+  expect edges(snapped)[3] == "(0, 0) to (0, 1): 2 with_edge, 3 against_edge"
+}
+
 test "the limits of an Int can be snapped" {
   diagonals = [Segment(low, low, high, high), Segment(low, high, high, low)]
   expect nodes(snap(diagonals, 1))
