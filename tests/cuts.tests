@@ -87,8 +87,7 @@ test "drawings are cut as the model says" (seed: Int, style: Style) {
 
 test "every segment of a 3 by 3 grid, both ways round, is cut as the model says" {
   lines = each([-1, 0, 1], [Int.min_value(), 0, Int.max_value()])
-  points = List.filled_by(9, i => Point { x: lines[i / 3], y: lines[i % 3] })
-  expect_as_model(List.filled_by(81, i => Segment { from: points[i / 9], to: points[i % 9] }))
+  expect_as_model(drawings.grid_segments(lines))
 }
 
 // The model is too slow for a crowd, so this one relies on `meet`, which is tested against it.
@@ -120,7 +119,6 @@ test "a crowded drawing is cut just where its pairs meet" (seed: Int, style: Sty
 test "shuffling and reversing segments leaves the same points" (seed: Int, style: Style) {
   var rng = random.new(seed)
   segments = drawings.segments(edit rng, style, 20)
-  var changed = segments.map(segment => if rng.chance(0.5) { segment.reversed() } else { segment })
-  rng.shuffle(edit changed)
+  changed = drawings.shuffled_and_reversed(edit rng, segments)
   expect cut(changed).points == cut(segments).points
 }

@@ -52,6 +52,19 @@ pub fn segments(edit rng: Rng, style: Style, count: Size) -> List<Segment> {
   List.filled_by(count, _ => segment(edit rng, style))
 }
 
+// Returns all 81 segments between the points of a 3 by 3 grid, whose lines are at these x and y.
+pub fn grid_segments(lines: [Int; 3]) -> List<Segment> {
+  points = List.filled_by(9, i => Point { x: lines[i / 3], y: lines[i % 3] })
+  List.filled_by(81, i => Segment { from: points[i / 9], to: points[i % 9] })
+}
+
+// Returns the same drawing, with its segments shuffled and about half of them reversed.
+pub fn shuffled_and_reversed(edit rng: Rng, drawing: [Segment]) -> List<Segment> {
+  var changed = drawing.map(given => if rng.chance(0.5) { given.reversed() } else { given })
+  rng.shuffle(edit changed)
+  changed
+}
+
 // Returns a spacing for a grid. It's often one whose borders and corners the drawing lands on.
 pub fn spacing(edit rng: Rng, style: Style) -> Int {
   small = 1 + rng.below(4)

@@ -35,9 +35,7 @@ fn expect_as_model(a: Segment, b: Segment) {
 }
 
 test "every pair on a 3 by 3 grid meets as the model says, however far apart its lines are" {
-  lines = each([-1, 0, 1], [low, 0, high])
-  points = List.filled_by(9, i => Point { x: lines[i / 3], y: lines[i % 3] })
-  segments = List.filled_by(81, i => Segment { from: points[i / 9], to: points[i % 9] })
+  segments = drawings.grid_segments(each([-1, 0, 1], [low, 0, high]))
   for a in segments {
     for b in segments { expect_as_model(a, b) }
   }

@@ -93,8 +93,7 @@ test "a snapped segment stays within half a spacing of the given one" (seed: Int
 test "shuffling and reversing segments leaves the same nodes and edges" (seed: Int, style: Style) {
   var rng = random.new(seed)
   (segments, spacing) = (drawings.segments(edit rng, style, 20), drawings.spacing(edit rng, style))
-  var changed = segments.map(segment => if rng.chance(0.5) { segment.reversed() } else { segment })
-  rng.shuffle(edit changed)
+  changed = drawings.shuffled_and_reversed(edit rng, segments)
   (first, second) = (snap(segments, spacing), snap(changed, spacing))
   expect first.nodes == second.nodes and first.edges == second.edges
 }
