@@ -149,7 +149,7 @@ Reading fails with a `json.Error` if a field is missing, or a coordinate isn't a
 
 Each formula is worked in fixed-size integers whose types give their widths: 64 bits and a sign for a difference, 129 for a cross product, 194 for a crossing's numerator, and up to 388 to compare two points (wide.stet). `cut` is a Bentley-Ottmann sweep (sweep/), and takes O(m log n) time for n segments whose paths have m points in all. It orders two points by float estimates only if they're too far apart for the estimates' errors to matter.
 
-On one core of a Xeon, `meet` takes 35 to 60 ns for random segments. Cutting 2,000 segments at a million crossings takes 0.2 to 0.5 s, and cutting a million segments takes 0.4 to 2 s. The result takes about 130 bytes for each crossing. test/large.stet prints the times for `cut`.
+On one core of a Xeon, `meet` takes 35 to 60 ns for random segments. Cutting 2,000 segments at a million crossings takes 0.2 to 0.5 s, and cutting a million segments takes 0.4 to 2 s. The result takes about 130 bytes for each crossing. test/large_cuts.stet prints the times for `cut`.
 
 `snap` runs the same sweep, and then another across just the columns that have nodes (sweep/columns.stet). It takes O(m log m) time, where m counts the points on both the cut paths and the snapped ones, so empty cells cost nothing. A million road segments take 1 to 3 s as a street map, and up to 10 s and about 600 MB if they're scattered and cross each other. 100,000 long parallel segments take under 1 s. test/large_roads.stet and test/large_snaps.stet print the times for `snap`, and for getting all the edges and lines as positions, which takes under 50 ms for a million segments.
 
@@ -234,9 +234,9 @@ There are three limits:
 - That `Segment(x1, y1, x2, y2)` puts its four numbers in the right places. The claims start from the segment that it builds.
 - Which node a `PositionOverflow` names.
 - How points and segments are written and read as JSON.
-- That `cut` is fast. test/large.stet cuts drawings of up to a million segments, and several would never finish in quadratic time.
+- That `cut` is fast. test/large_cuts.stet cuts drawings of up to a million segments, and several would never finish in quadratic time.
 - That `snap` is fast. test/large_roads.stet snaps a million road segments on four grids, and test/large_snaps.stet has parallel segments that pass through up to 10^17 empty cells each.
-- That `snap`'s memory goes by the segments and the answer. tests/snapping_memory.tests snaps crowds of many shapes under such a limit, test/crowds.stet snaps a million crossings, and slow/large_crowds.stet snaps 25 million.
+- That `snap`'s memory goes by the segments and the answer. tests/snapping_memory.tests snaps crowds of many shapes under such a limit, test/snap_memory.stet snaps a million crossings, and slow/snap_memory.stet snaps 25 million.
 - That a program which adds this package can be released. slow/as_a_user.sh tries that, slow/proofs_apart.sh tries each law and each call in a proof that's away from the code, and slow/plain_lookups.sh tries each kind of index. The gate doesn't run them, so run them after any change to a claim or a proof.
 
 The tests also compare `meet`, the exact points, `cut`, `snap` and the positions with a plain version in big fractions, on drawings full of shared points, overlaps and near misses. It shares nothing with on_paper.stet, so it's a check on the claims too.

@@ -2,7 +2,7 @@
 
 import crossings { Point, Segment }
 import random
-import ./snap_counts { Counts, check }
+import ./support/snap_counts { Counts, expect_counts }
 
 // A town with n by n corners, each somewhere in its own block, and roads to the north and east.
 fn check_roads(n: Size) {
@@ -19,14 +19,14 @@ fn check_roads(n: Size) {
   }
 
   apart = Counts { nodes: n * n, edges: roads.size, runs: roads.size }
-  check("roads, fine", roads, 1, apart)
-  check("roads, a cell for each block", roads, block, apart)
+  expect_counts("roads, fine", roads, 1, apart)
+  expect_counts("roads, a cell for each block", roads, block, apart)
 
   // A cell is nine blocks wide, so one road in nine leaves its cell.
   lines = (n + 3) / 9 + 1
   (edges, runs) = (2 * lines * (lines - 1), 2 * n * (lines - 1))
-  check("roads, coarse", roads, 9 * block, Counts { nodes: lines * lines, edges, runs })
-  check("roads, one cell", roads, Int.max_value(), Counts { nodes: 1, edges: 0, runs: 0 })
+  expect_counts("roads, coarse", roads, 9 * block, Counts { nodes: lines * lines, edges, runs })
+  expect_counts("roads, one cell", roads, Int.max_value(), Counts { nodes: 1, edges: 0, runs: 0 })
 }
 
 fn main() { check_roads(708) }

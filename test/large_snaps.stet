@@ -3,7 +3,7 @@
 
 import crossings { Segment }
 import random
-import ./snap_counts { Counts, check }
+import ./support/snap_counts { Counts, expect_counts }
 
 const low = Int.min_value()
 const high = Int.max_value()
@@ -17,7 +17,7 @@ fn check_hatching(drawing: Str, n: Size, run: Int, rise: Int) {
     Segment(x + start * run, y + start * rise, x + end * run, y + end * rise)
   })
 
-  check(drawing, segments, 10, Counts { nodes: 2 * n, edges: n, runs: n })
+  expect_counts(drawing, segments, 10, Counts { nodes: 2 * n, edges: n, runs: n })
 }
 
 // Each of n upright segments crosses each of n level ones, so it stops n times in one column.
@@ -25,14 +25,14 @@ fn check_lattice(n: Size) {
   upright = List.filled_by(n, i => Segment(i, -1, i, n))
   level = List.filled_by(n, i => Segment(-1, i, n, i))
   edges = 2 * n * (n + 1)
-  check("lattice", upright + level, 1, Counts { nodes: n * n + 4 * n, edges, runs: edges })
+  expect_counts("lattice", upright + level, 1, Counts { nodes: n * n + 4 * n, edges, runs: edges })
 }
 
 // Many copies of a segment pass right beside many nodes, and reach none of them.
 fn check_near_misses(n: Size) {
   copies = List.filled(n, Segment(low, low, high, high))
   dots = List.filled_by(n, i => Segment(i, i + 1, i, i + 1))
-  check("near misses", copies + dots, 1, Counts { nodes: n + 2, edges: 1, runs: n })
+  expect_counts("near misses", copies + dots, 1, Counts { nodes: n + 2, edges: 1, runs: n })
 }
 
 fn main() {

@@ -3,26 +3,19 @@
 
 import crossings { Point, Segment }
 import random
+import ./support/harness { expect_equal, timed }
 
 const low = Int.min_value()
 const high = Int.max_value()
 
-data WrongCount { drawing: Text, found: Size, expected: Size }
-
 // Checks how many points a drawing has, and how many pieces.
-fn check(drawing: Str, segments: [Segment], points: Size, pieces: Size) {
-  start = Clock.monotonic()
-  cuts = crossings.cut(segments)
-  Console.print(
-    "{drawing}: {segments.size} segments, {cuts.points.size} points, {Clock.monotonic() - start}"
-  )
+fn expect_counts(drawing: Str, segments: [Segment], points: Size, pieces: Size) {
+  cuts = timed("{drawing}, {segments.size} segments", () => crossings.cut(segments))
+  expect_equal("points", cuts.points.size, points)
 
   var found = 0
   for segment in 0..segments.size { found += cuts.path(segment).size - 1 }
-  if found != pieces { fail WrongCount { drawing, found, expected: pieces } }
-  if cuts.points.size != points {
-    fail WrongCount { drawing, found: cuts.points.size, expected: points }
-  }
+  expect_equal("pieces", found, pieces)
 }
 
 // Each of n flat segments crosses each of n steep ones, and no two have the same slope.
@@ -39,30 +32,30 @@ fn check_weave(drawing: Str, n: Size, center: Int, reach: Int) {
     )
   }
 
-  check(drawing, segments, points: n * n + 4 * n, pieces: 2 * n * (n + 1))
+  expect_counts(drawing, segments, points: n * n + 4 * n, pieces: 2 * n * (n + 1))
 }
 
 // Whole columns of crossings have the same x.
 fn check_lattice(n: Size) {
   rising = List.filled_by(n, i => Segment(i - 1, -i - 1, i + n, n - i))
   falling = List.filled_by(n, i => Segment(i - 1, i + 1, i + n, i - n))
-  check("lattice", rising + falling, points: n * n + 4 * n, pieces: 2 * n * (n + 1))
+  expect_counts("lattice", rising + falling, points: n * n + 4 * n, pieces: 2 * n * (n + 1))
 }
 
 // They all pass through (-1/2, -1/2).
 fn check_star(n: Size) {
   segments = List.filled_by(n, i => Segment(low, low + i, high, high - i))
-  check("star", segments, points: 2 * n + 1, pieces: 2 * n)
+  expect_counts("star", segments, points: 2 * n + 1, pieces: 2 * n)
 }
 
 // Every two have overlapping bounding boxes, but none meet.
 fn check_hatching(n: Size) {
   segments = List.filled_by(n, i => Segment(i, 0, n + i, n))
-  check("hatching", segments, points: 2 * n, pieces: n)
+  expect_counts("hatching", segments, points: 2 * n, pieces: n)
 }
 
 fn check_copies(n: Size) {
-  check("copies", List.filled(n, Segment(low, low, high, high)), points: 2, pieces: n)
+  expect_counts("copies", List.filled(n, Segment(low, low, high, high)), points: 2, pieces: n)
 }
 
 // Short segments that are joined end to end, as on a map.
@@ -79,7 +72,7 @@ fn check_contours(n: Size) {
     }
   }
 
-  check("contours", segments, points: n * (n + 1), pieces: n * n)
+  expect_counts("contours", segments, points: n * (n + 1), pieces: n * n)
 }
 
 fn main() {
