@@ -211,15 +211,15 @@ These hold for all coordinates, and for drawings of any size. on_paper.stet defi
 
 **In your own program**
 
-Your release proves again whichever of these it needs, which takes a minute or two the first time that it uses `cut`, and two or three for `snap`. slow/user.stet and slow/snapping_user.stet show how to build claims of your own on them. Your proofs can be in any file, and can be about calls that your code never makes.
+Your release proves again whichever of these it needs, which takes a minute or two the first time that it uses `cut`, and two or three for `snap`. slow/users/claims_on_cutting.stet and slow/users/claims_on_snapping.stet show how to build claims of your own on them. Your proofs can be in any file, and can be about calls that your code never makes.
 
-A file that says `must only panic explicitly` needs no proof or check to use an index that a drawing gave it, or the index of a given segment. It can look one up in that drawing's points, nodes, edges or given segments, or pass it back to that drawing's calls. It still has to check a number of its own, such as the 1 in `cuts.path(0)[1]`. slow/indexing_user.stet has each kind of lookup.
+A file that says `must only panic explicitly` needs no proof or check to use an index that a drawing gave it, or the index of a given segment. It can look one up in that drawing's points, nodes, edges or given segments, or pass it back to that drawing's calls. It still has to check a number of its own, such as the 1 in `cuts.path(0)[1]`. slow/users/every_lookup.stet has each kind of lookup.
 
 There are three limits:
 
 - A file that says `must not panic` can't call `cut`, `snap`, `round`, `to_floats`, `x()` or `y()`. One that says `must only panic explicitly` can. You can also write `claim never panics` on a function that calls `cut`. If it calls `snap` or `round`, write `claim never panics except ["deep recursion"]`.
 - Only the function that calls `cut` or `snap` knows which list the drawing came from. So if you wrap that call, make the wrapper an `inline fn`. If you pass both the drawing and the list to a function, give that `require drawing.segment_count() == segments.size`. Lookups in the drawing itself need neither.
-- Your proofs aren't told that `meet` always returns. So if one uses the law `cuts_are_where_segments_meet`, copy that law's `require` about `meet` into it, as slow/user.stet does.
+- Your proofs aren't told that `meet` always returns. So if one uses the law `cuts_are_where_segments_meet`, copy that law's `require` about `meet` into it, as slow/users/claims_on_cutting.stet does.
 
 ## What's checked as it runs
 
@@ -237,6 +237,6 @@ There are three limits:
 - That `cut` is fast. test/large_cuts.stet cuts drawings of up to a million segments, and several would never finish in quadratic time.
 - That `snap` is fast. test/large_roads.stet snaps a million road segments on four grids, and test/large_snaps.stet has parallel segments that pass through up to 10^17 empty cells each.
 - That `snap`'s memory goes by the segments and the answer. tests/snapping_memory.tests snaps crowds of many shapes under such a limit, test/snap_memory.stet snaps a million crossings, and slow/snap_memory.stet snaps 25 million.
-- That a program which adds this package can be released. slow/as_a_user.sh tries that, slow/proofs_apart.sh tries each law and each call in a proof that's away from the code, and slow/plain_lookups.sh tries each kind of index. The gate doesn't run them, so run them after any change to a claim or a proof.
+- That a program which adds this package can be released. slow/run.sh tries that, with each law, each call and each kind of index. The gate doesn't run it, so run it after any change to a claim or a proof.
 
 The tests also compare `meet`, the exact points, `cut`, `snap` and the positions with a plain version in big fractions, on drawings full of shared points, overlaps and near misses. It shares nothing with on_paper.stet, so it's a check on the claims too.

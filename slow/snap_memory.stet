@@ -1,5 +1,5 @@
-// Snaps 25 million crossings in one cell, and then along one row. That takes half a minute with
-// `stet build slow/snap_memory.stet -o tmp/crowds && tmp/crowds`, but over three as a test script.
+// Snaps 25 million crossings in one cell, and then along one row. That takes half a minute as
+// run.sh builds it, but over three as a test script.
 
 import ../test/support/crowd
 

@@ -7,7 +7,7 @@
 //
 // Each search here is followed by its own test, on the first item that failed it, with the answer
 // thrown away. A user's release can only use the failure once it has seen that call return. This
-// package's own proofs pass without those lines, but slow/as_a_user.sh doesn't.
+// package's own proofs pass without those lines, but slow/run.sh doesn't.
 
 part proofs/column_line
 part proofs/columns

@@ -1,6 +1,4 @@
-// A user's program that uses each index that a drawing gives in each place that takes one, with no
-// proof or check of its own. plain_lookups.sh releases it from a project of its own, and adds the
-// line `must only panic explicitly`. Here that line would cover the package's code too.
+// Uses each index that a drawing gives in each place that takes one, with no proof or check.
 
 import crossings { Cuts, PositionOverflow, Segment, Snapped }
 

@@ -1,4 +1,4 @@
-// Another user's program, which does the same as user.stet for snapping and its laws.
+// Does the same as claims_on_cutting.stet, for snapping and its laws.
 
 import crossings { BadSpacing, Edge, Point, PositionOverflow, Run, Segment, Snapped, Spot, snap }
 

@@ -1,6 +1,5 @@
-// A user's program, which makes every call but `snap`, and builds its own claims on the package's.
-// as_a_user.sh releases it from a project of its own. Each law is used even where the prover could
-// do without it, since that's what makes the release prove the law again.
+// Makes every call but `snap`, and builds its own claims on the package's. Each law is used even
+// where the prover could do without it, since that's what makes the release prove the law again.
 
 import big
 import crossings { Cuts, ExactPoint, Fraction, Meeting, Piece, Point, Segment, Spot, cut, meet }

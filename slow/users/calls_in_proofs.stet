@@ -1,5 +1,4 @@
-// A user's file that names each of the package's calls in a proof, and makes none of them in code.
-// proofs_apart.sh releases it from a project of its own.
+// Names each of the package's calls in a proof, and makes none of them in code.
 
 import big
 import crossings { Cuts, ExactPoint, Point, Segment, Snapped, Spot, cut, meet, snap }
