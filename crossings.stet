@@ -33,7 +33,9 @@ import json { Json }
 import ./estimates
 import ./sweep/columns
 import ./sweep/rows { Entry, Rows, is_rising }
+import ./sweep/strand
 import ./sweep/sweep { Tour }
+import ./sweep/visits
 import ./wide { Wide }
 
 // Any two Ints make a point. Points are ordered by x, and then by y.

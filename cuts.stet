@@ -41,7 +41,7 @@ pub fn cut(segments: [Segment]) -> Cuts {
   claim never panics
   claim terminates
 
-  sweep.Visits { points, segments_at } = sweep.visit_all(segments)
+  visits.Visits { points, segments_at } = visits.visit_all(segments)
   proof record_on_paper(points, segments_at, segments)
   var paths = segments_at.transposed(segments.size)
   for index, segment in segments {

@@ -4,8 +4,8 @@ part of crossings
 
 // Whether the points and their rows are all that the sweep promises.
 spec fn is_whole_record(points: [ExactPoint], rows: Rows, segments: [Segment]) -> Bool {
-  sweep.is_record(points, rows.all(), segments) and every spot: Spot {
-    if spot.has_rank() and spot.is_end_or_crossing(segments) { sweep.is_listed(points, spot) }
+  visits.is_record(points, rows.all(), segments) and every spot: Spot {
+    if spot.has_rank() and spot.is_end_or_crossing(segments) { visits.is_listed(points, spot) }
   }
 }
 
@@ -35,17 +35,17 @@ proof fn record_on_paper(points: [ExactPoint], rows: Rows, segments: [Segment]) 
 spec fn index_among(points: [ExactPoint], spot: Spot) -> Int {
   opaque
 
-  claim if sweep.is_listed(points, spot) {
+  claim if visits.is_listed(points, spot) {
     0 <= result < points.size and points[result].rank() == spot.rank()
   } by {
-    unfold sweep.is_listed(points, spot)
+    unfold visits.is_listed(points, spot)
   }
 
   points.find_where(point => point.rank() == spot.rank()) else 0
 }
 
 proof fn listed_is_among(points: [ExactPoint], spot: Spot) {
-  require spot.has_rank(), sweep.is_listed(points, spot)
+  require spot.has_rank(), visits.is_listed(points, spot)
   claim spot.is_among(points)
 
   ranks_are_in_order(spot, points[index_among(points, spot)].spot())
@@ -77,7 +77,7 @@ proof fn ascending_path(path: [Size], points: [ExactPoint], segment: Segment) {
     every i in 0..j { points[i].rank() < points[j].rank() }
   }
 
-  require sweep.is_listed(points, segment.from.spot()), sweep.is_listed(points, segment.to.spot())
+  require visits.is_listed(points, segment.from.spot()), visits.is_listed(points, segment.to.spot())
   claim is_path(path, points, segment)
 
   (first, last) = (index_among(points, segment.from.spot()), index_among(points, segment.to.spot()))

@@ -17,7 +17,7 @@ import ../crossings {
 }
 import ./lineup { Lineup, Slot, edge, list_around, list_at }
 import ./rows { Entry, Rows, is_rising }
-import ./sweep { Strand, course }
+import ./strand { Strand, course }
 
 type Line {
   lineup: Lineup<Strand>,  // The strands that go on from the last column, from bottom to top.

@@ -4,24 +4,20 @@
 // line leaned very slightly, so a vertical segment needs no special case: it's just the steepest.
 // Two segments have to be neighbors on the line just before they cross, so only neighbors are
 // tested. Each visit handles all the segments through its point, so no point is found twice.
+//
+// This file has what happens to the line at a point. The Tour in tour.stet picks the points.
 
+part tour
 part proofs/ends
 part proofs/line
 part proofs/state
 part proofs/tour
 
-import ../crossings {
-  ExactPoint, Point, Segment, Spot, are_segments_at, is_below, next_crossing, turn,
-}
+import ../crossings { ExactPoint, Point, Segment, Spot, is_below, next_crossing, turn }
 import ./agenda { Agenda }
 import ./lineup { Lineup, Slot, edge, list_around, list_at }
-import ./rows { Rows, has_no_repeats, is_rising }
-
-// The points in order, and for each of them, a row of the segments that it's on.
-pub data Visits { points: List<ExactPoint>, segments_at: Rows }
-
-// A segment that's been turned to ascend, and its index in the input.
-pub data Strand { segment: Segment, index: Size }
+import ./rows { has_no_repeats }
+import ./strand { Strand, course }
 
 // An end of a segment. If it's the lesser end, `starts` is the segment's index.
 type End { point: Point, starts: Size? }
@@ -33,114 +29,6 @@ type Sweep {
   leaving: List<Strand>,   // The strands that go on from the point that's being visited.
   segments: ProofOnly<List<Segment>>,
   reached: ProofOnly<Spot>,  // The latest point. At first it's to the left of every point.
-}
-
-// A sweep that gives its points one at a time. It keeps none of them, so its memory goes by the
-// number of segments.
-pub type Tour { sweep: Sweep, segments: [Segment], ends: List<End>, ends_visited: Size }
-
-pub fn visit_all(segments: [Segment]) -> Visits {
-  claim is_record(result.points, result.segments_at.all(), segments)
-  claim every spot: Spot {
-    if spot.has_rank() and spot.is_end_or_crossing(segments) { is_listed(result.points, spot) }
-  }
-
-  claim never panics
-  claim terminates
-
-  var tour = Tour.new(segments), points = List<ExactPoint>(), rows = Rows.new()
-  loop {
-    invariant tour.is_of(segments)
-    invariant is_record_to(tour.reached(), points, rows.all(), segments)
-    decreases tour.distance_left()
-
-    spec (last, earlier) = (tour.reached(), rows.all())
-    point = tour.next() else return Visits { points, segments_at: rows }
-    proof reading_a_row(tour.segments_here(), segments, point.spot())
-    rows.add_sorted(tour.segments_here())
-    proof record_grows(last, points, earlier, segments, point, rows.row(points.size))
-    points.push(point)
-  }
-}
-
-pub fn Tour.new(segments: [Segment]) -> Tour {
-  claim result.is_of(segments) and has_none_to(result.reached(), segments)
-  claim never panics
-
-  sweep = Sweep {
-    lineup: Lineup.new(Strand { segment: Segment(0, 0, 0, 0), index: 0 }),
-    agenda: Agenda.new(),
-    arrived: [],
-    leaving: [],
-    segments: proof_only(segments),
-    reached: proof_only(start()),
-  }
-
-  ends = sorted_ends(segments)
-  proof starting(sweep, ends)
-  Tour { sweep, segments, ends, ends_visited: 0 }
-}
-
-// Visits the next end or crossing, if there's one left.
-pub fn Tour.next(edit self) -> ExactPoint? {
-  spec was = old self
-
-  proved require @is_valid()
-  claim @is_of(was.drawing())
-  claim if result is some(point) {
-    @reached() == point.spot()
-      and is_next(was.reached(), point.spot(), was.drawing())
-      and has_each_once(@segments_here(), was.drawing(), point.spot())
-      and 0 <= @distance_left() < was.distance_left()
-  }
-
-  claim if result is none { has_none_after(was.reached(), was.drawing()) }
-  claim never panics
-  claim terminates
-
-  // Each crossing comes before its segments' greater ends, so none is left after the last end.
-  first = @ends_visited
-  if first == @ends.size {
-    proof finishing(@segments, @ends, @reached())
-    return none
-  }
-
-  point = @ends[first].point
-  proof next_end(@segments, @ends, first, @reached().rank())
-  proof crossings.rank_is_bounded(point)
-  if @sweep.agenda.first_before(point) is some(slot) { return @sweep.visit_crossing(slot) }
-
-  var end = first + 1
-  while end < @ends.size and @ends[end].point == point { end += 1 }
-
-  proof ends_together(@segments, @ends, first, end, @reached().rank())
-  @sweep.visit_ends(point, @ends[first..end], @segments)
-  @ends_visited = end
-  point.exact()
-}
-
-// Returns the segments that the latest point is on, in no particular order.
-pub fn Tour.segments_here(self) -> [Size] { @sweep.arrived }
-
-fn sorted_ends(segments: [Segment]) -> List<End> {
-  claim are_ends(result, segments) and are_sorted(result)
-  claim never panics
-
-  var ends = List<End>()
-  for index, segment in segments {
-    ascending = segment.ascending()
-    proof one_more_pair(ends, segments, index)
-    ends.push(End { point: ascending.from, starts: index })
-    ends.push(End { point: ascending.to, starts: none })
-  }
-
-  spec unsorted = ends
-  ends.sort_by_int(end => end.point.y)
-  spec by_y = ends
-  ends.sort_by_int(end => end.point.x)
-  proof sorting_keeps_ends(ends, unsorted, segments)
-  proof two_sorts_order_ends(ends, by_y)
-  ends
 }
 
 // Visits the point where a slot's strand crosses the one above it. No segment ends there.

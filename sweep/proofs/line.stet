@@ -8,22 +8,12 @@ pub spec fn is_on_segment(segments: [Segment], index: Size, spot: Spot) -> Bool 
   index < segments.size and spot.is_on(segments[index])
 }
 
-// The segment with this index, turned to ascend.
-pub spec fn course(segments: [Segment], index: Size) -> Segment {
-  opaque
-  if index < segments.size { segments[index].ascending() } else { Segment(0, 0, 0, 0) }
-}
-
 spec fn copies(strands: [Strand], index: Size) -> Int {
   opaque
 
   claim result >= 0
 
   strands.count(strand => strand.index == index)
-}
-
-pub spec fn Strand.is_from(self, segments: [Segment]) -> Bool {
-  @index < segments.size and @segment == course(segments, @index)
 }
 
 // Whether the strands are just those of the segments that go on after a point, from bottom to top.
@@ -85,10 +75,6 @@ spec fn are_leaving(strands: [Strand], segments: [Segment], spot: Spot) -> Bool 
     copies(strands, index)
       == Int(course(segments, index).spans(spot) and spot.side(course(segments, index)) == 0)
   }
-}
-
-spec fn Strand.leaves(self, segments: [Segment], spot: Spot) -> Bool {
-  @is_from(segments) and @segment.spans(spot) and spot.side(@segment) == 0
 }
 
 spec fn is_fanned_out(strands: [Strand]) -> Bool {

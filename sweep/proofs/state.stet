@@ -114,12 +114,6 @@ proof fn a_crossing_counts(
 
 spec fn Sweep.arrivals(self, index: Size) -> Int { @arrived.count_of(index) }
 
-spec fn Strand.reaches(self, segments: [Segment], spot: Spot) -> Bool {
-  @is_from(segments)
-    and spot.side(@segment) == 0
-    and @segment.from.rank() <= spot.rank() <= @segment.to.rank()
-}
-
 // The leaving strands are those of the row's segments, apart from any that end at the point.
 spec fn follows_row(leaving: [Strand], row: [Size], segments: [Segment], spot: Spot) -> Bool {
   (every strand in leaving { strand.leaves(segments, spot) }) and every index: Size {
