@@ -8,6 +8,9 @@ part rounding
 part cuts
 part grid
 part snapping
+part snapping/stops
+part snapping/paths
+part snapping/edges
 part positions
 part on_paper
 part laws

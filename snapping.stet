@@ -1,4 +1,5 @@
-// Snapping a whole drawing to a grid.
+// Snapping a whole drawing to a grid. The stages of the work are in snapping/, apart from finding
+// the segments at each node, which is sweep/columns.stet.
 
 part of crossings
 
@@ -33,9 +34,6 @@ Edge is Ordered
 pub data Run { edge: Size, segment: Size, direction: Direction }
 
 pub type Direction = with_edge | against_edge
-
-// A cell in which the segment with this index has an end or a crossing.
-internal data Stop { cell: Point, index: Size }
 
 // A grid's spacing was zero or less.
 pub data BadSpacing { spacing: Int }
@@ -139,179 +137,4 @@ pub fn Snapped.segments_along(self, edge: Size) -> [Run] {
   first = @runs.partition_point(run => run.edge < edge)
   end = @runs.partition_point(run => run.edge <= edge)
   @runs[first..end]
-}
-
-// Returns a stop for each segment and each cell in which it has an end or a crossing. Each is a
-// node on that segment's path, so there are no more than the answer has, however many crossings
-// there are.
-fn find_stops(segments: [Segment], grid: Grid) -> List<Stop> {
-  claim are_all_stops(result, segments, grid.spacing) and are_distinct(result)
-  claim never panics except ["deep recursion"]
-  claim terminates
-
-  // A segment never comes back to a cell, so it's enough to remember where each last stopped.
-  var last_cells = List<Point?>.filled(segments.size, none)
-  var tour = Tour.new(segments), stops = List<Stop>()
-  loop {
-    invariant tour.is_of(segments)
-    invariant are_last_cells(last_cells, stops, segments) and are_distinct(stops)
-    invariant are_stops_to(tour.reached(), stops, segments, grid.spacing)
-    decreases tour.distance_left()
-
-    spec (last, earlier) = (tour.reached(), stops)
-    point = tour.next() else break
-    cell = grid.nearest(point)
-    here = tour.segments_here()
-    proof sweep.reading_a_row(here, segments, point.spot())
-    proof stops_are_behind(last, earlier, point.spot(), cell, segments, grid.spacing)
-    for done, index in here {
-      invariant are_last_cells(last_cells, stops, segments) and are_distinct(stops)
-      invariant every stop: Stop {
-        stops.has(stop)
-          == (earlier.has(stop) or (stop.cell == cell and here[..done].has(stop.index)))
-      }
-
-      if last_cells[index] == cell { continue }
-      proof stop_is_new(Stop { cell, index }, last_cells, stops, segments)
-      last_cells[index] = cell
-      stops.push(Stop { cell, index })
-    }
-
-    proof stops_grow(last, earlier, stops, point.spot(), cell, here, segments, grid.spacing)
-  }
-
-  stops
-}
-
-fn distinct_cells(stops: [Stop]) -> List<Point> {
-  claim are_rising(result) and are_cells_of(result, stops)
-  claim never panics
-
-  // The stops at one point come together, so most repeats can go before the sort.
-  var cells = stops.map(stop => stop.cell)
-  spec all = cells
-  cells.dedup()
-  cells.sort()
-  cells.dedup()
-  prove every cell: Point { cells.has(cell) == all.has(cell) }
-  prove are_cells_of(all, stops)
-  cells
-}
-
-fn paths_through(
-  nodes: [Point],
-  segments_by_node: Rows,
-  segments: [Segment],
-  spacing: ProofOnly<Int>,
-) -> Rows {
-  proved require spacing >= 1, are_rising(nodes)
-  proved require are_reached_by(segments_by_node, nodes, segments, spacing)
-  proved require every segment in segments {
-    any node in nodes { segment.reaches(node, spacing) }
-  }
-
-  claim result.count() == segments.size
-  claim every index, segment in segments {
-    is_snapped_path(result.row(index), nodes, segment, spacing)
-  }
-
-  claim never panics
-  claim terminates
-
-  var paths = segments_by_node.transposed(segments.size)
-  for index, segment in segments {
-    // The earlier rows are paths, and the rest are still in order of index.
-    invariant every other in 0..index {
-      is_snapped_path(paths.row(other), nodes, segments[other], spacing)
-    }
-
-    invariant every other in index..segments.size {
-      paths.row(other) == segments_by_node.rows_with(other, nodes.size)
-    }
-
-    spec unsorted = paths.row(index)
-    paths.set_row(index, in_order_of(segment, paths.row(index), nodes))
-    proof sorting_makes_a_path(paths.row(index), unsorted, nodes, segment, spacing)
-  }
-
-  paths
-}
-
-// Sorts the nodes that a segment reaches into the order that it does.
-fn in_order_of(segment: Segment, reached: [Size], nodes: [Point]) -> List<Size> {
-  proved require every node in reached { node < nodes.size }
-  claim result.size == reached.size and is_permutation(result, reached)
-  claim is_in_order_of(segment, result, nodes)
-  claim never panics
-
-  var path = copy reached
-  path.sort_with((a, b) => segment.reaches_first(nodes[a], nodes[b]))
-  path
-}
-
-fn edge_between(a: Size, b: Size) -> Edge { Edge { from: min(a, b), to: max(a, b) } }
-
-fn edges_on(paths: Rows) -> List<Edge> {
-  proved require every segment in 0..paths.count() { is_simple(paths.row(segment)) }
-  claim are_edges_of(result, paths)
-  claim never panics
-
-  var edges = List<Edge>()
-  for segment in 0..paths.count() {
-    invariant every edge: Edge { edges.has(edge) == is_on_paths(edge, paths, segment) }
-
-    path = paths.row(segment)
-    for i in 1..path.size { edges.push(edge_between(path[i - 1], path[i])) }
-  }
-
-  edges.sort()
-  edges.dedup()
-  edges
-}
-
-fn runs_on(path: [Size], segment: Size, edges: [Edge]) -> List<Run> {
-  proved require are_edges_in_order(edges), has_edges(path, edges)
-  claim are_runs_on(result, path, segment, edges)
-  claim result.all(run => run.edge < edges.size and run.segment == segment)
-  claim never panics
-
-  List.filled_by(path.size - 1, i => run_between(path[i], path[i + 1], segment, edges))
-}
-
-fn run_between(from: Size, to: Size, segment: Size, edges: [Edge]) -> Run {
-  proved require are_edges_in_order(edges), from != to, edges.has(edge_between(from, to))
-  claim result.edge < edges.size and result.segment == segment
-  claim result.goes(from, to, edges)
-  claim never panics
-
-  edge = edges.partition_point(other => other < edge_between(from, to))
-
-  // Looking the edge up tests its index, which is how a user's release knows that it's in range.
-  Run {
-    edge,
-    segment,
-    direction: if edges[edge].from == from { :with_edge } else { :against_edge },
-  }
-}
-
-fn all_runs(paths: Rows, edges: [Edge]) -> List<Run> {
-  proved require every segment in 0..paths.count() { is_simple(paths.row(segment)) }
-  proved require are_edges_of(edges, paths)
-  claim are_runs_of(result, paths, edges)
-  claim never panics
-
-  var runs = List<Run>()
-  for segment in 0..paths.count() {
-    invariant every run: Run { runs.has(run) == is_run_of(run, paths, segment, edges) }
-
-    // A path never comes back to a node, so it has no edge twice.
-    invariant are_by_segment(runs) and every run in runs { run.segment < segment }
-
-    runs.append(runs_on(paths.row(segment), segment, edges))
-  }
-
-  spec unsorted = runs
-  runs.sort_by_int(run => run.edge)
-  proof sorting_keeps_segments_in_order(runs, unsorted)
-  runs
 }
