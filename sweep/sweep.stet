@@ -39,20 +39,34 @@ fn Sweep.visit_crossing(edit self, slot: Slot) -> ExactPoint {
   claim @has_visited(result.spot(), was.reached) and was.agenda.get(slot) == result.spot()
   claim never panics
 
-  spec (strands, at) = (@lineup.items(), @lineup.index_of(slot))
   point = @agenda.point(slot)
   proof crossing_is_next(self, slot, point.spot())
-  proof list_at(@lineup, at)
-  proof list_at(@lineup, at + 1)
-  proof list_at(@lineup, at - 1)
-  proof list_at(@lineup, at + 2)
-  var below = @lineup.below(slot), above = @lineup.above(@lineup.above(slot))
-  spec var low = at, high = at + 2
-  while below != edge and point.side_of(@segment(below)) == :on {
-    invariant 0 <= low <= at and below == @lineup.slot_at(low - 1) and below < @lineup.slot_count()
+  below = @first_miss_below(slot, point)
+  above = @first_miss_above(@lineup.above(slot), point)
+  proof misses_bound_the_bundle(self, slot, below, above, point.spot())
 
-    // The strands from `low` up to the crossing pair all pass through the point.
-    invariant every i in low..at + 2 { point.spot().side(strands[i].segment) == 0 }
+  // They all pass through, so they leave in the opposite order.
+  @gather_in_reverse(below, above)
+  proof crossing_is_gathered(self, below, above, point.spot())
+  @finish_visit(proof_only(point.spot()), below, above)
+  point
+}
+
+// Goes down from a slot, and returns the first whose strand misses a point, or else the edge.
+inline fn Sweep.first_miss_below(self, slot: Slot, point: ExactPoint) -> Slot {
+  proved require @lineup.is_list(), @lineup.has(slot)
+  claim @is_miss(result, point.spot())
+  claim @pass_through(@lineup.index_of(result) + 1, @lineup.index_of(slot), point.spot())
+  claim never panics
+
+  spec at = @lineup.index_of(slot)
+  proof list_around(@lineup, slot)
+  proof list_at(@lineup, at - 1)
+  var below = @lineup.below(slot)
+  spec var low = at
+  while below != edge and point.side_of(@segment(below)) == :on {
+    invariant below == @lineup.slot_at(low - 1) and below < @lineup.slot_count()
+    invariant @pass_through(low, at, point.spot())
     decreases low
 
     proof look_at(@lineup, low - 1, point.spot())
@@ -61,12 +75,25 @@ fn Sweep.visit_crossing(edit self, slot: Slot) -> ExactPoint {
     proof list_at(@lineup, low - 1)
   }
 
+  proof look_at(@lineup, low - 1, point.spot())
+  below
+}
+
+// The same, going up.
+inline fn Sweep.first_miss_above(self, slot: Slot, point: ExactPoint) -> Slot {
+  proved require @lineup.is_list(), @lineup.has(slot)
+  claim @is_miss(result, point.spot())
+  claim @pass_through(@lineup.index_of(slot) + 1, @index_of_upper(result), point.spot())
+  claim never panics
+
+  spec at = @lineup.index_of(slot)
+  proof list_around(@lineup, slot)
+  var above = @lineup.above(slot)
+  spec var high = at + 1
   while above != edge and point.side_of(@segment(above)) == :on {
-    invariant at + 2 <= high <= strands.size
-      and above == @lineup.slot_at(high)
-      and above < @lineup.slot_count()
-    invariant every i in low..high { point.spot().side(strands[i].segment) == 0 }
-    decreases strands.size - high
+    invariant above == @lineup.slot_at(high) and above < @lineup.slot_count()
+    invariant @pass_through(at + 1, high, point.spot())
+    decreases @lineup.size() - high
 
     proof look_at(@lineup, high, point.spot())
     above = @lineup.above(above)
@@ -74,18 +101,27 @@ fn Sweep.visit_crossing(edit self, slot: Slot) -> ExactPoint {
     proof list_at(@lineup, high)
   }
 
-  proof look_at(@lineup, low - 1, point.spot())
   proof look_at(@lineup, high, point.spot())
-  proof bundle_is_whole(strands, @segments, @reached, point.spot(), low, high)
+  above
+}
 
-  // They all pass through, so they leave in the opposite order.
+// Takes the strands between two slots, from the top down, as those that arrive and leave.
+inline fn Sweep.gather_in_reverse(edit self, below: Slot, above: Slot) {
+  spec low = (old self).lineup.index_of(below) + 1
+  spec high = (old self).index_of_upper(above)
+
+  proved require @lineup.is_list(), @has_slots(below, above), low <= high, @leaving == []
+  claim @has_reversed(low, high)
+  claim never panics
+
+  proof list_around(@lineup, below)
+  proof list_around(@lineup, above)
+  proof list_at(@lineup, high)
   @arrived.clear()
   var passing = @lineup.below(above)
   spec var left = high
   while passing != below {
-    invariant low <= left <= high and passing == @lineup.slot_at(left - 1)
-    invariant @leaving == strands[left..high].reversed()
-    invariant @arrived == @leaving.map(strand => strand.index)
+    invariant low <= left and passing == @lineup.slot_at(left - 1) and @has_reversed(left, high)
     decreases left
 
     proof list_at(@lineup, left - 1)
@@ -98,18 +134,6 @@ fn Sweep.visit_crossing(edit self, slot: Slot) -> ExactPoint {
 
   proof list_at(@lineup, left - 1)
   prove left == low
-  proof crossing_is_gathered(
-    strands,
-    @segments,
-    @reached,
-    point.spot(),
-    low,
-    high,
-    @leaving,
-    @arrived,
-  )
-  @finish_visit(proof_only(point.spot()), below, above)
-  point
 }
 
 // Visits a point where some segments end or start. Others may pass through it.

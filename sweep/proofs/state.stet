@@ -78,11 +78,15 @@ proof fn crossing_is_next(sweep: Sweep, slot: Slot, spot: Spot) {
 
   spec (strands, at) = (sweep.lineup.items(), sweep.lineup.index_of(slot))
   claim 0 <= at < strands.size - 1 and sweep.lineup.slot_at(at) == slot
+  claim sweep.lineup.has(slot) and slot < sweep.lineup.slot_count()
+  claim sweep.lineup.has(sweep.lineup.above(slot))
+  claim sweep.lineup.index_of(sweep.lineup.above(slot)) == at + 1
   claim can_move(strands, sweep.segments, sweep.reached, spot)
   claim spot.side(strands[at].segment) == 0 and spot.side(strands[at + 1].segment) == 0
   claim spot.is_end_or_crossing(sweep.segments)
 
   list_around(sweep.lineup, slot)
+  list_at(sweep.lineup, at + 1)
   crossing_is_sound(strands, sweep.segments, sweep.reached, at)
   a_crossing_counts(strands, sweep.segments, sweep.reached, at, spot)
 }
@@ -108,6 +112,38 @@ proof fn a_crossing_counts(
   }
 
   crossing_on_paper(segments, i, j, next)
+}
+
+// Finding the strands that pass through a crossing.
+
+// Whether the strands in `low..high` all pass through a point.
+spec fn Sweep.pass_through(self, low: Int, high: Int, spot: Spot) -> Bool {
+  require @lineup.is_list()
+
+  0 <= low <= high <= @lineup.size()
+    and every at in low..high { spot.side(@lineup.items()[at].segment) == 0 }
+}
+
+// Whether a slot is the edge, or has a strand that misses a point.
+spec fn Sweep.is_miss(self, slot: Slot, spot: Spot) -> Bool {
+  slot == edge
+    or (@lineup.has(slot) and slot < @lineup.slot_count() and spot.side(@segment(slot)) != 0)
+}
+
+proof fn misses_bound_the_bundle(sweep: Sweep, slot: Slot, below: Slot, above: Slot, spot: Spot) {
+  spec at = sweep.lineup.index_of(slot)
+  spec (low, high) = (sweep.lineup.index_of(below) + 1, sweep.index_of_upper(above))
+
+  require sweep.has_line(), sweep.can_cross_at(slot), sweep.agenda.get(slot) == spot
+  require sweep.is_miss(below, spot), sweep.pass_through(low, at, spot)
+  require sweep.is_miss(above, spot), sweep.pass_through(at + 2, high, spot)
+
+  claim sweep.has_slots(below, above) and is_bundle(sweep.lineup.items(), low, high, spot)
+
+  crossing_is_next(sweep, slot, spot)
+  list_around(sweep.lineup, below)
+  list_around(sweep.lineup, above)
+  bundle_is_whole(sweep.lineup.items(), sweep.segments, sweep.reached, spot, low, high)
 }
 
 // Gathering the strands at a point.
@@ -157,19 +193,25 @@ proof fn indexes_are_copies(strands: [Strand], index: Size) {
   claim copies(strands.reversed(), index) == copies(strands, index)
 }
 
-proof fn crossing_is_gathered(
-  strands: [Strand],
-  segments: [Segment],
-  spot: Spot,
-  next: Spot,
-  low: Int,
-  high: Int,
-  leaving: [Strand],
-  row: [Size],
-) {
+// Whether the strands that arrive and leave are those in `low..high`, from the top down.
+spec fn Sweep.has_reversed(self, low: Int, high: Int) -> Bool {
+  require @lineup.is_list()
+
+  0 <= low <= high <= @lineup.size()
+    and @leaving == @lineup.items()[low..high].reversed()
+    and @arrived == @leaving.map(strand => strand.index)
+}
+
+proof fn crossing_is_gathered(sweep: Sweep, below: Slot, above: Slot, next: Spot) {
+  require sweep.lineup.is_list()
+
+  spec (strands, segments, spot) = (sweep.lineup.items(), sweep.segments, sweep.reached)
+  spec (low, high) = (sweep.lineup.index_of(below) + 1, sweep.index_of_upper(above))
+  spec (leaving, row) = (sweep.leaving, sweep.arrived)
+
   require can_move(strands, segments, spot, next), is_bundle(strands, low, high, next)
-  require has_no_ends(segments, spot.rank(), next.rank() + 1)
-  require leaving == strands[low..high].reversed(), row == leaving.map(strand => strand.index)
+  require has_no_ends(segments, spot.rank(), next.rank() + 1), sweep.has_reversed(low, high)
+
   claim is_gathered(leaving, row, segments, next)
 
   prove every index: Size {
