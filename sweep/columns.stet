@@ -15,13 +15,13 @@ part proofs/columns
 import ../crossings {
   Cell, Grid, Point, Segment, Spot, Square, Stop, are_rising, border, in_halves,
 }
-import ./lineup { Lineup, Slot, edge, list_around, list_at }
+import ./lineup { Lineup, Slot, sentinel, list_around, list_at }
 import ./rows { Entry, Rows, is_rising }
 import ./strand { Strand, course }
 
 type Line {
   lineup: Lineup<Strand>,  // The strands that go on from the last column, from bottom to top.
-  slots: List<Slot>,       // Where each segment is in the lineup, or else the edge.
+  slots: List<Slot>,       // Where each segment is in the lineup, or else the sentinel.
   segments: ProofOnly<List<Segment>>,
 }
 
@@ -46,7 +46,7 @@ pub fn segments_by_node(segments: [Segment], grid: Grid, nodes: [Point], stops: 
   stopping = stops_by_column(nodes, stops)
   var line = Line {
     lineup: Lineup.new(Strand { segment: Segment(0, 0, 0, 0), index: 0 }),
-    slots: List.filled(segments.size, edge),
+    slots: List.filled(segments.size, sentinel),
     segments: proof_only(segments),
   }
 
@@ -193,10 +193,10 @@ fn Line.remove(edit self, index: Size) {
   claim never panics
 
   slot = @slots[index]
-  if slot == edge { return }
+  if slot == sentinel { return }
 
   @lineup.remove(slot)
-  @slots[index] = edge
+  @slots[index] = sentinel
   proof removing_keeps_the_line(was, self, was.lineup.index_of(slot))
 }
 
@@ -249,7 +249,7 @@ fn Line.find_segments(self, cell: Cell, node: Size, edit found: List<Entry>) {
   var slot = @lineup.above(below)
   _ = cell.is_above(@lineup.item(slot).segment)  // See the top of this file.
   spec var high = low
-  while slot != edge and not cell.is_below(@lineup.item(slot).segment) {
+  while slot != sentinel and not cell.is_below(@lineup.item(slot).segment) {
     invariant low <= high <= @lineup.size()
       and slot == @lineup.slot_at(high)
       and slot < @lineup.slot_count()

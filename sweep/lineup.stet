@@ -11,15 +11,15 @@ pub type Slot = Size
 
 // The slot that's below the lowest item and above the highest. In the tree, it stands for a missing
 // child, and has the root as its right child.
-pub const edge: Slot = 0
+pub const sentinel: Slot = 0
 
 type Node<T: Plain> {
   item: T,
-  below: Slot = edge,
-  above: Slot = edge,
-  parent: Slot = edge,
-  left: Slot = edge,
-  right: Slot = edge,
+  below: Slot = sentinel,
+  above: Slot = sentinel,
+  parent: Slot = sentinel,
+  left: Slot = sentinel,
+  right: Slot = sentinel,
   height: Size = 0,
 }
 
@@ -27,12 +27,12 @@ pub type Lineup<T: Plain> { nodes: List<Node<T>>, vacant: List<Slot>, shape: Pro
 
 pub spec fn Lineup.size(self) -> Int { @shape.slots.size }
 
-// Counts up from 0 at the bottom. The edge is at every index that's out of range.
+// Counts up from 0 at the bottom. The sentinel is at every index that's out of range.
 pub spec fn Lineup.slot_at(self, index: Int) -> Slot {
-  if 0 <= index < @size() { @shape.slots[index] } else { edge }
+  if 0 <= index < @size() { @shape.slots[index] } else { sentinel }
 }
 
-// The edge's index is -1. A slot that isn't in use may have any.
+// The sentinel's index is -1. A slot that isn't in use may have any.
 pub spec fn Lineup.index_of(self, slot: Slot) -> Int { @shape.place(slot).index }
 
 pub spec fn Lineup.has(self, slot: Slot) -> Bool { @shape.place(slot).is_used }
@@ -60,10 +60,10 @@ pub spec fn Lineup.is_valid(self) -> Bool {
 
   claim if result { @is_list() }
 
-  @is_list() and @is_tree() and @is_balanced_except(edge)
+  @is_list() and @is_tree() and @is_balanced_except(sentinel)
 }
 
-// The filler is the edge's item, which isn't part of the sequence.
+// The filler is the sentinel's item, which isn't part of the sequence.
 pub fn Lineup.new(filler: T) -> Lineup<T> {
   claim result.is_valid() and result.size() == 0
 
@@ -93,17 +93,17 @@ pub fn Lineup.set_item(edit self, slot: Slot, item: T) {
   proof same_links_are_valid(was, self)
 }
 
-// Returns the highest slot whose item passes, or else the edge. Those that pass have to be below
-// those that don't.
+// Returns the highest slot whose item passes, or else the sentinel. Those that pass have to be
+// below those that don't.
 pub fn Lineup.highest_where(self, passes: fn(T) -> Bool) -> Slot {
   proved require @is_valid()
-  claim result == edge or (@has(result) and passes(@item(result)))
-  claim @above(result) == edge or not passes(@item(@above(result)))
+  claim result == sentinel or (@has(result) and passes(@item(result)))
+  claim @above(result) == sentinel or not passes(@item(@above(result)))
 
-  var found = edge, slot = @nodes[edge].right
+  var found = sentinel, slot = @nodes[sentinel].right
   spec var high = @size()
-  while slot != edge {
-    invariant found == edge or (@has(found) and passes(@item(found)))
+  while slot != sentinel {
+    invariant found == sentinel or (@has(found) and passes(@item(found)))
     invariant high == @size() or (0 <= high < @size() and not passes(@item_at(high)))
     invariant @covers(slot, @index_of(found) + 1, high)
     decreases high - @index_of(found)
@@ -122,11 +122,11 @@ pub fn Lineup.highest_where(self, passes: fn(T) -> Bool) -> Slot {
   found
 }
 
-// Adds an item directly above a slot, which may be the edge.
+// Adds an item directly above a slot, which may be the sentinel.
 pub fn Lineup.insert_above(edit self, below: Slot, item: T) -> Slot {
   spec at = (old self).index_of(below) + 1
 
-  proved require @is_valid(), below == edge or @has(below)
+  proved require @is_valid(), below == sentinel or @has(below)
   claim @is_valid() and @size() == old @size() + 1 and not (old self).has(result)
   claim every slot: Slot { @has(slot) == (slot == result or (old self).has(slot)) }
   claim @slot_at(at) == result and identical(@item_at(at), item)
@@ -146,7 +146,7 @@ pub fn Lineup.insert_above(edit self, below: Slot, item: T) -> Slot {
   // If one neighbor's facing child is taken, the other's is free.
   proof neighbors_have_room(self, below)
   proof list_has_room(self)
-  parent = if @nodes[below].right == edge { below } else { above }
+  parent = if @nodes[below].right == sentinel { below } else { above }
   node = Node { item, below, above, parent, height: 1 }
   slot = @vacant.pop() else @nodes.size
   if slot == @nodes.size { @nodes.push(node) } else { @nodes[slot] = node }
@@ -170,7 +170,7 @@ pub fn Lineup.insert_above(edit self, below: Slot, item: T) -> Slot {
 pub fn Lineup.remove(edit self, slot: Slot) {
   spec at = (old self).index_of(slot)
 
-  require slot != edge
+  require slot != sentinel
   proved require @is_valid(), @has(slot)
   claim @is_valid() and @size() == old @size() - 1
   claim every other: Slot { @has(other) == (other != slot and (old self).has(other)) }
@@ -192,8 +192,8 @@ pub fn Lineup.remove(edit self, slot: Slot) {
   prove every other: Slot { @links(other) == was.links(other) }
   prove @nodes[slot].parent < @nodes.size and node.left < @nodes.size and node.right < @nodes.size
 
-  if node.left == edge or node.right == edge {
-    @replace_subtree(slot, if node.left == edge { node.right } else { node.left })
+  if node.left == sentinel or node.right == sentinel {
+    @replace_subtree(slot, if node.left == sentinel { node.right } else { node.left })
     @shape = proof_only(@shape.without(slot, at))
     prove @is_list_without(was, slot)
     proof removing_keeps_the_list(was, self, slot)
@@ -231,7 +231,7 @@ fn Lineup.rebalance_from(edit self, start: Slot) {
   claim never panics
 
   var slot = start
-  while slot != edge {
+  while slot != sentinel {
     invariant @is_tree() and @needs_balancing_at(slot) and @has_order_of(old self)
     decreases @size() + 1 - @shape.place(slot).size()
 
@@ -324,7 +324,7 @@ fn Lineup.replace_subtree(edit self, slot: Slot, replacement: Slot) {
   }
 }
 
-// These may set the edge's parent, which nothing reads.
+// These may set the sentinel's parent, which nothing reads.
 fn Lineup.set_left(edit self, parent: Slot, child: Slot) {
   proved require parent < @nodes.size, child < @nodes.size
 

@@ -2,7 +2,7 @@ import random
 
 // Returns a subtree's slots in order, and checks its links, heights and balance on the way.
 fn Lineup.checked_slots(self, slot: Slot, parent: Slot) -> List<Slot> {
-  if slot == edge { return [] }
+  if slot == sentinel { return [] }
   node = @nodes[slot]
   (left, right) = (@nodes[node.left].height, @nodes[node.right].height)
   expect node.parent == parent
@@ -11,10 +11,10 @@ fn Lineup.checked_slots(self, slot: Slot, parent: Slot) -> List<Slot> {
 }
 
 fn expect_slots(lineup: Lineup<Int>, slots: [Slot]) {
-  expect lineup.checked_slots(lineup.nodes[edge].right, edge) == slots
+  expect lineup.checked_slots(lineup.nodes[sentinel].right, sentinel) == slots
 
-  var below = edge
-  for slot in slots + [edge] {
+  var below = sentinel
+  for slot in slots + [sentinel] {
     expect lineup.above(below) == slot and lineup.below(slot) == below
     below = slot
   }
@@ -28,7 +28,7 @@ test "it stays balanced, and agrees with a sorted list, as it grows and empties"
       item = rng.below(50)
       at = items.count(other => other < item)
       below = lineup.highest_where(other => other < item)
-      expect below == if at == 0 { edge } else { slots[at - 1] }
+      expect below == if at == 0 { sentinel } else { slots[at - 1] }
       slots.insert(at, lineup.insert_above(below, item))
       items.insert(at, item)
     } else {
@@ -44,6 +44,6 @@ test "it stays balanced, and agrees with a sorted list, as it grows and empties"
 
 test "a removed slot is used again" {
   var lineup = Lineup<Int>.new(0)
-  for item in 0..100 { lineup.remove(lineup.insert_above(edge, item)) }
+  for item in 0..100 { lineup.remove(lineup.insert_above(sentinel, item)) }
   expect lineup.nodes.size == 2
 }

@@ -15,7 +15,7 @@ part proofs/tour
 
 import ../crossings { ExactPoint, Point, Segment, Spot, is_below, next_crossing, turn }
 import ./agenda { Agenda }
-import ./lineup { Lineup, Slot, edge, list_around, list_at }
+import ./lineup { Lineup, Slot, sentinel, list_around, list_at }
 import ./rows { has_no_repeats }
 import ./strand { Strand, course }
 
@@ -52,7 +52,7 @@ fn Sweep.visit_crossing(edit self, slot: Slot) -> ExactPoint {
   point
 }
 
-// Goes down from a slot, and returns the first whose strand misses a point, or else the edge.
+// Goes down from a slot, and returns the first whose strand misses a point, or else the sentinel.
 inline fn Sweep.first_miss_below(self, slot: Slot, point: ExactPoint) -> Slot {
   proved require @lineup.is_list(), @lineup.has(slot)
   claim @is_miss(result, point.spot())
@@ -64,7 +64,7 @@ inline fn Sweep.first_miss_below(self, slot: Slot, point: ExactPoint) -> Slot {
   proof list_at(@lineup, at - 1)
   var below = @lineup.below(slot)
   spec var low = at
-  while below != edge and point.side_of(@segment(below)) == :on {
+  while below != sentinel and point.side_of(@segment(below)) == :on {
     invariant below == @lineup.slot_at(low - 1) and below < @lineup.slot_count()
     invariant @pass_through(low, at, point.spot())
     decreases low
@@ -90,7 +90,7 @@ inline fn Sweep.first_miss_above(self, slot: Slot, point: ExactPoint) -> Slot {
   proof list_around(@lineup, slot)
   var above = @lineup.above(slot)
   spec var high = at + 1
-  while above != edge and point.side_of(@segment(above)) == :on {
+  while above != sentinel and point.side_of(@segment(above)) == :on {
     invariant above == @lineup.slot_at(high) and above < @lineup.slot_count()
     invariant @pass_through(at + 1, high, point.spot())
     decreases @lineup.size() - high
@@ -156,7 +156,7 @@ fn Sweep.visit_ends(edit self, point: Point, ends: [End], segments: [Segment]) {
   proof look_at(@lineup, low - 1, spot)
   var above = @lineup.above(below)
   spec var high = low
-  while above != edge and point.side_of(@segment(above)) == :on {
+  while above != sentinel and point.side_of(@segment(above)) == :on {
     invariant low <= high <= strands.size
       and above == @lineup.slot_at(high)
       and above < @lineup.slot_count()
@@ -307,7 +307,7 @@ fn Sweep.schedule(edit self, slot: Slot) {
   spec at = (old self).lineup.index_of(slot)
 
   proved require @is_wired(),
-    slot == edge or @lineup.has(slot),
+    slot == sentinel or @lineup.has(slot),
     is_line(@lineup.items(), @segments, @reached)
   claim @is_wired()
   claim every index in 0..@lineup.size() {
@@ -328,7 +328,7 @@ fn Sweep.schedule(edit self, slot: Slot) {
   }
 
   above = @lineup.above(slot)
-  if slot != edge and above != edge and will_cross(@segment(slot), @segment(above)) {
+  if slot != sentinel and above != sentinel and will_cross(@segment(slot), @segment(above)) {
     @agenda.put(slot, crossings.crossing_of(@segment(slot), @segment(above)))
   } else {
     @agenda.cancel(slot)

@@ -5,7 +5,7 @@ part of columns
 // Whether an ascending segment starts before a border, and reaches it.
 spec fn spans(segment: Segment, x: Int) -> Bool { 2 * segment.from.x < x <= 2 * segment.to.x }
 
-spec fn Line.has(self, index: Size) -> Bool { index < @slots.size and @slots[index] != edge }
+spec fn Line.has(self, index: Size) -> Bool { index < @slots.size and @slots[index] != sentinel }
 
 // Whether the lineup and the slots agree, and each strand is one of the segments.
 spec fn Line.is_wired(self) -> Bool {
@@ -21,7 +21,7 @@ spec fn Line.is_wired(self) -> Bool {
     })
     and every index in 0..@slots.size {
       at = @lineup.index_of(@slots[index])
-      @slots[index] == edge or (0 <= at < @lineup.size() and @lineup.item_at(at).index == index)
+      @slots[index] == sentinel or (0 <= at < @lineup.size() and @lineup.item_at(at).index == index)
     }
 }
 
@@ -59,7 +59,7 @@ spec fn Line.is_without(self, was: Line, at: Int) -> Bool {
     and 0 <= at < was.lineup.size()
     and @lineup.size() == was.lineup.size() - 1
     and was.lineup.item_at(at).index < was.slots.size
-    and @slots == was.slots.with_item_at(was.lineup.item_at(at).index, edge)
+    and @slots == was.slots.with_item_at(was.lineup.item_at(at).index, sentinel)
     and every i in 0..@lineup.size() {
       @lineup.slot_at(i) == was.lineup.slot_at(i + Int(i >= at))
         and @lineup.item_at(i) == was.lineup.item_at(i + Int(i >= at))
@@ -77,10 +77,10 @@ proof fn removing_keeps_the_line(was: Line, now: Line, at: Int) {
 
   prove every index in 0..now.slots.size {
     i = now.lineup.index_of(now.slots[index])
-    now.slots[index] == edge
+    now.slots[index] == sentinel
       or (0 <= i < now.lineup.size() and now.lineup.item_at(i).index == index)
   } by {
-    if now.slots[index] != edge {
+    if now.slots[index] != sentinel {
       before = was.lineup.index_of(was.slots[index])
       list_at(now.lineup, before - Int(before > at))
     }
@@ -111,7 +111,7 @@ proof fn adding_keeps_the_wiring(was: Line, now: Line, at: Int, added: Strand) {
 
   prove every index in 0..now.slots.size {
     i = now.lineup.index_of(now.slots[index])
-    now.slots[index] == edge
+    now.slots[index] == sentinel
       or (0 <= i < now.lineup.size() and now.lineup.item_at(i).index == index)
   } by {
     if was.has(index) {

@@ -93,7 +93,7 @@ spec fn Lineup.is_list_with(self, was: Lineup<T>, slot: Slot, at: Int) -> Bool {
 
 proof fn inserting_keeps_the_list<T: Plain>(was: Lineup<T>, now: Lineup<T>, slot: Slot, at: Int) {
   require was.is_list(), now.is_list_with(was, slot, at)
-  claim now.is_list() and slot != edge and not was.has(slot)
+  claim now.is_list() and slot != sentinel and not was.has(slot)
   claim every index in 0..now.size() {
     index == at or (now.slot_at(index) != slot and now.slot_at(index) < was.nodes.size)
   }
@@ -113,7 +113,10 @@ spec fn Lineup.links_with_leaf(
   other: Slot,
 ) -> Links {
   links = @links(other)
-  if other == slot { return Links { parent, left: edge, right: edge, height: 1 } }
+  if other == slot {
+    return Links { parent, left: sentinel, right: sentinel, height: 1 }
+  }
+
   if other != parent { return links }
   if is_right { Links { ..links, right: slot } } else { Links { ..links, left: slot } }
 }
@@ -125,7 +128,7 @@ proof fn inserting_keeps_the_tree<T: Plain>(
   below: Slot,
   parent: Slot,
 ) {
-  require was.is_valid(), below == edge or was.has(below), slot != edge, not was.has(slot)
+  require was.is_valid(), below == sentinel or was.has(below), slot != sentinel, not was.has(slot)
 
   spec at = was.index_of(below) + 1
 
@@ -133,7 +136,7 @@ proof fn inserting_keeps_the_tree<T: Plain>(
   require now.size() < now.nodes.size,
     now.nodes.size == now.shape.places.size,
     slot <= was.nodes.size
-  require parent == if was.links(below).right == edge { below } else { was.slot_at(at) }
+  require parent == if was.links(below).right == sentinel { below } else { was.slot_at(at) }
   require every other: Slot {
     now.links(other) == was.links_with_leaf(slot, parent, parent == below, other)
   }
@@ -142,7 +145,7 @@ proof fn inserting_keeps_the_tree<T: Plain>(
 
   neighbors_have_room(was, below)
   list_around(was, below)
-  if parent != edge { family_of(was, parent) }
+  if parent != sentinel { family_of(was, parent) }
   prove every other: Slot { not now.has(other) or now.is_in_tree(other) } by {
     if other != slot and now.has(other) {
       list_around(was, other)
@@ -157,7 +160,7 @@ proof fn inserting_keeps_the_tree<T: Plain>(
   }
 
   prove now.heights(slot) == Heights.of(0, 0)
-  prove parent == edge or now.heights(parent).is_nearly_balanced()
+  prove parent == sentinel or now.heights(parent).is_nearly_balanced()
 }
 
 // Removing.
@@ -232,15 +235,15 @@ proof fn removing_keeps_the_list<T: Plain>(was: Lineup<T>, now: Lineup<T>, slot:
 // The slot has at most one child, which takes its place.
 spec fn Lineup.links_without(self, slot: Slot, other: Slot) -> Links {
   (gone, links) = (@links(slot), @links(other))
-  child = if gone.left == edge { gone.right } else { gone.left }
+  child = if gone.left == sentinel { gone.right } else { gone.left }
   if other == gone.parent { return links.with_child(slot, child) }
-  if other == child and child != edge { Links { ..links, parent: gone.parent } } else { links }
+  if other == child and child != sentinel { Links { ..links, parent: gone.parent } } else { links }
 }
 
 proof fn removing_keeps_the_tree<T: Plain>(was: Lineup<T>, now: Lineup<T>, slot: Slot) {
   spec (gone, at) = (was.links(slot), was.index_of(slot))
 
-  require was.is_valid(), was.has(slot), gone.left == edge or gone.right == edge
+  require was.is_valid(), was.has(slot), gone.left == sentinel or gone.right == sentinel
   require 0 <= at < was.size(),
     now.shape == was.shape.without(slot, at),
     now.nodes.size == was.nodes.size
@@ -250,7 +253,7 @@ proof fn removing_keeps_the_tree<T: Plain>(was: Lineup<T>, now: Lineup<T>, slot:
 
   family_of(was, slot)
   list_around(was, slot)
-  if gone.parent != edge { family_of(was, gone.parent) }
+  if gone.parent != sentinel { family_of(was, gone.parent) }
 
   // The cases are spelled out to keep the search short, since each user's release repeats it.
   prove every other: Slot { not now.has(other) or now.is_in_tree(other) } by {
@@ -268,11 +271,11 @@ proof fn removing_keeps_the_tree<T: Plain>(was: Lineup<T>, now: Lineup<T>, slot:
     if other != gone.parent { same_children_same_heights(was, now, other) }
   }
 
-  prove gone.parent == edge or now.heights(gone.parent).is_nearly_balanced() by {
+  prove gone.parent == sentinel or now.heights(gone.parent).is_nearly_balanced() by {
     unfold now.heights(gone.parent)
   }
 
-  prove now.is_child(now.links(edge).right, edge, 0, now.size())
+  prove now.is_child(now.links(sentinel).right, sentinel, 0, now.size())
   prove now.is_tree()
   prove now.is_balanced_except(gone.parent)
 }
@@ -292,13 +295,13 @@ spec fn Lineup.is_heir(self, slot: Slot, heir: Slot) -> Bool {
   (gone, links) = (@links(slot), @links(heir))
   (place, whole) = (@shape.place(heir), @shape.place(slot))
   @has(heir)
-    and gone.left != edge
-    and gone.right != edge
-    and links.left == edge
+    and gone.left != sentinel
+    and gone.right != sentinel
+    and links.left == sentinel
     and place.index == whole.index + 1
     and place.low == place.index
     and place.high <= whole.high
-    and (links.right == edge or @has(links.right))
+    and (links.right == sentinel or @has(links.right))
     and @is_child(links.right, heir, place.index + 1, place.high)
     and if heir == gone.right {
       links.parent == slot
@@ -311,7 +314,7 @@ spec fn Lineup.is_heir(self, slot: Slot, heir: Slot) -> Bool {
 
 proof fn heir_is_lowest<T: Plain>(lineup: Lineup<T>, slot: Slot, heir: Slot) {
   require lineup.is_valid(), lineup.has(slot), heir == lineup.slot_at(lineup.index_of(slot) + 1)
-  require lineup.links(slot).left != edge, lineup.links(slot).right != edge
+  require lineup.links(slot).left != sentinel, lineup.links(slot).right != sentinel
   claim lineup.is_heir(slot, heir)
 
   lowest_has_no_left(lineup, lineup.links(slot).right)
@@ -329,7 +332,7 @@ spec fn Lineup.links_with_heir(self, slot: Slot, heir: Slot, other: Slot) -> Lin
   if other == gone.parent { return links.with_child(slot, heir) }
   if other == gone.left or other == gone.right { links.parent = heir }
   if is_deep and other == moved.parent { links.left = moved.right }
-  if is_deep and other == moved.right and other != edge { links.parent = moved.parent }
+  if is_deep and other == moved.right and other != sentinel { links.parent = moved.parent }
   links
 }
 
@@ -382,7 +385,7 @@ proof fn heir_is_apart<T: Plain>(was: Lineup<T>, now: Lineup<T>, slot: Slot, hei
     and gone.parent != heir
     and gone.parent != gone.left
     and gone.parent != gone.right
-  claim gone.parent != moved.parent and (gone.parent != moved.right or moved.right == edge)
+  claim gone.parent != moved.parent and (gone.parent != moved.right or moved.right == sentinel)
   claim gone.left != gone.right
     and gone.left != heir
     and gone.left != moved.parent
@@ -409,7 +412,7 @@ proof fn inheriting_shortens<T: Plain>(was: Lineup<T>, now: Lineup<T>, slot: Slo
   spec (gone, moved) = (was.links(slot), was.links(heir))
   spec shortened = if heir == gone.right { heir } else { moved.parent }
 
-  require was.is_tree(), was.is_balanced_except(edge), now.has_inherited(was, slot, heir)
+  require was.is_tree(), was.is_balanced_except(sentinel), now.has_inherited(was, slot, heir)
 
   claim heir == shortened or now.heights(heir) == was.heights(slot)
   claim now.heights(shortened).is_nearly_balanced()
@@ -477,7 +480,7 @@ proof fn inheriting_keeps_a_slot<T: Plain>(
 
   prove now.is_child(new.right, other, place.index + 1, place.high)
 
-  prove (new.parent == edge or now.has(new.parent))
+  prove (new.parent == sentinel or now.has(new.parent))
     and (now.links(new.parent).left == other or now.links(new.parent).right == other)
 }
 
@@ -557,7 +560,7 @@ spec fn Lineup.links_rotated(self, slot: Slot, other: Slot) -> Links {
   }
 
   if other == falling.parent { return links.with_child(parent, slot) }
-  if other == inner and inner != edge { Links { ..links, parent } } else { links }
+  if other == inner and inner != sentinel { Links { ..links, parent } } else { links }
 }
 
 // A slot has changed places with its parent. This is all that balancing needs to know of it.
@@ -568,8 +571,9 @@ spec fn Lineup.is_rotation_of(self, was: Lineup<T>, slot: Slot) -> Bool {
     and @heights(top) == was.heights_above(parent, @heights(slot).own)
     and @links(slot).parent == top
     and @links(top) == was.links(top).with_child(parent, slot)
-    and (top == edge or @links(@links(top).parent) == was.links(was.links(top).parent))
-    and (top == edge or @shape.place(@links(top).parent) == was.shape.place(was.links(top).parent))
+    and (top == sentinel or @links(@links(top).parent) == was.links(was.links(top).parent))
+    and (top == sentinel
+      or @shape.place(@links(top).parent) == was.shape.place(was.links(top).parent))
     and @shape.place(slot).size() == was.shape.place(parent).size()
     and @shape.place(top) == was.shape.place(top)
     and every other: Slot {
@@ -593,7 +597,7 @@ proof fn rotating_keeps_the_tree<T: Plain>(was: Lineup<T>, now: Lineup<T>, slot:
 
   family_of(was, slot)
   family_of(was, parent)
-  if top != edge { family_of(was, top) }
+  if top != sentinel { family_of(was, top) }
   prove every other: Slot { now.has(other) == was.has(other) }
   prove every other: Slot { not was.has(other) or now.is_in_tree(other) } by {
     if was.has(other) { rotating_keeps_a_slot(was, now, slot, other) }
@@ -613,8 +617,8 @@ proof fn rotating_keeps_the_tree<T: Plain>(was: Lineup<T>, now: Lineup<T>, slot:
   prove now.heights(top) == was.heights_above(parent, now.heights(slot).own)
 
   prove now.links(top) == was.links(top).with_child(parent, slot)
-  prove top == edge or now.links(now.links(top).parent) == was.links(was.links(top).parent)
-  prove top == edge
+  prove top == sentinel or now.links(now.links(top).parent) == was.links(was.links(top).parent)
+  prove top == sentinel
     or now.shape.place(now.links(top).parent) == was.shape.place(was.links(top).parent)
 }
 
@@ -688,7 +692,7 @@ spec fn Lineup.is_balanced_from(self, was: Lineup<T>, slot: Slot, top: Slot) -> 
     and @links(top).parent == parent
     and @shape.place(parent) == was.shape.place(parent)
     and @is_balanced_except(parent)
-    and (parent == edge or @heights(parent) == was.heights_above(slot, @heights(top).own))
+    and (parent == sentinel or @heights(parent) == was.heights_above(slot, @heights(top).own))
     and -1 <= @heights(top).own - was.heights(slot).own <= 1
 }
 
@@ -698,7 +702,7 @@ proof fn balancing_moves_up<T: Plain>(was: Lineup<T>, now: Lineup<T>, slot: Slot
 
   spec parent = now.links(top).parent
   claim now.has(top) and now.needs_balancing_at(parent)
-  claim if now.links(top).height == was.links(slot).height { now.is_balanced_except(edge) }
+  claim if now.links(top).height == was.links(slot).height { now.is_balanced_except(sentinel) }
   claim was.shape.place(slot).size() < now.shape.place(parent).size() <= now.size() + 1
 
   family_of(was, slot)

@@ -24,14 +24,14 @@ pub spec fn Lineup.is_list(self) -> Bool {
   opaque
   @nodes.size == @shape.places.size
     and @nodes.size == 1 + @size() + @vacant.size
-    and not @has(edge)
-    and @index_of(edge) == -1
-    and @nodes[edge].above == @slot_at(0)
-    and @nodes[edge].below == @slot_at(@size() - 1)
+    and not @has(sentinel)
+    and @index_of(sentinel) == -1
+    and @nodes[sentinel].above == @slot_at(0)
+    and @nodes[sentinel].below == @slot_at(@size() - 1)
     and (every index in 0..@size() { @is_listed_at(index) })
     and (every slot in 0..@nodes.size { not @has(slot) or @is_in_list(slot) })
     and every j in 0..@vacant.size {
-      edge < @vacant[j] < @nodes.size
+      sentinel < @vacant[j] < @nodes.size
         and not @has(@vacant[j])
         and every i in 0..j { @vacant[i] != @vacant[j] }
     }
@@ -45,7 +45,7 @@ spec fn Lineup.is_listed_at(self, index: Int) -> Bool {
 spec fn Lineup.is_in_list(self, slot: Slot) -> Bool {
   opaque
   index = @index_of(slot)
-  edge < slot < @nodes.size
+  sentinel < slot < @nodes.size
     and @slot_at(index) == slot
     and @nodes[slot].below == @slot_at(index - 1)
     and @nodes[slot].above == @slot_at(index + 1)
@@ -56,9 +56,9 @@ pub proof fn list_at<T: Plain>(lineup: Lineup<T>, index: Int) {
   require lineup.is_list()
 
   spec slot = lineup.slot_at(index)
-  claim slot < lineup.slot_count() and not lineup.has(edge) and lineup.index_of(edge) == -1
-  claim (slot != edge) == (0 <= index < lineup.size())
-  claim if slot != edge { lineup.has(slot) and lineup.index_of(slot) == index }
+  claim slot < lineup.slot_count() and not lineup.has(sentinel) and lineup.index_of(sentinel) == -1
+  claim (slot != sentinel) == (0 <= index < lineup.size())
+  claim if slot != sentinel { lineup.has(slot) and lineup.index_of(slot) == index }
   claim if -1 <= index < lineup.size() { lineup.above(slot) == lineup.slot_at(index + 1) }
   claim if 0 <= index <= lineup.size() { lineup.below(slot) == lineup.slot_at(index - 1) }
 }
@@ -67,22 +67,22 @@ pub spec fn Lineup.slot_count(self) -> Int { @nodes.size }
 
 // Says where a slot is, and what's on either side of it.
 pub proof fn list_around<T: Plain>(lineup: Lineup<T>, slot: Slot) {
-  require lineup.is_list(), slot == edge or lineup.has(slot)
+  require lineup.is_list(), slot == sentinel or lineup.has(slot)
 
   spec index = lineup.index_of(slot)
   claim slot < lineup.slot_count() and lineup.slot_at(index) == slot and -1 <= index < lineup.size()
-  claim (slot == edge) == (index == -1) and lineup.has(slot) == (slot != edge)
+  claim (slot == sentinel) == (index == -1) and lineup.has(slot) == (slot != sentinel)
   claim lineup.above(slot) == lineup.slot_at(index + 1) and lineup.above(slot) < lineup.slot_count()
-  claim if slot != edge { lineup.below(slot) == lineup.slot_at(index - 1) }
+  claim if slot != sentinel { lineup.below(slot) == lineup.slot_at(index - 1) }
   claim lineup.below(slot) < lineup.slot_count()
-  claim lineup.above(slot) == edge
+  claim lineup.above(slot) == sentinel
     or (lineup.has(lineup.above(slot)) and lineup.index_of(lineup.above(slot)) == index + 1)
 }
 
 proof fn list_has_room<T: Plain>(lineup: Lineup<T>) {
   require lineup.is_list()
   claim if lineup.vacant.last() is some(slot) {
-    edge < slot < lineup.nodes.size and not lineup.has(slot)
+    sentinel < slot < lineup.nodes.size and not lineup.has(slot)
   }
 }
 
@@ -102,16 +102,16 @@ spec fn Lineup.has_order_of(self, other: Lineup<T>) -> Bool {
     }
 }
 
-// A node's part in the tree. The edge's parent is left out, since nothing reads it.
+// A node's part in the tree. The sentinel's parent is left out, since nothing reads it.
 spec data Links { parent: Slot, left: Slot, right: Slot, height: Int }
 
 spec fn Lineup.links(self, slot: Slot) -> Links {
   if slot >= @nodes.size {
-    return Links { parent: edge, left: edge, right: edge, height: 0 }
+    return Links { parent: sentinel, left: sentinel, right: sentinel, height: 0 }
   }
 
   node = @nodes[slot]
-  parent = if slot == edge { edge } else { node.parent }
+  parent = if slot == sentinel { sentinel } else { node.parent }
   Links { parent, left: node.left, right: node.right, height: node.height }
 }
 
@@ -124,10 +124,10 @@ spec fn Lineup.has_nodes_around(self, slot: Slot) -> Bool {
 pub spec fn Lineup.is_tree(self) -> Bool {
   @size() < @nodes.size
     and @nodes.size == @shape.places.size
-    and @links(edge).left == edge
-    and @links(edge).height == 0
-    and @shape.place(edge) == Place { is_used: false, index: -1, low: -1, high: @size() }
-    and @is_child(@links(edge).right, edge, 0, @size())
+    and @links(sentinel).left == sentinel
+    and @links(sentinel).height == 0
+    and @shape.place(sentinel) == Place { is_used: false, index: -1, low: -1, high: @size() }
+    and @is_child(@links(sentinel).right, sentinel, 0, @size())
     and every slot: Slot { not @has(slot) or @is_in_tree(slot) }
 }
 
@@ -137,16 +137,16 @@ spec fn Lineup.is_in_tree(self, slot: Slot) -> Bool {
   0 <= place.low <= place.index < place.high <= @size()
     and @is_child(links.left, slot, place.low, place.index)
     and @is_child(links.right, slot, place.index + 1, place.high)
-    and (links.parent == edge or @has(links.parent))
+    and (links.parent == sentinel or @has(links.parent))
     and (@links(links.parent).left == slot or @links(links.parent).right == slot)
 }
 
 spec fn Lineup.is_child(self, child: Slot, parent: Slot, low: Int, high: Int) -> Bool {
-  @covers(child, low, high) and (child == edge or @links(child).parent == parent)
+  @covers(child, low, high) and (child == sentinel or @links(child).parent == parent)
 }
 
 spec fn Lineup.covers(self, slot: Slot, low: Int, high: Int) -> Bool {
-  if slot == edge { return low == high }
+  if slot == sentinel { return low == high }
   @has(slot) and @shape.place(slot).low == low and @shape.place(slot).high == high
 }
 
@@ -186,7 +186,7 @@ pub spec fn Lineup.is_balanced_except(self, odd: Slot) -> Bool {
 
 spec fn Lineup.needs_balancing_at(self, slot: Slot) -> Bool {
   @is_balanced_except(slot)
-    and (slot == edge or (@has(slot) and @heights(slot).is_nearly_balanced()))
+    and (slot == sentinel or (@has(slot) and @heights(slot).is_nearly_balanced()))
 }
 
 // Says how a slot is tied to its children and its parent.
@@ -198,7 +198,7 @@ proof fn family_of<T: Plain>(lineup: Lineup<T>, slot: Slot) {
   claim 0 <= place.low <= place.index < place.high <= lineup.size()
   claim lineup.is_child(links.left, slot, place.low, place.index)
   claim lineup.is_child(links.right, slot, place.index + 1, place.high)
-  claim links.parent == edge or lineup.has(links.parent)
+  claim links.parent == sentinel or lineup.has(links.parent)
   claim parent.left != parent.right
   claim (parent.left == slot
       and place.low == around.low
@@ -227,13 +227,13 @@ proof fn height_is_small<T: Plain>(lineup: Lineup<T>, slot: Slot, odd: Slot) {
 
   spec place = lineup.shape.place(slot)
 
-  require slot == edge
+  require slot == sentinel
     or (lineup.has(slot) and not (place.low <= lineup.index_of(odd) < place.high))
-  decreases if slot == edge { 0 } else { place.size().abs() + 1 }
+  decreases if slot == sentinel { 0 } else { place.size().abs() + 1 }
 
-  claim lineup.links(slot).height <= if slot == edge { 0 } else { place.size() }
+  claim lineup.links(slot).height <= if slot == sentinel { 0 } else { place.size() }
 
-  if slot != edge {
+  if slot != sentinel {
     height_is_small(lineup, lineup.links(slot).left, odd)
     height_is_small(lineup, lineup.links(slot).right, odd)
   }
@@ -254,14 +254,14 @@ proof fn lowest_has_no_left<T: Plain>(lineup: Lineup<T>, slot: Slot) {
 
   decreases place.size().abs()
 
-  claim lineup.has(lowest) and lineup.links(lowest).left == edge
+  claim lineup.has(lowest) and lineup.links(lowest).left == sentinel
   claim lowest == slot or lineup.links(lineup.links(lowest).parent).left == lowest
   claim lineup.shape.place(lowest).high <= place.high
   claim lowest == slot or lineup.shape.place(lineup.links(lowest).parent).high <= place.high
 
   family_of(lineup, slot)
   list_around(lineup, slot)
-  if lineup.links(slot).left != edge { lowest_has_no_left(lineup, lineup.links(slot).left) }
+  if lineup.links(slot).left != sentinel { lowest_has_no_left(lineup, lineup.links(slot).left) }
 }
 
 proof fn next_has_a_left<T: Plain>(lineup: Lineup<T>, slot: Slot) {
@@ -271,25 +271,26 @@ proof fn next_has_a_left<T: Plain>(lineup: Lineup<T>, slot: Slot) {
 
   decreases (lineup.size() - place.size()).abs()
 
-  claim place.high == lineup.size() or lineup.links(lineup.slot_at(place.high)).left != edge
+  claim place.high == lineup.size() or lineup.links(lineup.slot_at(place.high)).left != sentinel
 
   family_of(lineup, slot)
   parent = lineup.links(slot).parent
-  if parent != edge {
+  if parent != sentinel {
     if lineup.links(parent).right == slot { next_has_a_left(lineup, parent) }
   }
 }
 
 // Of two neighbors, just one has no child on the side that faces the other.
 proof fn neighbors_have_room<T: Plain>(lineup: Lineup<T>, below: Slot) {
-  require lineup.is_list(), lineup.is_tree(), below == edge or lineup.has(below)
+  require lineup.is_list(), lineup.is_tree(), below == sentinel or lineup.has(below)
 
   spec above = lineup.slot_at(lineup.index_of(below) + 1)
-  claim (lineup.links(below).right != edge) == (above != edge and lineup.links(above).left == edge)
+  claim (lineup.links(below).right != sentinel)
+    == (above != sentinel and lineup.links(above).left == sentinel)
 
-  if lineup.links(below).right != edge {
+  if lineup.links(below).right != sentinel {
     lowest_has_no_left(lineup, lineup.links(below).right)
-  } else if below != edge {
+  } else if below != sentinel {
     next_has_a_left(lineup, below)
   }
 }

@@ -33,7 +33,7 @@ spec fn Sweep.has_visited(self, spot: Spot, last: Spot) -> Bool {
 
 proof fn slots_are_apart(lineup: Lineup<Strand>) {
   require lineup.is_list()
-  claim not lineup.has(edge) and lineup.slot_count() <= Size.max_items()
+  claim not lineup.has(sentinel) and lineup.slot_count() <= Size.max_items()
   claim every at in 0..lineup.size() {
     lineup.has(lineup.slot_at(at)) and lineup.index_of(lineup.slot_at(at)) == at
   }
@@ -44,15 +44,15 @@ proof fn look_at(lineup: Lineup<Strand>, at: Int, spot: Spot) {
   require lineup.is_list()
 
   spec slot = lineup.slot_at(at)
-  claim slot < lineup.slot_count() and (slot != edge) == (0 <= at < lineup.size())
-  claim if slot != edge {
+  claim slot < lineup.slot_count() and (slot != sentinel) == (0 <= at < lineup.size())
+  claim if slot != sentinel {
     lineup.has(slot)
       and lineup.index_of(slot) == at
       and lineup.item(slot) == lineup.items()[at]
       and spot.side(lineup.items()[at].segment) == spot.leftness(lineup.item(slot).segment).sign()
   }
 
-  claim lineup.index_of(edge) == -1
+  claim lineup.index_of(sentinel) == -1
   claim if -1 <= at < lineup.size() { lineup.above(slot) == lineup.slot_at(at + 1) }
   claim if 0 <= at <= lineup.size() { lineup.below(slot) == lineup.slot_at(at - 1) }
 }
@@ -124,9 +124,9 @@ spec fn Sweep.pass_through(self, low: Int, high: Int, spot: Spot) -> Bool {
     and every at in low..high { spot.side(@lineup.items()[at].segment) == 0 }
 }
 
-// Whether a slot is the edge, or has a strand that misses a point.
+// Whether a slot is the sentinel, or has a strand that misses a point.
 spec fn Sweep.is_miss(self, slot: Slot, spot: Spot) -> Bool {
-  slot == edge
+  slot == sentinel
     or (@lineup.has(slot) and slot < @lineup.slot_count() and spot.side(@segment(slot)) != 0)
 }
 
@@ -326,11 +326,11 @@ proof fn sorting_fans_out(
 // Putting them on the line.
 
 spec fn Sweep.has_slots(self, below: Slot, above: Slot) -> Bool {
-  (below == edge or @lineup.has(below)) and (above == edge or @lineup.has(above))
+  (below == sentinel or @lineup.has(below)) and (above == sentinel or @lineup.has(above))
 }
 
 spec fn Sweep.index_of_upper(self, above: Slot) -> Int {
-  if above == edge { @lineup.size() } else { @lineup.index_of(above) }
+  if above == sentinel { @lineup.size() } else { @lineup.index_of(above) }
 }
 
 // The line is as it was, but for its stretch `low..high`, which now stops at `end` and begins with
