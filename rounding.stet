@@ -1,4 +1,4 @@
-// The only calls that round.
+// Rounding one exact point, to a Point or to floats. `snap` rounds a whole drawing.
 
 part of crossings
 

@@ -1,4 +1,4 @@
-// Shows each part of the package on a small street map.
+// Shows `meet`, `cut` and `round` on a small street map. README.md has an example of `snap`.
 
 import crossings { Segment }
 

@@ -26,7 +26,7 @@ fn find_stops(segments: [Segment], grid: Grid) -> List<Stop> {
     point = tour.next() else break
     cell = grid.nearest(point)
     here = tour.segments_here()
-    proof sweep.reading_a_row(here, segments, point.spot())
+    proof sweep.arrivals_are_the_segments_here(here, segments, point.spot())
     proof stops_are_behind(last, earlier, point.spot(), cell, segments, grid.spacing)
     for done, index in here {
       invariant are_last_cells(last_cells, stops, segments) and are_distinct(stops)

@@ -162,7 +162,7 @@ fn Sweep.visit_ends(edit self, point: Point, ends: [End], segments: [Segment]) {
       and above < @lineup.slot_count()
     invariant every i in low..high { spot.side(strands[i].segment) == 0 }
 
-    // The point's row has each strand that has been passed.
+    // Each strand that has been passed has arrived.
     invariant every index: Size { @arrivals(index) == copies(strands[low..high], index) }
     decreases strands.size - high
 

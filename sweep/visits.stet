@@ -26,7 +26,7 @@ pub fn visit_all(segments: [Segment]) -> Visits {
 
     spec (last, earlier) = (tour.reached(), rows.all())
     point = tour.next() else return Visits { points, segments_at: rows }
-    proof sweep.reading_a_row(tour.segments_here(), segments, point.spot())
+    proof sweep.arrivals_are_the_segments_here(tour.segments_here(), segments, point.spot())
     rows.add_sorted(tour.segments_here())
     proof record_grows(last, points, earlier, segments, point, rows.row(points.size))
     points.push(point)

@@ -150,35 +150,45 @@ proof fn misses_bound_the_bundle(sweep: Sweep, slot: Slot, below: Slot, above: S
 
 spec fn Sweep.arrivals(self, index: Size) -> Int { @arrived.count_of(index) }
 
-// The leaving strands are those of the row's segments, apart from any that end at the point.
-spec fn follows_row(leaving: [Strand], row: [Size], segments: [Segment], spot: Spot) -> Bool {
+// The leaving strands are those of the segments that arrived, apart from any that end at the point.
+spec fn follows_arrivals(
+  leaving: [Strand],
+  arrived: [Size],
+  segments: [Segment],
+  spot: Spot,
+) -> Bool {
   (every strand in leaving { strand.leaves(segments, spot) }) and every index: Size {
     copies(leaving, index)
-      == if course(segments, index).to.rank() == spot.rank() { 0 } else { row.count_of(index) }
+      == if course(segments, index).to.rank() == spot.rank() { 0 } else { arrived.count_of(index) }
   }
 }
 
 spec fn Sweep.is_gathering(self, spot: Spot) -> Bool {
-  follows_row(@leaving, @arrived, @segments, spot)
+  follows_arrivals(@leaving, @arrived, @segments, spot)
 }
 
-pub spec fn has_each_once(row: [Size], segments: [Segment], spot: Spot) -> Bool {
+pub spec fn has_each_once(arrived: [Size], segments: [Segment], spot: Spot) -> Bool {
   every index: Size {
-    row.count_of(index) == Int(is_on_segment(segments, index, spot))
+    arrived.count_of(index) == Int(is_on_segment(segments, index, spot))
   }
 }
 
-spec fn is_gathered(leaving: [Strand], row: [Size], segments: [Segment], spot: Spot) -> Bool {
+spec fn is_gathered(leaving: [Strand], arrived: [Size], segments: [Segment], spot: Spot) -> Bool {
   opaque
-  has_each_once(row, segments, spot)
-    and follows_row(leaving, row, segments, spot)
+  has_each_once(arrived, segments, spot)
+    and follows_arrivals(leaving, arrived, segments, spot)
     and is_fanned_out(leaving)
 }
 
-proof fn gathered_strands_leave(leaving: [Strand], row: [Size], segments: [Segment], spot: Spot) {
-  require spot.has_rank(), is_gathered(leaving, row, segments, spot)
+proof fn gathered_strands_leave(
+  leaving: [Strand],
+  arrived: [Size],
+  segments: [Segment],
+  spot: Spot,
+) {
+  require spot.has_rank(), is_gathered(leaving, arrived, segments, spot)
   claim are_leaving(leaving, segments, spot) and is_fanned_out(leaving)
-  claim has_each_once(row, segments, spot)
+  claim has_each_once(arrived, segments, spot)
 
   prove every index: Size {
     copies(leaving, index)
@@ -207,15 +217,15 @@ proof fn crossing_is_gathered(sweep: Sweep, below: Slot, above: Slot, next: Spot
 
   spec (strands, segments, spot) = (sweep.lineup.items(), sweep.segments, sweep.reached)
   spec (low, high) = (sweep.lineup.index_of(below) + 1, sweep.index_of_upper(above))
-  spec (leaving, row) = (sweep.leaving, sweep.arrived)
+  spec (leaving, arrived) = (sweep.leaving, sweep.arrived)
 
   require can_move(strands, segments, spot, next), is_bundle(strands, low, high, next)
   require has_no_ends(segments, spot.rank(), next.rank() + 1), sweep.has_reversed(low, high)
 
-  claim is_gathered(leaving, row, segments, next)
+  claim is_gathered(leaving, arrived, segments, next)
 
   prove every index: Size {
-    row.count_of(index) == copies(leaving, index)
+    arrived.count_of(index) == copies(leaving, index)
       and copies(leaving, index) == Int(is_on_segment(segments, index, next))
       and (copies(leaving, index) == 0 or course(segments, index).to.rank() != next.rank())
   } by {
@@ -260,19 +270,19 @@ proof fn ends_are_gathered(
   low: Int,
   high: Int,
   ends: [End],
-  row: [Size],
+  arrived: [Size],
 ) {
   require can_move(strands, segments, spot, point.spot()),
     is_bundle(strands, low, high, point.spot())
   require are_ends_at(ends, segments, point)
   require every index: Size {
-    row.count_of(index) == copies(strands[low..high], index) + starts_in(ends, index)
+    arrived.count_of(index) == copies(strands[low..high], index) + starts_in(ends, index)
   }
 
-  claim has_each_once(row, segments, point.spot()) and point.spot().is_end_or_crossing(segments)
+  claim has_each_once(arrived, segments, point.spot()) and point.spot().is_end_or_crossing(segments)
 
   prove every index: Size {
-    row.count_of(index) == Int(is_on_segment(segments, index, point.spot()))
+    arrived.count_of(index) == Int(is_on_segment(segments, index, point.spot()))
   } by {
     bundle_copies(strands, segments, spot, point.spot(), low, high, index)
     course_by_rank(segments, index, point.spot())
@@ -307,14 +317,15 @@ proof fn turns_can_be_sorted(strands: [Strand], segments: [Segment], spot: Spot)
 proof fn sorting_fans_out(
   leaving: [Strand],
   unsorted: [Strand],
-  row: [Size],
+  arrived: [Size],
   segments: [Segment],
   spot: Spot,
 ) {
-  require has_each_once(row, segments, spot), follows_row(unsorted, row, segments, spot)
+  require has_each_once(arrived, segments, spot),
+    follows_arrivals(unsorted, arrived, segments, spot)
   require is_permutation(leaving, unsorted),
     leaving.sorted((a, b) => a.segment.turn_to(b.segment) == :left)
-  claim is_gathered(leaving, row, segments, spot)
+  claim is_gathered(leaving, arrived, segments, spot)
 
   permutation_has_same_items(leaving, unsorted)
 

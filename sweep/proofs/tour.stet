@@ -88,8 +88,8 @@ proof fn move_is_to_the_next(strands: [Strand], segments: [Segment], last: Spot,
   }
 }
 
-pub proof fn reading_a_row(row: [Size], segments: [Segment], spot: Spot) {
-  require has_each_once(row, segments, spot)
-  claim has_no_repeats(row)
-  claim every index: Size { row.has(index) == is_on_segment(segments, index, spot) }
+pub proof fn arrivals_are_the_segments_here(arrived: [Size], segments: [Segment], spot: Spot) {
+  require has_each_once(arrived, segments, spot)
+  claim has_no_repeats(arrived)
+  claim every index: Size { arrived.has(index) == is_on_segment(segments, index, spot) }
 }
