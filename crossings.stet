@@ -35,7 +35,7 @@ import big
 import json { Json }
 import ./estimates
 import ./sweep/columns
-import ./sweep/rows { Entry, Rows, is_rising }
+import ./sweep/lists { Entry, Lists, is_rising }
 import ./sweep/strand
 import ./sweep/sweep { Tour }
 import ./sweep/visits

@@ -7,13 +7,13 @@ part of crossings
 pub type Cuts {
   // Each end and each crossing, just once, in order of x and then y.
   pub readonly points: List<ExactPoint>,
-  segments_by_point: Rows,
-  points_by_segment: Rows,
+  segments_by_point: Lists,
+  points_by_segment: Lists,
 }
   // These let a user's release look up the indexes, so they can't be claims. See AGENTS.md.
-  where points_by_segment.is_below(points.size),
-    every segment in 0..points_by_segment.count() { points_by_segment.row(segment).size > 0 },
-    segments_by_point.is_below(points_by_segment.count())
+  where points_by_segment.are_all_less(points.size),
+    every segment in 0..points_by_segment.count() { points_by_segment.list(segment).size > 0 },
+    segments_by_point.are_all_less(points_by_segment.count())
   claim @segments_by_point.count() == @points.size
 
 // The part of a segment between two neighboring points, which are indexes in `Cuts.points`.
@@ -45,17 +45,17 @@ pub fn cut(segments: [Segment]) -> Cuts {
   proof record_on_paper(points, segments_at, segments)
   var paths = segments_at.transposed(segments.size)
   for index, segment in segments {
-    invariant every other in 0..index { is_path(paths.row(other), points, segments[other]) }
+    invariant every other in 0..index { is_path(paths.list(other), points, segments[other]) }
     invariant every other in index..segments.size {
-      paths.row(other) == segments_at.rows_with(other, points.size)
+      paths.list(other) == segments_at.lists_with(other, points.size)
     }
 
-    proof rows_make_a_path(points, segments_at, segments, index)
-    if segment.to < segment.from { paths.reverse_row(index) }
+    proof lists_make_a_path(points, segments_at, segments, index)
+    if segment.to < segment.from { paths.reverse_list(index) }
   }
 
-  proof rows.are_below(paths, points.size)
-  proof rows.are_below(segments_at, segments.size)
+  proof lists.items_are_less(paths, points.size)
+  proof lists.items_are_less(segments_at, segments.size)
   Cuts { points, segments_by_point: segments_at, points_by_segment: paths }
 }
 
@@ -69,7 +69,7 @@ pub fn Cuts.path(self, segment: Size) -> [Size] {
   claim result.all(point => point < @points.size)
   claim never panics
 
-  @points_by_segment.row(segment)
+  @points_by_segment.list(segment)
 }
 
 // Returns the pieces that a segment was cut into, in the order of its path. Where segments overlap,
@@ -94,5 +94,5 @@ pub fn Cuts.segments_at(self, point: Size) -> [Size] {
   claim result.all(segment => segment < @segment_count())
   claim never panics
 
-  @segments_by_point.row(point)
+  @segments_by_point.list(point)
 }

@@ -12,14 +12,14 @@ pub type Snapped {
   // Each pair of nodes that are neighbors on some path, just once and in order.
   pub readonly edges: List<Edge>,
   grid: Grid,
-  segments_by_node: Rows,
-  nodes_by_segment: Rows,
+  segments_by_node: Lists,
+  nodes_by_segment: Lists,
   runs: List<Run>,  // In order of edge, and then of segment.
 }
   // These let a user's release look up the indexes, so they can't be claims. See AGENTS.md.
-  where nodes_by_segment.is_below(nodes.size),
-    every segment in 0..nodes_by_segment.count() { nodes_by_segment.row(segment).size > 0 },
-    segments_by_node.is_below(nodes_by_segment.count()),
+  where nodes_by_segment.are_all_less(nodes.size),
+    every segment in 0..nodes_by_segment.count() { nodes_by_segment.list(segment).size > 0 },
+    segments_by_node.are_all_less(nodes_by_segment.count()),
     edges.all(edge => edge.from < edge.to < nodes.size),
     runs.all(run => run.edge < edges.size and run.segment < nodes_by_segment.count())
   claim are_paths(@nodes_by_segment, @segments_by_node) and @segments_by_node.count() == @nodes.size
@@ -68,8 +68,8 @@ pub fn snap(segments: [Segment], spacing: Int) -> Snapped fails BadSpacing {
   edges = edges_on(paths)
   proof only_nodes_are_named(paths, edges, nodes, segments, spacing)
   runs = all_runs(paths, edges)
-  proof rows.are_below(paths, nodes.size)
-  proof rows.are_below(segments_by_node, segments.size)
+  proof lists.items_are_less(paths, nodes.size)
+  proof lists.items_are_less(segments_by_node, segments.size)
   proof runs_are_in_range(runs, paths, edges)
   Snapped { nodes, edges, grid, segments_by_node, nodes_by_segment: paths, runs }
 }
@@ -84,7 +84,7 @@ pub fn Snapped.path(self, segment: Size) -> [Size] {
   claim result.all(node => node < @nodes.size)
   claim never panics
 
-  @nodes_by_segment.row(segment)
+  @nodes_by_segment.list(segment)
 }
 
 // Returns the segments whose paths have a node, in order of index.
@@ -98,7 +98,7 @@ pub fn Snapped.segments_at(self, node: Size) -> [Size] {
 
   claim never panics
 
-  @segments_by_node.row(node)
+  @segments_by_node.list(node)
 }
 
 // Returns the edges that a segment runs along, in the order of its path.

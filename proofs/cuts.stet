@@ -2,16 +2,16 @@
 
 part of crossings
 
-// Whether the points and their rows are all that the sweep promises.
-spec fn is_whole_record(points: [ExactPoint], rows: Rows, segments: [Segment]) -> Bool {
-  visits.is_record(points, rows.all(), segments) and every spot: Spot {
+// Whether the points and their lists are all that the sweep promises.
+spec fn is_whole_record(points: [ExactPoint], lists: Lists, segments: [Segment]) -> Bool {
+  visits.is_record(points, lists.all(), segments) and every spot: Spot {
     if spot.has_rank() and spot.is_end_or_crossing(segments) { visits.is_listed(points, spot) }
   }
 }
 
-proof fn record_on_paper(points: [ExactPoint], rows: Rows, segments: [Segment]) {
-  require is_whole_record(points, rows, segments)
-  claim rows.count() == points.size and are_in_order(points)
+proof fn record_on_paper(points: [ExactPoint], lists: Lists, segments: [Segment]) {
+  require is_whole_record(points, lists, segments)
+  claim lists.count() == points.size and are_in_order(points)
   claim every point in points { point.spot().is_end_or_crossing(segments) }
   claim every point: ExactPoint {
     if point.spot().is_end_or_crossing(segments) { point.spot().is_among(points) }
@@ -19,9 +19,9 @@ proof fn record_on_paper(points: [ExactPoint], rows: Rows, segments: [Segment]) 
     listed_is_among(points, point.spot())
   }
 
-  claim every index, point in points { are_segments_at(rows.row(index), point.spot(), segments) }
+  claim every index, point in points { are_segments_at(lists.list(index), point.spot(), segments) }
   claim every index in 0..points.size {
-    is_rising(rows.row(index)) and every item in rows.row(index) { item < segments.size }
+    is_rising(lists.list(index)) and every item in lists.list(index) { item < segments.size }
   }
 
   prove every j in 0..points.size {
@@ -51,18 +51,19 @@ proof fn listed_is_among(points: [ExactPoint], spot: Spot) {
   ranks_are_in_order(spot, points[index_among(points, spot)].spot())
 }
 
-// The points whose rows have a segment are its path, once they're turned to start at its first end.
-proof fn rows_make_a_path(points: [ExactPoint], rows: Rows, segments: [Segment], index: Size) {
-  require is_whole_record(points, rows, segments),
-    rows.count() == points.size,
+// The points whose lists have a segment are its path, once they're turned to start at its first
+// end.
+proof fn lists_make_a_path(points: [ExactPoint], lists: Lists, segments: [Segment], index: Size) {
+  require is_whole_record(points, lists, segments),
+    lists.count() == points.size,
     index < segments.size
 
-  spec (segment, path) = (segments[index], rows.rows_with(index, points.size))
+  spec (segment, path) = (segments[index], lists.lists_with(index, points.size))
   claim is_path(if segment.to < segment.from { path.reversed() } else { path }, points, segment)
 
   ends = segment.ascending()
   prove every at in 0..points.size { path.has(at) == points[at].spot().is_on(ends) } by {
-    unfold are_segments_at(rows.row(at), points[at].spot(), segments)
+    unfold are_segments_at(lists.list(at), points[at].spot(), segments)
   }
 
   ascending_path(path, points, ends)

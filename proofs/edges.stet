@@ -3,18 +3,18 @@
 part of crossings
 
 // Whether an edge is a step, in either direction, of one of the first `count` paths.
-spec fn is_on_paths(edge: Edge, paths: Rows, count: Int) -> Bool {
+spec fn is_on_paths(edge: Edge, paths: Lists, count: Int) -> Bool {
   opaque
-  any segment in 0..min(count, paths.count()) { edge.is_on(paths.row(segment)) }
+  any segment in 0..min(count, paths.count()) { edge.is_on(paths.list(segment)) }
 }
 
-spec fn are_edges_of(edges: [Edge], paths: Rows) -> Bool {
+spec fn are_edges_of(edges: [Edge], paths: Lists) -> Bool {
   are_edges_in_order(edges)
     and every edge: Edge { edges.has(edge) == is_on_paths(edge, paths, paths.count()) }
 }
 
 proof fn only_nodes_are_named(
-  paths: Rows,
+  paths: Lists,
   edges: [Edge],
   nodes: [Point],
   segments: [Segment],
@@ -22,7 +22,7 @@ proof fn only_nodes_are_named(
 ) {
   require paths.count() == segments.size, are_edges_of(edges, paths)
   require every index, segment in segments {
-    is_snapped_path(paths.row(index), nodes, segment, spacing)
+    is_snapped_path(paths.list(index), nodes, segment, spacing)
   }
 
   claim every edge in edges { edge.from < edge.to < nodes.size }
@@ -36,9 +36,9 @@ spec fn are_runs_on(runs: [Run], path: [Size], segment: Size, edges: [Edge]) -> 
 }
 
 // Whether a run is a step of one of the first `count` paths.
-spec fn is_run_of(run: Run, paths: Rows, count: Int, edges: [Edge]) -> Bool {
+spec fn is_run_of(run: Run, paths: Lists, count: Int, edges: [Edge]) -> Bool {
   opaque
-  run.segment < min(count, paths.count()) and run.is_on(paths.row(run.segment), edges)
+  run.segment < min(count, paths.count()) and run.is_on(paths.list(run.segment), edges)
 }
 
 // Whether the runs are in order of segment, and no segment has two on one edge.
@@ -51,7 +51,7 @@ spec fn are_by_segment(runs: [Run]) -> Bool {
   }
 }
 
-spec fn are_runs_of(runs: [Run], paths: Rows, edges: [Edge]) -> Bool {
+spec fn are_runs_of(runs: [Run], paths: Lists, edges: [Edge]) -> Bool {
   (every run: Run { runs.has(run) == is_run_of(run, paths, paths.count(), edges) })
     and are_by_segment(runs)
     and every j in 0..runs.size {
@@ -59,7 +59,7 @@ spec fn are_runs_of(runs: [Run], paths: Rows, edges: [Edge]) -> Bool {
     }
 }
 
-proof fn runs_are_in_range(runs: [Run], paths: Rows, edges: [Edge]) {
+proof fn runs_are_in_range(runs: [Run], paths: Lists, edges: [Edge]) {
   require are_runs_of(runs, paths, edges)
   claim every run in runs { run.edge < edges.size and run.segment < paths.count() }
 }
@@ -71,9 +71,9 @@ spec fn has_edges(path: [Size], edges: [Edge]) -> Bool {
   }
 }
 
-proof fn path_has_its_edges(paths: Rows, segment: Size, edges: [Edge]) {
-  require segment < paths.count(), is_simple(paths.row(segment)), are_edges_of(edges, paths)
-  claim has_edges(paths.row(segment), edges)
+proof fn path_has_its_edges(paths: Lists, segment: Size, edges: [Edge]) {
+  require segment < paths.count(), is_simple(paths.list(segment)), are_edges_of(edges, paths)
+  claim has_edges(paths.list(segment), edges)
 }
 
 // The sort is stable, so it leaves the runs along each edge in order.

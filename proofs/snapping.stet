@@ -2,28 +2,29 @@
 
 part of crossings
 
-// Whether each node's row has just the segments that reach its cell, in order.
-spec fn are_reached_by(rows: Rows, nodes: [Point], segments: [Segment], spacing: Int) -> Bool {
-  rows.count() == nodes.size and every at, node in nodes {
-    is_rising(rows.row(at)) and every index: Size {
-      rows.row(at).has(index) == (index < segments.size and segments[index].reaches(node, spacing))
+// Whether each node's list has just the segments that reach its cell, in order.
+spec fn are_reached_by(lists: Lists, nodes: [Point], segments: [Segment], spacing: Int) -> Bool {
+  lists.count() == nodes.size and every at, node in nodes {
+    is_rising(lists.list(at)) and every index: Size {
+      lists.list(at).has(index)
+        == (index < segments.size and segments[index].reaches(node, spacing))
     }
   }
 }
 
-proof fn found_is_reaching(rows: Rows, nodes: [Point], segments: [Segment], spacing: Int) {
-  require spacing >= 1, rows.count() == nodes.size
-  require every row in 0..nodes.size {
-    is_rising(rows.row(row)) and every item: Size {
-      rows.row(row).has(item) == columns.is_found(Entry { row, item }, nodes, segments, spacing)
+proof fn found_is_reaching(lists: Lists, nodes: [Point], segments: [Segment], spacing: Int) {
+  require spacing >= 1, lists.count() == nodes.size
+  require every list in 0..nodes.size {
+    is_rising(lists.list(list)) and every item: Size {
+      lists.list(list).has(item) == columns.is_found(Entry { list, item }, nodes, segments, spacing)
     }
   }
 
-  claim are_reached_by(rows, nodes, segments, spacing)
+  claim are_reached_by(lists, nodes, segments, spacing)
 
-  prove every row, node in nodes {
+  prove every list, node in nodes {
     every item: Size {
-      rows.row(row).has(item) == (item < segments.size and segments[item].reaches(node, spacing))
+      lists.list(list).has(item) == (item < segments.size and segments[item].reaches(node, spacing))
     }
   } by {
     if item < segments.size { reaching_is_passing_through(segments[item], node, spacing) }
@@ -137,12 +138,13 @@ spec fn is_simple(path: [Size]) -> Bool {
   }
 }
 
-// Whether each node's row has just the paths that have it, in order.
-spec fn are_paths(paths: Rows, by_node: Rows) -> Bool {
-  (every segment in 0..paths.count() { is_simple(paths.row(segment)) })
+// Whether each node's list has just the paths that have it, in order.
+spec fn are_paths(paths: Lists, by_node: Lists) -> Bool {
+  (every segment in 0..paths.count() { is_simple(paths.list(segment)) })
     and every node in 0..by_node.count() {
-      is_rising(by_node.row(node)) and every segment: Size {
-        by_node.row(node).has(segment) == (segment < paths.count() and paths.row(segment).has(node))
+      is_rising(by_node.list(node)) and every segment: Size {
+        by_node.list(node).has(segment)
+          == (segment < paths.count() and paths.list(segment).has(node))
       }
     }
 }
@@ -173,23 +175,23 @@ proof fn path_is_simple(path: [Size], nodes: [Point], segment: Segment, spacing:
 }
 
 proof fn paths_agree(
-  paths: Rows,
-  by_node: Rows,
+  paths: Lists,
+  by_node: Lists,
   nodes: [Point],
   segments: [Segment],
   spacing: Int,
 ) {
   require are_reached_by(by_node, nodes, segments, spacing), paths.count() == segments.size
   require every index, segment in segments {
-    is_snapped_path(paths.row(index), nodes, segment, spacing)
+    is_snapped_path(paths.list(index), nodes, segment, spacing)
   }
 
   claim are_paths(paths, by_node)
 
   prove every index, segment in segments {
-    is_simple(paths.row(index))
-      and every at, node in nodes { paths.row(index).has(at) == segment.reaches(node, spacing) }
+    is_simple(paths.list(index))
+      and every at, node in nodes { paths.list(index).has(at) == segment.reaches(node, spacing) }
   } by {
-    path_is_simple(paths.row(index), nodes, segment, spacing)
+    path_is_simple(paths.list(index), nodes, segment, spacing)
   }
 }

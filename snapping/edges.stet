@@ -4,8 +4,8 @@ part of crossings
 
 fn edge_between(a: Size, b: Size) -> Edge { Edge { from: min(a, b), to: max(a, b) } }
 
-fn edges_on(paths: Rows) -> List<Edge> {
-  proved require every segment in 0..paths.count() { is_simple(paths.row(segment)) }
+fn edges_on(paths: Lists) -> List<Edge> {
+  proved require every segment in 0..paths.count() { is_simple(paths.list(segment)) }
   claim are_edges_of(result, paths)
   claim never panics
 
@@ -13,7 +13,7 @@ fn edges_on(paths: Rows) -> List<Edge> {
   for segment in 0..paths.count() {
     invariant every edge: Edge { edges.has(edge) == is_on_paths(edge, paths, segment) }
 
-    path = paths.row(segment)
+    path = paths.list(segment)
     for i in 1..path.size { edges.push(edge_between(path[i - 1], path[i])) }
   }
 
@@ -47,8 +47,8 @@ fn run_between(from: Size, to: Size, segment: Size, edges: [Edge]) -> Run {
   }
 }
 
-fn all_runs(paths: Rows, edges: [Edge]) -> List<Run> {
-  proved require every segment in 0..paths.count() { is_simple(paths.row(segment)) }
+fn all_runs(paths: Lists, edges: [Edge]) -> List<Run> {
+  proved require every segment in 0..paths.count() { is_simple(paths.list(segment)) }
   proved require are_edges_of(edges, paths)
   claim are_runs_of(result, paths, edges)
   claim never panics
@@ -60,7 +60,7 @@ fn all_runs(paths: Rows, edges: [Edge]) -> List<Run> {
     // A path never comes back to a node, so it has no edge twice.
     invariant are_by_segment(runs) and every run in runs { run.segment < segment }
 
-    runs.append(runs_on(paths.row(segment), segment, edges))
+    runs.append(runs_on(paths.list(segment), segment, edges))
   }
 
   spec unsorted = runs

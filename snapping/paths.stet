@@ -4,10 +4,10 @@ part of crossings
 
 fn paths_through(
   nodes: [Point],
-  segments_by_node: Rows,
+  segments_by_node: Lists,
   segments: [Segment],
   spacing: ProofOnly<Int>,
-) -> Rows {
+) -> Lists {
   proved require spacing >= 1, are_rising(nodes)
   proved require are_reached_by(segments_by_node, nodes, segments, spacing)
   proved require every segment in segments {
@@ -16,7 +16,7 @@ fn paths_through(
 
   claim result.count() == segments.size
   claim every index, segment in segments {
-    is_snapped_path(result.row(index), nodes, segment, spacing)
+    is_snapped_path(result.list(index), nodes, segment, spacing)
   }
 
   claim never panics
@@ -24,18 +24,18 @@ fn paths_through(
 
   var paths = segments_by_node.transposed(segments.size)
   for index, segment in segments {
-    // The earlier rows are paths, and the rest are still in order of index.
+    // The earlier lists are paths, and the rest are still in order of index.
     invariant every other in 0..index {
-      is_snapped_path(paths.row(other), nodes, segments[other], spacing)
+      is_snapped_path(paths.list(other), nodes, segments[other], spacing)
     }
 
     invariant every other in index..segments.size {
-      paths.row(other) == segments_by_node.rows_with(other, nodes.size)
+      paths.list(other) == segments_by_node.lists_with(other, nodes.size)
     }
 
-    spec unsorted = paths.row(index)
-    paths.set_row(index, in_order_of(segment, paths.row(index), nodes))
-    proof sorting_makes_a_path(paths.row(index), unsorted, nodes, segment, spacing)
+    spec unsorted = paths.list(index)
+    paths.set_list(index, in_order_of(segment, paths.list(index), nodes))
+    proof sorting_makes_a_path(paths.list(index), unsorted, nodes, segment, spacing)
   }
 
   paths

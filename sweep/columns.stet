@@ -16,7 +16,7 @@ import ../crossings {
   Cell, Grid, Point, Segment, Spot, Square, Stop, are_rising, border, in_halves,
 }
 import ./lineup { Lineup, Slot, sentinel, list_around, list_at }
-import ./rows { Entry, Rows, is_rising }
+import ./lists { Entry, Lists, is_rising }
 import ./strand { Strand, course }
 
 type Line {
@@ -28,15 +28,15 @@ type Line {
 // A column, and the indexes `first..end` of its nodes.
 type Column { x: Int, first: Size, end: Size }
 
-// Returns a row of segments for each node. `nodes` has the stops' cells, in order and once each.
-pub fn segments_by_node(segments: [Segment], grid: Grid, nodes: [Point], stops: [Stop]) -> Rows {
+// Returns a list of segments for each node. `nodes` has the stops' cells, in order and once each.
+pub fn segments_by_node(segments: [Segment], grid: Grid, nodes: [Point], stops: [Stop]) -> Lists {
   proved require are_stops(stops, segments, grid.spacing)
   proved require are_rising(nodes), every stop in stops { nodes.has(stop.cell) }
   claim result.count() == nodes.size
   claim every node in 0..nodes.size {
-    is_rising(result.row(node)) and every item: Size {
-      result.row(node).has(item)
-        == is_found(Entry { row: node, item }, nodes, segments, grid.spacing)
+    is_rising(result.list(node)) and every item: Size {
+      result.list(node).has(item)
+        == is_found(Entry { list: node, item }, nodes, segments, grid.spacing)
     }
   }
 
@@ -58,7 +58,7 @@ pub fn segments_by_node(segments: [Segment], grid: Grid, nodes: [Point], stops: 
     // The nodes before `first` are those in the columns that the line has crossed.
     invariant is_split_at(nodes, first, reached)
     invariant every entry: Entry {
-      found.has(entry) == (entry.row < first and is_found(entry, nodes, segments, grid.spacing))
+      found.has(entry) == (entry.list < first and is_found(entry, nodes, segments, grid.spacing))
     }
 
     decreases nodes.size - first
@@ -67,24 +67,24 @@ pub fn segments_by_node(segments: [Segment], grid: Grid, nodes: [Point], stops: 
     column = Column { x, first, end: nodes.partition_point(node => node.x <= x) }
     proof next_column(nodes, stops, column, reached)
     proof skipping_columns(line, stops, grid.spacing, reached, column.x)
-    proof stops_are_stopping(stopping.row(first), stops, segments, column.x, grid.spacing)
-    line.cross(column, stopping.row(first), segments, grid, nodes, edit found)
+    proof stops_are_stopping(stopping.list(first), stops, segments, column.x, grid.spacing)
+    line.cross(column, stopping.list(first), segments, grid, nodes, edit found)
     first = column.end
     spec reached = column.x + 1
   }
 
-  Rows.of_entries(nodes.size, found)
+  Lists.of_entries(nodes.size, found)
 }
 
-// Returns the segments that stop in each column, in the row of that column's first node. One that
+// Returns the segments that stop in each column, in the list of that column's first node. One that
 // stops there many times is listed once, so that it's only looked up once.
-fn stops_by_column(nodes: [Point], stops: [Stop]) -> Rows {
+fn stops_by_column(nodes: [Point], stops: [Stop]) -> Lists {
   proved require are_rising(nodes), every stop in stops { nodes.has(stop.cell) }
   claim result.count() == nodes.size
   claim every first, node in nodes {
     if is_split_at(nodes, first, node.x) {
-      is_rising(result.row(first)) and every index: Size {
-        result.row(first).has(index) == stops_in(stops, stops.size, node.x, index)
+      is_rising(result.list(first)) and every index: Size {
+        result.list(first).has(index) == stops_in(stops, stops.size, node.x, index)
       }
     }
   }
@@ -101,10 +101,10 @@ fn stops_by_column(nodes: [Point], stops: [Stop]) -> Rows {
       proof first_of_column(nodes, first, stop.cell)
     }
 
-    entries.push(Entry { row: first, item: stop.index })
+    entries.push(Entry { list: first, item: stop.index })
   }
 
-  Rows.of_entries(nodes.size, entries)
+  Lists.of_entries(nodes.size, entries)
 }
 
 // Moves the line from a column's left border to its right, and finds the segments at its nodes.
@@ -127,7 +127,7 @@ fn Line.cross(
   claim every entry: Entry {
     found.has(entry)
       == ((old found).has(entry)
-        or (column.first <= entry.row < column.end and is_found(entry, nodes, segments, spacing)))
+        or (column.first <= entry.list < column.end and is_found(entry, nodes, segments, spacing)))
   }
 
   claim never panics
@@ -140,7 +140,7 @@ fn Line.cross(
     invariant every entry: Entry {
       found.has(entry)
         == ((old found).has(entry)
-          or (column.first <= entry.row < node
+          or (column.first <= entry.list < node
             and is_found(entry, nodes, segments, spacing)
             and not stopping.has(entry.item)))
     }
@@ -164,7 +164,7 @@ fn Line.cross(
     invariant every entry: Entry {
       found.has(entry)
         == ((old found).has(entry)
-          or (column.first <= entry.row < column.end
+          or (column.first <= entry.list < column.end
             and is_found(entry, nodes, segments, spacing)
             and not stopping[done..].has(entry.item)))
     }
@@ -235,7 +235,7 @@ fn Line.find_segments(self, cell: Cell, node: Size, edit found: List<Entry>) {
   claim every entry: Entry {
     found.has(entry)
       == ((old found).has(entry)
-        or (entry.row == node
+        or (entry.list == node
           and @has(entry.item)
           and course(@segments, entry.item).passes_through(cell.square())))
   }
@@ -256,7 +256,7 @@ fn Line.find_segments(self, cell: Cell, node: Size, edit found: List<Entry>) {
     invariant every entry: Entry {
       found.has(entry)
         == ((old found).has(entry)
-          or (entry.row == node
+          or (entry.list == node
             and @has(entry.item)
             and low <= @lineup.index_of(@slots[entry.item]) < high))
     }
@@ -266,7 +266,7 @@ fn Line.find_segments(self, cell: Cell, node: Size, edit found: List<Entry>) {
     proof list_at(@lineup, high)
     proof strand_at(self, high)
 
-    found.push(Entry { row: node, item: @lineup.item(slot).index })
+    found.push(Entry { list: node, item: @lineup.item(slot).index })
     slot = @lineup.above(slot)
     spec high += 1
     proof list_at(@lineup, high)
@@ -283,8 +283,8 @@ fn Column.find_nodes(self, strand: Strand, grid: Grid, nodes: [Point], edit foun
     found.has(entry)
       == ((old found).has(entry)
         or (entry.item == strand.index
-          and @first <= entry.row < @end
-          and is_level_with(strand.segment, nodes[entry.row], grid.spacing)))
+          and @first <= entry.list < @end
+          and is_level_with(strand.segment, nodes[entry.list], grid.spacing)))
   }
 
   claim never panics
@@ -296,6 +296,6 @@ fn Column.find_nodes(self, strand: Strand, grid: Grid, nodes: [Point], edit foun
   _ = grid.cell(nodes[@first + under]).is_below(strand.segment)  // See the top of this file.
   for node in @first + under..@end {
     if grid.cell(nodes[node]).is_above(strand.segment) { break }
-    found.push(Entry { row: node, item: strand.index })
+    found.push(Entry { list: node, item: strand.index })
   }
 }

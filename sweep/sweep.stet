@@ -16,7 +16,7 @@ part proofs/tour
 import ../crossings { ExactPoint, Point, Segment, Spot, is_below, next_crossing, turn }
 import ./agenda { Agenda }
 import ./lineup { Lineup, Slot, sentinel, list_around, list_at }
-import ./rows { has_no_repeats }
+import ./lists { has_no_repeats }
 import ./strand { Strand, course }
 
 // An end of a segment. If it's the lesser end, `starts` is the segment's index.

@@ -75,11 +75,11 @@ spec fn are_stopping(stopping: [Size], segments: [Segment], x: Int, spacing: Int
 pub spec fn is_found(entry: Entry, nodes: [Point], segments: [Segment], spacing: Int) -> Bool {
   opaque
 
-  claim if result { entry.row < nodes.size and entry.item < segments.size }
+  claim if result { entry.list < nodes.size and entry.item < segments.size }
 
-  entry.row < nodes.size
+  entry.list < nodes.size
     and entry.item < segments.size
-    and course(segments, entry.item).passes_through(nodes[entry.row].square(spacing))
+    and course(segments, entry.item).passes_through(nodes[entry.list].square(spacing))
 }
 
 proof fn clear_where_it_never_stops(
@@ -201,7 +201,7 @@ proof fn node_in_column(
   require column.is_of(nodes), column.first <= node < column.end
   claim nodes[node].x == column.x
   claim every item: Size {
-    is_found(Entry { row: node, item }, nodes, segments, spacing)
+    is_found(Entry { list: node, item }, nodes, segments, spacing)
       == (item < segments.size
         and course(segments, item).passes_through(nodes[node].square(spacing)))
   }
@@ -224,9 +224,9 @@ proof fn next_column(nodes: [Point], stops: [Stop], column: Column, reached: Int
 
 // Whether an entry has the first node of a column, and a segment that stops there.
 spec fn is_stop(entry: Entry, nodes: [Point], stops: [Stop], count: Int) -> Bool {
-  entry.row < nodes.size
-    and is_split_at(nodes, entry.row, nodes[entry.row].x)
-    and stops_in(stops, count, nodes[entry.row].x, entry.item)
+  entry.list < nodes.size
+    and is_split_at(nodes, entry.list, nodes[entry.list].x)
+    and stops_in(stops, count, nodes[entry.list].x, entry.item)
 }
 
 proof fn first_of_column(nodes: [Point], first: Int, cell: Point) {

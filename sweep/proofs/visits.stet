@@ -7,12 +7,12 @@ pub spec fn is_listed(points: [ExactPoint], spot: Spot) -> Bool {
   any point in points { point.rank() == spot.rank() }
 }
 
-// Whether the points are ends and crossings, in order, each with its row.
-pub spec fn is_record(points: [ExactPoint], rows: [[Size]], segments: [Segment]) -> Bool {
+// Whether the points are ends and crossings, in order, each with its list.
+pub spec fn is_record(points: [ExactPoint], lists: [[Size]], segments: [Segment]) -> Bool {
   opaque
-  rows.size == points.size and every j in 0..points.size {
+  lists.size == points.size and every j in 0..points.size {
     points[j].spot().is_end_or_crossing(segments)
-      and are_segments_at(rows[j], points[j].spot(), segments)
+      and are_segments_at(lists[j], points[j].spot(), segments)
       and every i in 0..j { points[i].rank() < points[j].rank() }
   }
 }
@@ -21,15 +21,15 @@ pub spec fn is_record(points: [ExactPoint], rows: [[Size]], segments: [Segment])
 spec fn is_record_to(
   last: Spot,
   points: [ExactPoint],
-  rows: [[Size]],
+  lists: [[Size]],
   segments: [Segment],
 ) -> Bool {
   opaque
 
-  claim if result { rows.size == points.size }
+  claim if result { lists.size == points.size }
 
-  rows.size == points.size
-    and is_record(points, rows, segments)
+  lists.size == points.size
+    and is_record(points, lists, segments)
     and (every point in points { point.rank() <= last.rank() })
     and every spot: Spot {
       if spot.has_rank() and spot.rank() <= last.rank() and spot.is_end_or_crossing(segments) {
@@ -41,20 +41,20 @@ spec fn is_record_to(
 proof fn record_grows(
   last: Spot,
   points: [ExactPoint],
-  rows: [[Size]],
+  lists: [[Size]],
   segments: [Segment],
   point: ExactPoint,
-  row: [Size],
+  list: [Size],
 ) {
-  require is_record_to(last, points, rows, segments), is_next(last, point.spot(), segments)
-  require is_rising(row),
+  require is_record_to(last, points, lists, segments), is_next(last, point.spot(), segments)
+  require is_rising(list),
     every index: Size {
-      row.has(index) == is_on_segment(segments, index, point.spot())
+      list.has(index) == is_on_segment(segments, index, point.spot())
     }
 
-  claim is_record_to(point.spot(), points + [point], rows + [row], segments)
+  claim is_record_to(point.spot(), points + [point], lists + [list], segments)
 
-  prove are_segments_at(row, point.spot(), segments)
+  prove are_segments_at(list, point.spot(), segments)
 
   prove every spot: Spot {
     if spot.has_rank() and spot.rank() <= point.rank() and spot.is_end_or_crossing(segments) {
