@@ -2,20 +2,20 @@
 
 import crossings { Segment }
 
-data Street { name: Text, course: Segment }
+data Street { name: Text, segment: Segment }
 
 const streets: List<Street> = [
-  Street { name: "Ash", course: Segment(0, 0, 10, 10) },
-  Street { name: "Birch", course: Segment(0, 10, 5, 0) },
-  Street { name: "Cedar", course: Segment(0, 5, 10, 0) },
-  Street { name: "Dock", course: Segment(8, 8, 12, 12) },
-  Street { name: "Elm", course: Segment(8, 1, 8, -4) },
+  Street { name: "Ash", segment: Segment(0, 0, 10, 10) },
+  Street { name: "Birch", segment: Segment(0, 10, 5, 0) },
+  Street { name: "Cedar", segment: Segment(0, 5, 10, 0) },
+  Street { name: "Dock", segment: Segment(8, 8, 12, 12) },
+  Street { name: "Elm", segment: Segment(8, 1, 8, -4) },
 ]
 
 fn print_meetings() {
   for index, first in streets {
     for second in streets[index + 1..] {
-      how = match crossings.meet(first.course, second.course) {
+      how = match crossings.meet(first.segment, second.segment) {
         :miss => continue
         :touch(point) => "touch at {point}"
         :cross(point) => "cross at {point}"
@@ -28,7 +28,7 @@ fn print_meetings() {
 }
 
 fn print_cuts() {
-  cuts = crossings.cut(streets.map(street => street.course))
+  cuts = crossings.cut(streets.map(street => street.segment))
   for index, street in streets {
     stops = cuts.path(index).map(point => "{cuts.points[point]}")
     Console.print("{street.name} goes {stops.join(" - ")}")
@@ -42,8 +42,8 @@ fn print_cuts() {
 
 // Rounding moves a point, and may move it off its own street. That's why it's left until last.
 fn print_rounding() {
-  birch = streets[1].course
-  if crossings.meet(streets[0].course, birch) is :cross(junction) {
+  birch = streets[1].segment
+  if crossings.meet(streets[0].segment, birch) is :cross(junction) {
     Console.print("Against Birch, {junction} is {junction.side_of(birch)}")
     Console.print("Rounded to {junction.round()}, it's {junction.round().side_of(birch)}")
   }

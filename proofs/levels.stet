@@ -20,7 +20,7 @@ internal proof fn levels_are_in_order(a: Segment, b: Segment, x: Int) {
   floors_are_in_order(a.height(x), a.width(), b.height(x), b.width())
 }
 
-internal spec fn Segment.is_course_of(self, segments: [Segment]) -> Bool {
+internal spec fn Segment.is_strand_of(self, segments: [Segment]) -> Bool {
   opaque
   any segment in segments { self == segment.ascending() }
 }
@@ -43,7 +43,7 @@ internal proof fn clear_has_no_ends(segments: [Segment], index: Size, left: Int,
 
   spec ends = segments[index].ascending()
   claim not (left <= 2 * ends.from.x < right) and not (left <= 2 * ends.to.x < right)
-  claim ends.is_course_of(segments)
+  claim ends.is_strand_of(segments)
 
   prove ends.from.spot().is_on(ends) and ends.from.spot().is_end_or_crossing(segments)
   prove ends.to.spot().is_on(ends) and ends.to.spot().is_end_or_crossing(segments)
@@ -51,7 +51,7 @@ internal proof fn clear_has_no_ends(segments: [Segment], index: Size, left: Int,
 
 // If two segments changed their order between two borders, they'd cross there.
 internal proof fn order_is_kept(a: Segment, b: Segment, all: [Segment], left: Int, right: Int) {
-  require a.is_course_of(all), b.is_course_of(all), a.runs_clear(all, left, right)
+  require a.is_strand_of(all), b.is_strand_of(all), a.runs_clear(all, left, right)
   require 2 * max(a.from.x, b.from.x) < left <= right <= 2 * min(a.to.x, b.to.x)
   require a.level(left) <= b.level(left)
   claim a.level(right) <= b.level(right)
@@ -60,7 +60,7 @@ internal proof fn order_is_kept(a: Segment, b: Segment, all: [Segment], left: In
   if b.is_under_at(a, right) {
     changing_order_crosses(a, b, left, right)
     spot = level_crossing(a, b)
-    courses_cross(a, b, all, spot)
+    strands_cross(a, b, all, spot)
   }
 }
 
@@ -100,8 +100,8 @@ proof fn on_line_within_ends(spot: Spot, segment: Segment, left: Int, right: Int
   keeps_pace(to.x - from.x, to.y - from.y, u, v, spot.scale)
 }
 
-proof fn courses_cross(a: Segment, b: Segment, all: [Segment], spot: Spot) {
-  require a.is_course_of(all), b.is_course_of(all)
+proof fn strands_cross(a: Segment, b: Segment, all: [Segment], spot: Spot) {
+  require a.is_strand_of(all), b.is_strand_of(all)
   require spot.is_on(a), spot.is_on(b), cross_product(a, b) != 0
   claim spot.is_end_or_crossing(all)
 

@@ -45,7 +45,7 @@ spec fn gap_along(b_step: Int, a_step: Int, a_leftness: Int, b_leftness: Int) ->
 }
 
 // Whether both segments are on the line just after this point, with a below b or along it.
-internal spec fn is_below(a: Segment, b: Segment, spot: Spot) -> Bool {
+internal spec fn is_lower_after(a: Segment, b: Segment, spot: Spot) -> Bool {
   opaque
   spot.has_rank()
     and a.spans(spot)
@@ -198,7 +198,7 @@ proof fn moving_a_gap(
 internal proof fn parting_at(a: Segment, b: Segment, spot: Spot) {
   require spot.has_rank(), a.spans(spot), b.spans(spot), spot.side(a) >= 0, spot.side(b) <= 0
   require spot.side(a) > 0 or spot.side(b) < 0 or turn(a, b) >= 0
-  claim is_below(a, b, spot)
+  claim is_lower_after(a, b, spot)
   claim if spot.side(a) == 0 and spot.side(b) == 0 { next_crossing(a, b) is none }
 
   gap_by_sides(a, b, spot)
@@ -219,7 +219,7 @@ proof fn ends_by_gap(a: Segment, b: Segment) {
 // If each of two neighbors ends beyond the other, they really do cross, and the sweep isn't there
 // yet.
 internal proof fn crossing_is_ahead(a: Segment, b: Segment, spot: Spot) {
-  require is_below(a, b, spot)
+  require is_lower_after(a, b, spot)
   claim ends_beyond(a, b) == (next_crossing(a, b) is not none)
   claim if next_crossing(a, b) is some(at) {
     crosses_line(a, b)
@@ -269,7 +269,7 @@ proof fn on_segment_is_in_range(spot: Spot, segment: Segment) {
 
 // Two neighbors keep their order up to the next point where they cross or end.
 internal proof fn moving_on(a: Segment, b: Segment, spot: Spot, next: Spot) {
-  require is_below(a, b, spot),
+  require is_lower_after(a, b, spot),
     next.has_rank(),
     spot.rank() < next.rank() <= min(a.to.rank(), b.to.rank())
   require if next_crossing(a, b) is some(at) { next.rank() <= at.rank() }
@@ -277,13 +277,13 @@ internal proof fn moving_on(a: Segment, b: Segment, spot: Spot, next: Spot) {
   spec is_on_both = next.side(a) == 0 and next.side(b) == 0
   spec do_both_go_on = next.rank() < min(a.to.rank(), b.to.rank())
   claim next.side(a) >= next.side(b)
-  claim if do_both_go_on and not is_on_both { is_below(a, b, next) }
+  claim if do_both_go_on and not is_on_both { is_lower_after(a, b, next) }
   claim if is_on_both { turn(a, b) <= 0 }
   claim if is_on_both and do_both_go_on and turn(a, b) != 0 {
     next_crossing(a, b) is some(at) and at.rank() == next.rank()
   }
 
-  unfold is_below(a, b, spot)
+  unfold is_lower_after(a, b, spot)
   crossing_is_ahead(a, b, spot)
   ends_by_gap(a, b)
   gap_by_sides(a, b, next)

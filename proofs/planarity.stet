@@ -233,7 +233,7 @@ proof fn crossing_is_a_common_node(
 
   if are_apart(first, second, segments) {
     form_is_ignored(p, q, second.segment)
-    courses_cross(first.segment, second.segment, segments, p)
+    strands_cross(first.segment, second.segment, segments, p)
     on_segment_has_a_cell(p, first.segment)
     node = p.cell(first.spacing)
     prove node.is_node(segments, first.spacing)

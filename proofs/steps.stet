@@ -121,14 +121,14 @@ proof fn being_on_is_joining(
 spec fn Stretch.is_step(self, segments: [Segment]) -> Bool {
   opaque
 
-  claim if result { @is_valid() and @a < @b and @segment.is_course_of(segments) }
+  claim if result { @is_valid() and @a < @b and @segment.is_strand_of(segments) }
   claim if result {
     @a.is_node(segments, @spacing) and @b.is_node(segments, @spacing)
   }
 
   @is_valid()
     and @a < @b
-    and @segment.is_course_of(segments)
+    and @segment.is_strand_of(segments)
     and @a.is_node(segments, @spacing)
     and @b.is_node(segments, @spacing)
     and every node: Point {

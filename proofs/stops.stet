@@ -43,7 +43,7 @@ spec fn are_distinct(stops: [Stop]) -> Bool {
 
 // Whether the sweep comes to this stop's cell no later than another, along the stop's segment.
 spec fn Stop.is_no_later(self, cell: Point, segments: [Segment]) -> Bool {
-  not strand.course(segments, @index).puts_first(cell, @cell)
+  not strand.ascending_at(segments, @index).puts_first(cell, @cell)
 }
 
 // Whether each segment has the cell of its latest stop, if it has stopped.
@@ -283,7 +283,7 @@ proof fn stops_suit_columns(stops: [Stop], segments: [Segment], spacing: Int) {
 
   prove every stop in stops {
     stop.index < segments.size
-      and columns.is_in_column(strand.course(segments, stop.index), stop.cell.x, spacing)
+      and columns.is_in_column(strand.ascending_at(segments, stop.index), stop.cell.x, spacing)
   } by {
     reaching_is_passing_through(segments[stop.index], stop.cell, spacing)
   }
@@ -291,7 +291,7 @@ proof fn stops_suit_columns(stops: [Stop], segments: [Segment], spacing: Int) {
   prove every spot: Spot {
     every index: Size {
       if index < segments.size
-          and spot.is_on(strand.course(segments, index))
+          and spot.is_on(strand.ascending_at(segments, index))
           and spot.is_end_or_crossing(segments) {
         columns.has_stop_for(stops, index, spot, spacing)
       }

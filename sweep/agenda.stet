@@ -9,13 +9,13 @@ import ../crossings { ExactPoint, Point, Spot }
 import ../estimates { are_clearly_apart }
 import ./lineup { Slot }
 
-// The heap's entries are small, so that it stays in the cache. The points are kept beside it.
-type Entry { estimated_x: F64, slot: Slot }
+// The heap's events are small, so that it stays in the cache. The points are kept beside it.
+type Event { estimated_x: F64, slot: Slot }
 
 pub type Agenda {
-  heap: List<Entry> = [],
-  positions: List<Size?> = [],    // Where each slot's entry is in the heap.
-  points: List<ExactPoint> = [],  // Each slot's crossing, if it has an entry.
+  heap: List<Event> = [],
+  positions: List<Size?> = [],    // Where each slot's event is in the heap.
+  points: List<ExactPoint> = [],  // Each slot's crossing, if it has an event.
 }
 
 // Returns a slot's crossing, if it has one.
@@ -83,11 +83,11 @@ pub fn Agenda.put(edit self, slot: Slot, point: ExactPoint) {
   @points.grow_to(slot + 1, point)
   @points[slot] = point
 
-  entry = Entry { estimated_x: point.estimate_x(), slot }
+  event = Event { estimated_x: point.estimate_x(), slot }
   position = @positions[slot] else @heap.size
-  if position == @heap.size { @heap.push(entry) }
+  if position == @heap.size { @heap.push(event) }
   prove every at in 0..@heap.size { at == position or @rank_at(at) == (old self).rank_at(at) }
-  @settle(position, entry)
+  @settle(position, event)
 }
 
 // Drops a slot's crossing, if it has one.
@@ -99,50 +99,50 @@ pub fn Agenda.cancel(edit self, slot: Slot) {
 
   if slot >= @positions.size { return }
   position = @positions[slot].take() else return
-  last = @heap.pop() else panic("a slot with a position has an entry")
+  last = @heap.pop() else panic("a slot with a position has an event")
   prove every at in 0..@heap.size { @rank_at(at) == (old self).rank_at(at) }
   if position < @heap.size { @settle(position, last) }
 }
 
-// Fills a hole in the heap with an entry, moving it up or down to where it belongs.
-fn Agenda.settle(edit self, start: Size, entry: Entry) {
-  proved require @is_linked_around(start, entry), @is_heap_around(start)
+// Fills a hole in the heap with an event, moving it up or down to where it belongs.
+fn Agenda.settle(edit self, start: Size, event: Event) {
+  proved require @is_linked_around(start, event), @is_heap_around(start)
   claim @is_valid() and identical(@points, old @points)
-  claim every slot: Slot { @has(slot) == (slot == entry.slot or (old self).has(slot)) }
+  claim every slot: Slot { @has(slot) == (slot == event.slot or (old self).has(slot)) }
   claim never panics
 
-  spec rank = @rank_of(entry)
+  spec rank = @rank_of(event)
   var hole = start
-  while hole > 0 and @is_before(entry, @heap[(hole - 1) / 2]) {
-    invariant @is_linked_around(hole, entry) and @is_heap_around(hole) and hole <= start
+  while hole > 0 and @is_before(event, @heap[(hole - 1) / 2]) {
+    invariant @is_linked_around(hole, event) and @is_heap_around(hole) and hole <= start
     invariant hole == start or @has_children_from(hole, rank)
 
     parent = (hole - 1) / 2
-    @move(parent, hole, proof_only(entry))
+    @move(parent, hole, proof_only(event))
     hole = parent
   }
 
   while hole >= start and 2 * hole + 1 < @heap.size {
-    invariant @is_linked_around(hole, entry) and @is_heap_around(hole)
+    invariant @is_linked_around(hole, event) and @is_heap_around(hole)
     invariant hole >= start or @has_children_from(hole, rank)
     invariant hole == 0 or @rank_at((hole - 1) / 2) <= rank
 
     var child = 2 * hole + 1
     if child + 1 < @heap.size { child += Int(@is_before(@heap[child + 1], @heap[child])) }
-    if not @is_before(@heap[child], entry) { break }
-    @move(child, hole, proof_only(entry))
+    if not @is_before(@heap[child], event) { break }
+    @move(child, hole, proof_only(event))
     hole = child
   }
 
   spec before = @heap
-  @place(hole, entry)
+  @place(hole, event)
   prove every at in 0..@heap.size {
     @rank_at(at) == if at == hole { rank } else { @rank_of(before[at]) }
   }
 }
 
-// Moves an entry into the hole, which leaves the hole where that entry was.
-inline fn Agenda.move(edit self, from: Size, hole: Size, waiting: ProofOnly<Entry>) {
+// Moves an event into the hole, which leaves the hole where that event was.
+inline fn Agenda.move(edit self, from: Size, hole: Size, waiting: ProofOnly<Event>) {
   proved require @is_linked_around(hole, waiting), from < @heap.size, from != hole
   claim @is_linked_around(from, waiting) and @heap.size == old @heap.size
   claim identical(@points, old @points)
@@ -154,12 +154,12 @@ inline fn Agenda.move(edit self, from: Size, hole: Size, waiting: ProofOnly<Entr
   @place(hole, @heap[from])
 }
 
-fn Agenda.place(edit self, position: Size, entry: Entry) {
-  @heap[position] = entry
-  @positions[entry.slot] = position
+fn Agenda.place(edit self, position: Size, event: Event) {
+  @heap[position] = event
+  @positions[event.slot] = position
 }
 
-inline fn Agenda.is_before(self, a: Entry, b: Entry) -> Bool {
+inline fn Agenda.is_before(self, a: Event, b: Event) -> Bool {
   proved require @is_estimated(a), @is_estimated(b)
   claim result == (@rank_of(a) < @rank_of(b))
   claim never panics

@@ -17,7 +17,7 @@ import ../crossings {
 }
 import ./lineup { Lineup, Slot, sentinel, list_around, list_at }
 import ./lists { Entry, Lists, is_rising }
-import ./strand { Strand, course }
+import ./strand { Strand, ascending_at }
 
 type Line {
   lineup: Lineup<Strand>,  // The strands that go on from the last column, from bottom to top.
@@ -68,7 +68,7 @@ pub fn segments_by_node(segments: [Segment], grid: Grid, nodes: [Point], stops: 
     proof next_column(nodes, stops, column, reached)
     proof skipping_columns(line, stops, grid.spacing, reached, column.x)
     proof stops_are_stopping(stopping.list(first), stops, segments, column.x, grid.spacing)
-    line.cross(column, stopping.list(first), segments, grid, nodes, edit found)
+    line.pass_column(column, stopping.list(first), segments, grid, nodes, edit found)
     first = column.end
     spec reached = column.x + 1
   }
@@ -108,7 +108,7 @@ fn stops_by_column(nodes: [Point], stops: [Stop]) -> Lists {
 }
 
 // Moves the line from a column's left border to its right, and finds the segments at its nodes.
-fn Line.cross(
+fn Line.pass_column(
   edit self,
   column: Column,
   stopping: [Size],
@@ -155,7 +155,7 @@ fn Line.cross(
     invariant every other: Size {
       @has(other)
         == if stopping[..done].has(other) {
-          spans(course(segments, other), right)
+          spans(ascending_at(segments, other), right)
         } else {
           passing.has(other)
         }
@@ -237,7 +237,7 @@ fn Line.find_segments(self, cell: Cell, node: Size, edit found: List<Entry>) {
       == ((old found).has(entry)
         or (entry.list == node
           and @has(entry.item)
-          and course(@segments, entry.item).passes_through(cell.square())))
+          and ascending_at(@segments, entry.item).passes_through(cell.square())))
   }
 
   claim never panics

@@ -6,13 +6,13 @@ import ../crossings { Segment, Spot }
 pub data Strand { segment: Segment, index: Size }
 
 // The segment with this index, turned to ascend.
-pub spec fn course(segments: [Segment], index: Size) -> Segment {
+pub spec fn ascending_at(segments: [Segment], index: Size) -> Segment {
   opaque
   if index < segments.size { segments[index].ascending() } else { Segment(0, 0, 0, 0) }
 }
 
 pub spec fn Strand.is_from(self, segments: [Segment]) -> Bool {
-  @index < segments.size and @segment == course(segments, @index)
+  @index < segments.size and @segment == ascending_at(segments, @index)
 }
 
 // Whether this is one of the segments, and a point is on it.

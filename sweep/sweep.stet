@@ -13,11 +13,11 @@ part proofs/line
 part proofs/state
 part proofs/tour
 
-import ../crossings { ExactPoint, Point, Segment, Spot, is_below, next_crossing, turn }
+import ../crossings { ExactPoint, Point, Segment, Spot, is_lower_after, next_crossing, turn }
 import ./agenda { Agenda }
 import ./lineup { Lineup, Slot, sentinel, list_around, list_at }
 import ./lists { has_no_repeats }
-import ./strand { Strand, course }
+import ./strand { Strand, ascending_at }
 
 // An end of a segment. If it's the lesser end, `starts` is the segment's index.
 type End { point: Point, starts: Size? }

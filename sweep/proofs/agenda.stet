@@ -2,7 +2,7 @@
 
 part of agenda
 
-// The heap and the positions point at each other, and no entry comes before its parent.
+// The heap and the positions point at each other, and no event comes before its parent.
 pub spec fn Agenda.is_valid(self) -> Bool {
   opaque
   @positions.size == @points.size
@@ -15,18 +15,18 @@ spec fn Agenda.has(self, slot: Slot) -> Bool {
   slot < @positions.size and @positions[slot] is not none
 }
 
-spec fn Agenda.rank_of(self, entry: Entry) -> Int {
-  if entry.slot < @points.size { @points[entry.slot].rank() } else { 0 }
+spec fn Agenda.rank_of(self, event: Event) -> Int {
+  if event.slot < @points.size { @points[event.slot].rank() } else { 0 }
 }
 
 spec fn Agenda.rank_at(self, at: Int) -> Int {
   if 0 <= at < @heap.size { @rank_of(@heap[at]) } else { 0 }
 }
 
-spec fn Agenda.is_estimated(self, entry: Entry) -> Bool {
-  if entry.slot >= @points.size { return false }
-  spot = @points[entry.slot].spot()
-  estimates.is_of_fraction(entry.estimated_x, spot.x, spot.scale)
+spec fn Agenda.is_estimated(self, event: Event) -> Bool {
+  if event.slot >= @points.size { return false }
+  spot = @points[event.slot].spot()
+  estimates.is_of_fraction(event.estimated_x, spot.x, spot.scale)
 }
 
 spec fn Agenda.is_linked_at(self, at: Int) -> Bool {
@@ -41,8 +41,8 @@ spec fn Agenda.is_linked_from(self, slot: Int) -> Bool {
   if @positions[slot] is some(at) { at < @heap.size and @heap[at].slot == slot } else { true }
 }
 
-// The links are right, but for a hole in the heap and the entry that's waiting to fill it.
-spec fn Agenda.is_linked_around(self, hole: Size, waiting: Entry) -> Bool {
+// The links are right, but for a hole in the heap and the event that's waiting to fill it.
+spec fn Agenda.is_linked_around(self, hole: Size, waiting: Event) -> Bool {
   @positions.size == @points.size
     and hole < @heap.size
     and @is_estimated(waiting)
@@ -54,7 +54,7 @@ spec fn Agenda.is_linked_around(self, hole: Size, waiting: Entry) -> Bool {
     }
 }
 
-// No entry comes before its parent, counting the hole's children as its parent's.
+// No event comes before its parent, counting the hole's children as its parent's.
 spec fn Agenda.is_heap_around(self, hole: Size) -> Bool {
   (hole == 0 or @has_children_from(hole, @rank_at((hole - 1) / 2))) and every at in 1..@heap.size {
     at == hole or (at - 1) / 2 == hole or @rank_at((at - 1) / 2) <= @rank_at(at)

@@ -48,7 +48,7 @@ proof fn place_of(line: Line, index: Size) {
   spec at = line.lineup.index_of(line.slots[index])
   claim 0 <= at < line.lineup.size() and line.lineup.has(line.slots[index])
   claim line.lineup.slot_at(at) == line.slots[index]
-  claim line.lineup.item_at(at) == Strand { segment: course(line.segments, index), index }
+  claim line.lineup.item_at(at) == Strand { segment: ascending_at(line.segments, index), index }
 }
 
 // Whether `now` is `was`, without the strand at an index.
@@ -142,7 +142,7 @@ proof fn line_moves_on(line: Line, x: Int, next: Int) {
   require line.is_wired(), line.is_ordered(x), x <= next
   require every index: Size {
     if line.has(index) {
-      course(line.segments, index).runs_clear(line.segments, x, next)
+      ascending_at(line.segments, index).runs_clear(line.segments, x, next)
     }
   }
 
@@ -153,7 +153,7 @@ proof fn line_moves_on(line: Line, x: Int, next: Int) {
     segment = line.lineup.item_at(at).segment
     spans(segment, next)
       and segment.runs_clear(line.segments, x, next)
-      and segment.is_course_of(line.segments)
+      and segment.is_strand_of(line.segments)
   } by {
     index = line.lineup.item_at(at).index
     crossings.clear_has_no_ends(line.segments, index, x, next)
@@ -200,7 +200,7 @@ proof fn strands_through(line: Line, square: Square, low: Int, high: Int) {
 
   claim every index: Size {
     if line.has(index) {
-      course(line.segments, index).passes_through(square)
+      ascending_at(line.segments, index).passes_through(square)
         == (low <= line.lineup.index_of(line.slots[index]) < high)
     }
   } by {

@@ -20,12 +20,13 @@ pub spec fn has_stop_for(stops: [Stop], index: Size, spot: Spot, spacing: Int) -
 pub spec fn are_stops(stops: [Stop], segments: [Segment], spacing: Int) -> Bool {
   opaque
   (every stop in stops {
-    stop.index < segments.size and is_in_column(course(segments, stop.index), stop.cell.x, spacing)
+    stop.index < segments.size
+      and is_in_column(ascending_at(segments, stop.index), stop.cell.x, spacing)
   })
     and every spot: Spot {
       every index: Size {
         if index < segments.size
-            and spot.is_on(course(segments, index))
+            and spot.is_on(ascending_at(segments, index))
             and spot.is_end_or_crossing(segments) {
           has_stop_for(stops, index, spot, spacing)
         }
@@ -56,18 +57,19 @@ spec fn Column.is_of(self, nodes: [Point]) -> Bool {
 spec fn Line.is_at(self, x: Int) -> Bool {
   @is_wired()
     and @is_ordered(x)
-    and every index in 0..@slots.size { @has(index) == spans(course(@segments, index), x) }
+    and every index in 0..@slots.size { @has(index) == spans(ascending_at(@segments, index), x) }
 }
 
 // Whether these are the segments that stop in a column, in order.
 spec fn are_stopping(stopping: [Size], segments: [Segment], x: Int, spacing: Int) -> Bool {
   is_rising(stopping)
     and (every index in stopping {
-      index < segments.size and is_in_column(course(segments, index), x, spacing)
+      index < segments.size and is_in_column(ascending_at(segments, index), x, spacing)
     })
     and every index in 0..segments.size {
       stopping.has(index)
-        or course(segments, index).runs_clear(segments, border(x, spacing), border(x + 1, spacing))
+        or ascending_at(segments, index)
+          .runs_clear(segments, border(x, spacing), border(x + 1, spacing))
     }
 }
 
@@ -79,7 +81,7 @@ pub spec fn is_found(entry: Entry, nodes: [Point], segments: [Segment], spacing:
 
   entry.list < nodes.size
     and entry.item < segments.size
-    and course(segments, entry.item).passes_through(nodes[entry.list].square(spacing))
+    and ascending_at(segments, entry.item).passes_through(nodes[entry.list].square(spacing))
 }
 
 proof fn clear_where_it_never_stops(
@@ -94,7 +96,7 @@ proof fn clear_where_it_never_stops(
   require every stop in stops { not (from <= stop.cell.x < to and stop.index == index) }
 
   spec (segment, left, right) =
-    (course(segments, index), border(from, spacing), border(to, spacing))
+    (ascending_at(segments, index), border(from, spacing), border(to, spacing))
   claim segment.runs_clear(segments, left, right)
 
   prove every spot: Spot {
@@ -117,7 +119,7 @@ proof fn skipping_columns(line: Line, stops: [Stop], spacing: Int, from: Int, to
 
   (left, right) = (border(from, spacing), border(to, spacing))
   prove every index in 0..line.slots.size {
-    segment = course(line.segments, index)
+    segment = ascending_at(line.segments, index)
     segment.runs_clear(line.segments, left, right) and spans(segment, left) == spans(segment, right)
   } by {
     clear_where_it_never_stops(stops, line.segments, spacing, index, from, to)
@@ -142,7 +144,7 @@ proof fn stops_are_stopping(
 
   prove every index in 0..segments.size {
     if not stopping.has(index) {
-      course(segments, index).runs_clear(segments, border(x, spacing), border(x + 1, spacing))
+      ascending_at(segments, index).runs_clear(segments, border(x, spacing), border(x + 1, spacing))
     }
   } by {
     clear_where_it_never_stops(stops, segments, spacing, index, x, x + 1)
@@ -161,7 +163,7 @@ proof fn others_go_across(was: Line, now: Line, stopping: [Size], x: Int, spacin
 
   claim now.is_ordered(right) and left < right
   claim every index in 0..now.slots.size {
-    segment = course(segments, index)
+    segment = ascending_at(segments, index)
     if not stopping.has(index) {
       now.has(index) == spans(segment, right)
         and now.has(index) == is_in_column(segment, x, spacing)
@@ -203,7 +205,7 @@ proof fn node_in_column(
   claim every item: Size {
     is_found(Entry { list: node, item }, nodes, segments, spacing)
       == (item < segments.size
-        and course(segments, item).passes_through(nodes[node].square(spacing)))
+        and ascending_at(segments, item).passes_through(nodes[node].square(spacing)))
   }
 }
 

@@ -13,7 +13,7 @@ spec fn starts_in(ends: [End], index: Size) -> Int {
 spec fn End.is_from(self, segments: [Segment]) -> Bool {
   @point.spot().is_end_or_crossing(segments)
     and if @starts is some(index) {
-      index < segments.size and course(segments, index).from == @point
+      index < segments.size and ascending_at(segments, index).from == @point
     } else {
       true
     }
@@ -29,8 +29,8 @@ spec fn are_first_ends(ends: [End], segments: [Segment], count: Int) -> Bool {
   (every end in ends { end.is_from(segments) }) and every index: Size {
     starts_in(ends, index) == Int(index < count)
       and (index >= count
-        or (has_point(ends, course(segments, index).from)
-          and has_point(ends, course(segments, index).to)))
+        or (has_point(ends, ascending_at(segments, index).from)
+          and has_point(ends, ascending_at(segments, index).to)))
   }
 }
 
@@ -57,7 +57,8 @@ spec fn are_ends_at(ends: [End], segments: [Segment], point: Point) -> Bool {
   point.spot().is_end_or_crossing(segments)
     and (every end in ends { end.is_from(segments) and end.point == point })
     and every index: Size {
-      starts_in(ends, index) == Int(index < segments.size and course(segments, index).from == point)
+      starts_in(ends, index)
+        == Int(index < segments.size and ascending_at(segments, index).from == point)
     }
 }
 
@@ -137,7 +138,7 @@ proof fn group_has_its_starts(segments: [Segment], ends: [End], low: Int, high: 
   prove ends == ends[..low] + ends[low..high] + ends[high..] and ends[low].point == point
   prove every index: Size {
     starts_in(ends[low..high], index)
-      == Int(index < segments.size and course(segments, index).from == point)
+      == Int(index < segments.size and ascending_at(segments, index).from == point)
   } by {
     joined_starts(ends[..low] + ends[low..high], ends[high..], index)
   }
@@ -154,5 +155,5 @@ proof fn end_arrives(ends: [End], segments: [Segment], point: Point, at: Int) {
     starts_in(ends[..at + 1], index) == starts_in(ends[..at], index) + Int(ends[at].starts == index)
   }
 
-  if ends[at].starts is some(index) { course_by_rank(segments, index, point.spot()) }
+  if ends[at].starts is some(index) { ascending_by_rank(segments, index, point.spot()) }
 }

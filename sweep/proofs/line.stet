@@ -22,14 +22,14 @@ spec fn is_line(strands: [Strand], segments: [Segment], spot: Spot) -> Bool {
   spot.has_rank()
     and (every strand in strands { strand.is_from(segments) and strand.segment.spans(spot) })
     and (every index: Size {
-      copies(strands, index) == Int(course(segments, index).spans(spot))
+      copies(strands, index) == Int(ascending_at(segments, index).spans(spot))
     })
-    and every at in 0..strands.size - 1 { are_in_order(strands, at, spot) }
+    and every at in 0..strands.size - 1 { is_ordered_at(strands, at, spot) }
 }
 
-spec fn are_in_order(strands: [Strand], at: Int, spot: Spot) -> Bool {
+spec fn is_ordered_at(strands: [Strand], at: Int, spot: Spot) -> Bool {
   opaque
-  0 <= at < strands.size - 1 and is_below(strands[at].segment, strands[at + 1].segment, spot)
+  0 <= at < strands.size - 1 and is_lower_after(strands[at].segment, strands[at + 1].segment, spot)
 }
 
 // Where the strand at an index will cross the one above it.
@@ -45,7 +45,7 @@ spec fn crossing_above(strands: [Strand], at: Int) -> Spot? {
 // Whether no segment has an end strictly between two ranks.
 spec fn has_no_ends(segments: [Segment], low: Int, high: Int) -> Bool {
   every index: Size {
-    ends = course(segments, index)
+    ends = ascending_at(segments, index)
     index >= segments.size or not (low < ends.from.rank() < high or low < ends.to.rank() < high)
   }
 }
@@ -72,8 +72,9 @@ spec fn is_bundle(strands: [Strand], low: Int, high: Int, spot: Spot) -> Bool {
 // Whether the strands are just those of the segments that go on from a point, in any order.
 spec fn are_leaving(strands: [Strand], segments: [Segment], spot: Spot) -> Bool {
   (every strand in strands { strand.leaves(segments, spot) }) and every index: Size {
-    copies(strands, index)
-      == Int(course(segments, index).spans(spot) and spot.side(course(segments, index)) == 0)
+    copies(strands, index) == Int(
+      ascending_at(segments, index).spans(spot) and spot.side(ascending_at(segments, index)) == 0
+    )
   }
 }
 
@@ -83,10 +84,10 @@ spec fn is_fanned_out(strands: [Strand]) -> Bool {
   }
 }
 
-proof fn course_by_rank(segments: [Segment], index: Size, spot: Spot) {
+proof fn ascending_by_rank(segments: [Segment], index: Size, spot: Spot) {
   require spot.has_rank()
 
-  spec ends = course(segments, index)
+  spec ends = ascending_at(segments, index)
   claim ends.from.rank() <= ends.to.rank() and (index < segments.size or ends.from == ends.to)
   claim is_on_segment(segments, index, spot)
     == (index < segments.size
@@ -131,17 +132,17 @@ proof fn neighbors_move_on(
   spec (a, b) = (strands[at].segment, strands[at + 1].segment)
   spec is_on_both = next.side(a) == 0 and next.side(b) == 0
   claim next.side(a) >= next.side(b)
-  claim if next.side(a) != 0 and next.side(b) != 0 { is_below(a, b, next) }
+  claim if next.side(a) != 0 and next.side(b) != 0 { is_lower_after(a, b, next) }
   claim if is_on_both { turn(a, b) <= 0 }
   claim if is_on_both and turn(a, b) != 0 and next.rank() < min(a.to.rank(), b.to.rank()) {
     crossing_above(strands, at) is some(crossing) and crossing.rank() == next.rank()
   }
 
   unfold is_line(strands, segments, spot)
-  unfold are_in_order(strands, at, spot)
+  unfold is_ordered_at(strands, at, spot)
   unfold crossing_above(strands, at)
-  course_by_rank(segments, strands[at].index, next)
-  course_by_rank(segments, strands[at + 1].index, next)
+  ascending_by_rank(segments, strands[at].index, next)
+  ascending_by_rank(segments, strands[at + 1].index, next)
   crossings.moving_on(a, b, spot, next)
 }
 
@@ -213,7 +214,7 @@ proof fn bundle_copies(
 ) {
   require is_line(strands, segments, spot), is_bundle(strands, low, high, next)
 
-  spec ends = course(segments, index)
+  spec ends = ascending_at(segments, index)
   claim copies(strands[low..high], index) == Int(ends.spans(spot) and next.side(ends) == 0)
   claim copies(strands[..low], index) + copies(strands[high..], index)
     == Int(ends.spans(spot) and next.side(ends) != 0)
@@ -249,7 +250,7 @@ proof fn line_moves_on(
   prove every at in 0..strands.size {
     low <= at < high or (strands[at].is_from(segments) and strands[at].segment.spans(next))
   } by {
-    course_by_rank(segments, strands[at].index, next)
+    ascending_by_rank(segments, strands[at].index, next)
   }
 
   prove every at in 0..line.size {
@@ -260,13 +261,13 @@ proof fn line_moves_on(
   }
 
   prove every index: Size {
-    copies(line, index) == Int(course(segments, index).spans(next))
+    copies(line, index) == Int(ascending_at(segments, index).spans(next))
   } by {
     bundle_copies(strands, segments, spot, next, low, high, index)
-    course_by_rank(segments, index, next)
+    ascending_by_rank(segments, index, next)
   }
 
-  prove every at in 0..line.size - 1 { are_in_order(line, at, next) } by {
+  prove every at in 0..line.size - 1 { is_ordered_at(line, at, next) } by {
     if at + 1 < low {
       neighbors_move_on(strands, segments, spot, next, at)
     } else if at >= low + leaving.size {
@@ -324,7 +325,7 @@ proof fn crossing_is_sound(strands: [Strand], segments: [Segment], spot: Spot, a
       and spot.rank() < crossing.rank() < min(a.to.rank(), b.to.rank())
   }
 
-  unfold are_in_order(strands, at, spot)
+  unfold is_ordered_at(strands, at, spot)
   crossings.crossing_is_ahead(a, b, spot)
 }
 
@@ -375,8 +376,8 @@ proof fn nothing_is_passed(
 
   prove every i in 0..segments.size { not passed.is_end_of(segments[i]) } by {
     // The line can only move over a stretch that has no ends.
-    prove not (spot.rank() < course(segments, i).from.rank() < next.rank())
-    prove not (spot.rank() < course(segments, i).to.rank() < next.rank())
+    prove not (spot.rank() < ascending_at(segments, i).from.rank() < next.rank())
+    prove not (spot.rank() < ascending_at(segments, i).to.rank() < next.rank())
     ends_by_rank(segments, i, passed)
   }
 
@@ -384,8 +385,8 @@ proof fn nothing_is_passed(
     every j in 0..segments.size { not is_crossing(segments, i, j, passed) }
   } by {
     if is_crossing(segments, i, j, passed) {
-      course_by_rank(segments, i, passed)
-      course_by_rank(segments, j, passed)
+      ascending_by_rank(segments, i, passed)
+      ascending_by_rank(segments, j, passed)
       unfold is_line(strands, segments, spot)
       prove copies(strands, i) > 0 and copies(strands, j) > 0
       (first, second) = (place_of(strands, i), place_of(strands, j))
@@ -398,7 +399,7 @@ proof fn nothing_is_passed(
         min(first, second),
         max(first, second),
       )
-      crossings.turns_are_opposite(course(segments, i), course(segments, j))
+      crossings.turns_are_opposite(ascending_at(segments, i), ascending_at(segments, j))
     }
   }
 
@@ -408,7 +409,7 @@ proof fn nothing_is_passed(
 spec fn is_crossing(segments: [Segment], i: Size, j: Size, spot: Spot) -> Bool {
   is_on_segment(segments, i, spot)
     and is_on_segment(segments, j, spot)
-    and turn(course(segments, i), course(segments, j)) != 0
+    and turn(ascending_at(segments, i), ascending_at(segments, j)) != 0
 }
 
 proof fn crossing_on_paper(segments: [Segment], i: Size, j: Size, spot: Spot) {
@@ -422,7 +423,7 @@ proof fn crossing_on_paper(segments: [Segment], i: Size, j: Size, spot: Spot) {
 proof fn ends_by_rank(segments: [Segment], index: Size, spot: Spot) {
   require index < segments.size, spot.has_rank()
 
-  spec ends = course(segments, index)
+  spec ends = ascending_at(segments, index)
   claim spot.is_end_of(segments[index])
     == (spot.rank() == ends.from.rank() or spot.rank() == ends.to.rank())
 
@@ -454,8 +455,8 @@ proof fn neither_end_nor_crossing(segments: [Segment], spot: Spot) {
 proof fn nothing_is_beyond(segments: [Segment], spot: Spot) {
   require segments.size <= Size.max_items(), spot.has_rank()
   require every index in 0..segments.size {
-    spot.rank() < course(segments, index).from.rank()
-      or course(segments, index).to.rank() < spot.rank()
+    spot.rank() < ascending_at(segments, index).from.rank()
+      or ascending_at(segments, index).to.rank() < spot.rank()
   }
 
   claim not spot.is_end_or_crossing(segments)
@@ -463,6 +464,6 @@ proof fn nothing_is_beyond(segments: [Segment], spot: Spot) {
   prove every i in 0..segments.size {
     not spot.is_end_of(segments[i]) and not is_on_segment(segments, i, spot)
   } by {
-    course_by_rank(segments, i, spot)
+    ascending_by_rank(segments, i, spot)
   }
 }

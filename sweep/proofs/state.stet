@@ -105,8 +105,8 @@ proof fn a_crossing_counts(
 
   (i, j) = (strands[at].index, strands[at + 1].index)
   crossing_is_sound(strands, segments, spot, at)
-  course_by_rank(segments, i, next)
-  course_by_rank(segments, j, next)
+  ascending_by_rank(segments, i, next)
+  ascending_by_rank(segments, j, next)
   prove i < segments.size and j < segments.size and is_crossing(segments, i, j, next) by {
     unfold is_line(strands, segments, spot)
   }
@@ -159,7 +159,11 @@ spec fn follows_arrivals(
 ) -> Bool {
   (every strand in leaving { strand.leaves(segments, spot) }) and every index: Size {
     copies(leaving, index)
-      == if course(segments, index).to.rank() == spot.rank() { 0 } else { arrived.count_of(index) }
+      == if ascending_at(segments, index).to.rank() == spot.rank() {
+        0
+      } else {
+        arrived.count_of(index)
+      }
   }
 }
 
@@ -191,10 +195,11 @@ proof fn gathered_strands_leave(
   claim has_each_once(arrived, segments, spot)
 
   prove every index: Size {
-    copies(leaving, index)
-      == Int(course(segments, index).spans(spot) and spot.side(course(segments, index)) == 0)
+    copies(leaving, index) == Int(
+      ascending_at(segments, index).spans(spot) and spot.side(ascending_at(segments, index)) == 0
+    )
   } by {
-    course_by_rank(segments, index, spot)
+    ascending_by_rank(segments, index, spot)
   }
 }
 
@@ -227,11 +232,11 @@ proof fn crossing_is_gathered(sweep: Sweep, below: Slot, above: Slot, next: Spot
   prove every index: Size {
     arrived.count_of(index) == copies(leaving, index)
       and copies(leaving, index) == Int(is_on_segment(segments, index, next))
-      and (copies(leaving, index) == 0 or course(segments, index).to.rank() != next.rank())
+      and (copies(leaving, index) == 0 or ascending_at(segments, index).to.rank() != next.rank())
   } by {
     indexes_are_copies(leaving, index)
     bundle_copies(strands, segments, spot, next, low, high, index)
-    course_by_rank(segments, index, next)
+    ascending_by_rank(segments, index, next)
   }
 
   prove every i in 0..leaving.size { leaving[i].leaves(segments, next) }
@@ -285,8 +290,8 @@ proof fn ends_are_gathered(
     arrived.count_of(index) == Int(is_on_segment(segments, index, point.spot()))
   } by {
     bundle_copies(strands, segments, spot, point.spot(), low, high, index)
-    course_by_rank(segments, index, point.spot())
-    crossings.points_are_in_order(course(segments, index).from, point)
+    ascending_by_rank(segments, index, point.spot())
+    crossings.points_are_in_order(ascending_at(segments, index).from, point)
   }
 }
 

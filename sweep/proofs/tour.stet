@@ -65,7 +65,7 @@ proof fn finishing(segments: [Segment], ends: [End], last: Spot) {
   require is_split_at(ends, ends.size, last.rank())
   claim has_none_after(last, segments)
 
-  prove every index in 0..segments.size { course(segments, index).to.rank() <= last.rank() }
+  prove every index in 0..segments.size { ascending_at(segments, index).to.rank() <= last.rank() }
 
   prove every spot: Spot {
     if spot.has_rank() and spot.rank() > last.rank() { not spot.is_end_or_crossing(segments) }
