@@ -18,7 +18,7 @@ spec fn Stop.is_made(self, segments: [Segment], spacing: Int) -> Bool {
   any spot: Spot { spot.has_rank() and @is_made_at(spot, segments, spacing) }
 }
 
-spec fn are_all_stops(stops: [Stop], segments: [Segment], spacing: Int) -> Bool {
+spec fn are_just_those_made(stops: [Stop], segments: [Segment], spacing: Int) -> Bool {
   every stop: Stop { stops.has(stop) == stop.is_made(segments, spacing) }
 }
 
@@ -30,7 +30,12 @@ spec fn Stop.is_made_by(self, last: Spot, segments: [Segment], spacing: Int) -> 
 }
 
 // Whether these are just the stops that are made up to and including a point.
-spec fn are_stops_to(last: Spot, stops: [Stop], segments: [Segment], spacing: Int) -> Bool {
+spec fn are_just_those_made_by(
+  last: Spot,
+  stops: [Stop],
+  segments: [Segment],
+  spacing: Int,
+) -> Bool {
   every stop: Stop { stops.has(stop) == stop.is_made_by(last, segments, spacing) }
 }
 
@@ -81,7 +86,7 @@ proof fn stops_are_behind(
   segments: [Segment],
   spacing: Int,
 ) {
-  require spacing >= 1, are_stops_to(last, stops, segments, spacing)
+  require spacing >= 1, are_just_those_made_by(last, stops, segments, spacing)
   require next.has_rank(), last.rank() < next.rank(), next.is_in_cell(cell, spacing)
   claim every stop: Stop {
     if stops.has(stop) and sweep.is_on_segment(segments, stop.index, next) {
@@ -144,7 +149,8 @@ proof fn stops_grow(
   spacing: Int,
 ) {
   require spacing >= 1, next.has_rank(), next.is_in_cell(cell, spacing)
-  require are_stops_to(last, earlier, segments, spacing), sweep.is_next(last, next, segments)
+  require are_just_those_made_by(last, earlier, segments, spacing),
+    sweep.is_next(last, next, segments)
   require every index: Size {
     here.has(index) == sweep.is_on_segment(segments, index, next)
   }
@@ -153,7 +159,7 @@ proof fn stops_grow(
     stops.has(stop) == (earlier.has(stop) or (stop.cell == cell and here.has(stop.index)))
   }
 
-  claim are_stops_to(next, stops, segments, spacing)
+  claim are_just_those_made_by(next, stops, segments, spacing)
 
   prove every stop: Stop {
     stop.is_made_at(next, segments, spacing) == (stop.cell == cell and here.has(stop.index))
@@ -256,7 +262,7 @@ proof fn one_band_each(p: Int, m: Int, q: Int, n: Int, a: Int, b: Int, spacing: 
 
 proof fn cells_are_nodes(stops: [Stop], nodes: [Point], segments: [Segment], spacing: Int) {
   require spacing >= 1, segments.size <= Size.max_items()
-  require are_all_stops(stops, segments, spacing), are_cells_of(nodes, stops)
+  require are_just_those_made(stops, segments, spacing), are_cells_of(nodes, stops)
   claim every node: Point { nodes.has(node) == node.is_node(segments, spacing) } by {
     prove every spot: Spot {
       if spot.is_end_or_crossing(segments) and spot.is_in_cell(node, spacing) { nodes.has(node) }
@@ -278,8 +284,8 @@ proof fn cells_are_nodes(stops: [Stop], nodes: [Point], segments: [Segment], spa
 }
 
 proof fn stops_suit_columns(stops: [Stop], segments: [Segment], spacing: Int) {
-  require spacing >= 1, are_all_stops(stops, segments, spacing)
-  claim columns.are_stops(stops, segments, spacing)
+  require spacing >= 1, are_just_those_made(stops, segments, spacing)
+  claim columns.cover_ends_and_crossings(stops, segments, spacing)
 
   prove every stop in stops {
     stop.index < segments.size

@@ -9,7 +9,7 @@ internal data Stop { cell: Point, index: Size }
 // node on that segment's path, so there are no more than the answer has, however many crossings
 // there are.
 fn find_stops(segments: [Segment], grid: Grid) -> List<Stop> {
-  claim are_all_stops(result, segments, grid.spacing) and are_distinct(result)
+  claim are_just_those_made(result, segments, grid.spacing) and are_distinct(result)
   claim never panics except ["deep recursion"]
   claim terminates
 
@@ -19,7 +19,7 @@ fn find_stops(segments: [Segment], grid: Grid) -> List<Stop> {
   loop {
     invariant tour.is_of(segments)
     invariant are_last_cells(last_cells, stops, segments) and are_distinct(stops)
-    invariant are_stops_to(tour.reached(), stops, segments, grid.spacing)
+    invariant are_just_those_made_by(tour.reached(), stops, segments, grid.spacing)
     decreases tour.distance_left()
 
     spec (last, earlier) = (tour.reached(), stops)

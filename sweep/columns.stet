@@ -30,7 +30,7 @@ type Column { x: Int, first: Size, end: Size }
 
 // Returns a list of segments for each node. `nodes` has the stops' cells, in order and once each.
 pub fn segments_by_node(segments: [Segment], grid: Grid, nodes: [Point], stops: [Stop]) -> Lists {
-  proved require are_stops(stops, segments, grid.spacing)
+  proved require cover_ends_and_crossings(stops, segments, grid.spacing)
   proved require are_rising(nodes), every stop in stops { nodes.has(stop.cell) }
   claim result.count() == nodes.size
   claim every node in 0..nodes.size {
@@ -67,7 +67,13 @@ pub fn segments_by_node(segments: [Segment], grid: Grid, nodes: [Point], stops: 
     column = Column { x, first, end: nodes.partition_point(node => node.x <= x) }
     proof next_column(nodes, stops, column, reached)
     proof skipping_columns(line, stops, grid.spacing, reached, column.x)
-    proof stops_are_stopping(stopping.list(first), stops, segments, column.x, grid.spacing)
+    proof segments_without_stops_run_clear(
+      stopping.list(first),
+      stops,
+      segments,
+      column.x,
+      grid.spacing,
+    )
     line.pass_column(column, stopping.list(first), segments, grid, nodes, edit found)
     first = column.end
     spec reached = column.x + 1
@@ -84,7 +90,7 @@ fn stops_by_column(nodes: [Point], stops: [Stop]) -> Lists {
   claim every first, node in nodes {
     if is_split_at(nodes, first, node.x) {
       is_rising(result.list(first)) and every index: Size {
-        result.list(first).has(index) == stops_in(stops, stops.size, node.x, index)
+        result.list(first).has(index) == has_stop_in_column(stops, stops.size, node.x, index)
       }
     }
   }
@@ -94,7 +100,9 @@ fn stops_by_column(nodes: [Point], stops: [Stop]) -> Lists {
   var entries = List<Entry>(), first = 0
   for at, stop in stops {
     invariant at == 0 or (0 <= first < nodes.size and is_split_at(nodes, first, nodes[first].x))
-    invariant every entry: Entry { entries.has(entry) == is_stop(entry, nodes, stops, at) }
+    invariant every entry: Entry {
+      entries.has(entry) == is_column_entry(entry, nodes, stops, at)
+    }
 
     if at == 0 or nodes[first].x != stop.cell.x {
       first = nodes.partition_point(node => node.x < stop.cell.x)
@@ -122,7 +130,7 @@ fn Line.pass_column(
 
   proved require @segments == segments, @is_at(border(column.x, spacing))
   proved require are_rising(nodes), column.is_of(nodes)
-  proved require are_stopping(stopping, segments, column.x, spacing)
+  proved require all_others_run_clear(stopping, segments, column.x, spacing)
   claim @segments == segments and @is_at(border(column.x + 1, spacing))
   claim every entry: Entry {
     found.has(entry)

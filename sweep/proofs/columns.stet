@@ -17,7 +17,7 @@ pub spec fn has_stop_for(stops: [Stop], index: Size, spot: Spot, spacing: Int) -
 }
 
 // Whether each segment has a stop for each of its ends and crossings, and none outside its columns.
-pub spec fn are_stops(stops: [Stop], segments: [Segment], spacing: Int) -> Bool {
+pub spec fn cover_ends_and_crossings(stops: [Stop], segments: [Segment], spacing: Int) -> Bool {
   opaque
   (every stop in stops {
     stop.index < segments.size
@@ -35,7 +35,7 @@ pub spec fn are_stops(stops: [Stop], segments: [Segment], spacing: Int) -> Bool 
 }
 
 // Whether a segment stops in a column, going by the first `count` stops.
-spec fn stops_in(stops: [Stop], count: Int, x: Int, index: Size) -> Bool {
+spec fn has_stop_in_column(stops: [Stop], count: Int, x: Int, index: Size) -> Bool {
   opaque
   any at in 0..min(count, stops.size) { stops[at].cell.x == x and stops[at].index == index }
 }
@@ -60,8 +60,8 @@ spec fn Line.is_at(self, x: Int) -> Bool {
     and every index in 0..@slots.size { @has(index) == spans(ascending_at(@segments, index), x) }
 }
 
-// Whether these are the segments that stop in a column, in order.
-spec fn are_stopping(stopping: [Size], segments: [Segment], x: Int, spacing: Int) -> Bool {
+// Whether these segments are in a column, in order of index, and no other ends or crosses there.
+spec fn all_others_run_clear(stopping: [Size], segments: [Segment], x: Int, spacing: Int) -> Bool {
   is_rising(stopping)
     and (every index in stopping {
       index < segments.size and is_in_column(ascending_at(segments, index), x, spacing)
@@ -92,7 +92,7 @@ proof fn clear_where_it_never_stops(
   from: Int,
   to: Int,
 ) {
-  require spacing >= 1, are_stops(stops, segments, spacing), index < segments.size
+  require spacing >= 1, cover_ends_and_crossings(stops, segments, spacing), index < segments.size
   require every stop in stops { not (from <= stop.cell.x < to and stop.index == index) }
 
   spec (segment, left, right) =
@@ -113,7 +113,7 @@ proof fn clear_where_it_never_stops(
 
 // Nothing happens to the line in the columns that have no nodes.
 proof fn skipping_columns(line: Line, stops: [Stop], spacing: Int, from: Int, to: Int) {
-  require spacing >= 1, from <= to, are_stops(stops, line.segments, spacing)
+  require spacing >= 1, from <= to, cover_ends_and_crossings(stops, line.segments, spacing)
   require line.is_at(border(from, spacing)), every stop in stops { not (from <= stop.cell.x < to) }
   claim line.is_at(border(to, spacing))
 
@@ -129,18 +129,20 @@ proof fn skipping_columns(line: Line, stops: [Stop], spacing: Int, from: Int, to
   line_moves_on(line, left, right)
 }
 
-proof fn stops_are_stopping(
+proof fn segments_without_stops_run_clear(
   stopping: [Size],
   stops: [Stop],
   segments: [Segment],
   x: Int,
   spacing: Int,
 ) {
-  require spacing >= 1, are_stops(stops, segments, spacing), is_rising(stopping)
+  require spacing >= 1, cover_ends_and_crossings(stops, segments, spacing), is_rising(stopping)
   require segments.size <= Size.max_items()
-  require every index: Size { stopping.has(index) == stops_in(stops, stops.size, x, index) }
+  require every index: Size {
+    stopping.has(index) == has_stop_in_column(stops, stops.size, x, index)
+  }
 
-  claim are_stopping(stopping, segments, x, spacing)
+  claim all_others_run_clear(stopping, segments, x, spacing)
 
   prove every index in 0..segments.size {
     if not stopping.has(index) {
@@ -155,7 +157,7 @@ proof fn stops_are_stopping(
 proof fn others_go_across(was: Line, now: Line, stopping: [Size], x: Int, spacing: Int) {
   spec (left, right, segments) = (border(x, spacing), border(x + 1, spacing), was.segments)
 
-  require spacing >= 1, was.is_at(left), are_stopping(stopping, segments, x, spacing)
+  require spacing >= 1, was.is_at(left), all_others_run_clear(stopping, segments, x, spacing)
   require now.is_wired(), now.is_ordered(left), now.segments == segments
   require every index: Size {
     now.has(index) == (was.has(index) and not stopping.has(index))
@@ -225,10 +227,10 @@ proof fn next_column(nodes: [Point], stops: [Stop], column: Column, reached: Int
 }
 
 // Whether an entry has the first node of a column, and a segment that stops there.
-spec fn is_stop(entry: Entry, nodes: [Point], stops: [Stop], count: Int) -> Bool {
+spec fn is_column_entry(entry: Entry, nodes: [Point], stops: [Stop], count: Int) -> Bool {
   entry.list < nodes.size
     and is_split_at(nodes, entry.list, nodes[entry.list].x)
-    and stops_in(stops, count, nodes[entry.list].x, entry.item)
+    and has_stop_in_column(stops, count, nodes[entry.list].x, entry.item)
 }
 
 proof fn first_of_column(nodes: [Point], first: Int, cell: Point) {
