@@ -16,6 +16,7 @@ part on_paper
 part laws
 part proofs/cuts
 part proofs/edges
+part proofs/gaps
 part proofs/geometry
 part proofs/grid
 part proofs/levels

@@ -113,19 +113,7 @@ proof fn passing_in_order(first: Spot, second: Spot, segment: Segment) {
   on_segment_by_rank(first, segment)
   on_segment_by_rank(second, segment)
   ranks_are_in_order(first, second)
-  (dx, dy) = (segment.to.x - segment.from.x, segment.to.y - segment.from.y)
-  (u, v) = (
-    second.x * first.scale - first.x * second.scale,
-    second.y * first.scale - first.y * second.scale,
-  )
-  prove dx * v - dy * u
-    == second.leftness(segment) * first.scale - first.leftness(segment) * second.scale
-  heading_the_same_way(dx, dy, u, v)
-}
-
-proof fn heading_the_same_way(dx: Int, dy: Int, u: Int, v: Int) {
-  require heading(dx, dy) > 0, heading(u, v) > 0, dx * v == dy * u
-  claim dx * u + dy * v > 0
+  passing_by_gaps(first, second, segment)
 }
 
 proof fn reversed_path(path: [Size], points: [ExactPoint], segment: Segment) {

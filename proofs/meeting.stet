@@ -88,9 +88,7 @@ proof fn form_is_ignored(first: Spot, second: Spot, segment: Segment) {
   claim first.is_on(segment) == second.is_on(segment)
 
   (from, to, m, n) = (segment.from, segment.to, first.scale, second.scale)
-  prove first.leftness(segment) * n - second.leftness(segment) * m
-    == (to.x - from.x) * (first.y * n - second.y * m)
-      - (to.y - from.y) * (first.x * n - second.x * m)
+  gaps_change_leftness(first, second, segment)
   scaling_keeps_sign(first.leftness(segment), n, second.leftness(segment), m)
 
   // Both forms are on the same side of each edge of the segment's bounding box.

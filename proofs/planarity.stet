@@ -3,10 +3,6 @@
 
 part of crossings
 
-// These are positive if the second point is further right, or higher up, than the first.
-spec fn x_gap(first: Spot, second: Spot) -> Int { second.x * first.scale - first.x * second.scale }
-spec fn y_gap(first: Spot, second: Spot) -> Int { second.y * first.scale - first.y * second.scale }
-
 // Whether a stretch runs from left to right, and a point is over it, on it or under it.
 spec fn Stretch.is_beside(self, spot: Spot) -> Bool {
   x_gap(@p, @q) > 0 and x_gap(@p, spot) >= 0 and x_gap(spot, @q) >= 0
@@ -46,8 +42,7 @@ proof fn higher_is_left(on_line: Spot, spot: Spot, line: Segment) {
   require line.width() > 0, on_line.leftness(line) == 0, x_gap(on_line, spot) == 0
   claim spot.leftness(line).sign() == y_gap(on_line, spot).sign()
 
-  prove spot.leftness(line) * on_line.scale - on_line.leftness(line) * spot.scale
-    == line.width() * y_gap(on_line, spot) - (line.to.y - line.from.y) * x_gap(on_line, spot)
+  gaps_change_leftness(on_line, spot, line)
 }
 
 proof fn stretch_is_at(stretch: Stretch, spot: Spot) {

@@ -70,17 +70,9 @@ proof fn first_is_passed_first(
   require first.is_in_cell(a, spacing), second.is_in_cell(b, spacing)
   claim first.is_passed_before(second, segment)
 
-  (dx, dy) = (segment.to.x - segment.from.x, segment.to.y - segment.from.y)
-  (u, v) = (
-    second.x * first.scale - first.x * second.scale,
-    second.y * first.scale - first.y * second.scale,
-  )
-  prove dx * v - dy * u
-    == second.leftness(segment) * first.scale - first.leftness(segment) * second.scale
+  passing_by_gaps(first, second, segment)
   bands_are_in_order(first.x, first.scale, second.x, second.scale, a.x, b.x, spacing)
   bands_are_in_order(first.y, first.scale, second.y, second.scale, a.y, b.y, spacing)
-  prove if dy == 0 { v == 0 }
-  one_way_is_enough(dx, dy, u, v)
 }
 
 proof fn bands_are_in_order(p: Int, m: Int, q: Int, n: Int, a: Int, b: Int, spacing: Int) {
@@ -89,11 +81,6 @@ proof fn bands_are_in_order(p: Int, m: Int, q: Int, n: Int, a: Int, b: Int, spac
   claim if b < a { q * m < p * n }
 
   prove (2 * a - 1) * spacing * m * n <= 2 * p * n < (2 * a + 1) * spacing * m * n
-}
-
-proof fn one_way_is_enough(dx: Int, dy: Int, u: Int, v: Int) {
-  require dx * v == dy * u, dx * u > 0 or dy * v > 0
-  claim dx * u + dy * v > 0
 }
 
 spec fn is_in_order_of(segment: Segment, path: [Size], nodes: [Point]) -> Bool {

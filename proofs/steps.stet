@@ -34,17 +34,9 @@ proof fn passing_is_leading(segment: Segment, p: Spot, q: Spot, a: Point, b: Poi
   require p.is_in_cell(a, spacing), q.is_in_cell(b, spacing)
   claim segment.leads(a, b)
 
-  (dx, dy) = (segment.to.x - segment.from.x, segment.to.y - segment.from.y)
-  (u, v) = (q.x * p.scale - p.x * q.scale, q.y * p.scale - p.y * q.scale)
-  prove dx * v - dy * u == q.leftness(segment) * p.scale - p.leftness(segment) * q.scale
-  same_way_has_same_signs(dx, dy, u, v)
+  passing_by_gaps(p, q, segment)
   bands_are_in_order(p.x, p.scale, q.x, q.scale, a.x, b.x, spacing)
   bands_are_in_order(p.y, p.scale, q.y, q.scale, a.y, b.y, spacing)
-}
-
-proof fn same_way_has_same_signs(dx: Int, dy: Int, u: Int, v: Int) {
-  require dx * v == dy * u, dx * u + dy * v > 0
-  claim u.sign() == dx.sign() and v.sign() == dy.sign()
 }
 
 proof fn path_leads_on(path: [Size], nodes: [Point], segment: Segment, spacing: Int) {
