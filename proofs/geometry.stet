@@ -31,6 +31,11 @@ proof fn sameness_is_transitive(spot: Spot, first: Spot, second: Spot) {
   claim first.is_same(second)
 }
 
+proof fn on_segment_is_in_range(spot: Spot, segment: Segment) {
+  require spot.is_on(segment)
+  claim spot.is_in_range()
+}
+
 proof fn part_way_stays_in_range(from: Int, to: Int, share: Int, scale: Int) {
   require is_coordinate(from, 1), is_coordinate(to, 1), 0 < share < scale
   claim is_coordinate(from * scale + (to - from) * share, scale)

@@ -262,11 +262,6 @@ proof fn cross_product_is_bounded(a: Segment, b: Segment) {
   claim cross_product(a, b).abs() <= 1 << 129
 }
 
-proof fn on_segment_is_in_range(spot: Spot, segment: Segment) {
-  require is_between(spot.y, segment.from.y * spot.scale, segment.to.y * spot.scale)
-  claim is_coordinate(spot.y, spot.scale)
-}
-
 // Two neighbors keep their order up to the next point where they cross or end.
 internal proof fn moving_on(a: Segment, b: Segment, spot: Spot, next: Spot) {
   require is_lower_after(a, b, spot),

@@ -20,11 +20,6 @@ spec fn Spot.cell(self, spacing: Int) -> Point {
   Point { x: band_of(@x, @scale, spacing), y: band_of(@y, @scale, spacing) }
 }
 
-proof fn on_segment_has_a_cell(spot: Spot, segment: Segment) {
-  require spot.is_on(segment)
-  claim spot.is_in_range()
-}
-
 spec fn later_start(a: Segment, b: Segment) -> Point { max(a.ascending().from, b.ascending().from) }
 spec fn earlier_end(a: Segment, b: Segment) -> Point { min(a.ascending().to, b.ascending().to) }
 
@@ -71,7 +66,7 @@ proof fn shared_point_is_a_shared_node(
   require spot.is_on(segments[a]), spot.is_on(segments[b]), spot.is_end_or_crossing(segments)
   claim any node in snapped.path(a) { snapped.path(b).has(node) }
 
-  on_segment_has_a_cell(spot, segments[a])
+  on_segment_is_in_range(spot, segments[a])
   cell = spot.cell(spacing)
   prove cell.is_node(segments, spacing)
   prove segments[a].reaches(cell, spacing) and segments[b].reaches(cell, spacing)

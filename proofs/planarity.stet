@@ -229,7 +229,7 @@ proof fn crossing_is_a_common_node(
   if are_apart(first, second, segments) {
     form_is_ignored(p, q, second.segment)
     strands_cross(first.segment, second.segment, segments, p)
-    on_segment_has_a_cell(p, first.segment)
+    on_segment_is_in_range(p, first.segment)
     node = p.cell(first.spacing)
     prove node.is_node(segments, first.spacing)
     one_cell_each(p, q, node, node, first.spacing)

@@ -303,7 +303,7 @@ proof fn stops_suit_columns(stops: [Stop], segments: [Segment], spacing: Int) {
       }
     }
   } by {
-    on_segment_has_a_cell(spot, segments[index])
+    on_segment_is_in_range(spot, segments[index])
     stop = Stop { cell: spot.cell(spacing), index }
     any_form_makes_a_stop(stop, spot, segments, spacing)
     cell_is_square(spot, stop.cell, spacing)

@@ -69,13 +69,13 @@ inline fn Sweep.first_miss_below(self, slot: Slot, point: ExactPoint) -> Slot {
     invariant @pass_through(low, at, point.spot())
     decreases low
 
-    proof look_at(@lineup, low - 1, point.spot())
+    proof list_at(@lineup, low - 1)
     below = @lineup.below(below)
     spec low -= 1
     proof list_at(@lineup, low - 1)
   }
 
-  proof look_at(@lineup, low - 1, point.spot())
+  proof list_at(@lineup, low - 1)
   below
 }
 
@@ -95,13 +95,13 @@ inline fn Sweep.first_miss_above(self, slot: Slot, point: ExactPoint) -> Slot {
     invariant @pass_through(at + 1, high, point.spot())
     decreases @lineup.size() - high
 
-    proof look_at(@lineup, high, point.spot())
+    proof list_at(@lineup, high)
     above = @lineup.above(above)
     spec high += 1
     proof list_at(@lineup, high)
   }
 
-  proof look_at(@lineup, high, point.spot())
+  proof list_at(@lineup, high)
   above
 }
 
@@ -153,7 +153,7 @@ fn Sweep.visit_ends(edit self, point: Point, ends: [End], segments: [Segment]) {
   below = @lineup.highest_where(strand => point.side_of(strand.segment) == :left)
   spec low = @lineup.index_of(below) + 1
   proof list_around(@lineup, below)
-  proof look_at(@lineup, low - 1, spot)
+  proof list_at(@lineup, low - 1)
   var above = @lineup.above(below)
   spec var high = low
   while above != sentinel and point.side_of(@segment(above)) == :on {
@@ -166,7 +166,7 @@ fn Sweep.visit_ends(edit self, point: Point, ends: [End], segments: [Segment]) {
     invariant every index: Size { @arrivals(index) == copies(strands[low..high], index) }
     decreases strands.size - high
 
-    proof look_at(@lineup, high, spot)
+    proof list_at(@lineup, high)
     proof strand_arrives(strands, segments, @reached, spot, low, high)
     @arrive(@lineup.item(above), point)
     above = @lineup.above(above)
@@ -174,7 +174,7 @@ fn Sweep.visit_ends(edit self, point: Point, ends: [End], segments: [Segment]) {
     proof list_at(@lineup, high)
   }
 
-  proof look_at(@lineup, high, spot)
+  proof list_at(@lineup, high)
   proof bundle_is_whole(strands, segments, @reached, spot, low, high)
   for done, end in ends {
     invariant @is_gathering(spot)
@@ -230,8 +230,8 @@ fn Sweep.finish_visit(edit self, spot: ProofOnly<Spot>, below: Slot, above: Slot
   @reached = spot
   top = @replace_between(below, above)
   proof only_seams_are_stale(was, self, spot, low, high)
-  proof look_at(@lineup, low - 1, spot)
-  proof look_at(@lineup, low + was.leaving.size - 1, spot)
+  proof list_at(@lineup, low - 1)
+  proof list_at(@lineup, low + was.leaving.size - 1)
   if top != below { @schedule(top) }
   @schedule(below)
 }

@@ -39,24 +39,6 @@ proof fn slots_are_apart(lineup: Lineup<Strand>) {
   }
 }
 
-// Says what the code finds at an index, and which side of it a point is on.
-proof fn look_at(lineup: Lineup<Strand>, at: Int, spot: Spot) {
-  require lineup.is_list()
-
-  spec slot = lineup.slot_at(at)
-  claim slot < lineup.slot_count() and (slot != sentinel) == (0 <= at < lineup.size())
-  claim if slot != sentinel {
-    lineup.has(slot)
-      and lineup.index_of(slot) == at
-      and lineup.item(slot) == lineup.items()[at]
-      and spot.side(lineup.items()[at].segment) == spot.leftness(lineup.item(slot).segment).sign()
-  }
-
-  claim lineup.index_of(sentinel) == -1
-  claim if -1 <= at < lineup.size() { lineup.above(slot) == lineup.slot_at(at + 1) }
-  claim if 0 <= at <= lineup.size() { lineup.below(slot) == lineup.slot_at(at - 1) }
-}
-
 // Choosing the next point.
 
 proof fn point_is_next(sweep: Sweep, spot: Spot) {
