@@ -16,14 +16,17 @@ users_copy() {
   sed 's|^import crossings|import geometry/crossings|' "$users/$1.stet"
 }
 
-# Starts a new program that has added the package, and moves to its folder.
+# Prints one of README.md's blocks in a language, counting from 1.
+readme_block() {
+  awk -v fence="\`\`\`$1" -v wanted="$2" \
+    '/^```/ { inside = ($0 == fence && ++seen == wanted); next } inside' "$package/README.md"
+}
+
+# Moves to an empty folder, and starts a program there by README.md's own commands.
 new_program() {
   echo "Releasing $1"
-  cd "$work"
-  rm -rf user
-  stet new user tool empty >/dev/null
-  cd user
-  stet add "$package" geometry/crossings >/dev/null
+  cd "$(mktemp -d "$work/userXXXXXX")"
+  CROSSINGS=$package sh -ec "$(readme_block sh 1)" >/dev/null
 }
 
 # Releases the program with no help from this machine's cache, and runs it.
@@ -43,17 +46,18 @@ expect_release_of() {
   expect_release_to_print "$users/$1.txt"
 }
 
-# Prints one of README.md's examples, counting from 1.
-readme_example() {
-  awk -v wanted="$1" '/^```/ { inside = ($0 == "```stet" && ++seen == wanted); next } inside' \
-    "$package/README.md"
-}
-
 check_examples() {
-  for number in 1 2 3 4; do
+  for number in $(seq "$(grep -c '^```stet' "$package/README.md")"); do
     new_program "README.md's example $number"
-    readme_example "$number" >src/main.stet
-    expect_release_to_print "$users/readme_$number.txt"
+    readme_block stet "$number" >src/main.stet
+    readme_block text "$number" >"$work/expected"
+    stet run </dev/null | diff "$work/expected" -
+    expect_release_to_print "$work/expected"
+  done
+
+  for name in uses_positions saves_json; do
+    new_program "$name"
+    expect_release_of "$name"
   done
 }
 
