@@ -41,8 +41,8 @@ fn Sweep.visit_crossing(edit self, slot: Slot) -> ExactPoint {
 
   point = @agenda.point(slot)
   proof crossing_is_next(self, slot, point.spot())
-  below = @first_miss_below(slot, point)
   above = @first_miss_above(@lineup.above(slot), point)
+  below = @first_miss_below(slot, point)
   proof misses_bound_the_bundle(self, slot, below, above, point.spot())
 
   // They all pass through, so they leave in the opposite order.
@@ -106,7 +106,7 @@ inline fn Sweep.first_miss_above(self, slot: Slot, point: ExactPoint) -> Slot {
 }
 
 // Takes the strands between two slots, from the top down, as those that arrive and leave.
-inline fn Sweep.gather_in_reverse(edit self, below: Slot, above: Slot) {
+fn Sweep.gather_in_reverse(edit self, below: Slot, above: Slot) {
   spec low = (old self).lineup.index_of(below) + 1
   spec high = (old self).index_of_upper(above)
 
