@@ -110,8 +110,6 @@ proof fn passing_in_order(first: Spot, second: Spot, segment: Segment) {
   require segment.from <= segment.to, first.is_on(segment), second.is_on(segment)
   claim first.is_passed_before(second, segment)
 
-  on_segment_by_rank(first, segment)
-  on_segment_by_rank(second, segment)
   ranks_are_in_order(first, second)
   passing_by_gaps(first, second, segment)
 }

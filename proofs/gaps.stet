@@ -26,7 +26,10 @@ proof fn passing_by_gaps(first: Spot, second: Spot, segment: Segment) {
     have_same_signs(dx, dy, -u, -v) or (u == 0 and v == 0)
   }
 
+  // Both points have no leftness, so the gaps are parallel to the segment.
   gaps_change_leftness(first, second, segment)
+
+  // Their dot product with it says which point is passed first.
   prove first.is_passed_before(second, segment) == (dx * u + dy * v > 0)
   if segment.from == segment.to { sameness_is_transitive(segment.from.spot(), first, second) }
   parallels_go_one_way(dx, dy, u, v)

@@ -61,7 +61,6 @@ inline fn Sweep.first_miss_below(self, slot: Slot, point: ExactPoint) -> Slot {
 
   spec at = @lineup.index_of(slot)
   proof list_around(@lineup, slot)
-  proof list_at(@lineup, at - 1)
   var below = @lineup.below(slot)
   spec var low = at
   while below != sentinel and point.side_of(@segment(below)) == :on {
@@ -72,7 +71,6 @@ inline fn Sweep.first_miss_below(self, slot: Slot, point: ExactPoint) -> Slot {
     proof list_at(@lineup, low - 1)
     below = @lineup.below(below)
     spec low -= 1
-    proof list_at(@lineup, low - 1)
   }
 
   proof list_at(@lineup, low - 1)
@@ -98,7 +96,6 @@ inline fn Sweep.first_miss_above(self, slot: Slot, point: ExactPoint) -> Slot {
     proof list_at(@lineup, high)
     above = @lineup.above(above)
     spec high += 1
-    proof list_at(@lineup, high)
   }
 
   proof list_at(@lineup, high)
@@ -115,8 +112,6 @@ fn Sweep.gather_in_reverse(edit self, below: Slot, above: Slot) {
   claim never panics
 
   proof list_around(@lineup, below)
-  proof list_around(@lineup, above)
-  proof list_at(@lineup, high)
   @arrived.clear()
   var passing = @lineup.below(above)
   spec var left = high
@@ -133,7 +128,6 @@ fn Sweep.gather_in_reverse(edit self, below: Slot, above: Slot) {
   }
 
   proof list_at(@lineup, left - 1)
-  prove left == low
 }
 
 // Visits a point where some segments end or start. Others may pass through it.
@@ -153,7 +147,6 @@ fn Sweep.visit_ends(edit self, point: Point, ends: [End], segments: [Segment]) {
   below = @lineup.highest_where(strand => point.side_of(strand.segment) == :left)
   spec low = @lineup.index_of(below) + 1
   proof list_around(@lineup, below)
-  proof list_at(@lineup, low - 1)
   var above = @lineup.above(below)
   spec var high = low
   while above != sentinel and point.side_of(@segment(above)) == :on {
