@@ -10,7 +10,8 @@ pub type Cuts {
   segments_by_point: Lists,
   points_by_segment: Lists,
 }
-  // These let a user's release look up the indexes, so they can't be claims. See AGENTS.md.
+  // Release trick 1: if these were claims, a user who must only panic explicitly couldn't release a
+  // lookup such as `cuts.points[piece.from]`.
   where points_by_segment.are_all_less(points.size),
     every segment in 0..points_by_segment.count() { points_by_segment.list(segment).size > 0 },
     segments_by_point.are_all_less(points_by_segment.count())

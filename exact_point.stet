@@ -58,7 +58,8 @@ internal fn crossing_of(a: Segment, b: Segment) -> ExactPoint {
 
 // Returns the point that's `share / scale` of the way along this segment.
 fn Segment.point_along(self, share: Wide<129>, scale: Wide<129>) -> ExactPoint {
-  // This can't be a `proved require`. See AGENTS.md.
+  // Release trick 2: if this were a `proved require`, a user couldn't release a proof about `meet`,
+  // `cut` or `snap` from a file that doesn't call it.
   require share.is_positive(), share.compare(scale) < 0
   claim result.spot() == part_way(self, share.value(), scale.value())
 

@@ -56,7 +56,8 @@ pub proof fn ties_round_to_even(point: ExactPoint) {
 pub proof fn cuts_are_where_segments_meet(segments: [Segment], index: Size, point: ExactPoint) {
   require index < segments.size <= Size.max_items()
 
-  // `meet` claims never to panic and to terminate, so this holds. A user's release has to be told.
+  // Release trick 3: `meet` claims never to panic and to terminate, so this holds. But a user's
+  // release can't prove this law unless it's told.
   require every other in segments { meet(segments[index], other) returns _ }
 
   spec (cuts, segment, spot) = (cut(segments), segments[index], point.spot())

@@ -16,7 +16,8 @@ pub type Snapped {
   nodes_by_segment: Lists,
   runs: List<Run>,  // In order of edge, and then of segment.
 }
-  // These let a user's release look up the indexes, so they can't be claims. See AGENTS.md.
+  // Release trick 1: if these were claims, a user who must only panic explicitly couldn't release a
+  // lookup such as `snapped.nodes[edge.from]`.
   where nodes_by_segment.are_all_less(nodes.size),
     every segment in 0..nodes_by_segment.count() { nodes_by_segment.list(segment).size > 0 },
     segments_by_node.are_all_less(nodes_by_segment.count()),
@@ -112,7 +113,7 @@ pub fn Snapped.edges_of(self, segment: Size) -> List<Run> {
   claim result.all(run => run.edge < @edges.size and run.segment < @segment_count())
   claim never panics
 
-  // A user's release needs this step, to show that the call can't panic.
+  // Release trick 4: without this step, a user's release can't prove that this call never panics.
   proof path_has_its_edges(@nodes_by_segment, segment, @edges)
   runs_on(@path(segment), segment, @edges)
 }

@@ -193,8 +193,10 @@ inline fn Wide.products_in<bits, other_bits>(self, other: Wide<other_bits>, colu
   sum
 }
 
-// Makes a number's limbs from the sum in each column, carrying what doesn't fit to the next. If it
-// built the Wide too, so would each function that it's inlined in. See AGENTS.md.
+// Makes a number's limbs from the sum in each column, carrying what doesn't fit to the next.
+//
+// Release trick 2: if this built the Wide too, so would each function that it's inlined in, and a
+// user couldn't release a proof about `meet`, `cut` or `snap` from a file that doesn't call it.
 inline fn carried<count>(column_sum: fn(Size) -> Int) -> [Int; count] {
   var limbs = [0; count], carry = 0
   top = limbs.size - 1

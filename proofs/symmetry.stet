@@ -44,8 +44,8 @@ proof fn reversing_is_ignored(a: Segment, b: Segment) {
   if straddles(a, b) { reversing_keeps_crossing(a, b) }
 }
 
-// This would follow from the two above, but only where their other calls of `meet` are taken to
-// return, and a user's release doesn't take that.
+// Release trick 3: this would follow from the two lemmas above, if their other calls of `meet` were
+// known to return. Proved that way, `order_is_ignored` fails in a user's release.
 proof fn reversing_the_second_is_ignored(a: Segment, b: Segment) {
   claim meet(a, b.reversed()) == meet(a, b)
 

@@ -39,7 +39,8 @@ fn run_between(from: Size, to: Size, segment: Size, edges: [Edge]) -> Run {
 
   edge = edges.partition_point(other => other < edge_between(from, to))
 
-  // Looking the edge up tests its index, which is how a user's release knows that it's in range.
+  // Release trick 1: `from < to` would give the direction too, but looking the edge up tests its
+  // index. Without that, a user who must only panic explicitly couldn't use a run's `edge`.
   Run {
     edge,
     segment,

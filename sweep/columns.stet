@@ -4,10 +4,6 @@
 // among that column's nodes. The others go right across the column without changing their order, so
 // they wait on a line, from bottom to top, and each node is looked up among them. Nothing is done
 // for an empty column or cell, or for a segment that passes between a column's nodes.
-//
-// Each search here is followed by its own test, on the first item that failed it, with the answer
-// thrown away. A user's release can only use the failure once it has seen that call return. This
-// package's own proofs pass without those lines, but slow/run.sh doesn't.
 
 part proofs/column_line
 part proofs/columns
@@ -228,7 +224,10 @@ fn Line.add(edit self, strand: Strand, x: i128) {
   spec at = @lineup.index_of(below) + 1
   proof list_around(@lineup, below)
   proof list_at(@lineup, at)
-  _ = @lineup.item(@lineup.above(below)).segment.is_under(segment, x)  // See the top of this file.
+
+  // Release trick 3: without this call, a user's release can't prove that the next strand isn't
+  // under the new one, so a claim that rests on `snap` fails.
+  _ = @lineup.item(@lineup.above(below)).segment.is_under(segment, x)
   @slots[strand.index] = @lineup.insert_above(below, strand)
   proof adding_keeps_the_wiring(was, self, at, strand)
   proof adding_keeps_the_order(was, self, at, strand, x)
@@ -255,7 +254,10 @@ fn Line.find_segments(self, cell: Cell, node: Size, edit found: List<Entry>) {
   proof list_around(@lineup, below)
   proof list_at(@lineup, low)
   var slot = @lineup.above(below)
-  _ = cell.is_above(@lineup.item(slot).segment)  // See the top of this file.
+
+  // Release trick 3: without this call, a user's release can't prove that this strand doesn't pass
+  // under the cell, so a claim that rests on `snap` fails.
+  _ = cell.is_above(@lineup.item(slot).segment)
   spec var high = low
   while slot != sentinel and not cell.is_below(@lineup.item(slot).segment) {
     invariant low <= high <= @lineup.size()
@@ -301,7 +303,9 @@ fn Column.find_nodes(self, strand: Strand, grid: Grid, nodes: [Point], edit foun
   under = nodes[@first..@end].partition_point(node => grid.cell(node).is_below(strand.segment))
   if @first + under == @end { return }
 
-  _ = grid.cell(nodes[@first + under]).is_below(strand.segment)  // See the top of this file.
+  // Release trick 3: without this call, a user's release can't prove that the strand doesn't pass
+  // over this cell, so a claim that rests on `snap` fails.
+  _ = grid.cell(nodes[@first + under]).is_below(strand.segment)
   for node in @first + under..@end {
     if grid.cell(nodes[node]).is_above(strand.segment) { break }
     found.push(Entry { list: node, item: strand.index })

@@ -311,8 +311,8 @@ fn Lineup.rotate_up(edit self, slot: Slot) {
   proof rotating_keeps_the_tree(was, self, slot)
 }
 
-// The helpers from here on say what they need. A user's proof that `cut` can't panic checks each
-// by itself, and doesn't see what its callers know.
+// Release trick 4: the helpers from here on say what they need. Without that, a user's release
+// can't prove that `cut` never panics, since it checks each helper by itself.
 fn Lineup.replace_subtree(edit self, slot: Slot, replacement: Slot) {
   proved require slot < @nodes.size, @nodes[slot].parent < @nodes.size, replacement < @nodes.size
 
@@ -352,7 +352,8 @@ fn Lineup.update_height(edit self, slot: Slot) {
 
   tallest = max(@height(@nodes[slot].left), @height(@nodes[slot].right))
 
-  // Only a user's proof needs this step, to see that the new height is a Size.
+  // Release trick 4: without this step, a user's release can't see that the new height is a Size,
+  // and so can't prove that `cut` never panics.
   prove tallest < 1 << 56
   @nodes[slot].height = 1 + tallest
 }

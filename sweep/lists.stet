@@ -39,7 +39,9 @@ pub fn Lists.new() -> Lists {
   Lists { items: [], bounds: [0] }
 }
 
-// A function with a `proved require` can't build the record itself. See AGENTS.md.
+// Release trick 2: this builds the record for the functions that have a `proved require`. If they
+// did so themselves, a user couldn't release a proof about `cut` or `snap` from a file that doesn't
+// call it.
 fn Lists.of(take items: List<Size>, take bounds: List<Size>) -> Lists {
   require bounds.first() == 0, bounds.is_sorted(), bounds.last() == items.size
   claim result.items == old items and result.bounds == old bounds

@@ -255,7 +255,7 @@ proof fn removing_keeps_the_tree<T: Plain>(was: Lineup<T>, now: Lineup<T>, slot:
   list_around(was, slot)
   if gone.parent != sentinel { family_of(was, gone.parent) }
 
-  // The cases are spelled out to keep the search short, since each user's release repeats it.
+  // Release trick 5: without these cases spelled out, a user's release may give up on this search.
   prove every other: Slot { not now.has(other) or now.is_in_tree(other) } by {
     if now.has(other) { list_around(was, other) }
     unfold was.is_in_tree(other)
